@@ -1,0 +1,20 @@
+# Notes
+
+## Open questions about the spec
+- **What counts as overflow?** We report it only when the exact value of a wanted entry doesn't fit
+  in a 64-bit Int. A term or a partial sum may be larger, if later terms cancel it. Otherwise the
+  answer would depend on the order of the terms.
+- **What is a mask?** We take it to be a matrix of the product's shape, whose nonzero entries mark
+  what is wanted. There is no way to ask for its complement.
+- **What does a column that is listed twice in an input row mean?** It could mean the sum or the
+  later value, so we refuse it.
+
+## Rules that must always hold
+1. Every entry of a product is what ordinary multiplication gives.
+2. I never get a wrapped number. If an entry that I want doesn't fit, I'm told which, and I'm not
+   told of an overflow otherwise.
+3. Every row is sorted by column, with no repeated column and no stored zero.
+4. With a mask, I get all the entries that I asked for and no others.
+5. Whether a row is hashed or dense follows from its size bound, and never changes my answer.
+6. The inner loop doesn't allocate, and clears only the slots that it used. So a short row stays
+   cheap after a long one, however wide the matrix is.
