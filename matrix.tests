@@ -1,0 +1,47 @@
+test "a row is sorted, and its zeros are left out" {
+  matrix = Matrix.from_rows(5, [[Entry(4, 7), Entry(2, 0), Entry(0, -1)], []])
+  expect matrix.row_count() == 2 and matrix.column_count == 5 and matrix.entry_count() == 2
+  expect matrix.row(0) == [Entry(0, -1), Entry(4, 7)]
+  expect matrix.row(1).is_empty()
+  expect matrix == Matrix.from_rows(5, [[Entry(0, -1), Entry(4, 7)], [Entry(1, 0)]])
+}
+
+test "a column outside the matrix is refused" {
+  column = each(-1, 3, Int.min_value(), Int.max_value())
+  expect Matrix.from_rows(3, [[], [Entry(column, 1)]]) fails :column_out_of_range(1, column)
+}
+
+test "a repeated column is refused, even if one of its values is zero" {
+  row = [Entry(2, 1), Entry(0, 1), Entry(2, each(0, 1))]
+  expect Matrix.from_rows(3, [row]) fails :repeated_column(0, 2)
+}
+
+test "a refusal says where the fault is" {
+  expect "{InvalidRow.column_out_of_range(1, 9)}" == "row 1 has column 9, which is out of range"
+  expect "{InvalidRow.repeated_column(0, 2)}" == "row 0 has column 2 more than once"
+}
+
+type NearColumn = Int where -1 <= it <= 8
+
+test "a matrix holds just the valid rows that it was given" (rows: List<List<(NearColumn, i8)>>) {
+  var matrix = Matrix(8), expected = List<[Int; 8]>()
+  for row in rows {
+    entries = row.map(((column, value)) => Entry(column, value))
+    columns = Set.of(entries.map(entry => entry.column))
+    if columns.size < row.size or columns.has(-1) or columns.has(8) {
+      expect matrix.push_row(entries) fails _
+      continue
+    }
+
+    matrix.push_row(entries)
+    var values = [0; 8]
+    for entry in entries { values[entry.column] = entry.value }
+    expected.push(values)
+  }
+
+  claim matrix.is_compact()
+  expect matrix.row_count() == expected.size
+  for row, values in expected {
+    for column, value in values { expect matrix.get(row, column) == value }
+  }
+}
