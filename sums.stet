@@ -54,3 +54,7 @@ pub fn Carries.finish_row(edit self) { @is_in_use = false }
 pub spec fn Carries.whole_sum(self, slot: Int, low: Int) -> Int {
   low + (@counts.get(slot) else 0) * carry_unit
 }
+
+pub spec fn Carries.is_empty(self) -> Bool {
+  not @is_in_use and every count in @counts { count == 0 }
+}

@@ -1,0 +1,15 @@
+// What a product needs from the scratch space in which it sums one row.
+import ./matrix { Entry }
+
+// The sum in this column doesn't fit in an Int.
+pub data SumTooLarge { column: Int }
+
+// An accumulator is empty between rows. After a failure it isn't, and mustn't be used again.
+pub trait Accumulator {
+  // Adds each of the entries, multiplied by scale, to the sum for its column.
+  add(edit self, scale: Int, entries: [Entry])
+
+  // Moves the sums that aren't zero to the front of `out`, in order of column, and returns how many
+  // there are. If any are too large, it fails with the first of them.
+  drain(edit self, edit out: [Entry]) -> Size fails SumTooLarge
+}

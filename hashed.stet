@@ -1,0 +1,111 @@
+// Sums a row in a hash table, with open addressing and linear probing.
+import sorted
+import ./accumulator { Accumulator, SumTooLarge }
+import ./matrix { Entry }
+import ./sums { Carries }
+
+const no_column = -1
+const vacant = Entry { column: no_column, value: 0 }
+
+// The odd number that's nearest to 2^64 divided by the golden ratio.
+const golden: u64 = 0x9e37_79b9_7f4a_7c15
+
+pub type HashTable {
+  // This only grows. A row uses just the first slot_count, so a short row stays in the cache.
+  slots: List<Entry> = [],
+  slot_count: Size = 0,
+  carries: Carries = Carries(),
+
+  // The first used_count of these are the slots that hold a column, and only those are cleared.
+  used: List<Size> = [],
+  used_count: Size = 0,
+}
+
+pub fn HashTable.new() -> HashTable { HashTable {} }
+
+// Returns the smallest power of two that leaves a table at least half empty. So a search always
+// ends, and is usually short.
+fn slot_count_for(bound: Size) -> Size {
+  require bound >= 1
+  claim result.is_power_of_two() and 2 * bound <= result < 4 * bound
+
+  1 << (2 * bound - 1).bit_width()
+}
+
+// Makes room for a row of at most `bound` columns. Nothing else allocates.
+pub fn HashTable.prepare(edit self, bound: Size) {
+  require bound >= 1
+
+  @slot_count = slot_count_for(bound)
+  if @slots.size < @slot_count {
+    @slots.grow_to(@slot_count, vacant)
+    @carries.grow_to(@slot_count)
+    @used.grow_to(@slot_count, 0)
+  }
+}
+
+// Returns the slot that holds a column, or else the vacant one where it belongs.
+inline fn find_slot(slots: [Entry], column: Int) -> Size {
+  last = slots.size - 1
+  var slot = hash(column) & last
+  while slots[slot].column != column and slots[slot].column != no_column {
+    slot = (slot + 1) & last
+  }
+
+  slot
+}
+
+// One multiplication isn't enough, as it crowds columns of some spacings into a few slots.
+inline fn hash(column: Int) -> Int {
+  mixed = u64.wrap(column) *% golden
+  Int((mixed ^ (mixed >> 32)).mul_high(golden) >> 1)
+}
+
+pub HashTable is Accumulator {
+  fn add(edit self, scale: Int, entries: [Entry]) {
+    edit slots = @slots[..@slot_count]
+    var used_count = @used_count
+    for entry in entries {
+      slot = find_slot(slots, entry.column)
+
+      // This keeps the slot's number only if the slot is new, with no branch to mispredict.
+      @used[used_count] = slot
+      used_count += Int(slots[slot].column == no_column)
+
+      slots[slot].column = entry.column
+      @carries.add_product(slot, edit slots[slot].value, scale, entry.value)
+    }
+
+    @used_count = used_count
+  }
+
+  fn drain(edit self, edit out: [Entry]) -> Size fails SumTooLarge {
+    if @carries.is_in_use and @first_overflow() is some(column) { fail SumTooLarge { column } }
+
+    var count = 0
+    for slot in @used[..@used_count] {
+      out[count] = replace(edit @slots[slot], vacant)
+      count += Int(out[count].value != 0)
+    }
+
+    @used_count = 0
+    @carries.finish_row()
+    sorted.sort_unstable(edit out[..count], (a, b) => a.column < b.column)
+    count
+  }
+}
+
+// Returns the lowest column whose sum doesn't fit in an Int.
+fn HashTable.first_overflow(self) -> Int? {
+  var first: Int? = none
+  for slot in @used[..@used_count] {
+    column = @slots[slot].column
+    if not @carries.fits(slot) { first = min(column, first else column) }
+  }
+
+  first
+}
+
+spec fn HashTable.is_empty(self) -> Bool {
+  @used_count == 0 and @carries.is_empty() and every slot in @slots { slot == vacant }
+}
