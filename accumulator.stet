@@ -9,7 +9,11 @@ pub trait Accumulator {
   // Adds each of the entries, multiplied by scale, to the sum for its column.
   add(edit self, scale: Int, entries: [Entry])
 
+  // Returns the number of columns that have a sum, even if it's zero.
+  size(self) -> Size
+
   // Moves the sums that aren't zero to the front of `out`, in order of column, and returns how many
-  // there are. If any are too large, it fails with the first of them.
+  // there are. If any are too large, it fails with the first of them. `out` needs room for
+  // size() entries.
   drain(edit self, edit out: [Entry]) -> Size fails SumTooLarge
 }

@@ -79,7 +79,11 @@ pub HashTable is Accumulator {
     @used_count = used_count
   }
 
+  fn size(self) -> Size { @used_count }
+
   fn drain(edit self, edit out: [Entry]) -> Size fails SumTooLarge {
+    claim never allocates
+
     if @carries.is_in_use and @first_overflow() is some(column) { fail SumTooLarge { column } }
 
     var count = 0

@@ -64,6 +64,25 @@ pub fn Matrix.push_row(edit self, entries: [Entry]) fails InvalidRow {
   @starts.push(@entries.size)
 }
 
+// Adds a row of at most `room` entries, which `write` puts straight into the matrix, and counts.
+// Nothing checks them, so they have to be compact already.
+internal fn Matrix.write_row<E>(edit self, room: Size, write: fn(edit [Entry]) -> Size fails E)
+    fails E {
+  start = @entries.size
+  @entries.grow_by(room, Entry(0, 0))
+  count = write(edit @entries[start..])
+  @entries.truncate(start + count)
+  @starts.push(@entries.size)
+}
+
+internal fn Matrix.push_empty_row(edit self) { @starts.push(@entries.size) }
+
+// Gives back the memory that was set aside for more rows.
+internal fn Matrix.shrink_to_fit(edit self) {
+  @starts.shrink_to_fit()
+  @entries.shrink_to_fit()
+}
+
 pub fn Matrix.row_count(self) -> Size { @starts.size - 1 }
 
 // Returns the number of entries that aren't zero.

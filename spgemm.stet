@@ -3,7 +3,17 @@
 pub module
 
 import ./matrix
+import ./product
 
 pub type Entry = matrix.Entry
 pub type Matrix = matrix.Matrix
 pub type InvalidRow = matrix.InvalidRow
+pub type ProductError = product.ProductError
+
+// Returns left times right. It fails if the shapes don't match, or with the first entry, in reading
+// order, whose exact value doesn't fit in an Int.
+pub fn multiply(left: Matrix, right: Matrix) -> Matrix fails ProductError {
+  tested claim if succeeds { result.is_compact() }
+
+  product.multiply(left, right)
+}

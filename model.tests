@@ -1,0 +1,84 @@
+// Ordinary multiplication in big integers, and random matrices to try it on.
+import big { Integer }
+import random
+import ./matrix { Entry, Matrix }
+import ./product { ProductError }
+
+pub type Outcome = product(Matrix) | refused(ProductError)
+
+// Works out each entry by itself, as a row times a column. It skips only the columns that are all
+// zero in the right matrix, so that it can be used on very wide ones.
+pub fn ordinary_product(left: Matrix, right: Matrix) -> Outcome {
+  var columns = Set<Int>()
+  for k in 0..right.row_count() { columns.extend(right.row(k).map(entry => entry.column)) }
+
+  var rows = List<List<Entry>>()
+  for row in 0..left.row_count() {
+    var entries = List<Entry>()
+    for column in columns.keys().sorted() {
+      var sum = Integer.from_int(0)
+      for k in 0..left.column_count {
+        sum = sum.add(Integer.from_int(left.get(row, k)).mul_int(right.get(k, column)))
+      }
+
+      value = sum.to_int() else return :refused(:overflow(row, column))
+      entries.push(Entry(column, value))
+    }
+
+    rows.push(entries)
+  }
+
+  :product(Matrix.from_rows(right.column_count, rows) catch e { panic("{e}") })
+}
+
+// Signs often cancel. Extremes often overflow, and sometimes come back into range.
+pub type Values = signs | small | extremes
+
+pub fn random_value(edit rng: random.Rng, values: Values) -> Int {
+  sign = 2 * rng.below(2) - 1
+  match values {
+    :signs => sign
+    :small => sign * (1 + rng.below(1000))
+    :extremes => [sign, sign, sign << 62, sign * Int.max_value(), Int.min_value()][rng.below(5)]
+  }
+}
+
+// Returns a matrix whose rows range from empty to having every one of `columns`.
+pub fn random_matrix(
+  edit rng: random.Rng,
+  height: Size,
+  width: Size,
+  columns: [Int],
+  values: Values,
+) -> Matrix {
+  var matrix = Matrix(width)
+  for _ in 0..height {
+    eighths = [0, 1, 2, 4, 8][rng.below(5)]
+    var entries = List<Entry>()
+    for column in columns {
+      if rng.below(8) < eighths { entries.push(Entry(column, random_value(edit rng, values))) }
+    }
+
+    matrix.push_row(entries) catch e { panic("{e}") }
+  }
+
+  matrix
+}
+
+// Returns at most `count` different columns, among which the first and the last are likely.
+pub fn random_columns(edit rng: random.Rng, width: Size, count: Size) -> List<Int> {
+  if width == 0 { return [] }
+  Set.of(List.filled_by(count, _ => [0, width - 1].get(rng.below(16)) else rng.below(width))).keys()
+}
+
+pub data Factors { left: Matrix, right: Matrix }
+
+pub fn random_factors(edit rng: random.Rng, width: Size) -> Factors {
+  inner = rng.below(7)
+  columns = random_columns(edit rng, width, rng.below(24))
+  (left_values, right_values) = (Values.all[rng.below(3)], Values.all[rng.below(3)])
+  Factors {
+    left: random_matrix(edit rng, rng.below(6), inner, List.filled_by(inner, k => k), left_values),
+    right: random_matrix(edit rng, inner, width, columns, right_values),
+  }
+}

@@ -1,0 +1,54 @@
+import random
+import ./model { Outcome }
+
+const largest = Int.max_value()
+
+// Builds a matrix from rows that are written out in full.
+fn grid(rows: [List<Int>]) -> Matrix {
+  entries = rows.map(row => List.filled_by(row.size, column => Entry(column, row[column])))
+  Matrix.from_rows(rows[0].size, entries)
+}
+
+test "a small product is the one worked out by hand" {
+  left = grid([[1, 0, 2], [0, 0, 0], [0, -3, 1]])
+  right = grid([[0, 4], [5, 0], [6, -2]])
+  product = multiply(left, right)
+  expect product == grid([[12, 0], [0, 0], [-9, -2]])
+  expect product.row(0) == [Entry(0, 12)]  // The 4 and the -4 cancel, and no zero is stored.
+}
+
+test "shapes that don't match are refused" {
+  expect multiply(grid([[1, 2, 3]]), grid([[1], [2]])) fails :shape_mismatch(3, 2)
+  expect multiply(grid([[1]]), grid([[1], [2]])) fails :shape_mismatch(1, 2)
+}
+
+test "a matrix may have no rows or no columns" {
+  expect multiply(Matrix(0), Matrix(4)) == Matrix(4)
+  expect multiply(grid([[], []]), Matrix(3)) == grid([[0, 0, 0], [0, 0, 0]])
+  expect multiply(grid([[1, 2]]), grid([[], []])) == grid([[]])
+}
+
+test "the first entry that overflows is reported" {
+  right = grid([[1, largest, largest], [1, 1, 1]])
+  expect multiply(grid([[1, 0], [1, 1], [2, 0]]), right) fails :overflow(1, 1)
+  expect "{ProductError.overflow(1, 2)}" == "the product overflows at row 1, column 2"
+}
+
+test "huge terms that cancel aren't an overflow, and leave nothing behind for the next row" {
+  left = grid([[largest, 7, -largest], [0, 1, 0]])
+  expect multiply(left, grid([[largest], [6], [largest]])) == grid([[42], [6]])
+}
+
+test "the widest matrix needs no more memory than a narrow one" {
+  last = (1 << 56) - 1
+  right = Matrix.from_rows(last + 1, [[Entry(last, 2)], [Entry(0, 3), Entry(last, 5)]])
+  expect multiply(grid([[1, 1]]), right).row(0) == [Entry(0, 3), Entry(last, 7)]
+}
+
+test "a product equals ordinary multiplication" (seed: Int) {
+  var rng = random.new(seed)
+  width = [0, 1, 5, 64, 65, 300, 5000, 1 << 40][rng.below(8)]
+  factors = model.random_factors(edit rng, width)
+  outcome = Outcome.product(multiply(factors.left, factors.right)) catch e { Outcome.refused(e) }
+  expect outcome == model.ordinary_product(factors.left, factors.right)
+}
