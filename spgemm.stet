@@ -15,5 +15,5 @@ pub type ProductError = product.ProductError
 pub fn multiply(left: Matrix, right: Matrix) -> Matrix fails ProductError {
   tested claim if succeeds { result.is_compact() }
 
-  product.multiply(left, right)
+  product.multiply(left, right, product.method_for)
 }

@@ -1,0 +1,54 @@
+// Sums a row in an array with a slot for every column. A bitmap of the slots in use gives the
+// columns in order, so there's nothing to sort.
+import masks
+import ./accumulator { Accumulator, SumTooLarge }
+import ./matrix { Entry }
+import ./sums { Carries }
+
+pub type DenseArray { sums: List<Int> = [], carries: Carries = Carries(), used: List<u64> = [] }
+
+pub fn DenseArray.new() -> DenseArray { DenseArray {} }
+
+// Makes room for a row of the given width. Nothing else allocates.
+pub fn DenseArray.prepare(edit self, width: Size) {
+  @sums.grow_to(width, 0)
+  @carries.grow_to(width)
+  @used.grow_to(width.ceil_div(64), 0)
+}
+
+inline fn bit_of(column: Int) -> u64 { u64(1) << (column & 63) }
+
+pub DenseArray is Accumulator {
+  fn add(edit self, scale: Int, entries: [Entry]) {
+    for entry in entries {
+      @used[entry.column >> 6] |= bit_of(entry.column)
+      @carries.add_product(entry.column, edit @sums[entry.column], scale, entry.value)
+    }
+  }
+
+  fn size(self) -> Size { count_bits(@used) }
+
+  fn drain(edit self, edit out: [Entry]) -> Size fails SumTooLarge {
+    claim never allocates
+
+    var count = 0
+    for index, edit word in @used {
+      while word != 0 {
+        column = index * 64 + masks.first_set_bit(word)
+        word = masks.clear_first_set_bit(word)
+        if not @carries.fits(column) { fail SumTooLarge { column } }
+        out[count] = Entry { column, value: replace(edit @sums[column], 0) }
+        count += Int(out[count].value != 0)
+      }
+    }
+
+    @carries.finish_row()
+    count
+  }
+}
+
+simd fn count_bits(words: [u64]) -> Size { words.sum(word => word.count_ones()) }
+
+spec fn DenseArray.is_empty(self) -> Bool {
+  @carries.is_empty() and (every sum in @sums { sum == 0 }) and every word in @used { word == 0 }
+}

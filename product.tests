@@ -1,0 +1,34 @@
+import random
+import ./model { Outcome }
+
+test "a row turns dense once its bound reaches a 64th of the width" {
+  expect method_for(99, 6400) == :hashed
+  expect method_for(100, 6400) == :dense
+  expect method_for(100, 6401) == :hashed
+}
+
+type Policy = always_hashed | always_dense | by_parity
+
+fn method_under(policy: Policy, bound: Size) -> Method {
+  match policy {
+    :always_hashed => :hashed
+    :always_dense => :dense
+    :by_parity => Method.all[bound % 2]
+  }
+}
+
+test "the choice of method never changes the answer" (seed: Int) {
+  var rng = random.new(seed)
+  width = [1, 5, 63, 64, 65, 300][rng.below(6)]
+  factors = model.random_factors(edit rng, width)
+  expected = model.ordinary_product(factors.left, factors.right)
+  for policy in Policy.all {
+    outcome = Outcome.product(
+      multiply(factors.left, factors.right, (bound, _) => method_under(policy, bound))
+    ) catch e {
+      Outcome.refused(e)
+    }
+
+    expect outcome == expected
+  }
+}
