@@ -9,6 +9,15 @@ pub trait Accumulator {
   // Adds each of the entries, multiplied by scale, to the sum for its column.
   add(edit self, scale: Int, entries: [Entry])
 
+  // Does the same, but skips the entries whose columns have no sum yet.
+  add_to_existing(edit self, scale: Int, entries: [Entry])
+
+  // Returns a column's sum, which is 0 if nothing was added to it, or none if it's too large.
+  get(self, column: Int) -> Int?
+
+  // Forgets the sums, touching only the slots that hold one.
+  clear(edit self)
+
   // Returns the number of columns that have a sum, even if it's zero.
   size(self) -> Size
 

@@ -26,24 +26,50 @@ pub DenseArray is Accumulator {
     }
   }
 
+  fn add_to_existing(edit self, scale: Int, entries: [Entry]) {
+    for entry in entries {
+      if (@used[entry.column >> 6] & bit_of(entry.column)) == 0 { continue }
+      @carries.add_product(entry.column, edit @sums[entry.column], scale, entry.value)
+    }
+  }
+
+  fn get(self, column: Int) -> Int? {
+    if @carries.fits(column) { @sums[column] } else { none }
+  }
+
+  fn clear(edit self) {
+    take_columns(edit @used, column => {
+      @sums[column] = 0
+      @carries.clear(column)
+    })
+
+    @carries.finish_row()
+  }
+
   fn size(self) -> Size { count_bits(@used) }
 
   fn drain(edit self, edit out: [Entry]) -> Size fails SumTooLarge {
-    claim never allocates
-
     var count = 0
-    for index, edit word in @used {
-      while word != 0 {
-        column = index * 64 + masks.first_set_bit(word)
-        word = masks.clear_first_set_bit(word)
-        if not @carries.fits(column) { fail SumTooLarge { column } }
-        out[count] = Entry { column, value: replace(edit @sums[column], 0) }
-        count += Int(out[count].value != 0)
-      }
-    }
+    take_columns(edit @used, column => {
+      if not @carries.fits(column) { fail SumTooLarge { column } }
+      out[count] = Entry { column, value: replace(edit @sums[column], 0) }
+      count += Int(out[count].value != 0)
+    })
 
     @carries.finish_row()
     count
+  }
+}
+
+// Visits the columns whose bits are set, in order, and clears those bits.
+inline fn take_columns<E>(edit words: [u64], visit: fn(Int) fails E) fails E {
+  for index, edit word in words {
+    if word == 0 { continue }
+    var rest = replace(edit word, 0)
+    while rest != 0 {
+      visit(index * 64 + masks.first_set_bit(rest))
+      rest = masks.clear_first_set_bit(rest)
+    }
   }
 }
 

@@ -79,11 +79,33 @@ pub HashTable is Accumulator {
     @used_count = used_count
   }
 
+  fn add_to_existing(edit self, scale: Int, entries: [Entry]) {
+    edit slots = @slots[..@slot_count]
+    for entry in entries {
+      slot = find_slot(slots, entry.column)
+      if slots[slot].column == no_column { continue }
+      @carries.add_product(slot, edit slots[slot].value, scale, entry.value)
+    }
+  }
+
+  fn get(self, column: Int) -> Int? {
+    slot = find_slot(@slots[..@slot_count], column)
+    if @carries.fits(slot) { @slots[slot].value } else { none }
+  }
+
+  fn clear(edit self) {
+    for slot in @used[..@used_count] {
+      @slots[slot] = vacant
+      @carries.clear(slot)
+    }
+
+    @used_count = 0
+    @carries.finish_row()
+  }
+
   fn size(self) -> Size { @used_count }
 
   fn drain(edit self, edit out: [Entry]) -> Size fails SumTooLarge {
-    claim never allocates
-
     if @carries.is_in_use and @first_overflow() is some(column) { fail SumTooLarge { column } }
 
     var count = 0

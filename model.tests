@@ -8,7 +8,7 @@ pub type Outcome = product(Matrix) | refused(ProductError)
 
 // Works out each entry by itself, as a row times a column. It skips only the columns that are all
 // zero in the right matrix, so that it can be used on very wide ones.
-pub fn ordinary_product(left: Matrix, right: Matrix) -> Outcome {
+pub fn ordinary_product(left: Matrix, right: Matrix, mask: read Matrix?) -> Outcome {
   var columns = Set<Int>()
   for k in 0..right.row_count() { columns.extend(right.row(k).map(entry => entry.column)) }
 
@@ -16,6 +16,7 @@ pub fn ordinary_product(left: Matrix, right: Matrix) -> Outcome {
   for row in 0..left.row_count() {
     var entries = List<Entry>()
     for column in columns.keys().sorted() {
+      if mask is some(wanted) and wanted.get(row, column) == 0 { continue }
       var sum = Integer.from_int(0)
       for k in 0..left.column_count {
         sum = sum.add(Integer.from_int(left.get(row, k)).mul_int(right.get(k, column)))
@@ -71,14 +72,23 @@ pub fn random_columns(edit rng: random.Rng, width: Size, count: Size) -> List<In
   Set.of(List.filled_by(count, _ => [0, width - 1].get(rng.below(16)) else rng.below(width))).keys()
 }
 
-pub data Factors { left: Matrix, right: Matrix }
+pub data Factors { left: Matrix, right: Matrix, mask: Matrix? }
 
 pub fn random_factors(edit rng: random.Rng, width: Size) -> Factors {
   inner = rng.below(7)
   columns = random_columns(edit rng, width, rng.below(24))
   (left_values, right_values) = (Values.all[rng.below(3)], Values.all[rng.below(3)])
+  height = rng.below(6)
+
+  // A mask may also ask for columns that the product doesn't reach.
+  wanted = Set.of(columns + random_columns(edit rng, width, rng.below(24))).keys()
   Factors {
-    left: random_matrix(edit rng, rng.below(6), inner, List.filled_by(inner, k => k), left_values),
+    left: random_matrix(edit rng, height, inner, List.filled_by(inner, k => k), left_values),
     right: random_matrix(edit rng, inner, width, columns, right_values),
+    mask: if rng.below(2) == 0 {
+      random_matrix(edit rng, height, width, wanted, :small)
+    } else {
+      none
+    },
   }
 }

@@ -21,10 +21,10 @@ test "the choice of method never changes the answer" (seed: Int) {
   var rng = random.new(seed)
   width = [1, 5, 63, 64, 65, 300][rng.below(6)]
   factors = model.random_factors(edit rng, width)
-  expected = model.ordinary_product(factors.left, factors.right)
+  expected = model.ordinary_product(factors.left, factors.right, factors.mask)
   for policy in Policy.all {
     outcome = Outcome.product(
-      multiply(factors.left, factors.right, (bound, _) => method_under(policy, bound))
+      multiply(factors.left, factors.right, factors.mask, (bound, _) => method_under(policy, bound))
     ) catch e {
       Outcome.refused(e)
     }

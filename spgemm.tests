@@ -45,10 +45,37 @@ test "the widest matrix needs no more memory than a narrow one" {
   expect multiply(grid([[1, 1]]), right).row(0) == [Entry(0, 3), Entry(last, 7)]
 }
 
+test "a mask keeps the entries that it marks, whatever its own values are" {
+  left = grid([[1, 1], [2, 0], [1, 1]])
+  right = grid([[1, 2, 0, 4], [1, -2, 0, 4]])
+  mask = grid([[-9, 5, 5, 0], [0, 0, 0, 7], [0, 0, 0, 0]])
+  expect multiply(left, right, mask) == grid([[2, 0, 0, 0], [0, 0, 0, 8], [0, 0, 0, 0]])
+}
+
+test "a mask of another shape is refused" {
+  mask = each(grid([[1, 1]]), grid([[1, 1, 1], [1, 1, 1]]), Matrix(3))
+  expect multiply(grid([[1]]), grid([[1, 2, 3]]), mask) fails :wrong_mask_shape(1, 3)
+}
+
+test "an entry that the mask leaves out can't overflow, or spoil the next row" {
+  width = each(8, 1 << 30)
+  right = Matrix.from_rows(width, [[Entry(0, largest), Entry(1, 3)]])
+
+  // The mask's first row is either shorter or longer than the product's.
+  first = List.filled_by(each(1, 5), i => Entry(1 + i, 1))
+  mask = Matrix.from_rows(width, [first, [Entry(0, 1)]])
+  expected = Matrix.from_rows(width, [[Entry(1, 6)], [Entry(0, largest)]])
+  expect multiply(grid([[2], [1]]), right, mask) == expected
+  expect multiply(grid([[2], [2]]), right, mask) fails :overflow(1, 0)
+}
+
 test "a product equals ordinary multiplication" (seed: Int) {
   var rng = random.new(seed)
   width = [0, 1, 5, 64, 65, 300, 5000, 1 << 40][rng.below(8)]
   factors = model.random_factors(edit rng, width)
-  outcome = Outcome.product(multiply(factors.left, factors.right)) catch e { Outcome.refused(e) }
-  expect outcome == model.ordinary_product(factors.left, factors.right)
+  outcome = Outcome.product(multiply(factors.left, factors.right, factors.mask)) catch e {
+    Outcome.refused(e)
+  }
+
+  expect outcome == model.ordinary_product(factors.left, factors.right, factors.mask)
 }
