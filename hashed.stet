@@ -1,7 +1,7 @@
 // Sums a row in a hash table, with open addressing and linear probing.
-import sorted
 import ./accumulator { Accumulator, SumTooLarge }
 import ./matrix { Entry }
+import ./ordering
 import ./sums { Carries }
 
 const no_column = -1
@@ -19,6 +19,10 @@ pub type HashTable {
   // The first used_count of these are the slots that hold a column, and only those are cleared.
   used: List<Size> = [],
   used_count: Size = 0,
+
+  // Scratch space for sorting a row.
+  unsorted: List<Entry> = [],
+  bucket_counts: List<Int> = [],
 }
 
 pub fn HashTable.new() -> HashTable { HashTable {} }
@@ -41,6 +45,8 @@ pub fn HashTable.prepare(edit self, bound: Size) {
     @slots.grow_to(@slot_count, vacant)
     @carries.grow_to(@slot_count)
     @used.grow_to(@slot_count, 0)
+    @unsorted.grow_to(@slot_count / 2, vacant)
+    @bucket_counts.grow_to(@slot_count, 0)
   }
 }
 
@@ -110,13 +116,14 @@ pub HashTable is Accumulator {
 
     var count = 0
     for slot in @used[..@used_count] {
-      out[count] = replace(edit @slots[slot], vacant)
-      count += Int(out[count].value != 0)
+      entry = replace(edit @slots[slot], vacant)
+      @unsorted[count] = entry
+      count += Int(entry.value != 0)
     }
 
     @used_count = 0
     @carries.finish_row()
-    sorted.sort_unstable(edit out[..count], (a, b) => a.column < b.column)
+    ordering.sort_into(edit @unsorted[..count], edit out[..count], edit @bucket_counts)
     count
   }
 }

@@ -1,0 +1,28 @@
+import random
+
+fn expect_sorts(columns: [Int]) {
+  var entries = columns.map(column => Entry(column, ~column))
+  expected = entries.sorted_by(entry => entry.column)
+  var out = List.filled(entries.size, Entry(0, 0)), counts = List.filled(2 * entries.size, 77)
+  sort_into(edit entries, edit out, edit counts)
+  expect out == expected
+}
+
+test "rows of every length around the sorts' limits are sorted" {
+  size = each(0..70)
+  stride = each(1, 3, 1 << 49)
+  expect_sorts(List.filled_by(size, i => (size - 1 - i) * stride))
+}
+
+test "clusters of columns are sorted, however crowded their buckets are" (seed: Int) {
+  var rng = random.new(seed), columns = Set<Int>()
+  for _ in 0..rng.below(12) {
+    start = rng.below(1 << rng.below(56))
+    spread = 1 << rng.below(56)
+    for _ in 0..rng.below(50) { columns.add(start + rng.below(spread)) }
+  }
+
+  var shuffled = columns.keys()
+  rng.shuffle(edit shuffled)
+  expect_sorts(shuffled)
+}
