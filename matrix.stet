@@ -1,5 +1,10 @@
 // A sparse matrix of integers, stored as compressed rows.
 
+const entries_per_cache_line = 4
+
+// The processor finds the rest of a longer row by itself.
+const max_prefetched_entries = 32
+
 // One number of a row, and the column that it's in.
 pub data Entry { column: Int, value: Int }
 
@@ -34,8 +39,7 @@ pub fn Matrix.new(column_count: Size) -> Matrix {
 // Builds a matrix from a list of entries for each row, as push_row does.
 pub fn Matrix.from_rows(column_count: Size, rows: [List<Entry>]) -> Matrix fails InvalidRow {
   var matrix = Matrix.new(column_count)
-  matrix.starts.reserve_exact(rows.size)
-  matrix.entries.reserve_exact(rows.sum(row => row.size))
+  matrix.reserve(rows.size, rows.sum(row => row.size))
   for row in rows { matrix.push_row(row) }
   matrix
 }
@@ -77,6 +81,12 @@ internal fn Matrix.write_row<E>(edit self, room: Size, write: fn(edit [Entry]) -
 
 internal fn Matrix.push_empty_row(edit self) { @starts.push(@entries.size) }
 
+// Sets memory aside for rows that are still to come.
+internal fn Matrix.reserve(edit self, row_count: Size, entry_count: Size) {
+  @starts.reserve_exact(row_count)
+  @entries.reserve_exact(entry_count)
+}
+
 // Gives back the memory that was set aside for more rows.
 internal fn Matrix.shrink_to_fit(edit self) {
   @starts.shrink_to_fit()
@@ -93,6 +103,20 @@ pub fn Matrix.row(self, row: Int) -> [Entry] {
   require 0 <= row < @row_count()
 
   @entries[@starts[row]..@starts[row + 1]]
+}
+
+// Returns the entries of this row and of all the later ones.
+internal fn Matrix.entries_from(self, row: Int) -> [Entry] { @entries[@starts[row]..] }
+
+// Asks the processor to load where a row starts, which prefetch_row will need.
+internal inline fn Matrix.prefetch_start(self, row: Int) { @starts.prefetch(row) }
+
+// Asks the processor to load the beginning of a row.
+internal inline fn Matrix.prefetch_row(self, row: Int) {
+  start = @starts[row]
+  end = min(@starts[row + 1], start + max_prefetched_entries)
+  for at in start..end by entries_per_cache_line { @entries.prefetch(at) }
+  @entries.prefetch(end - 1)
 }
 
 // Returns the number at a position, which is 0 if nothing is stored there.

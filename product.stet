@@ -30,6 +30,12 @@ pub type Method = hashed | dense
 // A row is dense if it might fill at least one column in this many.
 const columns_per_dense_entry = 64
 
+// How many rows of the right matrix lie between asking for one and using it.
+const prefetch_distance = 6
+
+// A gigabyte of entries. A larger product still works, and grows as it's written.
+const max_reserved_entries = 1 << 26
+
 // Chooses for a row that has at most `bound` entries.
 pub fn method_for(bound: Size, width: Size) -> Method {
   claim if bound == width { result == :dense }
@@ -50,17 +56,21 @@ pub fn multiply(
   check_shapes(left, right, mask)
 
   width = right.column_count
+  bounds = List.filled_by(left.row_count(), row => row_bound(left, right, mask, row))
   var product = Matrix(width), table = HashTable(), array = DenseArray()
-  for row in 0..left.row_count() {
-    plan = plan_row(left, right, mask, row)
-    if plan.bound == 0 {
+  reserved = entries_to_reserve(bounds)
+  product.reserve(bounds.size, reserved)
+  for row, bound in bounds {
+    if bound == 0 {
       product.push_empty_row()
       continue
     }
 
-    match choose(plan.bound, width) {
+    wanted: [Entry]? = if mask is some(matrix) { matrix.row(row) } else { none }
+    plan = RowPlan { scales: left.row(row), upcoming: left.entries_from(row), wanted, bound }
+    match choose(bound, width) {
       :hashed => {
-        table.prepare(plan.bound)
+        table.prepare(bound)
         push_sums(edit product, edit table, plan, right)
       }
       :dense => {
@@ -70,7 +80,8 @@ pub fn multiply(
     }
   }
 
-  product.shrink_to_fit()
+  // Shrinking copies the product, so it's left with no more spare room than any List may have.
+  if 2 * product.entry_count() < reserved { product.shrink_to_fit() }
   product
 }
 
@@ -85,21 +96,26 @@ fn check_shapes(left: Matrix, right: Matrix, mask: read Matrix?) fails ProductEr
   }
 }
 
-// What's known about a row of the product before it's summed.
-type RowPlan {
-  scales: [Entry],   // The left matrix's row.
-  wanted: [Entry]?,  // The mask's row.
-  bound: Size,       // The row has at most this many entries.
+// A row can't have more entries than it has terms, or than there are columns that it may use.
+fn row_bound(left: Matrix, right: Matrix, mask: read Matrix?, row: Size) -> Size {
+  term_count = left.row(row).sum(scale => right.row(scale.column).size)
+  min(term_count, if mask is some(wanted) { wanted.row(row).size } else { right.column_count })
 }
 
-fn plan_row(left: Matrix, right: Matrix, mask: read Matrix?, row: Size) -> RowPlan {
-  scales = left.row(row)
-  term_count = scales.sum(scale => right.row(scale.column).size)
-  if mask is some(wanted) {
-    RowPlan { scales, wanted: wanted.row(row), bound: min(term_count, wanted.row(row).size) }
-  } else {
-    RowPlan { scales, wanted: none, bound: min(term_count, right.column_count) }
-  }
+// Reserving the product's memory saves copying it as it grows, and pages that aren't written cost
+// nothing. But the bounds can be far too high, and a system may refuse to reserve that much.
+fn entries_to_reserve(bounds: [Size]) -> Size {
+  var total = 0
+  for bound in bounds { total = min(total + bound, max_reserved_entries) }
+  total
+}
+
+// What's known about a row of the product before it's summed.
+type RowPlan {
+  scales: [Entry],    // The left matrix's row.
+  upcoming: [Entry],  // That row and the ones below it.
+  wanted: [Entry]?,   // The mask's row.
+  bound: Size,        // The row has at most this many entries.
 }
 
 // Adds a row to the product, which grows between the inner loops and never inside one.
@@ -117,9 +133,22 @@ fn gather<A: Accumulator>(edit sums: A, plan: RowPlan, right: Matrix) {
 
   if plan.wanted is some(wanted) and wanted.size == plan.bound {
     sums.add(0, wanted)  // Each wanted column starts with a sum of zero.
-    for scale in plan.scales { sums.add_to_existing(scale.value, right.row(scale.column)) }
+    each_scaled_row(plan, right, (scale, entries) => sums.add_to_existing(scale, entries))
   } else {
-    for scale in plan.scales { sums.add(scale.value, right.row(scale.column)) }
+    each_scaled_row(plan, right, (scale, entries) => sums.add(scale, entries))
+  }
+}
+
+// Visits the right matrix's rows that make up a row of the product. They're scattered through
+// memory, so it asks for later ones ahead of time, even if those belong to the next rows.
+inline fn each_scaled_row(plan: RowPlan, right: Matrix, visit: fn(Int, [Entry])) {
+  for at, scale in plan.scales {
+    if at + 2 * prefetch_distance < plan.upcoming.size {
+      right.prefetch_start(plan.upcoming[at + 2 * prefetch_distance].column)
+      right.prefetch_row(plan.upcoming[at + prefetch_distance].column)
+    }
+
+    visit(scale.value, right.row(scale.column))
   }
 }
 

@@ -32,3 +32,17 @@ test "the choice of method never changes the answer" (seed: Int) {
     expect outcome == expected
   }
 }
+
+test "a row's bound is the least of its terms, the width and the mask's row" {
+  left = Matrix.from_rows(2, [[Entry(0, 1)], [Entry(0, 1), Entry(1, 1)], []])
+  right = Matrix.from_rows(3, [[Entry(0, 1), Entry(1, 1)], [Entry(1, 1), Entry(2, 1)]])
+  full = [Entry(0, 1), Entry(1, 1), Entry(2, 1)]
+  mask = Matrix.from_rows(3, [full, [Entry(2, 1)], full])
+  expect List.filled_by(3, row => row_bound(left, right, none, row)) == [2, 3, 0]
+  expect List.filled_by(3, row => row_bound(left, right, mask, row)) == [2, 1, 0]
+}
+
+test "huge bounds reserve no more than a gigabyte" {
+  expect entries_to_reserve([3, 0, 4]) == 7
+  expect entries_to_reserve(List.filled(1000, 1 << 56)) * 16 == 1 << 30
+}

@@ -79,3 +79,19 @@ test "a product equals ordinary multiplication" (seed: Int) {
 
   expect outcome == model.ordinary_product(factors.left, factors.right, factors.mask)
 }
+
+test "a product that's long enough to be read ahead equals ordinary multiplication" {
+  set_time_limit(120s)
+  var rng = random.new(7)
+  inner = List.filled_by(16, k => k)
+  columns = model.random_columns(edit rng, 4000, 90)
+  left = model.random_matrix(edit rng, 12, 16, inner, :signs)
+  right = model.random_matrix(edit rng, 16, 4000, columns, :small)
+  mask: Matrix? = if each(false, true) {
+    model.random_matrix(edit rng, 12, 4000, columns, :signs)
+  } else {
+    none
+  }
+
+  expect Outcome.product(multiply(left, right, mask)) == model.ordinary_product(left, right, mask)
+}
