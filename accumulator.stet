@@ -9,8 +9,11 @@ pub trait Accumulator {
   // Adds each of the entries, multiplied by scale, to the sum for its column.
   add(edit self, scale: Int, entries: [Entry])
 
-  // Does the same, but skips the entries whose columns have no sum yet.
-  add_to_existing(edit self, scale: Int, entries: [Entry])
+  // Gives each of the entries' columns a sum of zero, as the first step of a row.
+  admit(edit self, entries: [Entry])
+
+  // Does what `add` does, but only in the columns that were admitted. A row uses one or the other.
+  add_admitted(edit self, scale: Int, entries: [Entry])
 
   // Returns a column's sum, which is 0 if nothing was added to it, or none if it's too large.
   get(self, column: Int) -> Int?
@@ -23,6 +26,6 @@ pub trait Accumulator {
 
   // Moves the sums that aren't zero to the front of `out`, in order of column, and returns how many
   // there are. If any are too large, it fails with the first of them. `out` needs room for
-  // size() entries.
+  // size() entries. It's only for a row that used `add`.
   drain(edit self, edit out: [Entry]) -> Size fails SumTooLarge
 }

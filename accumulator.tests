@@ -2,63 +2,68 @@ import big { Integer }
 import ./dense { DenseArray }
 import ./hashed { HashTable }
 
-// These are on both sides of a boundary between the dense bitmap's words.
+// These are on both sides of a boundary between the words of a bitmap.
 type Column = Int where 60 <= it < 68
 
-type Step = add(Int, Column, Int) | add_to_existing(Int, Column, Int) | clear | drain
+data Term { scale: Int, column: Column, value: Int }
 
-// Takes the steps in an accumulator and in a Map of big integers, and expects them to agree.
-fn follow<A: Accumulator>(edit sums: A, steps: [Step]) {
-  var model = Map<Int, Integer>()
+// The three ways in which a product takes a row through an accumulator.
+type Use = add_and_drain | add_and_clear | admit_and_clear(List<Column>)
+
+// Sums the rows in an accumulator and in a Map of big integers, and expects them to agree.
+fn follow<A: Accumulator>(edit sums: A, rows: [(Use, List<Term>)]) {
   zero = Integer.from_int(0)
-  for step in steps {
-    match step {
-      :add(scale, column, value) => {
-        sums.add(scale, [Entry(column, value)])
-        model[column] = (model.get(column) else zero).add(Integer.from_int(scale).mul_int(value))
+  for (use, terms) in rows {
+    var model = Map<Int, Integer>()
+    if use is :admit_and_clear(columns) {
+      sums.admit(columns.map(column => Entry(column, 1)))
+      for column in columns { model[column] = zero }
+      for term in terms {
+        sums.add_admitted(term.scale, [Entry(term.column, term.value)])
       }
-      :add_to_existing(scale, column, value) => {
-        sums.add_to_existing(scale, [Entry(column, value)])
-        if edit model.get(column) is some(sum) {
-          sum = sum.add(Integer.from_int(scale).mul_int(value))
-        }
-      }
-      :clear => {
-        sums.clear()
-        model.clear()
-      }
-      :drain => {
-        var out = List.filled(sums.size(), Entry(0, 0)), expected = List<Entry>()
-        for column in model.keys().sorted() {
-          value = (model.get(column) else zero).to_int() else {
-            expect sums.drain(edit out) fails SumTooLarge { column }
-            return
-          }
+    } else {
+      for term in terms { model[term.column] = zero }
+      for term in terms { sums.add(term.scale, [Entry(term.column, term.value)]) }
+    }
 
-          if value != 0 { expected.push(Entry(column, value)) }
-        }
-
-        count = sums.drain(edit out)
-        expect out[..count] == expected
-        model.clear()
-      }
+    for term in terms {
+      edit sum = model.get(term.column) else continue
+      sum = sum.add(Integer.from_int(term.scale).mul_int(term.value))
     }
 
     expect sums.size() == model.size
     for column in 60..68 {
       expect sums.get(column) == (model.get(column) else zero).to_int()
     }
+
+    if use is not :add_and_drain {
+      sums.clear()
+      continue
+    }
+
+    var out = List.filled(sums.size(), Entry(0, 0)), expected = List<Entry>()
+    for column in model.keys().sorted() {
+      value = (model.get(column) else zero).to_int() else {
+        expect sums.drain(edit out) fails SumTooLarge { column }
+        return
+      }
+
+      if value != 0 { expected.push(Entry(column, value)) }
+    }
+
+    count = sums.drain(edit out)
+    expect out[..count] == expected
   }
 }
 
-test "a hash table agrees with a Map of big integers" (steps: List<Step>) {
+test "a hash table agrees with a Map of big integers" (rows: List<(Use, List<Term>)>) {
   var table = HashTable()
   table.prepare(8)
-  follow(edit table, steps)
+  follow(edit table, rows)
 }
 
-test "a dense array agrees with a Map of big integers" (steps: List<Step>) {
+test "a dense array agrees with a Map of big integers" (rows: List<(Use, List<Term>)>) {
   var array = DenseArray()
   array.prepare(68)
-  follow(edit array, steps)
+  follow(edit array, rows)
 }

@@ -26,7 +26,11 @@ pub DenseArray is Accumulator {
     }
   }
 
-  fn add_to_existing(edit self, scale: Int, entries: [Entry]) {
+  fn admit(edit self, entries: [Entry]) {
+    for entry in entries { @used[entry.column >> 6] |= bit_of(entry.column) }
+  }
+
+  fn add_admitted(edit self, scale: Int, entries: [Entry]) {
     for entry in entries {
       if (@used[entry.column >> 6] & bit_of(entry.column)) == 0 { continue }
       @carries.add_product(entry.column, edit @sums[entry.column], scale, entry.value)

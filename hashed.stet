@@ -20,6 +20,10 @@ pub type HashTable {
   used: List<Size> = [],
   used_count: Size = 0,
 
+  // Under a mask, most terms aren't wanted, and it's slow to search for what isn't there. So each
+  // admitted column sets one of these bits, and a term whose bit is clear is skipped at once.
+  filter: List<u64> = [],
+
   // Scratch space for sorting a row.
   unsorted: List<Entry> = [],
   bucket_counts: List<Int> = [],
@@ -45,6 +49,7 @@ pub fn HashTable.prepare(edit self, bound: Size) {
     @slots.grow_to(@slot_count, vacant)
     @carries.grow_to(@slot_count)
     @used.grow_to(@slot_count, 0)
+    @filter.grow_to(@slot_count, 0)
     @unsorted.grow_to(@slot_count / 2, vacant)
     @bucket_counts.grow_to(@slot_count, 0)
   }
@@ -67,6 +72,10 @@ inline fn hash(column: Int) -> Int {
   Int((mixed ^ (mixed >> 32)).mul_high(golden) >> 1)
 }
 
+inline fn filter_word(filter: [u64], column: Int) -> Int { (column >> 6) & (filter.size - 1) }
+
+inline fn filter_bit(column: Int) -> u64 { u64(1) << (column & 63) }
+
 pub HashTable is Accumulator {
   fn add(edit self, scale: Int, entries: [Entry]) {
     edit slots = @slots[..@slot_count]
@@ -85,9 +94,19 @@ pub HashTable is Accumulator {
     @used_count = used_count
   }
 
-  fn add_to_existing(edit self, scale: Int, entries: [Entry]) {
-    edit slots = @slots[..@slot_count]
+  fn admit(edit self, entries: [Entry]) {
+    @add(0, entries)
+    edit filter = @filter[..@slot_count]
     for entry in entries {
+      filter[filter_word(filter, entry.column)] |= filter_bit(entry.column)
+    }
+  }
+
+  fn add_admitted(edit self, scale: Int, entries: [Entry]) {
+    edit slots = @slots[..@slot_count]
+    filter = @filter[..@slot_count]
+    for entry in entries {
+      if (filter[filter_word(filter, entry.column)] & filter_bit(entry.column)) == 0 { continue }
       slot = find_slot(slots, entry.column)
       if slots[slot].column == no_column { continue }
       @carries.add_product(slot, edit slots[slot].value, scale, entry.value)
@@ -100,7 +119,9 @@ pub HashTable is Accumulator {
   }
 
   fn clear(edit self) {
+    edit filter = @filter[..@slot_count]
     for slot in @used[..@used_count] {
+      filter[filter_word(filter, @slots[slot].column)] = 0
       @slots[slot] = vacant
       @carries.clear(slot)
     }
@@ -140,5 +161,8 @@ fn HashTable.first_overflow(self) -> Int? {
 }
 
 spec fn HashTable.is_empty(self) -> Bool {
-  @used_count == 0 and @carries.is_empty() and every slot in @slots { slot == vacant }
+  @used_count == 0
+    and @carries.is_empty()
+    and (every slot in @slots { slot == vacant })
+    and every word in @filter { word == 0 }
 }

@@ -60,3 +60,14 @@ test "evenly spaced columns stay near their own slots" {
 
   expect extra_probes < 1024  // Random columns would take about 512.
 }
+
+test "a column that shares an admitted one's bit in the filter is still skipped" {
+  var table = HashTable()
+  table.prepare(1)
+  twin = 5 + 64 * table.slot_count
+  table.admit([Entry(5, 1)])
+  table.add_admitted(2, [Entry(4, 1), Entry(5, 3), Entry(twin, 7)])
+  expect table.get(5) == 6 and table.get(twin) == 0 and table.size() == 1
+  table.clear()
+  claim table.is_empty()
+}

@@ -132,8 +132,8 @@ fn gather<A: Accumulator>(edit sums: A, plan: RowPlan, right: Matrix) {
   claim never allocates
 
   if plan.wanted is some(wanted) and wanted.size == plan.bound {
-    sums.add(0, wanted)  // Each wanted column starts with a sum of zero.
-    each_scaled_row(plan, right, (scale, entries) => sums.add_to_existing(scale, entries))
+    sums.admit(wanted)
+    each_scaled_row(plan, right, (scale, entries) => sums.add_admitted(scale, entries))
   } else {
     each_scaled_row(plan, right, (scale, entries) => sums.add(scale, entries))
   }
