@@ -1,0 +1,13 @@
+import system { FakeLog, FakeStdout }
+
+test "the demo suggests friends and counts triangles" {
+  var stdout = FakeStdout.new()
+  code = with Console = edit stdout, Log = FakeLog.new() { main() }
+  expect code == 0
+  expect stdout.out.utf8_lossy().lines() == [
+    "Ada could meet Di: 2 friends in common",
+    "Bo could meet Ed: 1 friend in common",
+    "Cy could meet Ed: 1 friend in common",
+    "2 triangles",
+  ]
+}
