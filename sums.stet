@@ -42,7 +42,15 @@ fn Carries.add_large_product(edit self, slot: Int, low: Int, a: Int, b: Int) -> 
 }
 
 // Whether the slot's sum fits in an Int, in which case it equals its low bits.
-pub fn Carries.fits(self, slot: Int) -> Bool { not @is_in_use or @counts[slot] == 0 }
+pub fn Carries.fits(self, slot: Int) -> Bool {
+  claim if @is_in_use or @is_empty() {
+    every low: Int {
+      result == (Int.min_value() <= @whole_sum(slot, low) <= Int.max_value())
+    }
+  }
+
+  not @is_in_use or @counts[slot] == 0
+}
 
 // Forgets the carries of one slot. Call finish_row after doing so for each slot that was used.
 pub fn Carries.clear(edit self, slot: Int) {
