@@ -4,8 +4,6 @@
 // carried into a second array, which ordinary data never touches. A sum fits in an Int exactly if
 // its carries add up to zero, so the order of its terms makes no difference.
 
-import hint
-
 // What one carry is worth.
 const carry_unit: i128 = 1 << 64
 
@@ -33,7 +31,6 @@ pub inline fn Carries.add_product(edit self, slot: Int, edit low: Int, a: Int, b
 fn Carries.add_large_product(edit self, slot: Int, low: Int, a: Int, b: Int) -> Int {
   claim @whole_sum(slot, result) == (old self).whole_sum(slot, low) + a * b
 
-  hint.no_inline()
   sum = i128(a) * b + low
   carry = (sum - Int.min_value()).floor_div(carry_unit)
   @counts[slot] += carry
