@@ -18,3 +18,8 @@
 5. Whether a row is hashed or dense follows from its size bound, and never changes my answer.
 6. The inner loop doesn't allocate, and clears only the slots that it used. So a short row stays
    cheap after a long one, however wide the matrix is.
+
+## Other rules
+- `multiply` reserves address space for the sum of its rows' bounds, up to a gigabyte. A larger
+  product grows as it's written, and running out of memory isn't reported as a failure.
+- A mask's entry whose value is zero is dropped like any other, so that position isn't wanted.
