@@ -1,30 +1,40 @@
-// Adjacency matrices of made-up graphs, which are the same on every run.
+// Made-up graphs, which are the same on every run. Each is a list of entries for each node, in no
+// order, as an analyst would have them.
 import random
 import ../spgemm { Entry, Matrix }
 
-// Each node links to about `degree` others, chosen at random.
-pub fn uniform(node_count: Size, degree: Size) -> Matrix {
+pub type Graph = List<List<Entry>>
+
+pub fn adjacency(graph: Graph) -> Matrix { Matrix.from_rows(graph.size, graph) }
+
+// Each node links to between `fewest` and `most` others, chosen at random.
+pub fn scattered(node_count: Size, fewest: Size, most: Size) -> Graph {
   var rng = random.new(1)
-  from_links(List.filled_by(node_count, _ => List.filled_by(degree, _ => rng.below(node_count))))
+  List.filled_by(node_count, node => {
+    degree = fewest + rng.below(most - fewest + 1)
+    links_from(node, List.filled_by(degree, _ => rng.below(node_count)))
+  })
 }
 
 // Each cell of a square links to itself and to the eight around it.
-pub fn grid(side: Size) -> Matrix {
-  from_links(List.filled_by(side * side, cell => {
-    var links = List<Int>()
+pub fn mesh(side: Size) -> Graph {
+  List.filled_by(side * side, cell => {
+    var targets = List<Int>()
     for y in max(cell / side - 1, 0)..min(cell / side + 2, side) {
-      for x in max(cell % side - 1, 0)..min(cell % side + 2, side) { links.push(y * side + x) }
+      for x in max(cell % side - 1, 0)..min(cell % side + 2, side) { targets.push(y * side + x) }
     }
 
-    links
-  }))
+    links_from(cell, targets)
+  })
 }
 
-// An R-MAT graph of 2^scale nodes, a few of which have most of the links, as in a social network.
-// Each link goes from the higher node to the lower.
-pub fn skewed(scale: Size, degree: Size) -> Matrix {
-  var rng = random.new(2), links = List.filled(1 << scale, List<Int>())
-  for _ in 0..(degree << scale) {
+// An undirected R-MAT graph of 2^scale nodes, a few of which have most of the links, as in a social
+// network. Its nodes are shuffled, and have a little under `degree` links on average.
+pub fn social(scale: Size, degree: Size) -> Graph {
+  var rng = random.new(2), names = List.filled_by(1 << scale, node => node)
+  rng.shuffle(edit names)
+  var targets = List.filled(1 << scale, List<Int>())
+  for _ in 0..(degree << scale) / 2 {
     var from = 0, to = 0
     for _ in 0..scale {
       roll = rng.below(100)
@@ -32,17 +42,28 @@ pub fn skewed(scale: Size, degree: Size) -> Matrix {
       to = 2 * to + Int(57 <= roll < 76 or roll >= 95)
     }
 
-    if from != to { links[max(from, to)].push(min(from, to)) }
+    if from == to { continue }
+    targets[names[from]].push(names[to])
+    targets[names[to]].push(names[from])
   }
 
-  from_links(links)
+  List.filled_by(targets.size, node => links_from(node, targets[node]))
 }
 
-fn from_links(links: [List<Int>]) -> Matrix {
-  var matrix = Matrix(links.size)
-  for targets in links {
-    matrix.push_row(Set.of(targets).map(target => Entry(target, 1)))
+// Returns `count` rows that each mark one node that has links.
+pub fn starting_rows(graph: Graph, count: Size) -> List<List<Entry>> {
+  var rng = random.new(3), rows = List<List<Entry>>()
+  while rows.size < count {
+    node = rng.below(graph.size)
+    if not graph[node].is_empty() { rows.push([Entry(node, 1)]) }
   }
 
-  matrix
+  rows
+}
+
+// Seven links in eight have a weight of 1, and the rest a small count. It's the same both ways.
+fn links_from(node: Int, targets: [Int]) -> List<Entry> {
+  Set.of(targets).map(target => {
+    Entry(target, if (node + target) % 8 == 0 { 2 + (node ^ target) % 7 } else { 1 })
+  })
 }

@@ -2,7 +2,7 @@
 // it a word to run only the graphs whose names contain it.
 import ../product { Method }
 import ../spgemm { Matrix }
-import ./graphs
+import ./graphs { Graph }
 import ./plain
 
 data WrongAnswer { method: Text }
@@ -20,7 +20,8 @@ fn time<E>(method: Str, expected: Matrix, run: fn() -> Matrix fails E) -> Text {
   "{method} {times.sorted()[0]} ms"
 }
 
-fn compare(name: Str, graph: Matrix, is_masked: Bool = false) {
+fn compare(name: Str, links: Graph, is_masked: Bool = false) {
+  graph = graphs.adjacency(links)
   mask: read Matrix? = if is_masked { graph } else { none }
   start = Clock.monotonic()
   expected = plain.multiply(graph, graph, mask)
@@ -44,10 +45,10 @@ fn main() {
     else => ""
   }
 
-  if "short rows".contains(word) { compare("short rows", graphs.uniform(1_000_000, 4)) }
-  if "medium rows".contains(word) { compare("medium rows", graphs.uniform(100_000, 16)) }
-  if "long rows".contains(word) { compare("long rows", graphs.uniform(10_000, 64)) }
-  if "grid".contains(word) { compare("grid", graphs.grid(700)) }
-  if "skewed".contains(word) { compare("skewed", graphs.skewed(16, 8)) }
-  if "triangles".contains(word) { compare("triangles", graphs.skewed(17, 16), is_masked: true) }
+  if "short rows".contains(word) { compare("short rows", graphs.scattered(1_000_000, 4, 4)) }
+  if "medium rows".contains(word) { compare("medium rows", graphs.scattered(100_000, 16, 16)) }
+  if "long rows".contains(word) { compare("long rows", graphs.scattered(10_000, 64, 64)) }
+  if "mesh".contains(word) { compare("mesh", graphs.mesh(700)) }
+  if "social".contains(word) { compare("social", graphs.social(15, 8)) }
+  if "triangles".contains(word) { compare("triangles", graphs.social(17, 16), is_masked: true) }
 }
