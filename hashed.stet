@@ -144,7 +144,7 @@ pub HashTable is Accumulator {
 
     @used_count = 0
     @carries.finish_row()
-    ordering.sort_into(edit @unsorted[..count], edit out[..count], edit @bucket_counts)
+    ordering.sort_with_scratch(@unsorted[..count], edit out[..count], edit @bucket_counts)
     count
   }
 }

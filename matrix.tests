@@ -45,3 +45,27 @@ test "a matrix holds just the valid rows that it was given" (rows: List<List<(Ne
     for column, value in values { expect matrix.get(row, column) == value }
   }
 }
+
+test "a matrix that's built by several jobs equals one that's built a row at a time" {
+  rows = List.filled_by(1000, row => {
+    List.filled_by(row % 70, at => Entry((at * 37 + row) % 101, (at + row) % 5))
+  })
+
+  var pushed = Matrix(101)
+  for row in rows { pushed.push_row(row) }
+  built = Matrix.from_rows(101, rows)
+  expect built == pushed and Set.of([built]).has(pushed)
+  for row, entries in rows {
+    expect built.row(row) == entries.filter(it => it.value != 0).sorted_by(it => it.column)
+  }
+}
+
+test "the first bad row is reported, and in it a stray column before the lowest repeat" {
+  good = List.filled_by(40, column => Entry(39 - column, 1))
+  var rows = List.filled(1000, good)
+  rows[900].push(Entry(-1, 1))
+  rows[300].extend([Entry(30, 1), Entry(7, 0)])
+  expect Matrix.from_rows(40, rows) fails :repeated_column(300, 7)
+  rows[300].extend([Entry(41, 1), Entry(40, 1)])
+  expect Matrix.from_rows(40, rows) fails :column_out_of_range(300, 41)
+}

@@ -1,4 +1,4 @@
-// Sorts a row's entries by column, without allocating. No two of them may have the same column.
+// Sorts a row's entries by column, which mustn't be negative.
 //
 // A comparison sort mispredicts about every other branch, and would take longer than summing the
 // row did. These sorts work out where each entry goes instead.
@@ -11,14 +11,24 @@ const max_ranked = 32
 // A bucket with more entries than this is sorted by itself, since insertion would be too slow.
 const max_inserted = 8
 
-// Writes the entries to `out` in order. It leaves `entries` and `counts` in no particular state.
-pub fn sort_into(edit entries: [Entry], edit out: [Entry], edit counts: [Int]) {
-  require out.size == entries.size, counts.size >= 2 * entries.size
+// Writes the entries to `out` in order.
+pub fn sort_into(entries: [Entry], edit out: [Entry]) {
+  require out.size == entries.size
 
-  if entries.size <= max_ranked {
+  var counts = List.filled(if entries.size <= max_ranked { 0 } else { 2 * entries.size }, 0)
+  sort_with_scratch(entries, edit out, edit counts)
+}
+
+// Does the same without allocating. A long row needs two counts for each entry.
+pub fn sort_with_scratch(entries: [Entry], edit out: [Entry], edit counts: [Int]) {
+  require out.size == entries.size, entries.size <= max_ranked or counts.size >= 2 * entries.size
+
+  if entries.is_sorted_by(entry => entry.column) {
+    out.copy_from(entries)
+  } else if entries.size <= max_ranked {
     sort_short(entries, edit out)
   } else {
-    sort_by_bucket(edit entries, edit out, edit counts[..2 * entries.size])
+    sort_by_bucket(entries, edit out, edit counts[..2 * entries.size])
   }
 }
 
@@ -32,14 +42,16 @@ simd fn sort_short(entries: [Entry], edit out: [Entry]) {
   }
 }
 
-// An entry's place is the number of columns below its own, and vectors count for all at once.
+// An entry's place is the number of keys below its own, and vectors count for all at once. A key
+// includes the entry's position, so that a repeated column still gets a place of its own.
 inline fn sort_by_rank<lanes>(entries: [Entry], edit out: [Entry]) {
   require out.size == entries.size <= lanes
 
-  var columns = [0; lanes], ranks = [0; lanes]
-  for at, entry in entries { columns[at] = entry.column }
-  for entry in entries {
-    for lane in 0..lanes { ranks[lane] += Int(entry.column < columns[lane]) }
+  var keys = [0; lanes], ranks = [0; lanes]
+  for at, entry in entries { keys[at] = entry.column * max_ranked + at }
+  for at in 0..entries.size {
+    key = keys[at]
+    for lane in 0..lanes { ranks[lane] += Int(key < keys[lane]) }
   }
 
   for at, entry in entries { out[ranks[at]] = entry }
@@ -47,7 +59,7 @@ inline fn sort_by_rank<lanes>(entries: [Entry], edit out: [Entry]) {
 
 // Deals the entries into buckets that each cover an equal range of columns. If the columns are
 // spread out, few share a bucket, and little is left to do.
-fn sort_by_bucket(edit entries: [Entry], edit out: [Entry], edit counts: [Int]) {
+fn sort_by_bucket(entries: [Entry], edit out: [Entry], edit counts: [Int]) {
   require out.size == entries.size > max_ranked, counts.size == 2 * entries.size
 
   var lowest = entries[0].column, highest = lowest
@@ -74,12 +86,12 @@ fn sort_by_bucket(edit entries: [Entry], edit out: [Entry], edit counts: [Int]) 
     next += 1
   }
 
-  if fullest > max_inserted { sort_crowded_buckets(edit out, buckets, edit entries) }
+  if fullest > max_inserted { sort_crowded_buckets(edit out, buckets) }
   sort_by_insertion(edit out)
 }
 
-fn sort_crowded_buckets(edit entries: [Entry], ends: [Int], edit scratch: [Entry]) {
-  var start = 0
+fn sort_crowded_buckets(edit entries: [Entry], ends: [Int]) {
+  var start = 0, scratch = [Entry(0, 0); max_ranked]
   for end in ends {
     edit bucket = entries[start..end]
     if bucket.size > max_ranked {

@@ -1,10 +1,10 @@
 import random
 
 fn expect_sorts(columns: [Int]) {
-  var entries = columns.map(column => Entry(column, ~column))
+  entries = columns.map(column => Entry(column, ~column))
   expected = entries.sorted_by(entry => entry.column)
   var out = List.filled(entries.size, Entry(0, 0)), counts = List.filled(2 * entries.size, 77)
-  sort_into(edit entries, edit out, edit counts)
+  sort_with_scratch(entries, edit out, edit counts)
   expect out == expected
 }
 
@@ -25,4 +25,11 @@ test "clusters of columns are sorted, however crowded their buckets are" (seed: 
   var shuffled = columns.keys()
   rng.shuffle(edit shuffled)
   expect_sorts(shuffled)
+}
+
+test "entries with the same column are all kept" {
+  entries = List.filled_by(each(5, 20, 100), at => Entry(at * 5 % 3, at))
+  var out = List.filled(entries.size, Entry(0, 0))
+  sort_into(entries, edit out)
+  expect out.is_sorted_by(entry => entry.column) and out.sorted_by(entry => entry.value) == entries
 }

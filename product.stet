@@ -1,9 +1,11 @@
 // Multiplies a row at a time, by Gustavson's method: row r of the product is the sum of the right
 // matrix's rows, each scaled by its entry in row r of the left.
+import parallel
 import ./accumulator { Accumulator, SumTooLarge }
 import ./dense { DenseArray }
 import ./hashed { HashTable }
-import ./matrix { Entry, Matrix }
+import ./matrix { Entry, Job, Matrix }
+import ./pages { Bands, Writer }
 
 // Why there's no product.
 pub type ProductError =
@@ -33,8 +35,8 @@ const columns_per_dense_entry = 64
 // How many rows of the right matrix lie between asking for one and using it.
 const prefetch_distance = 6
 
-// A gigabyte of entries. A larger product still works, and grows as it's written.
-const max_reserved_entries = 1 << 26
+// About this many of the left matrix's entries are read to estimate the work.
+const max_sampled_entries = 1024
 
 // Chooses for a row that has at most `bound` entries.
 pub fn method_for(bound: Size, width: Size) -> Method {
@@ -51,38 +53,61 @@ pub fn multiply(
   left: Matrix,
   right: Matrix,
   mask: read Matrix?,
-  choose: fn(Size, Size) -> Method,
+  choose: pure fn(Size, Size) -> Method,
 ) -> Matrix fails ProductError {
   check_shapes(left, right, mask)
 
+  terms_per_entry = mean_terms_per_entry(left, right)
+  jobs = matrix.divide_rows(left.row_count(), (first, end) => {
+    end - first + terms_per_entry * left.entry_count_in(first, end)
+  })
+
+  parts = parallel.map(jobs, job => multiply_rows(left, right, mask, job, choose))
+  Matrix.joined(right.column_count, parts)
+}
+
+fn multiply_rows(
+  left: Matrix,
+  right: Matrix,
+  mask: read Matrix?,
+  job: Job,
+  choose: pure fn(Size, Size) -> Method,
+) -> Bands fails ProductError {
   width = right.column_count
-  bounds = List.filled_by(left.row_count(), row => row_bound(left, right, mask, row))
-  var product = Matrix(width), table = HashTable(), array = DenseArray()
-  reserved = entries_to_reserve(bounds)
-  product.reserve(bounds.size, reserved)
-  for row, bound in bounds {
+  var writer = Writer(job.first_row, job.end_row), table = HashTable(), array = DenseArray()
+  for row in job.first_row..job.end_row {
+    bound = row_bound(left, right, mask, row)
     if bound == 0 {
-      product.push_empty_row()
+      writer.push_row([])
       continue
     }
 
-    wanted: [Entry]? = if mask is some(matrix) { matrix.row(row) } else { none }
+    wanted: [Entry]? = if mask is some(marks) { marks.row(row) } else { none }
     plan = RowPlan { scales: left.row(row), upcoming: left.entries_from(row), wanted, bound }
     match choose(bound, width) {
       :hashed => {
         table.prepare(bound)
-        push_sums(edit product, edit table, plan, right)
+        push_sums(edit writer, edit table, plan, right)
       }
       :dense => {
         array.prepare(width)
-        push_sums(edit product, edit array, plan, right)
+        push_sums(edit writer, edit array, plan, right)
       }
     }
   }
 
-  // Shrinking copies the product, so it's left with no more spare room than any List may have.
-  if 2 * product.entry_count() < reserved { product.shrink_to_fit() }
-  product
+  writer.finish()
+}
+
+// Estimates how many terms an entry of the left matrix gives rise to, from a sample of them.
+fn mean_terms_per_entry(left: Matrix, right: Matrix) -> Int {
+  var term_count = 0, sample_size = 0
+  left.sample_entries(max_sampled_entries, entry => {
+    term_count += right.row(entry.column).size
+    sample_size += 1
+  })
+
+  term_count.ceil_div(max(sample_size, 1))
 }
 
 fn check_shapes(left: Matrix, right: Matrix, mask: read Matrix?) fails ProductError {
@@ -102,14 +127,6 @@ fn row_bound(left: Matrix, right: Matrix, mask: read Matrix?, row: Size) -> Size
   min(term_count, if mask is some(wanted) { wanted.row(row).size } else { right.column_count })
 }
 
-// Reserving the product's memory saves copying it as it grows, and pages that aren't written cost
-// nothing. But the bounds can be far too high, and a system may refuse to reserve that much.
-fn entries_to_reserve(bounds: [Size]) -> Size {
-  var total = 0
-  for bound in bounds { total = min(total + bound, max_reserved_entries) }
-  total
-}
-
 // What's known about a row of the product before it's summed.
 type RowPlan {
   scales: [Entry],    // The left matrix's row.
@@ -119,10 +136,10 @@ type RowPlan {
 }
 
 // Adds a row to the product, which grows between the inner loops and never inside one.
-fn push_sums<A: Accumulator>(edit product: Matrix, edit sums: A, plan: RowPlan, right: Matrix) {
+fn push_sums<A: Accumulator>(edit writer: Writer, edit sums: A, plan: RowPlan, right: Matrix) {
   gather(edit sums, plan, right)
-  product.write_row(sums.size(), (edit out) => drain(edit sums, plan, edit out)) catch too_large {
-    fail ProductError.overflow(product.row_count(), too_large.column)
+  writer.write_row(sums.size(), (edit out) => drain(edit sums, plan, edit out)) catch too_large {
+    fail ProductError.overflow(writer.next_row(), too_large.column)
   }
 }
 

@@ -41,8 +41,3 @@ test "a row's bound is the least of its terms, the width and the mask's row" {
   expect List.filled_by(3, row => row_bound(left, right, none, row)) == [2, 3, 0]
   expect List.filled_by(3, row => row_bound(left, right, mask, row)) == [2, 1, 0]
 }
-
-test "huge bounds reserve no more than a gigabyte" {
-  expect entries_to_reserve([3, 0, 4]) == 7
-  expect entries_to_reserve(List.filled(1000, 1 << 56)) * 16 == 1 << 30
-}

@@ -95,3 +95,9 @@ test "a product that's long enough to be read ahead equals ordinary multiplicati
 
   expect Outcome.product(multiply(left, right, mask)) == model.ordinary_product(left, right, mask)
 }
+
+test "the first entry that overflows is reported, whichever job finds it" {
+  right = grid([List.filled(100, 2)])
+  left = grid(List.filled_by(1000, row => [if row == 400 or row == 900 { largest } else { 1 }]))
+  expect multiply(left, right) fails :overflow(400, 0)
+}

@@ -1,0 +1,139 @@
+// Where a matrix keeps its rows: in pages, each of which holds some whole rows, one after another.
+//
+// One long list would have to be counted before several cores could fill it. Pages can be filled
+// separately, and the allocator reuses freed ones, where it would hand a long list back to the
+// system. Rows are divided among pages by a fixed rule, so equal matrices are stored alike.
+import ./matrix { Entry }
+
+// A page has at most this many entries, which take 16 MB, unless they're all one row's.
+pub const max_page_size = 1 << 20
+
+// Each doubling of the row number is divided into 2^band_bits bands.
+const band_bits = 4
+const min_band_size = 8
+
+// Until a writer has seen this many entries, it can't tell how many are to come.
+const sample_size = 1 << 14
+
+// Where a row begins. It ends where the next one begins, or else at the end of its page.
+pub data Place { page: u32, start: u32 }
+
+// A band is a run of rows that shares no page with any other, and so can be written by itself. Its
+// size depends only on where it is, so matrices of any height have enough bands to share out.
+fn band_size(row: Size) -> Size {
+  max(min_band_size, 1 << max(row.bit_width() - 1 - band_bits, 0))
+}
+
+// Returns the first row of the next band.
+pub fn band_end(row: Size) -> Int { (row | (band_size(row) - 1)) + 1 }
+
+pub fn starts_band(row: Size) -> Bool { (row & (band_size(row) - 1)) == 0 }
+
+// Whether a row of this size may join a page of its own band.
+pub fn fits_page(page_size: Size, row_size: Size) -> Bool {
+  page_size == 0 or page_size + row_size <= max_page_size
+}
+
+// The rows of some bands, which aren't yet part of a matrix. Places count from their own first
+// page.
+pub data Bands { places: List<Place> = [], pages: List<List<Entry>> = [] }
+
+// Writes Bands a row at a time. Nothing checks the rows, so they have to be compact already.
+pub type Writer {
+  first_row: Size,
+  end_row: Size,
+  written: Bands = Bands {},
+  entry_count: Size = 0,
+
+  // The page that's being filled, the entries that it has memory for, and where its band ends.
+  page: List<Entry> = [],
+  capacity: Size = 0,
+  band_end: Int,
+
+  // For a row that may not fit in the page.
+  spare: List<Entry> = [],
+}
+
+pub fn Writer.new(first_row: Size, end_row: Size) -> Writer {
+  require starts_band(first_row), first_row < end_row
+
+  var writer = Writer { first_row, end_row, band_end: band_end(first_row) }
+  writer.written.places.reserve_exact(end_row - first_row)
+  writer
+}
+
+pub fn Writer.next_row(self) -> Int { @first_row + @written.places.size }
+
+pub fn Writer.push_row(edit self, entries: [Entry]) {
+  if not @has_room(entries.size) { @make_room(entries.size) }
+  start = @page.size
+  @page.extend(entries)
+  @end_row_from(start)
+}
+
+// Adds a row of at most `room` entries, which `write` puts at the front of a slice, and counts.
+// That slice is nearly always in the page itself.
+pub inline fn Writer.write_row<E>(edit self, room: Size, write: fn(edit [Entry]) -> Size fails E)
+    fails E {
+  is_in_page = @has_room(room)
+  edit list = if is_in_page { @page } else { @spare }
+  start = list.size
+  list.grow_by(room, Entry(0, 0))
+  count = write(edit list[start..])
+  list.truncate(start + count)
+  if is_in_page { @end_row_from(start) } else { @push_spare_row() }
+}
+
+pub fn Writer.finish(take self) -> Bands {
+  @turn_page()
+  take @written
+}
+
+inline fn Writer.has_room(self, row_size: Size) -> Bool {
+  @page.size + row_size <= @capacity and @next_row() < @band_end and fits_page(@page.size, row_size)
+}
+
+inline fn Writer.end_row_from(edit self, start: Size) {
+  @written.places.push(Place { page: u32(@written.pages.size), start: u32(start) })
+  @entry_count += @page.size - start
+}
+
+fn Writer.push_spare_row(edit self) {
+  var row = @spare.take()
+  @push_row(row)
+  row.clear()
+  @spare = row
+}
+
+fn Writer.make_room(edit self, row_size: Size) {
+  if @next_row() == @band_end {
+    @turn_page()
+    @band_end = band_end(@band_end)
+  } else if not fits_page(@page.size, row_size) {
+    @turn_page()
+  }
+
+  rows_left = min(@band_end, @end_row) - @next_row() - 1
+  later = expected_entries(rows_left, @written.places.size + 1, @entry_count + row_size)
+  needed = @page.size + row_size
+  @capacity = max(needed, min(needed + later, max_page_size))
+  @page.reserve_exact(@capacity - @page.size)
+}
+
+// Guesses how many entries some rows will have, from the ones before them. A low guess means
+// copying a page, and a high one wastes memory, so it adds a margin that shrinks as it sees more.
+fn expected_entries(row_count: Size, rows_seen: Size, entries_seen: Size) -> Size {
+  require rows_seen > 0
+
+  likely = F64(row_count) * F64(entries_seen) / F64(rows_seen)
+  margin = 1.0 / 32.0 + 1.0 / F64(min(rows_seen, row_count + 1)).sqrt()
+  most = if entries_seen < sample_size { sample_size } else { max_page_size }
+  (likely * (1.0 + margin)).to_int_clamped(0, most)
+}
+
+fn Writer.turn_page(edit self) {
+  // Shrinking copies the page, so it's left with no more spare room than any List may have.
+  if 2 * @page.size < @capacity { @page.shrink_to_fit() }
+  @written.pages.push(@page.take())
+  @capacity = 0
+}

@@ -1,0 +1,34 @@
+import ./matrix { Matrix }
+
+test "bands follow one another, and none is more than a 16th of the rows before it" {
+  var row = 0
+  while row < 1 << 40 {
+    end = band_end(row)
+    expect starts_band(row) and not starts_band(row + 1) and not starts_band(end - 1)
+    expect band_end(end - 1) == end
+    expect end - row <= max(8, row / 16)
+    row = end
+  }
+}
+
+test "pages turn at the same rows, however much room a row asks for" {
+  set_time_limit(120s)
+  half = max_page_size / 2
+  sizes = [half, half - 1, 1, 0, 1, 0, max_page_size + 1, 0, 0, max_page_size + 1, 2]
+  entries = List.filled_by(max_page_size + 1, column => Entry(column, 1))
+  extra_room = each(0, 3)
+  var writer = Writer(0, sizes.size), pushed = Matrix(entries.size)
+  for size in sizes {
+    pushed.push_row(entries[..size])
+    writer.write_row(size + extra_room, (edit out) => {
+      out[..size].copy_from(entries[..size])
+      size
+    })
+  }
+
+  bands = writer.finish()
+  expect bands.places.map(place => Int(place.page)) == [0, 0, 0, 0, 1, 1, 2, 3, 4, 4, 5]
+  is_same = Matrix.joined(entries.size, [bands]) == pushed
+  expect is_same
+  for row, size in sizes { expect pushed.row(row).size == size }
+}
