@@ -179,6 +179,10 @@ internal inline fn Matrix.entries_from(self, row: Int) -> [Entry] {
   @pages[place.page][place.start..]
 }
 
+internal fn Matrix.all_pages(self) -> [List<Entry>] { @pages }
+
+internal fn Matrix.all_places(self) -> [Place] { @places }
+
 // Returns the number of entries in a band.
 internal fn Matrix.entry_count_in(self, first_row: Size, end_row: Size) -> Size {
   @pages[@places[first_row].page..@places[end_row - 1].page + 1].sum(page => page.size)

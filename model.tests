@@ -32,14 +32,16 @@ pub fn ordinary_product(left: Matrix, right: Matrix, mask: read Matrix?) -> Outc
   :product(Matrix.from_rows(right.column_count, rows) catch e { panic("{e}") })
 }
 
-// Signs often cancel. Extremes often overflow, and sometimes come back into range.
-pub type Values = signs | small | extremes
+// Signs often cancel. Edges are at the limits of the narrow types that small numbers are kept in.
+// Extremes often overflow, and sometimes come back into range.
+pub type Values = signs | small | edges | extremes
 
 pub fn random_value(edit rng: random.Rng, values: Values) -> Int {
   sign = 2 * rng.below(2) - 1
   match values {
     :signs => sign
     :small => sign * (1 + rng.below(1000))
+    :edges => sign * ((1 << [3, 11, 14, 15, 15, 15, 31][rng.below(7)]) - rng.below(2))
     :extremes => [sign, sign, sign << 62, sign * Int.max_value(), Int.min_value()][rng.below(5)]
   }
 }
@@ -77,7 +79,7 @@ pub data Factors { left: Matrix, right: Matrix, mask: Matrix? }
 pub fn random_factors(edit rng: random.Rng, width: Size) -> Factors {
   inner = rng.below(7)
   columns = random_columns(edit rng, width, rng.below(24))
-  (left_values, right_values) = (Values.all[rng.below(3)], Values.all[rng.below(3)])
+  (left_values, right_values) = (Values.all[rng.below(4)], Values.all[rng.below(4)])
   height = rng.below(6)
 
   // A mask may also ask for columns that the product doesn't reach.

@@ -75,13 +75,27 @@ pub fn Writer.push_row(edit self, entries: [Entry]) {
 // That slice is nearly always in the page itself.
 pub inline fn Writer.write_row<E>(edit self, room: Size, write: fn(edit [Entry]) -> Size fails E)
     fails E {
+  _ = @try_write_row(room, (edit out) => write(edit out))
+}
+
+// Does the same, unless `write` gives up by returning none. Returns whether the row was added.
+pub inline fn Writer.try_write_row<E>(
+  edit self,
+  room: Size,
+  write: fn(edit [Entry]) -> Size? fails E,
+) -> Bool fails E {
   is_in_page = @has_room(room)
   edit list = if is_in_page { @page } else { @spare }
   start = list.size
   list.grow_by(room, Entry(0, 0))
-  count = write(edit list[start..])
+  count = write(edit list[start..]) else {
+    list.truncate(start)
+    return false
+  }
+
   list.truncate(start + count)
   if is_in_page { @end_row_from(start) } else { @push_spare_row() }
+  true
 }
 
 pub fn Writer.finish(take self) -> Bands {

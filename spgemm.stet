@@ -18,5 +18,5 @@ pub fn multiply(left: Matrix, right: Matrix, mask: read Matrix? = none) -> Matri
     fails ProductError {
   tested claim if succeeds { result.is_compact() }
 
-  product.multiply(left, right, mask, product.method_for)
+  product.multiply(left, right, mask, product.method_for, product.is_worth_packing)
 }

@@ -28,7 +28,11 @@ fn compare(name: Str, links: Graph, is_masked: Bool = false) {
   var times: List<Text> = ["plain {(Clock.monotonic() - start).ms()} ms"]
   for method in Method.all {
     times.push(
-      time(method.name, expected, () => product.multiply(graph, graph, mask, (_, _) => method))
+      time(
+        method.name,
+        expected,
+        () => product.multiply(graph, graph, mask, (_, _) => method, product.is_worth_packing),
+      )
     )
   }
 
