@@ -4,8 +4,8 @@
 // vector. Adding a key takes four instructions and no branch. Columns that are crowded together
 // overfill a bucket, and such a row is left to hashed.stet.
 import masks
-import ./matrix { Entry }
-import ./packed { Outline, Packed, column_of, lanes, value_of }
+import ./matrix { Entry, output_lead }
+import ./packed { Outline, Packed, lanes }
 
 // A key has a term's number in its low bits, and above those as much of its column as fits. That's
 // enough to order it, since the columns in one bucket have the same high bits.
@@ -56,13 +56,13 @@ pub simd fn BucketTable.sum(
   shift = ((outline.span - 1) / max_buckets_for(out.size)).bit_width()
   number_bits = min(32 - shift, 31)
   if out.size >= 1 << number_bits { return none }
-  if not @list_terms(scales, right, number_bits) { return none }
+  @list_terms(scales, right, number_bits)
 
   first = outline.lowest >> shift
   edit buckets = @buckets[..((outline.lowest + outline.span - 1) >> shift) - first + 1]
   columns = @columns[..out.size]
   for at, key in @keys[..out.size] {
-    out.prefetch(at + 256)
+    out.prefetch(at + output_lead)
     insert(edit buckets[(Int(columns[at]) >> shift) - first], key)
   }
 
@@ -70,44 +70,24 @@ pub simd fn BucketTable.sum(
   add_up(@keys[..out.size], number_bits, columns, @values[..out.size], edit out)
 }
 
-// Returns false if a scale is too large. A vector at a time is written, past the end of each row.
-inline fn BucketTable.list_terms(
-  edit self,
-  scales: [Entry],
-  right: Packed,
-  number_bits: Int,
-) -> Bool {
+// Each block is written whole, and the next one overwrites the lanes that weren't real.
+inline fn BucketTable.list_terms(edit self, scales: [Entry], right: Packed, number_bits: Int) {
   require 0 <= number_bits < 32
 
-  value_bits = right.value_bits
   var count = 0
-  for scale in scales {
-    factor = i16.of(scale.value) else return false
-    row = right.padded_row(scale.column)
-    size = row.size - lanes
-    for at in 0..size by lanes {
-      next = count + at
-      from = row[at..at + lanes]
-      var words = [u32(0); lanes]
-      for k in 0..lanes { words[k] = from[k] }
-      edit columns = @columns[next..next + lanes]
-      for k in 0..lanes { columns[k] = column_of(words[k], value_bits) }
-      edit values = @values[next..next + lanes]
-      for k in 0..lanes {
-        values[k] = i32(factor) * i32(value_of(words[k], value_bits))
-      }
-
-      edit keys = @keys[next..next + lanes]
-      number = u32(i32(next))
-      for k in 0..lanes {
-        keys[k] = (column_of(words[k], value_bits) <<% number_bits) | (number + u32(k))
-      }
+  right.each_block(scales, reads_ahead: false, visit: block => {
+    edit columns = @columns[count..count + lanes]
+    for k in 0..lanes { columns[k] = block.columns[k] }
+    edit values = @values[count..count + lanes]
+    for k in 0..lanes { values[k] = block.values[k] }
+    edit keys = @keys[count..count + lanes]
+    number = u32(i32(count))
+    for k in 0..lanes {
+      keys[k] = (block.columns[k] <<% number_bits) | (number + u32(k))
     }
 
-    count += size
-  }
-
-  true
+    count += block.size
+  })
 }
 
 // Moves the larger keys up a lane. If the bucket is full, the largest is lost.

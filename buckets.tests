@@ -30,11 +30,6 @@ test "a bucket takes 16 terms, and a row that needs more is given up" {
   expect sum_of(1000, List.filled(17, crowd) + [far]) is none
 }
 
-test "a row whose scale is large is given up" {
-  expect sum_of(1, [[Entry(0, -32_768)]], scale: -32_768) == [Entry(0, 1 << 30)]
-  expect sum_of(1, [[Entry(0, 1)]], scale: 32_768) is none
-}
-
 test "columns that are spread out come back in order, at any width" (seed: Int) {
   var rng = random.new(seed)
   count = 1 + rng.below(200)

@@ -11,6 +11,9 @@ const min_job_size = 1 << 14
 
 const entries_per_cache_line = 4
 
+// Code that writes a page asks for the memory this many entries ahead, so that no store waits.
+internal const output_lead = 256
+
 // The processor finds the rest of a longer row by itself.
 const max_prefetched_entries = 32
 

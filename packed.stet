@@ -6,8 +6,9 @@ import ./matrix { Entry, Matrix }
 // Vector code may read this many words at the start of any row.
 pub const lanes = 16
 
-// How many rows lie between asking for one and using it.
+// How many rows lie between asking for one and using it, and how many words within a row.
 const prefetch_distance = 16
+const word_lead = 256
 
 // A value gets the bits that the column leaves over, within these limits.
 pub type ValueBits = Int where 4 <= it <= 16
@@ -17,6 +18,9 @@ pub type Word = u32
 
 pub type Packed {
   pub readonly value_bits: ValueBits,
+
+  // No word's value is further from zero than this.
+  magnitude: Size,
 
   // Row r is words[starts[r]..starts[r + 1]].
   starts: List<u32>,
@@ -36,7 +40,7 @@ pub fn Packed.of(matrix: Matrix) -> Packed? {
   for at, page in pages { page_starts.push(page_starts[at] + page.size) }
 
   var words = List.filled(matrix.entry_count() + lanes, Word(0))
-  pages_fit = parallel.map_parts(edit words, page_starts, (at, edit part) => {
+  reaches = parallel.map_parts(edit words, page_starts, (at, edit part) => {
     pack(pages[at], value_bits, edit part)
   })
 
@@ -49,42 +53,67 @@ pub fn Packed.of(matrix: Matrix) -> Packed? {
     }
   })
 
+  limit = (1 << (value_bits - 1)) - 1
+  pages_fit = reaches.map(reach => reach <= limit)
   oversized = parallel.filled_by(if pages_fit.has(false) { places.size } else { 0 }, row => {
-    not pages_fit[places[row].page] and not matrix.row(row).all(it => fits(it.value, value_bits))
+    not pages_fit[places[row].page] and matrix.row(row).any(it => reach_of(it.value) > limit)
   })
 
-  Packed { value_bits, starts, words, oversized }
+  Packed { value_bits, magnitude: min(reaches.max() else 0, limit) + 1, starts, words, oversized }
 }
 
-inline fn fits(value: Int, value_bits: ValueBits) -> Bool {
-  half = 1 << (value_bits - 1)
-  (-half <= value) & (value < half)
-}
+// Returns a value that isn't negative as it is, and -1 - value otherwise. So it fits in as many
+// bits.
+inline fn reach_of(value: Int) -> Int { value ^ (value >> 63) }
 
-// Returns whether every value fits.
-simd fn pack(entries: [Entry], value_bits: ValueBits, edit words: [Word]) -> Bool {
+// Returns the values' greatest reach. Any that don't fit lose their high bits.
+simd fn pack(entries: [Entry], value_bits: ValueBits, edit words: [Word]) -> Int {
   require words.size == entries.size
 
-  var misfits = 0
+  var reach = 0
   for at, entry in entries {
     words[at] = Word.wrap((entry.column <<% value_bits) | (entry.value & ((1 << value_bits) - 1)))
-    misfits |= Int(not fits(entry.value, value_bits))
+    reach |= reach_of(entry.value)
   }
 
-  misfits == 0
+  reach
 }
 
 pub inline fn column_of(word: Word, value_bits: ValueBits) -> u32 { word >> value_bits }
 
-pub inline fn value_of(word: Word, value_bits: ValueBits) -> i16 {
-  i16.wrap(i32.wrap(word <<% (32 - value_bits)) >> (32 - value_bits))
+pub inline fn value_of(word: Word, value_bits: ValueBits) -> i32 {
+  i32.wrap(word <<% (32 - value_bits)) >> (32 - value_bits)
 }
 
 pub inline fn Packed.row(self, row: Int) -> [Word] { @words[@starts[row]..@starts[row + 1]] }
 
-// Returns a row, and at least `lanes` words that follow it.
-pub inline fn Packed.padded_row(self, row: Int) -> [Word] {
-  @words[@starts[row]..Int(@starts[row + 1]) + lanes]
+// A vector of terms, of which only the first `size` are real.
+pub data Block { columns: [u32; lanes], values: [i32; lanes], size: Int where 1 <= it <= lanes }
+
+// Visits the terms of a row that has an Outline. If they're many, the rows that the outline asked
+// for may have left the cache, and it's best to read ahead.
+pub inline fn Packed.each_block(self, scales: [Entry], reads_ahead: Bool, visit: fn(Block)) {
+  value_bits = @value_bits
+  for index, scale in scales {
+    if reads_ahead and index + 4 < scales.size { @prefetch_row(scales[index + 4].column) }
+    factor = i32(scale.value)
+    end = Int(@starts[scale.column + 1])
+    next_start = Int(@starts[scales[min(index + 1, scales.size - 1)].column])
+    for at in Int(@starts[scale.column])..end by lanes {
+      if reads_ahead {
+        past_end = at + word_lead - end
+        @words.prefetch(past_end + (if past_end < 0 { end } else { next_start }))
+      }
+
+      from = @words[at..at + lanes]
+      var columns = [u32(0); lanes], values = [i32(0); lanes]
+      for k in 0..lanes { columns[k] = column_of(from[k], value_bits) }
+
+      // The outline shows that a real term can't wrap, but a lane past the row's end may.
+      for k in 0..lanes { values[k] = factor *% value_of(from[k], value_bits) }
+      visit(Block { columns, values, size: min(end - at, lanes) })
+    }
+  }
 }
 
 // Whether a row's words hold its true values.
@@ -104,10 +133,10 @@ pub inline fn Packed.prefetch_row(self, row: Int) {
 // lowest..lowest + span.
 pub data Outline { term_count: Size, lowest: Size, span: Size }
 
-// Outlines the sum of the rows that the first `count` of `scales` name, or returns none if one of
-// them is oversized. Rows are scattered through memory, so it asks for later ones ahead of time.
+// Outlines the sum of the rows that the first `count` of `scales` name, or returns none if a sum
+// might pass 32 bits. Rows are scattered through memory, so it asks for later ones ahead of time.
 pub inline fn Packed.outline(self, scales: [Entry], count: Size) -> Outline? {
-  var term_count = 0, lowest = Word.max_value(), highest = Word(0)
+  var term_count = 0, weight = 0, lowest = Word.max_value(), highest = Word(0)
   for at, scale in scales[..count] {
     if at + 2 * prefetch_distance < scales.size {
       @prefetch_start(scales[at + 2 * prefetch_distance].column)
@@ -115,12 +144,15 @@ pub inline fn Packed.outline(self, scales: [Entry], count: Size) -> Outline? {
     }
 
     if not @holds(scale.column) { return none }
+    factor = i32.of(scale.value) else return none
     words = @row(scale.column)
     if words.is_empty() { continue }
     term_count += words.size
+    weight += Int(factor).abs()
     (lowest, highest) = (min(lowest, words[0]), max(highest, words[words.size - 1]))
   }
 
+  if i128(weight) * @magnitude > i32.max_value() { return none }
   if term_count == 0 { return Outline { term_count, lowest: 0, span: 0 } }
   first = Int(column_of(lowest, @value_bits))
   Outline { term_count, lowest: first, span: Int(column_of(highest, @value_bits)) - first + 1 }

@@ -23,3 +23,13 @@ test "an outline counts a row's terms, and spans just their columns" {
   expect packed.outline(scales, 2) == Outline { term_count: 2, lowest: 7, span: 14 }
   expect packed.outline(scales[1..], 1)?.term_count == 0
 }
+
+test "a row has no outline if a sum might pass 32 bits" {
+  packed =
+    try Packed.of(Matrix.from_rows(1, [[Entry(0, -32_768)], [Entry(0, 1)], [Entry(0, 40_000)]]))
+  expect packed.outline([Entry(0, -65_535)], 1) is not none
+  expect packed.outline([Entry(0, -65_536)], 1) is none
+  expect packed.outline([Entry(0, -65_535), Entry(1, 32_768)], 2) is none
+  expect packed.outline([Entry(1, Int.min_value())], 1) is none
+  expect packed.outline([Entry(2, 1)], 1) is none
+}

@@ -15,6 +15,8 @@ const min_band_size = 8
 // Until a writer has seen this many entries, it can't tell how many are to come.
 const sample_size = 1 << 14
 
+const piece_size = 128
+
 // Where a row begins. It ends where the next one begins, or else at the end of its page.
 pub data Place { page: u32, start: u32 }
 
@@ -84,18 +86,48 @@ pub inline fn Writer.try_write_row<E>(
   room: Size,
   write: fn(edit [Entry]) -> Size? fails E,
 ) -> Bool fails E {
+  @append_row(room, (edit list) => append_piece(edit list, room, write))
+}
+
+// Adds a long row a piece at a time, since a slice has to be zeroed before it's written, and a
+// short one is then still in the cache. `write` is told how much of the room was in earlier pieces.
+pub inline fn Writer.write_in_pieces(edit self, room: Size, write: fn(Size, edit [Entry]) -> Size) {
+  _ = @append_row(room, (edit list) => {
+    for first in 0..room by piece_size {
+      _ = append_piece(
+        edit list,
+        min(room - first, piece_size),
+        (edit out) => write(first, edit out),
+      )
+    }
+
+    true
+  })
+}
+
+inline fn Writer.append_row<E>(
+  edit self,
+  room: Size,
+  append: fn(edit List<Entry>) -> Bool fails E,
+) -> Bool fails E {
   is_in_page = @has_room(room)
   edit list = if is_in_page { @page } else { @spare }
   start = list.size
-  list.grow_by(room, Entry(0, 0))
-  count = write(edit list[start..]) else {
-    list.truncate(start)
-    return false
-  }
-
-  list.truncate(start + count)
+  if not append(edit list) { return false }
   if is_in_page { @end_row_from(start) } else { @push_spare_row() }
   true
+}
+
+inline fn append_piece<E>(
+  edit list: List<Entry>,
+  room: Size,
+  write: fn(edit [Entry]) -> Size? fails E,
+) -> Bool fails E {
+  start = list.size
+  list.grow_by(room, Entry(0, 0))
+  count = write(edit list[start..])
+  list.truncate(start + (count else 0))
+  count is not none
 }
 
 pub fn Writer.finish(take self) -> Bands {

@@ -1,11 +1,12 @@
 // Sums a row whose numbers are small, from the packed right matrix. It gives up on any other row.
 import ./buckets { BucketTable }
 import ./matrix { Matrix }
+import ./narrow { NarrowArray }
 import ./packed { Packed }
 import ./pages { Writer }
 import ./product { Method }
 
-pub type QuickSums { table: BucketTable = BucketTable() }
+pub type QuickSums { table: BucketTable = BucketTable(), array: NarrowArray = NarrowArray() }
 
 pub fn QuickSums.new() -> QuickSums { QuickSums {} }
 
@@ -32,6 +33,14 @@ pub fn QuickSums.try_write_row(
         @table.sum(scales, right, outline, edit out)
       })
     }
-    :dense => false
+    :dense => {
+      @array.prepare(outline)
+      slot_count = @array.gather(scales, right, outline)
+      writer.write_in_pieces(
+        slot_count,
+        (first, edit out) => @array.drain(first, outline.lowest, edit out),
+      )
+      true
+    }
   }
 }
