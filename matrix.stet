@@ -3,8 +3,8 @@ import parallel
 import ./ordering
 import ./pages { Bands, Place, Writer }
 
-// Work is divided into about this many jobs for the cores to share, if there's enough of it.
-const target_job_count = 64
+// Work is divided into at most this many jobs for the cores to share, if there's enough of it.
+internal const usual_job_count = 64
 
 // It isn't worth waking another core for fewer entries or terms than this.
 const min_job_size = 1 << 14
@@ -52,7 +52,11 @@ pub fn Matrix.new(column_count: Size) -> Matrix { Matrix { column_count } }
 
 // Builds a matrix from a list of entries for each row, as push_row does.
 pub fn Matrix.from_rows(column_count: Size, rows: [List<Entry>]) -> Matrix fails InvalidRow {
-  jobs = divide_rows(rows.size, (first, end) => end - first + rows[first..end].sum(row => row.size))
+  jobs = divide_rows(
+    rows.size,
+    usual_job_count,
+    (first, end) => end - first + rows[first..end].sum(row => row.size),
+  )
   Matrix.joined(column_count, parallel.map(jobs, job => compact_rows(column_count, rows, job)))
 }
 
@@ -118,7 +122,11 @@ fn compact_row(row: Int, entries: [Entry], edit out: [Entry]) -> Size fails Inva
 internal data Job { first_row: Size, end_row: Size }
 
 // Divides a matrix's rows into jobs of about equal work, given the work in each range of rows.
-internal fn divide_rows(row_count: Size, work_in: fn(Size, Size) -> Int) -> List<Job> {
+internal fn divide_rows(
+  row_count: Size,
+  most_jobs: Size,
+  work_in: fn(Size, Size) -> Int,
+) -> List<Job> {
   var bands = List<(Job, Int)>(), row = 0
   while row < row_count {
     end_row = min(pages.band_end(row), row_count)
@@ -126,16 +134,15 @@ internal fn divide_rows(row_count: Size, work_in: fn(Size, Size) -> Int) -> List
     row = end_row
   }
 
-  job_size = max(min_job_size, bands.sum(((_, work)) => work) / target_job_count)
-  var jobs = List<Job>(), job_work = 0
+  total = bands.sum(((_, work)) => work)
+  job_size = max(min_job_size, total.ceil_div(most_jobs))
+
+  // A band goes to the job whose share of the work its middle falls in.
+  var jobs = List<Job>(), done = 0, last_share = -1
   for (band, work) in bands {
-    if jobs.is_empty() or job_work + work > job_size {
-      jobs.push(band)
-      job_work = work
-    } else {
-      jobs[jobs.size - 1].end_row = band.end_row
-      job_work += work
-    }
+    share = (done + work / 2) / job_size
+    if share == last_share { jobs[jobs.size - 1].end_row = band.end_row } else { jobs.push(band) }
+    (done, last_share) = (done + work, share)
   }
 
   jobs

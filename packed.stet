@@ -20,7 +20,7 @@ pub type Packed {
   pub readonly value_bits: ValueBits,
 
   // No word's value is further from zero than this.
-  magnitude: Size,
+  magnitude: Int where 1 <= it <= 1 << 15,
 
   // Row r is words[starts[r]..starts[r + 1]].
   starts: List<u32>,
@@ -87,6 +87,8 @@ pub inline fn value_of(word: Word, value_bits: ValueBits) -> i32 {
 
 pub inline fn Packed.row(self, row: Int) -> [Word] { @words[@starts[row]..@starts[row + 1]] }
 
+pub inline fn Packed.row_size(self, row: Int) -> Int { Int(@starts[row + 1]) - @starts[row] }
+
 // A vector of terms, of which only the first `size` are real.
 pub data Block { columns: [u32; lanes], values: [i32; lanes], size: Int where 1 <= it <= lanes }
 
@@ -129,6 +131,18 @@ pub inline fn Packed.prefetch_row(self, row: Int) {
   @words.prefetch(start + lanes - 1)
 }
 
+// Whether the words hold the rows that `scales` name, and every sum of their terms fits in 32 bits.
+pub inline fn Packed.is_narrow(self, scales: [Entry]) -> Bool {
+  var reach = 0
+  for scale in scales {
+    factor = i32.of(scale.value) else return false
+    reach += Int(factor).abs() * @magnitude
+    if reach > i32.max_value() or not @holds(scale.column) { return false }
+  }
+
+  true
+}
+
 // What's known about a row of the product before it's summed. Its columns are in
 // lowest..lowest + span.
 pub data Outline { term_count: Size, lowest: Size, span: Size }
@@ -136,23 +150,20 @@ pub data Outline { term_count: Size, lowest: Size, span: Size }
 // Outlines the sum of the rows that the first `count` of `scales` name, or returns none if a sum
 // might pass 32 bits. Rows are scattered through memory, so it asks for later ones ahead of time.
 pub inline fn Packed.outline(self, scales: [Entry], count: Size) -> Outline? {
-  var term_count = 0, weight = 0, lowest = Word.max_value(), highest = Word(0)
+  var term_count = 0, lowest = Word.max_value(), highest = Word(0)
   for at, scale in scales[..count] {
     if at + 2 * prefetch_distance < scales.size {
       @prefetch_start(scales[at + 2 * prefetch_distance].column)
       @prefetch_row(scales[at + prefetch_distance].column)
     }
 
-    if not @holds(scale.column) { return none }
-    factor = i32.of(scale.value) else return none
     words = @row(scale.column)
     if words.is_empty() { continue }
     term_count += words.size
-    weight += Int(factor).abs()
     (lowest, highest) = (min(lowest, words[0]), max(highest, words[words.size - 1]))
   }
 
-  if i128(weight) * @magnitude > i32.max_value() { return none }
+  if not @is_narrow(scales[..count]) { return none }
   if term_count == 0 { return Outline { term_count, lowest: 0, span: 0 } }
   first = Int(column_of(lowest, @value_bits))
   Outline { term_count, lowest: first, span: Int(column_of(highest, @value_bits)) - first + 1 }

@@ -2,6 +2,7 @@
 // matrix's rows, each scaled by its entry in row r of the left.
 import parallel
 import ./exact { ExactSums }
+import ./masked { MaskedSums }
 import ./matrix { Job, Matrix }
 import ./packed { Packed }
 import ./pages { Bands, Writer }
@@ -32,6 +33,9 @@ pub type Method = hashed | dense
 // A row is dense if it might fill at least one column in this many.
 const columns_per_dense_entry = 64
 
+// A product with fewer terms is over before packing could pay.
+const min_packed_terms = 64
+
 // About this many of the left matrix's entries are read to estimate the work.
 const max_sampled_entries = 1024
 
@@ -45,9 +49,15 @@ pub fn method_for(bound: Size, width: Size) -> Method {
   if bound * columns_per_dense_entry >= width { :dense } else { :hashed }
 }
 
-// Packing the right matrix costs a little for each of its entries, and saves more on each term.
-pub fn is_worth_packing(term_count: Size, right_size: Size) -> Bool {
-  term_count >= 64 + right_size / 8
+// Packing the right matrix costs a little for each of its rows and entries, and saves more on each
+// term. Under a mask each job also reads it all, and needs an array as wide as it is.
+pub fn is_worth_packing(term_count: Int, right: Matrix, is_masked: Bool) -> Bool {
+  size = right.row_count() + right.entry_count()
+  if is_masked {
+    term_count >= min_packed_terms + size and right.column_count <= 4 * size
+  } else {
+    term_count >= min_packed_terms + size / 8
+  }
 }
 
 // Users always get method_for and is_worth_packing. Tests and benchmarks pass others.
@@ -56,22 +66,35 @@ pub fn multiply(
   right: Matrix,
   mask: read Matrix?,
   choose: pure fn(Size, Size) -> Method,
-  should_pack: fn(Size, Size) -> Bool,
+  should_pack: fn(Int, Matrix, Bool) -> Bool,
 ) -> Matrix fails ProductError {
   check_shapes(left, right, mask)
 
   terms_per_entry = mean_terms_per_entry(left, right)
-  jobs = matrix.divide_rows(left.row_count(), (first, end) => {
+  is_packed = should_pack(terms_per_entry * left.entry_count(), right, mask is not none)
+    and (mask is not some(marks) or masked.can_index(left, marks))
+  packed = if is_packed { Packed.of(right) } else { none }
+
+  most_jobs = if packed is not none and mask is some(wanted) {
+    masked_job_count(right, wanted)
+  } else {
+    matrix.usual_job_count
+  }
+
+  jobs = matrix.divide_rows(left.row_count(), most_jobs, (first, end) => {
     end - first + terms_per_entry * left.entry_count_in(first, end)
   })
 
-  is_packed =
-    mask is none and should_pack(terms_per_entry * left.entry_count(), right.entry_count())
-  words = if is_packed { Packed.of(right) } else { none }
-  parts = parallel.map(jobs, job => multiply_rows(left, right, words, mask, job, choose))
+  parts = parallel.map(jobs, job => multiply_rows(left, right, packed, mask, job, choose))
   Matrix.joined(right.column_count, parts)
 }
 
+// Each job spreads out most of the right matrix's rows again, so a small mask gets few jobs.
+fn masked_job_count(right: Matrix, mask: Matrix) -> Size {
+  (16 * mask.entry_count() / (right.entry_count() + 1)).clamp(8, matrix.usual_job_count)
+}
+
+// Tries each row with the code for small numbers, and sums it exactly if that gives up.
 fn multiply_rows(
   left: Matrix,
   right: Matrix,
@@ -80,13 +103,24 @@ fn multiply_rows(
   job: Job,
   choose: pure fn(Size, Size) -> Method,
 ) -> Bands fails ProductError {
-  var writer = Writer(job.first_row, job.end_row), quick = QuickSums(), exact = ExactSums()
-  for _ in job.first_row..job.end_row {
-    if packed_right is some(words) and quick.try_write_row(left, words, choose, edit writer) {
-      continue
-    }
+  var writer = Writer(job.first_row, job.end_row), exact = ExactSums()
+  packed = packed_right else {
+    for _ in job.first_row..job.end_row { exact.write_row(left, right, mask, choose, edit writer) }
+    return writer.finish()
+  }
 
-    exact.write_row(left, right, mask, choose, edit writer)
+  if mask is some(wanted) {
+    var sums = MaskedSums(left, packed, wanted, job)
+    for _ in job.first_row..job.end_row {
+      if sums.try_write_row(right, packed, wanted, choose, edit writer) { continue }
+      exact.write_row(left, right, mask, choose, edit writer)
+    }
+  } else {
+    var sums = QuickSums()
+    for _ in job.first_row..job.end_row {
+      if sums.try_write_row(left, packed, choose, edit writer) { continue }
+      exact.write_row(left, right, mask, choose, edit writer)
+    }
   }
 
   writer.finish()

@@ -23,7 +23,7 @@ fn outcome_under(policy: Policy, is_packed: Bool, factors: Factors) -> Outcome {
     factors.right,
     factors.mask,
     (bound, _) => method_under(policy, bound),
-    (_, _) => is_packed,
+    (_, _, _) => is_packed,
   ) catch e {
     return :refused(e)
   }
