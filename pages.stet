@@ -8,9 +8,12 @@ import ./matrix { Entry }
 // A page has at most this many entries, which take 16 MB, unless they're all one row's.
 pub const max_page_size = 1 << 20
 
-// Each doubling of the row number is divided into 2^band_bits bands.
-const band_bits = 4
-const min_band_size = 8
+// The first rows are in short bands, since a matrix of a few long rows needs sharing out too. After
+// those, each doubling of the row number is divided into eight. More would waste memory, as a
+// band's last page is seldom full.
+const short_band_rows = 1024
+const short_band_size = 8
+const bands_per_doubling = 8
 
 // Until a writer has seen this many entries, it can't tell how many are to come.
 const sample_size = 1 << 14
@@ -23,7 +26,8 @@ pub data Place { page: u32, start: u32 }
 // A band is a run of rows that shares no page with any other, and so can be written by itself. Its
 // size depends only on where it is, so matrices of any height have enough bands to share out.
 fn band_size(row: Size) -> Size {
-  max(min_band_size, 1 << max(row.bit_width() - 1 - band_bits, 0))
+  if row < short_band_rows { return short_band_size }
+  (1 << (row.bit_width() - 1)) / bands_per_doubling
 }
 
 // Returns the first row of the next band.

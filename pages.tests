@@ -1,12 +1,12 @@
 import ./matrix { Matrix }
 
-test "bands follow one another, and none is more than a 16th of the rows before it" {
+test "bands follow one another, and none is more than an eighth of the rows before it" {
   var row = 0
   while row < 1 << 40 {
     end = band_end(row)
     expect starts_band(row) and not starts_band(row + 1) and not starts_band(end - 1)
     expect band_end(end - 1) == end
-    expect end - row <= max(8, row / 16)
+    expect end - row <= max(8, row / 8)
     row = end
   }
 }
