@@ -34,7 +34,7 @@ pub type NarrowArray {
 
   // Terms that are waiting to be added, and the slots that they go in.
   terms: List<i32> = [],
-  term_slots: List<u32> = [],
+  term_slots: List<i32> = [],
 
   // The slots that the row used, in order, with room for list_bits to overshoot.
   used: List<u32> = [],
@@ -67,14 +67,13 @@ pub simd fn NarrowArray.gather(
   edit marks = @marks[..word_count_for(outline.span)]
   edit sums = @sums[..marks.size * word_width]
   is_crowded = outline.term_count * max_columns_per_unmarked_term >= outline.span
-  lowest = u32(outline.lowest)
+  lowest = i32(outline.lowest)
   edit slots = @term_slots[..batch_size + lanes]
   edit terms = @terms[..batch_size + lanes]
   var count = 0
   right.each_block(scales, reads_ahead: true, visit: block => {
-    // Only a lane that isn't real can be below the lowest column, and it's never added.
     edit to_slots = slots[count..count + lanes]
-    for k in 0..lanes { to_slots[k] = block.columns[k] -% lowest }
+    for k in 0..lanes { to_slots[k] = i32(block.columns[k]) - lowest }
     edit to_terms = terms[count..count + lanes]
     for k in 0..lanes { to_terms[k] = block.values[k] }
     count += block.size
@@ -85,11 +84,15 @@ pub simd fn NarrowArray.gather(
   })
 
   add_terms(slots[..count], terms[..count], is_crowded, edit sums, edit marks)
-  if is_crowded { mark_nonzero(sums, edit marks) }
+  if is_crowded {
+    word_count = outline.span.ceil_div(word_width)
+    mark_nonzero(sums[..word_count * word_width], edit marks[..word_count])
+  }
+
   take_marks(edit marks, edit @used)
 }
 
-fn add_terms(slots: [u32], terms: [i32], is_crowded: Bool, edit sums: [i32], edit marks: [u64]) {
+fn add_terms(slots: [i32], terms: [i32], is_crowded: Bool, edit sums: [i32], edit marks: [u64]) {
   require slots.size == terms.size, sums.size == marks.size * word_width
 
   if is_crowded {

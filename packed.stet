@@ -110,9 +110,14 @@ pub inline fn Packed.each_block(self, scales: [Entry], reads_ahead: Bool, visit:
       from = @words[at..at + lanes]
       var columns = [u32(0); lanes], values = [i32(0); lanes]
       for k in 0..lanes { columns[k] = column_of(from[k], value_bits) }
+      if i16.of(factor) is some(small) {
+        for k in 0..lanes { values[k] = i32(small) * value_of(from[k], value_bits) }
+      } else {
+        // This is slower, as each product is checked. A lane past the row's end passes too, since
+        // the outline allowed for the largest value in any word.
+        for k in 0..lanes { values[k] = factor * value_of(from[k], value_bits) }
+      }
 
-      // The outline shows that a real term can't wrap, but a lane past the row's end may.
-      for k in 0..lanes { values[k] = factor *% value_of(from[k], value_bits) }
       visit(Block { columns, values, size: min(end - at, lanes) })
     }
   }
