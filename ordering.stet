@@ -25,6 +25,9 @@ pub fn sort_with_scratch(entries: [Entry], edit out: [Entry], edit counts: [Int]
 
   if entries.is_sorted_by(entry => entry.column) {
     out.copy_from(entries)
+  } else if entries.size <= 3 {
+    out.copy_from(entries)
+    sort_by_insertion(edit out)
   } else if entries.size <= max_ranked {
     sort_short(entries, edit out)
   } else {

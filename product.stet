@@ -34,7 +34,7 @@ pub type Method = hashed | dense
 const columns_per_dense_entry = 64
 
 // A product with fewer terms is over before packing could pay.
-const min_packed_terms = 64
+const min_packed_terms = 1 << 13
 
 // About this many of the left matrix's entries are read to estimate the work.
 const max_sampled_entries = 1024
