@@ -1,22 +1,81 @@
 // Checks products that are too large for the model, in built code, against the plain version.
+import random
 import ../bench/graphs { Graph }
 import ../bench/plain
-import ../spgemm { Matrix }
+import ../spgemm { Entry, Matrix }
 
-data WrongProduct { graph: Text }
+data WrongProduct { name: Text }
+
+fn checked_product(name: Str, left: Matrix, right: Matrix, mask: read Matrix? = none) -> Matrix {
+  product = spgemm.multiply(left, right, mask)
+  if product != plain.multiply(left, right, mask) { fail WrongProduct { name } }
+  product
+}
 
 fn check_square(name: Str, links: Graph) {
   graph = graphs.adjacency(links)
-  for is_masked in [false, true] {
-    mask: read Matrix? = if is_masked { graph } else { none }
-    if spgemm.multiply(graph, graph, mask) != plain.multiply(graph, graph, mask) {
-      fail WrongProduct { graph: name }
-    }
+  _ = checked_product(name, graph, graph)
+  _ = checked_product("{name}, masked by itself", graph, graph, graph)
+}
+
+// Half the values turn negative, so sums cancel, and a few grow too large for the narrow types.
+fn with_odd_values(links: Graph) -> Graph {
+  var rng = random.new(4)
+  links.map(row => row.map(entry => {
+    shift = if rng.below(3000) == 0 { 8 + rng.below(16) } else { 0 }
+    Entry(entry.column, (2 * rng.below(2) - 1) * (entry.value << shift))
+  }))
+}
+
+fn check_candidates_and_steps(links: Graph) {
+  graph = graphs.adjacency(links)
+  _ = checked_product(
+    "candidates",
+    graph,
+    graph,
+    graphs.adjacency(graphs.scattered(links.size, 0, 12)),
+  )
+  var reached = Matrix.from_rows(links.size, graphs.starting_rows(links, 40))
+  for step in 1..=5 { reached = checked_product("step {step}", reached, graph) }
+}
+
+// Each band of this product has more entries than one page holds.
+fn check_long_rows() {
+  width = 300_000
+  right = Matrix.from_rows(width, List.filled_by(2, row => {
+    List.filled_by(width, column => Entry(column, 1 + row * (column % 2)))
+  }))
+
+  left = Matrix.from_rows(2, List.filled_by(12, row => [Entry(0, 1), Entry(1, row % 3 - 1)]))
+  _ = checked_product("long rows", left, right)
+}
+
+// Several cores find an overflow at once, and the first row's has to be the one that's reported.
+fn check_first_overflow() {
+  graph = graphs.adjacency(graphs.mesh(300))
+  left = Matrix.from_rows(
+    graph.row_count(),
+    List.filled_by(graph.row_count(), row => {
+      [Entry(0, if row >= 40_000 { Int.max_value() } else { 1 }), Entry(row + 1 - row / 2, 1)]
+    }),
+  )
+
+  _ = spgemm.multiply(left, graph) catch e {
+    if e == :overflow(40_000, 0) { return }
+    fail e
   }
+
+  fail WrongProduct { name: "overflow" }
 }
 
 fn main() {
   check_square("a million short rows", graphs.scattered(1_000_000, 2, 2))
+  check_square("scattered, with odd values", with_odd_values(graphs.scattered(30_000, 4, 16)))
   check_square("mesh", graphs.mesh(200))
-  check_square("social, with both hashed and dense rows", graphs.social(14, 8))
+  social = graphs.social(14, 8)
+  check_square("social, with both hashed and dense rows", social)
+  check_square("social, with odd values", with_odd_values(graphs.social(12, 16)))
+  check_candidates_and_steps(social)
+  check_long_rows()
+  check_first_overflow()
 }
