@@ -73,9 +73,9 @@ fn compact_rows(column_count: Size, rows: [List<Entry>], job: Job) -> Bands fail
 
 // Adds a row at the bottom. Its entries may come in any order, and any zeros are left out.
 pub fn Matrix.push_row(edit self, entries: [Entry]) fails InvalidRow {
-  tested claim if fails { identical(self, old self) }
-  tested claim if entries.any(entry => not (0 <= entry.column < @column_count)) { fails }
-  tested claim if succeeds { @row_count() == (old self).row_count() + 1 }
+  claim if fails { identical(self, old self) }
+  claim if entries.any(entry => not (0 <= entry.column < @column_count)) { fails }
+  claim if succeeds { @row_count() == (old self).row_count() + 1 }
 
   row = @row_count()
   check_range(row, entries, @column_count)
