@@ -3,7 +3,7 @@ import parallel
 import ./ordering
 import ./pages { Bands, Place, Writer }
 
-// Work is divided into at most this many jobs for the cores to share, if there's enough of it.
+// Work is divided into about this many jobs for the cores to share, if there's enough of it.
 internal const usual_job_count = 64
 
 // It isn't worth waking another core for fewer entries or terms than this.
@@ -193,7 +193,7 @@ internal fn Matrix.all_pages(self) -> [List<Entry>] { @pages }
 
 internal fn Matrix.all_places(self) -> [Place] { @places }
 
-// Returns the number of entries in a band.
+// Returns the number of entries in some whole bands.
 internal fn Matrix.entry_count_in(self, first_row: Size, end_row: Size) -> Size {
   @pages[@places[first_row].page..@places[end_row - 1].page + 1].sum(page => page.size)
 }

@@ -18,6 +18,7 @@ const bands_per_doubling = 8
 // Until a writer has seen this many entries, it can't tell how many are to come.
 const sample_size = 1 << 14
 
+// A long row is written this many entries at a time.
 const piece_size = 128
 
 // Where a row begins. It ends where the next one begins, or else at the end of its page.
@@ -164,7 +165,10 @@ fn Writer.make_room(edit self, row_size: Size) {
   }
 
   rows_left = min(@band_end, @end_row) - @next_row() - 1
-  later = expected_entries(rows_left, @written.places.size + 1, @entry_count + row_size)
+  expected = expected_entries(rows_left, @written.places.size + 1, @entry_count + row_size)
+
+  // If the guesses keep falling short, growing by half keeps a page from being copied for each row.
+  later = max(expected, @page.size / 2)
   needed = @page.size + row_size
   @capacity = max(needed, min(needed + later, max_page_size))
   @page.reserve_exact(@capacity - @page.size)

@@ -32,3 +32,15 @@ test "pages turn at the same rows, however much room a row asks for" {
   expect is_same
   for row, size in sizes { expect pushed.row(row).size == size }
 }
+
+test "a page is seldom copied, even if its last rows are far longer than the others" {
+  entries = List.filled_by(200, column => Entry(column, 1))
+  (first_row, end_row) = (1 << 18, band_end(1 << 18))
+  var writer = Writer(first_row, end_row), capacities = Set<Int>()
+  for row in first_row..end_row {
+    writer.push_row(entries[..if row < end_row - 200 { 0 } else { 200 }])
+    capacities.add(writer.capacity)
+  }
+
+  expect capacities.size < 20
+}
