@@ -39,7 +39,8 @@ const min_packed_terms = 1 << 13
 // About this many of the left matrix's entries are read to estimate the work.
 const max_sampled_entries = 1024
 
-// Chooses for a row that has at most `bound` entries.
+// Chooses for a row that has at most `bound` entries, and whose dense array would have `width`
+// slots.
 pub fn method_for(bound: Size, width: Size) -> Method {
   claim if bound == width { result == :dense }
 
@@ -91,7 +92,7 @@ pub fn multiply(
 
 // Each job spreads out most of the right matrix's rows again, so a small mask gets few jobs.
 fn masked_job_count(right: Matrix, mask: Matrix) -> Size {
-  (16 * mask.entry_count() / (right.entry_count() + 1)).clamp(8, matrix.usual_job_count)
+  (32 * mask.entry_count() / (right.entry_count() + 1)).clamp(8, matrix.usual_job_count)
 }
 
 // Tries each row with the code for small numbers, and sums it exactly if that gives up.
