@@ -6,6 +6,9 @@
   answer would depend on the order of the terms.
 - **What is a mask?** We take it to be a matrix of the product's shape, whose nonzero entries mark
   what is wanted. There is no way to ask for its complement.
+- **Does every term under a mask have to pass through the hash table or the dense array?** We take it
+  that only scanned terms do. Where that's quicker, a mask's columns are looked up in the right
+  matrix's row instead, so a row that wants only a few columns may use neither.
 - **What does a column that is listed twice in an input row mean?** It could mean the sum or the
   later value, so we refuse it.
 
@@ -18,8 +21,10 @@
 5. Whether a row is hashed or dense follows from its size bound, and never changes my answer.
 6. The inner loop doesn't allocate, and clears only the slots that it used. So a short row stays
    cheap after a long one, however wide the matrix is.
+7. Matrices with the same shape and entries are equal, however they were made.
 
 ## Other rules
-- `multiply` reserves address space for the sum of its rows' bounds, up to a gigabyte. A larger
-  product grows as it's written, and running out of memory isn't reported as a failure.
+- A product grows as it's written, and running out of memory isn't reported as a failure.
+- The answer, and which failure is reported, don't depend on the number of cores. Later rows may
+  still be worked out after one has failed, so a failure can take as long as a success.
 - A mask's entry whose value is zero is dropped like any other, so that position isn't wanted.
