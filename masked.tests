@@ -23,3 +23,27 @@ test "a mask keeps just its entries of the whole product, in long and short rows
     expect part.row(row) == whole.row(row).filter(entry => mask.get(row, entry.column) != 0)
   }
 }
+
+test "a masked row is scanned by the method that's chosen for its own bound" {
+  left = Matrix.from_rows(1, [[Entry(0, 1)], [Entry(0, 1)]])
+  right = Matrix.from_rows(6400, [[Entry(3, 1)]])
+  packed = try Packed.of(right)
+  bounds = [20, 9]
+  mask =
+    Matrix.from_rows(6400, bounds.map(size => List.filled_by(size, column => Entry(column, 1))))
+  method = each(Method.all)
+  var sums = MaskedSums(left, packed, mask, Job { first_row: 0, end_row: 2 }), writer = Writer(0, 2)
+  for bound in bounds {
+    is_written = sums.try_write_row(
+      right,
+      packed,
+      mask,
+      (b, w) => model.checked_choice((b, w), (bound, 100), method),
+      edit writer,
+    )
+    expect is_written
+  }
+
+  expect (sums.table != HashTable()) == (method == :hashed)
+  expect (sums.array != RankedArray()) == (method == :dense)
+}

@@ -2,7 +2,7 @@
 import big { Integer }
 import random
 import ./matrix { Entry, Matrix }
-import ./product { ProductError }
+import ./product { Method, ProductError }
 
 pub type Outcome = product(Matrix) | refused(ProductError)
 
@@ -93,4 +93,13 @@ pub fn random_factors(edit rng: random.Rng, width: Size) -> Factors {
       none
     },
   }
+}
+
+// Stands in for the rule that picks a method, to check what a row tells it.
+pub fn checked_choice(given: (Size, Size), expected: (Size, Size), method: Method) -> Method {
+  if given != expected {
+    panic("a row gave the bound and width {given}, and not {expected}")
+  }
+
+  method
 }
