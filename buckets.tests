@@ -39,3 +39,14 @@ test "columns that are spread out come back in order, at any width" (seed: Int) 
   for entry in entries { rows[rng.below(rows.size)].push(entry) }
   expect sum_of(count * stride, rows) == entries
 }
+
+test "a short row after a long one touches only its own buckets" {
+  right = try Packed.of(Matrix.from_rows(1000, [[Entry(7, 1), Entry(900, 1)]]))
+  outline = try right.outline([Entry(0, 1)], 1)
+  var table = BucketTable(), out = List.filled(2, Entry(0, 0))
+  table.prepare(600)
+  mark = [Key(99); lanes]
+  table.buckets[3..].fill(mark)
+  expect table.sum([Entry(0, 1)], right, outline, edit out) == 2
+  expect table.buckets[3..].all(bucket => bucket == mark)
+}

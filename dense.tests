@@ -22,3 +22,13 @@ test "a row clears only the slots that it used" {
   _ = drained(edit array)
   expect array.sums.count(sum => sum != 99) == 1
 }
+
+test "a masked row clears only the slots that it used" {
+  var array = DenseArray()
+  array.prepare(200)
+  array.sums.fill(99)
+  array.admit([Entry(7, 1), Entry(150, 1)])
+  array.add_admitted(1, [Entry(7, 1), Entry(8, 1)])
+  array.clear()
+  expect array.sums.count(sum => sum != 99) == 2
+}

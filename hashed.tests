@@ -71,3 +71,14 @@ test "a column that shares an admitted one's bit in the filter is still skipped"
   table.clear()
   claim table.is_empty()
 }
+
+test "a masked row clears only the slots and the words of the filter that it used" {
+  var table = HashTable()
+  table.prepare(100)
+  for edit slot in table.slots { slot.value = 99 }
+  table.filter.fill(1)
+  table.admit([Entry(7, 1), Entry(150, 1)])
+  table.clear()
+  expect table.slots.count(slot => slot.value != 99) == 2
+  expect table.filter.count(word => word != 1) == 2
+}

@@ -42,3 +42,10 @@ test "a row clears only the slots that it used" {
   _ = sum_of(edit array, Matrix.from_rows(200, [[Entry(7, 1), Entry(150, 1)]]))
   expect array.sums.count(sum => sum != 99) == 2
 }
+
+test "a short row after a long one searches only the marks of its own span" {
+  var array = NarrowArray { marks: List.filled(4 * words_per_search, u64(0)) }
+  array.marks[words_per_search..].fill(1)
+  expect sum_of(edit array, Matrix.from_rows(9000, [[Entry(8000, 1)]])) == [Entry(8000, 1)]
+  expect array.marks[words_per_search..].all(word => word == 1)
+}

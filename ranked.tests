@@ -9,3 +9,15 @@ test "wanted terms reach their own sums across the array's words, and leave no b
   expect sums == [1, 64, 65, 301, 600]
   expect array.bits.all(word => word == 0)
 }
+
+test "a row clears only the words that it used" {
+  right = try Packed.of(Matrix.from_rows(600, [[Entry(70, 3)]]))
+  var array = RankedArray(), sums: List<i32> = [0]
+  array.prepare(600)
+  mark = u64(1) << 63
+  array.bits.fill(mark)
+  array.ranks.fill(99)
+  array.add([70], [Entry(0, 1)], right, edit sums)
+  expect sums == [3]
+  expect array.bits.count(word => word != mark) == 1 and array.ranks.count(rank => rank != 99) == 1
+}

@@ -35,3 +35,12 @@ test "a sum agrees with big integers" (pairs: List<(Int, Int)>, cancels: Bool) {
   for (a, b) in all { exact = exact.add(Integer.from_int(a).mul_int(b)) }
   expect sum_of_products(all) == exact.to_int()
 }
+
+test "clearing one slot's carries leaves the others alone" {
+  var carries = Carries(), low = 0
+  carries.grow_to(3)
+  for slot in 0..3 { carries.add_product(slot, edit low, largest, largest) }
+  carries.clear(1)
+  carries.finish_row()
+  expect carries.counts.map(count => count == 0) == [false, true, false]
+}
