@@ -53,6 +53,11 @@ pub fn method_for(bound: Size, width: Size) -> Method {
 // Packing the right matrix costs a little for each of its rows and entries, and saves more on each
 // term. Under a mask each job also reads it all, and needs an array as wide as it is.
 pub fn is_worth_packing(term_count: Int, right: Matrix, is_masked: Bool) -> Bool {
+  // That array of two bytes a column is never larger than the matrix itself.
+  claim if result and is_masked {
+    2 * right.column_count <= 8 * right.row_count() + 16 * right.entry_count()
+  }
+
   size = right.row_count() + right.entry_count()
   if is_masked {
     term_count >= min_packed_terms + size and right.column_count <= 4 * size

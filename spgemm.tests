@@ -1,4 +1,5 @@
 import random
+import tasks
 import ./model { Outcome }
 
 const largest = Int.max_value()
@@ -100,4 +101,20 @@ test "the first entry that overflows is reported, whichever job finds it" {
   right = grid([List.filled(100, 2)])
   left = grid(List.filled_by(1000, row => [if row == 400 or row == 900 { largest } else { 1 }]))
   expect multiply(left, right) fails :overflow(400, 0)
+}
+
+// Returns the number of entries in a product that has enough terms to be packed.
+fn spread_product_size(width: Size, is_masked: Bool) -> Size {
+  spread = List.filled_by(32, at => Entry(at * (width / 32), 1))
+  left = grid(List.filled(80, List.filled(4, 1)))
+  right = Matrix.from_rows(width, List.filled(4, spread))
+  mask: Matrix? = if is_masked { Matrix.from_rows(width, List.filled(80, spread)) } else { none }
+  multiply(left, right, mask).entry_count()
+}
+
+test "width alone costs no memory, with or without a mask" {
+  width = each(1 << 22, 1 << 28, 1 << 56)
+  is_masked = each(false, true)
+  limits = tasks.Limits { memory: 2 << 20 }
+  expect tasks.isolated(limits, () => spread_product_size(width, is_masked)) == 80 * 32
 }
