@@ -1,7 +1,9 @@
 // A sparse matrix of integers, stored as compressed rows.
 import parallel
+import ./layout
 import ./ordering
 import ./pages { Bands, Place, Writer }
+import ./sparse { value_at }
 
 // Work is divided into about this many jobs for the cores to share, if there's enough of it.
 internal const usual_job_count = 64
@@ -30,6 +32,19 @@ pub type Matrix {
   pages: List<List<Entry>> = [],
   stored_count: Size = 0,
 }
+  // Every row is sorted, with no repeated column, no column out of range and no stored zero.
+  claim every row in layout.rows_in(@places, @pages) { sparse.is_compact(row, @column_count) }
+  // The rows fill the pages exactly, and the count is right.
+  claim layout.is_laid_out(@places, @pages)
+  claim @stored_count == layout.size_of(@pages)
+
+// Each row's nonzero entries.
+pub spec fn Matrix.rows(self) -> [[Entry]] { layout.rows_in(@places, @pages) }
+
+// The number at a position, or 0 if that's outside the matrix.
+pub spec fn Matrix.at(self, row: Int, column: Int) -> Int {
+  if 0 <= row < @rows().size { value_at(@rows()[row], column) } else { 0 }
+}
 
 pub Matrix is Equal
 
@@ -52,17 +67,58 @@ pub fn Matrix.new(column_count: Size) -> Matrix { Matrix { column_count } }
 
 // Builds a matrix from a list of entries for each row, as push_row does.
 pub fn Matrix.from_rows(column_count: Size, rows: [List<Entry>]) -> Matrix fails InvalidRow {
+  // It accepts exactly the valid lists, and holds the numbers that they give.
+  claim succeeds == every row in rows { sparse.is_acceptable(row, column_count) }
+  claim if succeeds {
+    result.row_count() == rows.size and result.column_count == column_count
+  }
+
+  claim if succeeds {
+    every at, row in result.rows() { at < rows.size and sparse.is_same_row(row, rows[at]) }
+  }
+
   jobs = divide_rows(
     rows.size,
     usual_job_count,
     (first, end) => end - first + rows[first..end].sum(row => row.size),
   )
-  Matrix.joined(column_count, parallel.map(jobs, job => compact_rows(column_count, rows, job)))
+  parts = parallel.map(jobs, job => compact_rows(column_count, rows, job))
+  prove every at, job in jobs { holds_job(parts[at], column_count, rows, job) }
+  proof joins_jobs(parts, jobs, rows.size)
+  prove every row in 0..rows.size { holds_row(all_rows(parts)[row], rows[row], column_count) } by {
+    prove holds_job(parts[job_of(jobs, row)], column_count, rows, jobs[job_of(jobs, row)])
+  }
+
+  Matrix.joined(column_count, parts)
+}
+
+spec fn holds_row(stored: [Entry], given: [Entry], column_count: Int) -> Bool {
+  sparse.is_acceptable(given, column_count)
+    and sparse.is_compact(stored, column_count)
+    and sparse.is_same_row(stored, given)
+}
+
+spec fn holds_job(part: Bands, column_count: Int, rows: [[Entry]], job: Job) -> Bool {
+  part.is_valid()
+    and part.rows().size == job.end_row - job.first_row
+    and job.end_row <= rows.size
+    and every at, row in part.rows() { holds_row(row, rows[job.first_row + at], column_count) }
 }
 
 fn compact_rows(column_count: Size, rows: [List<Entry>], job: Job) -> Bands fails InvalidRow {
+  claim if succeeds { holds_job(result, column_count, rows, job) }
+  claim if fails {
+    any row in rows { not sparse.is_acceptable(row, column_count) }
+  }
+
   var writer = Writer(job.first_row, job.end_row)
   for row in job.first_row..job.end_row {
+    invariant writer.is_ready() and writer.rows.size == row - job.first_row
+    invariant row == job.first_row or row <= rows.size
+    invariant every at, done in writer.rows {
+      holds_row(done, rows[job.first_row + at], column_count)
+    }
+
     entries = rows[row]
     check_range(row, entries, column_count)
     writer.write_row(entries.size, (edit out) => compact_row(row, entries, edit out))
@@ -74,13 +130,22 @@ fn compact_rows(column_count: Size, rows: [List<Entry>], job: Job) -> Bands fail
 // Adds a row at the bottom. Its entries may come in any order, and any zeros are left out.
 pub fn Matrix.push_row(edit self, entries: [Entry]) fails InvalidRow {
   claim if fails { identical(self, old self) }
-  claim if entries.any(entry => not (0 <= entry.column < @column_count)) { fails }
+  claim succeeds == sparse.is_acceptable(entries, @column_count)
   claim if succeeds { @row_count() == (old self).row_count() + 1 }
+  claim @column_count == old @column_count
+
+  // The earlier rows stay as they were, and the new one has the numbers that it was given.
+  claim if succeeds {
+    @rows().size > 0
+      and @rows()[..@rows().size - 1] == (old self).rows()
+      and sparse.is_same_row(@rows()[@rows().size - 1], entries)
+  }
 
   row = @row_count()
   check_range(row, entries, @column_count)
   var compact = List.filled(entries.size, Entry(0, 0))
   count = compact_row(row, entries, edit compact)
+  spec before = @pages
   if pages.starts_band(row) or not pages.fits_page(@pages[@pages.size - 1].size, count) {
     @pages.push([])
   }
@@ -88,11 +153,26 @@ pub fn Matrix.push_row(edit self, entries: [Entry]) fails InvalidRow {
   edit page = @pages[@pages.size - 1]
   start = page.size
   page.extend(compact[..count])
-  @places.push(Place { page: u32(@pages.size - 1), start: u32(start) })
+  place = Place { page: u32(@pages.size - 1), start: u32(start) }
+  proof if @pages.size > before.size {
+    prove @pages == before + [compact[..count]]
+    layout.add_page(@places, before, place, compact[..count])
+    layout.size_with_page(before, compact[..count])
+  } else {
+    (full, last) = (before[..before.size - 1], before[before.size - 1])
+    prove before == full + [last] and @pages == full + [last + compact[..count]]
+    layout.add_to_page(@places, full, last, place, compact[..count])
+    layout.size_with_page(full, last)
+    layout.size_with_page(full, last + compact[..count])
+  }
+
+  @places.push(place)
   @stored_count += count
 }
 
 inline fn check_range(row: Int, entries: [Entry], column_count: Size) fails InvalidRow {
+  claim succeeds == every entry in entries { 0 <= entry.column < column_count }
+
   if entries.first_where(entry => not (0 <= entry.column < column_count)) is some(stray) {
     fail :column_out_of_range(row, stray.column)
   }
@@ -101,10 +181,39 @@ inline fn check_range(row: Int, entries: [Entry], column_count: Size) fails Inva
 // Writes a row's nonzero entries to the front of `out` in order, and returns how many there are.
 fn compact_row(row: Int, entries: [Entry], edit out: [Entry]) -> Size fails InvalidRow {
   require out.size == entries.size
+  claim if fails {
+    sparse.has_repeat(entries) or any entry in entries { entry.column < 0 }
+  }
+
+  claim if succeeds { not sparse.has_repeat(entries) }
+  claim if succeeds {
+    result <= out.size
+      and sparse.is_ascending(out[..result])
+      and sparse.is_same_row(out[..result], entries)
+      and every kept in out[..result] { kept.value != 0 and entries.has(kept) }
+  }
 
   ordering.sort_into(entries, edit out)
+  spec sorted = out
+  proof {
+    sparse.order_is_ignored(sorted, entries)
+    sparse.repeats_ignore_order(sorted, entries)
+    sparse.value_of_none()
+    prove every entry in sorted { entries.has(entry) }
+  }
+
   var count = 0, previous = -1
   for at in 0..out.size {
+    invariant 0 <= count <= at and every i in at..out.size { out[i] == sorted[i] }
+    invariant previous == if at == 0 { -1 } else { sorted[at - 1].column }
+    invariant sparse.is_ascending(sorted[..at]) and sparse.is_ascending(out[..count])
+    invariant every kept in out[..count] {
+      kept.value != 0 and kept.column <= previous and entries.has(kept)
+    }
+
+    invariant sparse.is_same_row(out[..count], sorted[..at])
+
+    spec before = out[..count]
     entry = out[at]
 
     // A repeat could mean either the sum or the later value, and a guess might give a wrong
@@ -113,6 +222,11 @@ fn compact_row(row: Int, entries: [Entry], edit out: [Entry]) -> Size fails Inva
     previous = entry.column
     out[count] = entry
     count += Int(entry.value != 0)
+    proof {
+      prove out[..count] == if entry.value != 0 { before + [entry] } else { before }
+      sparse.value_of_prefix(sorted, at)
+      sparse.value_with_one_more(before, entry)
+    }
   }
 
   count
@@ -121,14 +235,26 @@ fn compact_row(row: Int, entries: [Entry], edit out: [Entry]) -> Size fails Inva
 // Some whole bands of rows, for one core to write.
 internal data Job { first_row: Size, end_row: Size }
 
+// Whether the jobs take each row once, in order.
+internal spec fn covers(jobs: [Job], row_count: Int) -> Bool {
+  (every at, job in jobs {
+    job.first_row == (if at == 0 { 0 } else { jobs[at - 1].end_row })
+      and job.first_row < job.end_row <= row_count
+  }) and row_count == if jobs.size == 0 { 0 } else { jobs[jobs.size - 1].end_row }
+}
+
 // Divides a matrix's rows into jobs of about equal work, given the work in each range of rows.
 internal fn divide_rows(
   row_count: Size,
   most_jobs: Size,
   work_in: fn(Size, Size) -> Int,
 ) -> List<Job> {
+  claim covers(result, row_count)
+
   var bands = List<(Job, Int)>(), row = 0
   while row < row_count {
+    invariant 0 <= row <= row_count and covers(bands.map(band => band.0), row)
+
     end_row = min(pages.band_end(row), row_count)
     bands.push((Job { first_row: row, end_row }, work_in(row, end_row)))
     row = end_row
@@ -139,7 +265,11 @@ internal fn divide_rows(
 
   // A band goes to the job whose share of the work its middle falls in.
   var jobs = List<Job>(), done = 0, last_share = -1
-  for (band, work) in bands {
+  spec all = bands.map(band => band.0)
+  for at, (band, work) in bands {
+    invariant covers(jobs, if at == 0 { 0 } else { all[at - 1].end_row })
+
+    prove band == all[at]
     share = (done + work / 2) / job_size
     if share == last_share { jobs[jobs.size - 1].end_row = band.end_row } else { jobs.push(band) }
     (done, last_share) = (done + work, share)
@@ -148,21 +278,57 @@ internal fn divide_rows(
   jobs
 }
 
-// Makes a matrix of what the jobs of divide_rows wrote. No entry is copied.
-internal fn Matrix.joined(column_count: Size, take parts: List<Bands>) -> Matrix {
-  var matrix = Matrix { column_count }
-  matrix.places.reserve_exact(parts.sum(part => part.places.size))
-  for part in take parts {
-    first_page = u32(matrix.pages.size)
-    for place in part.places {
-      matrix.places.push(Place { ..place, page: first_page + place.page })
-    }
+internal spec fn all_rows(parts: [Bands]) -> [[Entry]] {
+  if parts.size == 0 {
+    []
+  } else {
+    all_rows(parts[..parts.size - 1]) + parts[parts.size - 1].rows()
+  }
+}
 
-    matrix.stored_count += part.pages.sum(page => page.size)
-    matrix.pages.append(take part.pages)
+// The job that takes a row.
+internal spec fn job_of(jobs: [Job], row: Int) -> Int {
+  if jobs.size == 0 or jobs[jobs.size - 1].first_row <= row { return jobs.size - 1 }
+  job_of(jobs[..jobs.size - 1], row)
+}
+
+// Joining the jobs' parts puts each row where it belongs.
+internal proof fn joins_jobs(parts: [Bands], jobs: [Job], row_count: Int) {
+  require covers(jobs, row_count), parts.size == jobs.size
+  require every at, job in jobs { parts[at].rows().size == job.end_row - job.first_row }
+  decreases jobs.size
+  claim all_rows(parts).size == row_count
+  claim every row in 0..all_rows(parts).size {
+    at = job_of(jobs, row)
+    0 <= at < jobs.size
+      and jobs[at].first_row <= row < jobs[at].end_row
+      and all_rows(parts)[row] == parts[at].rows()[row - jobs[at].first_row]
   }
 
-  matrix
+  last = jobs.size - 1
+  if last >= 0 {
+    joins_jobs(parts[..last], jobs[..last], jobs[last].first_row)
+  }
+}
+
+// Makes a matrix of what the jobs of divide_rows wrote. No entry is copied.
+internal fn Matrix.joined(column_count: Size, take parts: List<Bands>) -> Matrix {
+  proved require every part in parts { part.is_valid() }
+  proved require every row in all_rows(parts) { sparse.is_compact(row, column_count) }
+  claim result.column_count == column_count and result.rows() == all_rows(parts)
+
+  var whole = Bands {}
+  whole.places.reserve_exact(parts.sum(part => part.places.size))
+  for at, part in take parts {
+    invariant whole.is_valid() and whole.rows() == all_rows((old parts)[..at])
+
+    prove (old parts)[..at + 1][..at] == (old parts)[..at]
+    whole.append(part)
+  }
+
+  stored_count = whole.pages.sum(page => page.size)
+  proof unfold layout.size_of(whole.pages)
+  Matrix { column_count, places: take whole.places, pages: take whole.pages, stored_count }
 }
 
 pub fn Matrix.row_count(self) -> Size { @places.size }
@@ -173,7 +339,10 @@ pub fn Matrix.entry_count(self) -> Size { @stored_count }
 // Returns a row's nonzero entries, in order of column.
 pub inline fn Matrix.row(self, row: Int) -> [Entry] {
   require 0 <= row < @row_count()
+  claim result == @rows()[row]
+  claim sparse.is_compact(result, @column_count)
 
+  proof layout.row_of_rows(@places, @pages, row)
   place = @places[row]
   page = @pages[place.page][..]
   if @places.get(row + 1) is some(next) and next.page == place.page {
@@ -185,7 +354,10 @@ pub inline fn Matrix.row(self, row: Int) -> [Entry] {
 
 // Returns the entries of this row, and of the later ones in its page.
 internal inline fn Matrix.entries_from(self, row: Int) -> [Entry] {
+  claim 0 <= row < @rows().size and @rows()[row].is_prefix_of(result)
+
   place = @places[row]
+  proof layout.row_of_rows(@places, @pages, row)
   @pages[place.page][place.start..]
 }
 
@@ -228,19 +400,19 @@ internal inline fn Matrix.prefetch_row(self, row: Int) {
 // Returns the number at a position, which is 0 if nothing is stored there.
 pub fn Matrix.get(self, row: Int, column: Int) -> Int {
   require 0 <= row < @row_count(), 0 <= column < @column_count
+  claim result == @at(row, column)
 
   entries = @row(row)
   at = entries.partition_point(entry => entry.column < column)
+  proof {
+    sparse.absent_is_zero(entries, column)
+    if at < entries.size { sparse.present_is_stored(entries, at) }
+  }
+
   if at < entries.size and entries[at].column == column { entries[at].value } else { 0 }
 }
 
 // Whether every row is sorted, with no repeated column, no column out of range and no stored zero.
 pub spec fn Matrix.is_compact(self) -> Bool {
-  every row in 0..@row_count() {
-    every at, entry in @row(row) {
-      entry.value != 0
-        and 0 <= entry.column < @column_count
-        and (at == 0 or @row(row)[at - 1].column < entry.column)
-    }
-  }
+  every row in @rows() { sparse.is_compact(row, @column_count) }
 }

@@ -3,6 +3,7 @@
 // One long list would have to be counted before several cores could fill it. Pages can be filled
 // separately, and the allocator reuses freed ones, where it would hand a long list back to the
 // system. Rows are divided among pages by a fixed rule, so equal matrices are stored alike.
+import ./layout
 import ./matrix { Entry }
 
 // A page has at most this many entries, which take 16 MB, unless they're all one row's.
@@ -45,6 +46,30 @@ pub fn fits_page(page_size: Size, row_size: Size) -> Bool {
 // page.
 pub data Bands { places: List<Place> = [], pages: List<List<Entry>> = [] }
 
+pub spec fn Bands.is_valid(self) -> Bool { layout.is_laid_out(@places, @pages) }
+
+pub spec fn Bands.rows(self) -> [[Entry]] { layout.rows_in(@places, @pages) }
+
+pub fn Bands.append(edit self, take more: Bands) {
+  proved require @is_valid() and more.is_valid()
+  claim @is_valid() and @rows() == (old self).rows() + more.rows()
+
+  first_page = u32(@pages.size)
+  spec var moved = List<Place>()
+  for at, place in more.places {
+    invariant @places == old @places + moved and moved.size == at
+    invariant every i in 0..at {
+      moved[i].page == first_page + more.places[i].page and moved[i].start == more.places[i].start
+    }
+
+    @places.push(Place { ..place, page: first_page + place.page })
+    spec moved = moved + [@places[@places.size - 1]]
+  }
+
+  proof layout.join(old @places, @pages, more.places, more.pages, moved)
+  @pages.append(take more.pages)
+}
+
 // Writes Bands a row at a time. Nothing checks the rows, so they have to be compact already.
 pub type Writer {
   first_row: Size,
@@ -59,19 +84,53 @@ pub type Writer {
 
   // For a row that may not fit in the page.
   spare: List<Entry> = [],
+
+  // The rows that have been ended, and their part of the page.
+  pub readonly rows: ProofOnly<List<List<Entry>>> = proof_only([]),
+  ended: ProofOnly<List<Entry>> = proof_only([]),
+}
+
+// Whether the places and pages hold just the rows that have been ended.
+spec fn holds_rows(written: Bands, ended: [Entry], rows: [[Entry]]) -> Bool {
+  opaque
+
+  pages = if has_open_page(written) { written.pages + [ended] } else { written.pages }
+  (has_open_page(written) or ended.size == 0)
+    and layout.is_laid_out(written.places, pages)
+    and layout.rows_in(written.places, pages) == rows
+}
+
+// Whether the page that's being filled has a row.
+spec fn has_open_page(written: Bands) -> Bool {
+  written.places.size > 0 and written.places[written.places.size - 1].page == written.pages.size
+}
+
+// Whether the writer is between rows, and so may add another or finish.
+pub spec fn Writer.is_ready(self) -> Bool {
+  holds_rows(@written, @ended, @rows)
+    and @rows.size == @written.places.size
+    and @page == @ended
+    and @spare.size == 0
+    and (has_open_page(@written)
+      or (@rows.size == 0 and @page.size == 0 and @first_row < @band_end))
 }
 
 pub fn Writer.new(first_row: Size, end_row: Size) -> Writer {
   require starts_band(first_row), first_row < end_row
+  claim result.is_ready() and result.rows.size == 0 and result.next_row() == first_row
 
   var writer = Writer { first_row, end_row, band_end: band_end(first_row) }
   writer.written.places.reserve_exact(end_row - first_row)
+  proof unfold holds_rows(writer.written, writer.ended, writer.rows)
   writer
 }
 
 pub fn Writer.next_row(self) -> Int { @first_row + @written.places.size }
 
 pub fn Writer.push_row(edit self, entries: [Entry]) {
+  claim if (old self).is_ready() { @is_ready() and @rows == old @rows + [entries] }
+  claim @next_row() == (old self).next_row() + 1
+
   if not @has_room(entries.size) { @make_room(entries.size) }
   start = @page.size
   @page.extend(entries)
@@ -136,6 +195,9 @@ inline fn append_piece<E>(
 }
 
 pub fn Writer.finish(take self) -> Bands {
+  claim if @is_ready() and @rows.size > 0 { result.is_valid() and result.rows() == @rows }
+
+  proof unfold holds_rows(@written, @ended, @rows)
   @turn_page()
   take @written
 }
@@ -145,8 +207,34 @@ inline fn Writer.has_room(self, row_size: Size) -> Bool {
 }
 
 inline fn Writer.end_row_from(edit self, start: Size) {
-  @written.places.push(Place { page: u32(@written.pages.size), start: u32(start) })
+  spec was_valid = holds_rows(old @written, old @ended, old @rows)
+    and start <= old @page.size
+    and (old @page)[..start] == old @ended
+
+  claim if was_valid {
+    holds_rows(@written, @ended, @rows) and @rows == old @rows + [@page[start..]]
+  }
+
+  claim @ended == @page
+    and has_open_page(@written)
+    and @written.places.size == old @written.places.size + 1
+
+  place = Place { page: u32(@written.pages.size), start: u32(start) }
+  proof if was_valid {
+    unfold holds_rows(@written, @ended, @rows)
+    prove @ended + @page[start..] == @page
+    if has_open_page(@written) {
+      layout.add_to_page(@written.places, @written.pages, @ended, place, @page[start..])
+    } else {
+      layout.add_page(@written.places, @written.pages, place, @page)
+    }
+  }
+
+  @written.places.push(place)
   @entry_count += @page.size - start
+  @rows = proof_only(@rows + [@page[min(start, @page.size)..]])
+  @ended = proof_only(@page)
+  proof unfold holds_rows(@written, @ended, @rows)
 }
 
 fn Writer.push_spare_row(edit self) {
@@ -157,6 +245,9 @@ fn Writer.push_spare_row(edit self) {
 }
 
 fn Writer.make_room(edit self, row_size: Size) {
+  claim if (old self).is_ready() { holds_rows(@written, @ended, @rows) and @page == @ended }
+  claim @written.places == old @written.places
+
   if @next_row() == @band_end {
     @turn_page()
     @band_end = band_end(@band_end)
@@ -186,8 +277,15 @@ fn expected_entries(row_count: Size, rows_seen: Size, entries_seen: Size) -> Siz
 }
 
 fn Writer.turn_page(edit self) {
+  claim @written.pages == old @written.pages + [old @page] and @page.size == 0 and @ended.size == 0
+  claim if (old self).is_ready() and @rows.size > 0 { holds_rows(@written, @ended, @rows) }
+
+  proof unfold holds_rows(@written, @ended, @rows)
+
   // Shrinking copies the page, so it's left with no more spare room than any List may have.
   if 2 * @page.size < @capacity { @page.shrink_to_fit() }
   @written.pages.push(@page.take())
   @capacity = 0
+  @ended = proof_only([])
+  proof unfold holds_rows(@written, @ended, @rows)
 }

@@ -1,0 +1,103 @@
+// What a list of entries means as a row of numbers. Only claims use this.
+import ./matrix { Entry }
+
+// The number that some entries, or some terms, put in a column.
+pub spec fn value_at(entries: [Entry], column: Int) -> Int {
+  opaque
+
+  entries.sum(entry => if entry.column == column { entry.value } else { 0 })
+}
+
+// Whether the entries are sorted, with no repeated column.
+pub spec fn is_ascending(entries: [Entry]) -> Bool {
+  every j in 0..entries.size {
+    every i in 0..j { entries[i].column < entries[j].column }
+  }
+}
+
+// Whether a row is sorted, with no repeated column, no column out of range and no stored zero.
+pub spec fn is_compact(entries: [Entry], width: Int) -> Bool {
+  is_ascending(entries)
+    and every entry in entries { entry.value != 0 and 0 <= entry.column < width }
+}
+
+pub spec fn has_repeat(entries: [Entry]) -> Bool {
+  any j in 0..entries.size {
+    any i in 0..j { entries[i].column == entries[j].column }
+  }
+}
+
+// Whether a matrix should accept these entries as a row.
+pub spec fn is_acceptable(entries: [Entry], width: Int) -> Bool {
+  not has_repeat(entries) and every entry in entries { 0 <= entry.column < width }
+}
+
+// Whether two lists stand for the same row of numbers.
+pub spec fn is_same_row(a: [Entry], b: [Entry]) -> Bool {
+  every column: Int { value_at(a, column) == value_at(b, column) }
+}
+
+pub spec fn fits_int(number: Int) -> Bool { Int.min_value() <= number <= Int.max_value() }
+
+pub proof fn value_of_none() {
+  claim every column: Int { value_at([], column) == 0 } by { unfold value_at([], column) }
+}
+
+pub proof fn value_with_one_more(entries: [Entry], entry: Entry) {
+  claim every column: Int {
+    value_at(entries + [entry], column)
+      == value_at(entries, column) + (if entry.column == column { entry.value } else { 0 })
+  } by {
+    unfold value_at(entries + [entry], column)
+    unfold value_at(entries, column)
+  }
+}
+
+pub proof fn value_of_prefix(entries: [Entry], at: Int) {
+  require 0 <= at < entries.size
+  claim every column: Int {
+    value_at(entries[..at + 1], column)
+      == value_at(entries[..at], column)
+        + (if entries[at].column == column { entries[at].value } else { 0 })
+  }
+
+  prove entries[..at + 1] == entries[..at] + [entries[at]]
+
+  value_with_one_more(entries[..at], entries[at])
+}
+
+pub proof fn absent_is_zero(entries: [Entry], column: Int) {
+  claim value_at(entries, column) == 0 or any entry in entries { entry.column == column }
+
+  unfold value_at(entries, column)
+}
+
+pub proof fn present_is_stored(entries: [Entry], at: Int) {
+  require is_ascending(entries), 0 <= at < entries.size
+  decreases entries.size
+  claim value_at(entries, entries[at].column) == entries[at].value
+
+  last = entries.size - 1
+  value_of_prefix(entries, last)
+  if at == last {
+    absent_is_zero(entries[..last], entries[at].column)
+  } else {
+    present_is_stored(entries[..last], at)
+  }
+}
+
+pub proof fn order_is_ignored(a: [Entry], b: [Entry]) {
+  require is_permutation(a, b)
+  claim every column: Int { value_at(a, column) == value_at(b, column) } by {
+    unfold value_at(a, column)
+    unfold value_at(b, column)
+    permutation_sum(a, b, entry => if entry.column == column { entry.value } else { 0 })
+  }
+}
+
+pub proof fn repeats_ignore_order(a: [Entry], b: [Entry]) {
+  require is_permutation(a, b)
+  claim has_repeat(a) == has_repeat(b)
+
+  permutation_distinct(a, b, entry => entry.column)
+}
