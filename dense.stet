@@ -2,7 +2,9 @@
 // columns in order, so there's nothing to sort.
 import masks
 import ./accumulator { Accumulator, SumTooLarge }
+import ./bitmap
 import ./matrix { Entry }
+import ./sparse { fits_int, value_at }
 import ./sums { Carries }
 
 pub type DenseArray { sums: List<Int> = [], carries: Carries = Carries(), used: List<u64> = [] }
@@ -11,28 +13,61 @@ pub fn DenseArray.new() -> DenseArray { DenseArray {} }
 
 // Makes room for a row of the given width. Nothing else allocates.
 pub fn DenseArray.prepare(edit self, width: Size) {
+  proved require @is_clear()
+  claim @is_valid() and every column: Int { @sum(column) == 0 }
+
   @sums.grow_to(width, 0)
   @carries.grow_to(width)
   @used.grow_to(width.ceil_div(64), 0)
 }
 
-inline fn bit_of(column: Int) -> u64 { u64(1) << (column & 63) }
-
 pub DenseArray is Accumulator {
+  spec fn is_valid(self) -> Bool {
+    @carries.is_valid() and every column: Int {
+      bitmap.has(@used, column) or is_zero(@sums, @carries, column)
+    }
+  }
+
+  spec fn is_clear(self) -> Bool {
+    @carries.is_empty() and (every sum in @sums { sum == 0 }) and every word in @used { word == 0 }
+  }
+
+  spec fn is_admitted(self, column: Int) -> Bool { bitmap.has(@used, column) }
+
+  spec fn sum(self, column: Int) -> Int { sum_in(@sums, @carries, column) }
+
   fn add(edit self, scale: Int, entries: [Entry]) {
-    for entry in entries {
-      @used[entry.column >> 6] |= bit_of(entry.column)
+    for at, entry in entries {
+      invariant @is_valid()
+      invariant every column: Int {
+        @sum(column) == (old self).sum(column) + scale * value_at(entries[..at], column)
+      }
+
+      proof sparse.value_of_prefix(entries, at)
+      bitmap.set(edit @used, entry.column)
       @carries.add_product(entry.column, edit @sums[entry.column], scale, entry.value)
     }
   }
 
   fn admit(edit self, entries: [Entry]) {
-    for entry in entries { @used[entry.column >> 6] |= bit_of(entry.column) }
+    for at, entry in entries {
+      invariant @is_valid() and every i in 0..at { @is_admitted(entries[i].column) }
+
+      bitmap.set(edit @used, entry.column)
+    }
   }
 
   fn add_admitted(edit self, scale: Int, entries: [Entry]) {
-    for entry in entries {
-      if (@used[entry.column >> 6] & bit_of(entry.column)) == 0 { continue }
+    for at, entry in entries {
+      invariant @is_valid()
+      invariant every column: Int {
+        if @is_admitted(column) {
+          @sum(column) == (old self).sum(column) + scale * value_at(entries[..at], column)
+        }
+      }
+
+      proof sparse.value_of_prefix(entries, at)
+      if not bitmap.is_set(@used, entry.column) { continue }
       @carries.add_product(entry.column, edit @sums[entry.column], scale, entry.value)
     }
   }
@@ -42,10 +77,28 @@ pub DenseArray is Accumulator {
   }
 
   fn clear(edit self) {
-    take_columns(edit @used, column => {
-      @sums[column] = 0
-      @carries.clear(column)
-    })
+    for index, edit word in @used {
+      invariant every i, each in @used {
+        each == if i < index { 0 } else { (old @used)[i] }
+      }
+
+      invariant is_cleared_to(index * 64, @sums, @carries, old self)
+
+      if word == 0 { continue }
+      var rest = replace(edit word, 0)
+      spec var from = 0
+      while rest != 0 {
+        invariant bitmap.is_rest(rest, old @used, index, from)
+        invariant is_cleared_to(index * 64 + from, @sums, @carries, old self)
+
+        column = index * 64 + masks.first_set_bit(rest)
+        proof bitmap.takes_next(rest, old @used, index, from)
+        @sums[column] = 0
+        @carries.clear(column)
+        spec from = column - index * 64 + 1
+        rest = masks.clear_first_set_bit(rest)
+      }
+    }
 
     @carries.finish_row()
   }
@@ -54,31 +107,75 @@ pub DenseArray is Accumulator {
 
   fn drain(edit self, edit out: [Entry]) -> Size fails SumTooLarge {
     var count = 0
-    take_columns(edit @used, column => {
-      if not @carries.fits(column) { fail SumTooLarge { column } }
-      out[count] = Entry { column, value: replace(edit @sums[column], 0) }
-      count += Int(out[count].value != 0)
-    })
+    for index, edit word in @used {
+      invariant every i, each in @used {
+        each == if i < index { 0 } else { (old @used)[i] }
+      }
+
+      invariant is_cleared_to(index * 64, @sums, @carries, old self)
+      invariant 0 <= count <= out.size and is_drained_to(index * 64, out[..count], old self)
+
+      if word == 0 { continue }
+      var rest = replace(edit word, 0)
+      spec var from = 0
+      while rest != 0 {
+        invariant bitmap.is_rest(rest, old @used, index, from)
+        invariant is_cleared_to(index * 64 + from, @sums, @carries, old self)
+        invariant 0 <= count <= out.size
+          and is_drained_to(index * 64 + from, out[..count], old self)
+
+        column = index * 64 + masks.first_set_bit(rest)
+        proof bitmap.takes_next(rest, old @used, index, from)
+        prove is_cleared_to(column, @sums, @carries, old self)
+          and is_drained_to(column, out[..count], old self)
+        prove sum_in(@sums, @carries, column) == (old self).sum(column)
+        if not @carries.fits(column) { fail SumTooLarge { column } }
+        out[count] = Entry { column, value: replace(edit @sums[column], 0) }
+        proof sparse.value_of_prefix(out, count)
+        count += Int(out[count].value != 0)
+        spec from = column - index * 64 + 1
+        rest = masks.clear_first_set_bit(rest)
+      }
+    }
 
     @carries.finish_row()
     count
   }
 }
 
-// Visits the columns whose bits are set, in order, and clears those bits.
-inline fn take_columns<E>(edit words: [u64], visit: fn(Int) fails E) fails E {
-  for index, edit word in words {
-    if word == 0 { continue }
-    var rest = replace(edit word, 0)
-    while rest != 0 {
-      visit(index * 64 + masks.first_set_bit(rest))
-      rest = masks.clear_first_set_bit(rest)
+spec fn low_in(sums: [Int], column: Int) -> Int { sums.get(column) else 0 }
+
+spec fn sum_in(sums: [Int], carries: Carries, column: Int) -> Int {
+  carries.whole_sum(column, low_in(sums, column))
+}
+
+spec fn is_zero(sums: [Int], carries: Carries, column: Int) -> Bool {
+  low_in(sums, column) == 0 and carries.count(column) == 0
+}
+
+// Whether the slots before `end` are clear, and the others are as they were.
+spec fn is_cleared_to(end: Int, sums: [Int], carries: Carries, was: DenseArray) -> Bool {
+  carries.is_valid() and every column: Int {
+    if column < end {
+      is_zero(sums, carries, column)
+    } else {
+      low_in(sums, column) == low_in(was.sums, column)
+        and carries.count(column) == was.carries.count(column)
     }
   }
 }
 
-simd fn count_bits(words: [u64]) -> Size { words.sum(word => word.count_ones()) }
-
-spec fn DenseArray.is_empty(self) -> Bool {
-  @carries.is_empty() and (every sum in @sums { sum == 0 }) and every word in @used { word == 0 }
+// Whether the entries are the sums that the columns before `end` had.
+spec fn is_drained_to(end: Int, entries: [Entry], was: DenseArray) -> Bool {
+  sparse.is_tidy(entries)
+    and (every entry in entries { entry.column < end })
+    and every column: Int {
+      if column < end {
+        value_at(entries, column) == was.sum(column) and fits_int(was.sum(column))
+      } else {
+        value_at(entries, column) == 0
+      }
+    }
 }
+
+simd fn count_bits(words: [u64]) -> Size { words.sum(word => word.count_ones()) }

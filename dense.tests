@@ -11,7 +11,9 @@ test "sums come out in order across the bitmap's words, without those that cance
   array.add(2, [Entry(64, 1), Entry(70, 3), Entry(128, 1)])
   array.add(-3, [Entry(0, 1), Entry(63, 1), Entry(70, 2)])
   expect drained(edit array) == [Entry(0, -3), Entry(63, -3), Entry(64, 2), Entry(128, 2)]
-  claim array.is_empty()
+  var fresh = DenseArray()
+  fresh.prepare(129)
+  expect array == fresh
 }
 
 test "a row clears only the slots that it used" {

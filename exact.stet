@@ -3,8 +3,10 @@ import ./accumulator { Accumulator, SumTooLarge }
 import ./dense { DenseArray }
 import ./hashed { HashTable }
 import ./matrix { Entry, Matrix }
+import ./ordinary { holds_sums, is_kept, kept_sum, sum_at }
 import ./pages { Writer }
 import ./product { Method, ProductError }
+import ./sparse { fits_int, value_at }
 
 // How many rows of the right matrix lie between asking for one and using it.
 const prefetch_distance = 6
@@ -12,6 +14,8 @@ const prefetch_distance = 6
 pub type ExactSums { table: HashTable = HashTable(), array: DenseArray = DenseArray() }
 
 pub fn ExactSums.new() -> ExactSums { ExactSums {} }
+
+pub spec fn ExactSums.is_clear(self) -> Bool { @table.is_clear() and @array.is_clear() }
 
 // Adds the next row of the product to the writer.
 pub fn ExactSums.write_row(
@@ -22,8 +26,25 @@ pub fn ExactSums.write_row(
   choose: pure fn(Size, Size) -> Method,
   edit writer: Writer,
 ) fails ProductError {
+  spec next = (old writer).next_row()
+
+  proved require @is_clear() and writer.is_ready()
+  claim 0 <= next < left.rows().size
+  claim if succeeds {
+    @is_clear()
+      and writer.has_added_to(old writer)
+      and ordinary.is_summed(writer.last_row(), left, right.rows(), mask, next)
+  }
+
+  claim if fails problem {
+    problem is :overflow(at, column)
+      and at == next
+      and ordinary.is_first_overflow(left, right, mask, at, column)
+  }
+
   row = writer.next_row()
   bound = row_bound(left, right, mask, row)
+  proof ordinary.sums_are_ordinary(left, right, row)
   if bound == 0 {
     writer.push_row([])
     return
@@ -31,6 +52,7 @@ pub fn ExactSums.write_row(
 
   wanted: [Entry]? = if mask is some(marks) { marks.row(row) } else { none }
   plan = RowPlan { scales: left.row(row), upcoming: left.entries_from(row), wanted, bound }
+  prove plan.wanted == ordinary.mask_row(mask, row)
   match choose(bound, right.column_count) {
     :hashed => {
       @table.prepare(bound)
@@ -45,7 +67,20 @@ pub fn ExactSums.write_row(
 
 // A row can't have more entries than it has terms, or than there are columns that it may use.
 fn row_bound(left: Matrix, right: Matrix, mask: read Matrix?, row: Size) -> Size {
-  term_count = left.row(row).sum(scale => right.row(scale.column).size)
+  claim row < left.rows().size
+  claim if result == 0 { ordinary.is_summed([], left, right.rows(), mask, row) }
+
+  scales = left.row(row)
+  var term_count = 0
+  for at, scale in scales {
+    invariant term_count >= 0
+    invariant term_count > 0
+      or every column: Int { sum_at(scales[..at], right.rows(), column) == 0 }
+
+    proof ordinary.sum_of_prefix(scales, at, right.rows())
+    term_count += right.row(scale.column).size
+  }
+
   min(term_count, if mask is some(wanted) { wanted.row(row).size } else { right.column_count })
 }
 
@@ -57,8 +92,29 @@ type RowPlan {
   bound: Size,        // The row has at most this many entries.
 }
 
+spec fn RowPlan.is_valid(self) -> Bool {
+  @wanted is not some(marks) or (sparse.is_tidy(marks) and every mark in marks { mark.column >= 0 })
+}
+
 // Adds a row to the product, which grows between the inner loops and never inside one.
 fn push_sums<A: Accumulator>(edit writer: Writer, edit sums: A, plan: RowPlan, right: Matrix) {
+  proved require writer.is_ready() and plan.is_valid()
+  proved require sums.is_valid() and every column: Int { sums.sum(column) == 0 }
+  claim if succeeds {
+    sums.is_clear()
+      and writer.has_added_to(old writer)
+      and holds_sums(writer.last_row(), plan.scales, right.rows(), plan.wanted)
+  }
+
+  claim if fails problem {
+    problem is :overflow(row, column)
+      and row == (old writer).next_row()
+      and not fits_int(kept_sum(plan.scales, right.rows(), plan.wanted, column))
+      and every earlier in 0..column {
+        fits_int(kept_sum(plan.scales, right.rows(), plan.wanted, earlier))
+      }
+  }
+
   gather(edit sums, plan, right)
   writer.write_row(sums.size(), (edit out) => drain(edit sums, plan, edit out)) catch too_large {
     fail ProductError.overflow(writer.next_row(), too_large.column)
@@ -68,41 +124,98 @@ fn push_sums<A: Accumulator>(edit writer: Writer, edit sums: A, plan: RowPlan, r
 // Sums a row's terms. The accumulator is given the mask's columns or the terms', whichever are
 // fewer, so it never holds more than the row's bound.
 fn gather<A: Accumulator>(edit sums: A, plan: RowPlan, right: Matrix) {
+  proved require plan.is_valid() and sums.is_valid() and every column: Int { sums.sum(column) == 0 }
+  claim sums.is_valid()
+  claim every column: Int {
+    if is_kept(plan.wanted, column) {
+      sums.sum(column) == sum_at(plan.scales, right.rows(), column)
+    }
+  }
+
   claim never allocates
 
   if plan.wanted is some(wanted) and wanted.size == plan.bound {
     sums.admit(wanted)
-    each_scaled_row(plan, right, (scale, entries) => sums.add_admitted(scale, entries))
+    proof sparse.values_are_stored(wanted)
+    for at, scale in plan.scales {
+      invariant sums.is_valid()
+      invariant every column: Int {
+        if value_at(wanted, column) != 0 {
+          sums.is_admitted(column)
+            and sums.sum(column) == sum_at(plan.scales[..at], right.rows(), column)
+        }
+      }
+
+      proof ordinary.sum_of_prefix(plan.scales, at, right.rows())
+      read_ahead(plan, right, at)
+      sums.add_admitted(scale.value, right.row(scale.column))
+    }
   } else {
-    each_scaled_row(plan, right, (scale, entries) => sums.add(scale, entries))
+    for at, scale in plan.scales {
+      invariant sums.is_valid()
+      invariant every column: Int {
+        sums.sum(column) == sum_at(plan.scales[..at], right.rows(), column)
+      }
+
+      proof ordinary.sum_of_prefix(plan.scales, at, right.rows())
+      read_ahead(plan, right, at)
+      sums.add(scale.value, right.row(scale.column))
+    }
   }
 }
 
-// Visits the right matrix's rows that make up a row of the product. They're scattered through
-// memory, so it asks for later ones ahead of time, even if those belong to the next rows.
-inline fn each_scaled_row(plan: RowPlan, right: Matrix, visit: fn(Int, [Entry])) {
-  for at, scale in plan.scales {
-    if at + 2 * prefetch_distance < plan.upcoming.size {
-      right.prefetch_start(plan.upcoming[at + 2 * prefetch_distance].column)
-      right.prefetch_row(plan.upcoming[at + prefetch_distance].column)
-    }
-
-    visit(scale.value, right.row(scale.column))
+// The right matrix's rows are scattered through memory, so this asks for later ones ahead of time,
+// even if those belong to the next rows of the product.
+inline fn read_ahead(plan: RowPlan, right: Matrix, at: Size) {
+  if at + 2 * prefetch_distance < plan.upcoming.size {
+    right.prefetch_start(plan.upcoming[at + 2 * prefetch_distance].column)
+    right.prefetch_row(plan.upcoming[at + prefetch_distance].column)
   }
 }
 
 // Moves the wanted sums that aren't zero to the front of `out`, and returns how many there are.
 fn drain<A: Accumulator>(edit sums: A, plan: RowPlan, edit out: [Entry]) -> Size fails SumTooLarge {
+  proved require sums.is_valid() and plan.is_valid()
+  claim if succeeds {
+    sums.is_clear() and result <= out.size and sparse.is_tidy(out[..result]) and every column: Int {
+      value_at(out[..result], column)
+        == if is_kept(plan.wanted, column) { (old sums).sum(column) } else { 0 }
+    }
+  }
+
+  claim if fails SumTooLarge { column } {
+    is_kept(plan.wanted, column)
+      and not fits_int((old sums).sum(column))
+      and every earlier in 0..column {
+        if is_kept(plan.wanted, earlier) { fits_int((old sums).sum(earlier)) }
+      }
+  }
+
   claim never allocates
 
   wanted = plan.wanted else return sums.drain(edit out)
 
   // The mask is in order, so there's nothing to sort.
   var count = 0
-  for entry in wanted {
+  proof sparse.values_are_stored(wanted)
+  for at, entry in wanted {
+    invariant 0 <= count <= min(at, out.size) and sparse.is_tidy(out[..count])
+    invariant every kept in out[..count] { kept.column <= wanted[at - 1].column }
+    invariant every i in 0..at { fits_int(sums.sum(wanted[i].column)) }
+    invariant every column: Int {
+      value_at(out[..count], column)
+        == if value_at(wanted[..at], column) != 0 { sums.sum(column) } else { 0 }
+    }
+
+    proof {
+      sparse.value_of_prefix(wanted, at)
+      sparse.absent_is_zero(wanted[..at], entry.column)
+    }
+
     value = sums.get(entry.column) else fail SumTooLarge { column: entry.column }
     if value != 0 {
       out[count] = Entry { column: entry.column, value }
+      proof sparse.value_of_prefix(out, count)
       count += 1
     }
   }

@@ -1,7 +1,11 @@
 // Sums a row in a hash table, with open addressing and linear probing.
+part probing
+
 import ./accumulator { Accumulator, SumTooLarge }
+import ./bitmap
 import ./matrix { Entry }
 import ./ordering
+import ./sparse { fits_int, value_at }
 import ./sums { Carries }
 
 const no_column = -1
@@ -43,6 +47,8 @@ fn slot_count_for(bound: Size) -> Size {
 // Makes room for a row of at most `bound` columns. Nothing else allocates.
 pub fn HashTable.prepare(edit self, bound: Size) {
   require bound >= 1
+  proved require @is_clear()
+  claim @is_valid() and every column: Int { @sum(column) == 0 }
 
   @slot_count = slot_count_for(bound)
   if @slots.size < @slot_count {
@@ -57,9 +63,24 @@ pub fn HashTable.prepare(edit self, bound: Size) {
 
 // Returns the slot that holds a column, or else the vacant one where it belongs.
 inline fn find_slot(slots: [Entry], column: Int) -> Size {
+  proved require is_searchable(slots) and column >= 0
+  claim result < slots.size
+  claim slots[result].column == column
+    or (slots[result].column == no_column and every held in slots { held.column != column })
+  claim every other, held in slots {
+    if is_passed(home(column, slots.size), other, result) { held.column != no_column }
+  }
+
   last = slots.size - 1
   var slot = hash(column) & last
+  spec start = slot
   while slots[slot].column != column and slots[slot].column != no_column {
+    invariant 0 <= slot <= last
+    invariant every other, held in slots {
+      if is_passed(start, other, slot) { held.column != no_column and held.column != column }
+    }
+
+    prove (slot + 1) & last == if slot == last { 0 } else { slot + 1 }
     slot = (slot + 1) & last
   }
 
@@ -76,19 +97,134 @@ inline fn filter_word(filter: [u64], column: Int) -> Int { (column >> 6) & (filt
 
 inline fn filter_bit(column: Int) -> u64 { u64(1) << (column & 63) }
 
+// Adds a term to a column's sum, and returns the new number of used slots.
+inline fn add_term(
+  edit slots: [Entry],
+  edit carries: Carries,
+  edit used: [Size],
+  used_count: Size,
+  scale: Int,
+  entry: Entry,
+) -> Size {
+  proved require is_searchable(slots) and has_no_stray_sum(slots, carries) and entry.column >= 0
+  proved require used_count <= used.size and lists_used(used[..used_count], slots)
+  claim is_searchable(slots) and has_no_stray_sum(slots, carries)
+  claim result <= used.size and lists_used(used[..result], slots)
+  claim every column: Int {
+    sum_in(slots, carries, column)
+      == sum_in(old slots, old carries, column)
+        + (if column == entry.column { scale * entry.value } else { 0 })
+  }
+
+  claim every column: Int {
+    if column == entry.column or (column >= 0 and slot_of(old slots, column) >= 0) {
+      slot_of(slots, column) >= 0
+    }
+  }
+
+  slot = find_slot(slots, entry.column)
+
+  // This keeps the slot's number only if the slot is new, with no branch to mispredict.
+  used[used_count] = slot
+  new_count = used_count + Int(slots[slot].column == no_column)
+  prove used[..new_count]
+    == (old used)[..used_count] + if new_count > used_count { [slot] } else { [] }
+
+  slots[slot].column = entry.column
+  carries.add_product(slot, edit slots[slot].value, scale, entry.value)
+  prove is_searchable(slots)
+  prove every column: Int {
+    column < 0
+      or slot_of(slots, column)
+        == if column == entry.column { slot } else { slot_of(old slots, column) }
+  }
+
+  new_count
+}
+
+// Does the same, unless the column has no sum.
+inline fn add_if_present(edit slots: [Entry], edit carries: Carries, scale: Int, entry: Entry) {
+  proved require is_searchable(slots) and has_no_stray_sum(slots, carries) and entry.column >= 0
+  claim is_searchable(slots) and has_no_stray_sum(slots, carries)
+  claim every slot, held in slots { held.column == (old slots)[slot].column }
+  claim every column: Int {
+    if column >= 0 and slot_of(old slots, column) >= 0 {
+      slot_of(slots, column) >= 0
+        and sum_in(slots, carries, column)
+          == sum_in(old slots, old carries, column)
+            + (if column == entry.column { scale * entry.value } else { 0 })
+    }
+  }
+
+  slot = find_slot(slots, entry.column)
+  if slots[slot].column == no_column { return }
+  carries.add_product(slot, edit slots[slot].value, scale, entry.value)
+  prove is_searchable(slots)
+  prove every column: Int {
+    column < 0 or slot_of(slots, column) == slot_of(old slots, column)
+  }
+}
+
+inline fn passes(filter: [u64], column: Int) -> Bool {
+  claim result == is_in_filter(filter, column)
+
+  (filter[filter_word(filter, column)] & filter_bit(column)) != 0
+}
+
+inline fn add_to_filter(edit filter: [u64], column: Int) {
+  claim every other: Int {
+    if other == column or is_in_filter(old filter, other) { is_in_filter(filter, other) }
+  }
+
+  edit word = filter[filter_word(filter, column)]
+  proof bitmap.sets_one_bit(word, column & 63)
+  word |= filter_bit(column)
+}
+
+spec fn is_in_filter(filter: [u64], column: Int) -> Bool {
+  index = (column >> 6) & (filter.size - 1)
+  0 <= index < filter.size and has_bit(filter[index], column & 63)
+}
+
 pub HashTable is Accumulator {
+  spec fn is_valid(self) -> Bool {
+    @slot_count <= @slots.size
+      and @used_count <= @used.size
+      and is_searchable(@slots[..@slot_count])
+      and has_no_stray_sum(@slots[..@slot_count], @carries)
+      and lists_used(@used[..@used_count], @slots[..@slot_count])
+      and every slot in @slot_count..@slots.size { @slots[slot] == vacant }
+  }
+
+  // A bit that's left in the filter could only cost time.
+  spec fn is_clear(self) -> Bool {
+    @used_count == 0 and @carries.is_empty() and every slot in @slots { slot == vacant }
+  }
+
+  spec fn is_admitted(self, column: Int) -> Bool {
+    @has(column) and @slot_count <= @filter.size and is_in_filter(@filter[..@slot_count], column)
+  }
+
+  spec fn sum(self, column: Int) -> Int {
+    if @slot_count <= @slots.size { sum_in(@slots[..@slot_count], @carries, column) } else { 0 }
+  }
+
   fn add(edit self, scale: Int, entries: [Entry]) {
+    claim every entry in entries { @has(entry.column) }
+
     edit slots = @slots[..@slot_count]
     var used_count = @used_count
-    for entry in entries {
-      slot = find_slot(slots, entry.column)
+    for at, entry in entries {
+      invariant is_searchable(slots) and has_no_stray_sum(slots, @carries)
+      invariant used_count <= @used.size and lists_used(@used[..used_count], slots)
+      invariant every i in 0..at { slot_of(slots, entries[i].column) >= 0 }
+      invariant every column: Int {
+        sum_in(slots, @carries, column)
+          == (old self).sum(column) + scale * value_at(entries[..at], column)
+      }
 
-      // This keeps the slot's number only if the slot is new, with no branch to mispredict.
-      @used[used_count] = slot
-      used_count += Int(slots[slot].column == no_column)
-
-      slots[slot].column = entry.column
-      @carries.add_product(slot, edit slots[slot].value, scale, entry.value)
+      proof sparse.value_of_prefix(entries, at)
+      used_count = add_term(edit slots, edit @carries, edit @used, used_count, scale, entry)
     }
 
     @used_count = used_count
@@ -97,19 +233,29 @@ pub HashTable is Accumulator {
   fn admit(edit self, entries: [Entry]) {
     @add(0, entries)
     edit filter = @filter[..@slot_count]
-    for entry in entries {
-      filter[filter_word(filter, entry.column)] |= filter_bit(entry.column)
+    for at, entry in entries {
+      invariant every i in 0..at { is_in_filter(filter, entries[i].column) }
+
+      add_to_filter(edit filter, entry.column)
     }
   }
 
   fn add_admitted(edit self, scale: Int, entries: [Entry]) {
     edit slots = @slots[..@slot_count]
     filter = @filter[..@slot_count]
-    for entry in entries {
-      if (filter[filter_word(filter, entry.column)] & filter_bit(entry.column)) == 0 { continue }
-      slot = find_slot(slots, entry.column)
-      if slots[slot].column == no_column { continue }
-      @carries.add_product(slot, edit slots[slot].value, scale, entry.value)
+    for at, entry in entries {
+      invariant is_searchable(slots) and has_no_stray_sum(slots, @carries)
+      invariant every slot, held in slots { held.column == (old @slots)[slot].column }
+      invariant every column: Int {
+        if (old self).is_admitted(column) {
+          slot_of(slots, column) >= 0
+            and sum_in(slots, @carries, column)
+              == (old self).sum(column) + scale * value_at(entries[..at], column)
+        }
+      }
+
+      proof sparse.value_of_prefix(entries, at)
+      if passes(filter, entry.column) { add_if_present(edit slots, edit @carries, scale, entry) }
     }
   }
 
@@ -120,7 +266,14 @@ pub HashTable is Accumulator {
 
   fn clear(edit self) {
     edit filter = @filter[..@slot_count]
-    for slot in @used[..@used_count] {
+    for at, slot in @used[..@used_count] {
+      invariant @carries.is_valid() and @slots.size == old @slots.size
+      invariant every i in 0..at { @slots[@used[i]] == vacant and @carries.count(@used[i]) == 0 }
+      invariant every other, held in @slots { held == vacant or held == (old @slots)[other] }
+      invariant every other: Int {
+        @carries.count(other) == 0 or @carries.count(other) == (old @carries).count(other)
+      }
+
       filter[filter_word(filter, @slots[slot].column)] = 0
       @slots[slot] = vacant
       @carries.clear(slot)
@@ -135,34 +288,77 @@ pub HashTable is Accumulator {
   fn drain(edit self, edit out: [Entry]) -> Size fails SumTooLarge {
     if @carries.is_in_use and @first_overflow() is some(column) { fail SumTooLarge { column } }
 
-    var count = 0
-    for slot in @used[..@used_count] {
-      entry = replace(edit @slots[slot], vacant)
-      @unsorted[count] = entry
-      count += Int(entry.value != 0)
-    }
-
+    count = take_sums(edit @slots[..@slot_count], @used[..@used_count], edit @unsorted)
     @used_count = 0
     @carries.finish_row()
     ordering.sort_with_scratch(@unsorted[..count], edit out[..count], edit @bucket_counts)
+    proof sparse.sorting_tidies(out[..count], @unsorted[..count])
     count
   }
 }
 
+spec fn HashTable.has(self, column: Int) -> Bool {
+  column >= 0 and @slot_count <= @slots.size and slot_of(@slots[..@slot_count], column) >= 0
+}
+
+// Empties the used slots. Their sums that aren't zero go to the front of `out`, and are counted.
+inline fn take_sums(edit slots: [Entry], used: [Size], edit out: [Entry]) -> Size {
+  proved require is_searchable(slots) and lists_used(used, slots)
+  proved require every held in slots { held.column >= 0 or held == vacant }
+  claim every held in slots { held == vacant }
+  claim result <= out.size
+    and not sparse.has_repeat(out[..result])
+    and every entry in out[..result] { entry.value != 0 }
+  claim every column: Int { value_at(out[..result], column) == low_in(old slots, column) }
+
+  var count = 0
+  for at, slot in used {
+    invariant 0 <= count <= out.size and not sparse.has_repeat(out[..count])
+    invariant every i, each in used {
+      slots[each] == if i < at { vacant } else { (old slots)[each] }
+    }
+
+    invariant every other, held in slots { held == vacant or held == (old slots)[other] }
+    invariant every taken in out[..count] {
+      taken.value != 0 and is_taken(taken.column, slots, old slots)
+    }
+
+    invariant every column: Int {
+      value_at(out[..count], column)
+        == if is_taken(column, slots, old slots) { low_in(old slots, column) } else { 0 }
+    }
+
+    entry = replace(edit slots[slot], vacant)
+    prove entry == (old slots)[slot]
+      and entry.column >= 0
+      and slot_of(old slots, entry.column) == slot
+    out[count] = entry
+    proof sparse.value_of_prefix(out, count)
+    count += Int(entry.value != 0)
+  }
+
+  count
+}
+
 // Returns the lowest column whose sum doesn't fit in an Int.
 fn HashTable.first_overflow(self) -> Int? {
+  proved require @is_valid()
+  claim if result is some(column) {
+    not fits_int(@sum(column)) and every earlier in 0..column { fits_int(@sum(earlier)) }
+  } else {
+    every slot: Int { @carries.count(slot) == 0 }
+  }
+
   var first: Int? = none
-  for slot in @used[..@used_count] {
+  for at, slot in @used[..@used_count] {
+    invariant if first is some(lowest) { not fits_int(@sum(lowest)) }
+    invariant every i in 0..at {
+      @carries.count(@used[i]) == 0 or (first is some(lowest) and lowest <= @slots[@used[i]].column)
+    }
+
     column = @slots[slot].column
     if not @carries.fits(slot) { first = min(column, first else column) }
   }
 
   first
-}
-
-spec fn HashTable.is_empty(self) -> Bool {
-  @used_count == 0
-    and @carries.is_empty()
-    and (every slot in @slots { slot == vacant })
-    and every word in @filter { word == 0 }
 }

@@ -5,13 +5,22 @@ fn drained(edit table: HashTable) -> List<Entry> {
   out
 }
 
+fn is_empty(table: HashTable) -> Bool {
+  var no_carries = Carries()
+  no_carries.grow_to(table.slots.size)
+  table.used_count == 0
+    and table.carries == no_carries
+    and table.slots.all(slot => slot == vacant)
+    and table.filter.all(word => word == 0)
+}
+
 test "terms in one column are summed, and sums that cancel are left out" {
   var table = HashTable()
   table.prepare(3)
   table.add(2, [Entry(5, 1), Entry(900, 3)])
   table.add(-3, [Entry(0, 1), Entry(5, 1), Entry(900, 2)])
   expect drained(edit table) == [Entry(0, -3), Entry(5, -1)]
-  claim table.is_empty()
+  expect is_empty(table)
 }
 
 test "columns that all hash to the last slot wrap around to the first" {
@@ -69,7 +78,7 @@ test "a column that shares an admitted one's bit in the filter is still skipped"
   table.add_admitted(2, [Entry(4, 1), Entry(5, 3), Entry(twin, 7)])
   expect table.get(5) == 6 and table.get(twin) == 0 and table.size() == 1
   table.clear()
-  claim table.is_empty()
+  expect is_empty(table)
 }
 
 test "a masked row clears only the slots and the words of the filter that it used" {

@@ -198,7 +198,6 @@ fn compact_row(row: Int, entries: [Entry], edit out: [Entry]) -> Size fails Inva
   proof {
     sparse.order_is_ignored(sorted, entries)
     sparse.repeats_ignore_order(sorted, entries)
-    sparse.value_of_none()
     prove every entry in sorted { entries.has(entry) }
   }
 
@@ -363,7 +362,11 @@ internal inline fn Matrix.entries_from(self, row: Int) -> [Entry] {
 
 internal fn Matrix.all_pages(self) -> [List<Entry>] { @pages }
 
-internal fn Matrix.all_places(self) -> [Place] { @places }
+internal fn Matrix.all_places(self) -> [Place] {
+  claim layout.is_laid_out(result, @all_pages()) and layout.rows_in(result, @all_pages()) == @rows()
+
+  @places
+}
 
 // Returns the number of entries in some whole bands.
 internal fn Matrix.entry_count_in(self, first_row: Size, end_row: Size) -> Size {

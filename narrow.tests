@@ -1,17 +1,16 @@
 import random
 import ./matrix { Matrix }
 
-// Sums all the rows, and drains them in two pieces.
+// Sums all the rows, and drains them.
 fn sum_of(edit array: NarrowArray, right: Matrix) -> List<Entry> {
   packed = Packed.of(right) else panic("it's too wide")
   scales = List.filled_by(right.row_count(), row => Entry(row, 1))
   outline = packed.outline(scales, scales.size) else panic("a value is too large")
   array.prepare(outline)
-  var out = List.filled(array.gather(scales, packed, outline), Entry(0, 0))
-  half = out.size / 2
-  first_count = array.drain(0, outline.lowest, edit out[..half])
-  second_count = array.drain(half, outline.lowest, edit out[half..])
-  out[..first_count] + out[half..half + second_count]
+  slot_count = array.gather(scales, packed, outline)
+  var out = List<Entry>()
+  array.drain(slot_count, outline.lowest, edit out)
+  out
 }
 
 test "rows of any density agree with a plain array, and leave nothing behind" (seed: Int) {

@@ -2,7 +2,6 @@
 //
 // A comparison sort mispredicts about every other branch, and would take longer than summing the
 // row did. These sorts work out where each entry goes instead.
-import sorted
 import ./counting { count_before, count_below }
 import ./matrix { Entry }
 
@@ -106,11 +105,7 @@ fn sort_by_bucket(entries: [Entry], edit out: [Entry], edit counts: [Int]) {
   require out.size == entries.size > max_ranked, counts.size == 2 * entries.size
   claim is_permutation(out, entries) and is_in_order(out)
 
-  var lowest = entries[0].column, highest = lowest
-  for entry in entries {
-    (lowest, highest) = (min(lowest, entry.column), max(highest, entry.column))
-  }
-
+  (lowest, highest) = column_range(entries)
   shift = ((highest - lowest) / counts.size).bit_width()
 
   edit buckets = counts[..((highest - lowest) >> shift) + 1]
@@ -165,22 +160,59 @@ fn sort_crowded_buckets(edit entries: [Entry], ends: [Int]) {
     invariant is_permutation(entries, old entries)
 
     spec before = entries
-    sort_if_crowded(edit entries[start..end], edit scratch)
-    proof counting.part_permutes(entries, before, start, end)
+    if end - start > max_inserted {
+      sort_if_crowded(edit entries[start..end], edit scratch)
+      proof counting.part_permutes(entries, before, start, end)
+    }
+
     start = end
   }
 }
 
-inline fn sort_if_crowded(edit bucket: [Entry], edit scratch: [Entry; max_ranked]) {
+// A very full bucket is split at the middle of its columns, so their range halves each time.
+fn sort_if_crowded(edit bucket: [Entry], edit scratch: [Entry; max_ranked]) {
   claim is_permutation(bucket, old bucket)
 
   if bucket.size > max_ranked {
-    sorted.sort_unstable(edit bucket, (a, b) => a.column < b.column)
+    (lowest, highest) = column_range(bucket)
+    if lowest == highest { return }
+    split = move_to_front(edit bucket, lowest + (highest - lowest) / 2)
+    spec unsorted = bucket
+    sort_if_crowded(edit bucket[..split], edit scratch)
+    proof counting.part_permutes(bucket, unsorted, 0, split)
+    spec half_sorted = bucket
+    sort_if_crowded(edit bucket[split..], edit scratch)
+    proof counting.part_permutes(bucket, half_sorted, split, bucket.size)
   } else if bucket.size > max_inserted {
     scratch[..bucket.size].copy_from(bucket)
     prove scratch[..bucket.size] == old bucket
     sort_short(scratch[..bucket.size], edit bucket)
   }
+}
+
+inline fn column_range(entries: [Entry]) -> (Int, Int) {
+  var lowest = entries[0].column, highest = lowest
+  for entry in entries {
+    (lowest, highest) = (min(lowest, entry.column), max(highest, entry.column))
+  }
+
+  (lowest, highest)
+}
+
+// Moves the entries up to a column to the front, with no branch to mispredict, and counts them.
+fn move_to_front(edit entries: [Entry], last_column: Int) -> Size {
+  claim is_permutation(entries, old entries) and result <= entries.size
+
+  var count = 0
+  for at in 0..entries.size {
+    invariant 0 <= count <= at and is_permutation(entries, old entries)
+
+    is_early = entries[at].column <= last_column
+    entries.swap(count, at)
+    count += Int(is_early)
+  }
+
+  count
 }
 
 fn sort_by_insertion(edit entries: [Entry]) {

@@ -33,3 +33,13 @@ test "entries with the same column are all kept" {
   sort_into(entries, edit out)
   expect out.is_sorted_by(entry => entry.column) and out.sorted_by(entry => entry.value) == entries
 }
+
+test "a crowded bucket is left nearly in order, however its columns are spread" {
+  doubling = List.filled_by(56, bit => 1 << bit) + List.filled(40, 0)
+  columns = each(doubling, List.filled_by(500, at => at * 37 % 500))
+  var bucket = columns.map(column => Entry(column, 1)), scratch = [Entry(0, 0); max_ranked]
+  sort_if_crowded(edit bucket, edit scratch)
+  for at in max_inserted..bucket.size {
+    expect bucket[at - max_inserted].column <= bucket[at].column
+  }
+}

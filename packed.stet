@@ -1,7 +1,12 @@
 // A copy of the right matrix at four bytes an entry, a quarter of its size. A product reads the
 // same rows over and over, in no order, so it's worth a copy that stays in the cache.
 import parallel
+import ./layout
 import ./matrix { Entry, Matrix }
+import ./ordinary { term_at }
+import ./pages { Place }
+import ./sparse { value_at }
+import ./terms { total_at }
 
 // Vector code may read this many words at the start of any row.
 pub const lanes = 16
@@ -28,103 +33,353 @@ pub type Packed {
 
   // Marks the rows that have a value that doesn't fit in a word. It's empty if none has.
   oversized: List<Bool>,
+
+  // The rows of the matrix that was packed.
+  pub readonly rows: ProofOnly<List<List<Entry>>>,
+}
+  // Each row's words give back its columns and values, unless it's marked as oversized.
+  claim @starts.size == @rows.size + 1
+  claim every row, entries in @rows {
+    sparse.is_ascending(entries)
+      and @starts[row] + entries.size == @starts[row + 1] <= @words.size
+      and if not (@oversized.get(row) else false) {
+        encodes(@words[@starts[row]..@starts[row + 1]], entries, @value_bits)
+          and every entry in entries { -@magnitude <= entry.value <= @magnitude }
+      }
+  }
+
+// Whether each word gives back its entry's column and value.
+pub spec fn encodes(words: [Word], entries: [Entry], value_bits: ValueBits) -> Bool {
+  words.size == entries.size
+    and every at, entry in entries { is_word_for(words[at], entry, value_bits) }
+}
+
+pub spec fn is_word_for(word: Word, entry: Entry, value_bits: ValueBits) -> Bool {
+  column_in(word, value_bits) == entry.column and value_in(word, value_bits) == entry.value
+}
+
+pub spec fn column_in(word: Word, value_bits: ValueBits) -> Int {
+  opaque
+
+  word >> value_bits
+}
+
+pub spec fn value_in(word: Word, value_bits: ValueBits) -> Int {
+  opaque
+
+  i32.wrap(word <<% (32 - value_bits)) >> (32 - value_bits)
+}
+
+// Whether the words hold those of the entries that fit, and no value has more than this reach.
+spec fn is_packed(words: [Word], entries: [Entry], value_bits: ValueBits, reach: Int) -> Bool {
+  words.size == entries.size and every at, entry in entries {
+    -reach - 1 <= entry.value <= reach
+      and (not fits_word(entry, value_bits) or is_word_for(words[at], entry, value_bits))
+  }
+}
+
+spec fn fits_word(entry: Entry, value_bits: ValueBits) -> Bool {
+  half = 1 << (value_bits - 1)
+  0 <= entry.column < 1 << (32 - value_bits) and -half <= entry.value < half
 }
 
 // Returns none if the matrix is too wide or too long for 32 bits.
 pub fn Packed.of(matrix: Matrix) -> Packed? {
-  value_bits = try ValueBits.of(min(32 - max(matrix.column_count - 1, 0).bit_width(), 16))
+  claim if result is some(packed) { packed.rows == matrix.rows() }
+
+  value_bits = try value_bits_for(matrix.column_count)
   if u32.of(matrix.entry_count()) is none { return none }
 
-  pages = matrix.all_pages()
-  var page_starts: List<Int> = [0]
-  for at, page in pages { page_starts.push(page_starts[at] + page.size) }
-
+  all_pages = matrix.all_pages()
+  page_starts = starts_of_pages(all_pages)
   var words = List.filled(matrix.entry_count() + lanes, Word(0))
-  reaches = parallel.map_parts(edit words, page_starts, (at, edit part) => {
-    pack(pages[at], value_bits, edit part)
-  })
+  reaches = pack_pages(all_pages, page_starts, value_bits, edit words)
 
   places = matrix.all_places()
+  starts = starts_of_rows(places, page_starts)
+
+  limit = (1 << (value_bits - 1)) - 1
+  reach = reaches.max() else 0
+  oversized = parallel.filled_by(if reach > limit { places.size } else { 0 }, row => {
+    reaches[places[row].page] > limit and has_larger_value(matrix.row(row), limit)
+  })
+
+  magnitude = min(reach, limit) + 1
+  prove every row, entries in matrix.rows() {
+    starts[row] + entries.size == starts[row + 1] <= words.size
+  } by {
+    layout.row_of_rows(places, all_pages, row)
+  }
+
+  prove every row, entries in matrix.rows() {
+    every at, entry in entries {
+      if not (oversized.get(row) else false) {
+        is_word_for(words[starts[row] + at], entry, value_bits)
+          and -magnitude <= entry.value <= magnitude
+      }
+    }
+  } by {
+    layout.row_of_rows(places, all_pages, row)
+    prove entry == all_pages[places[row].page][places[row].start + at]
+    prove fits_word(entry, value_bits)
+  }
+
+  Packed { value_bits, magnitude, starts, words, oversized, rows: proof_only(matrix.rows()) }
+}
+
+fn value_bits_for(width: Size) -> ValueBits? {
+  claim if result is some(bits) { width <= 1 << (32 - bits) }
+
+  ValueBits.of(min(32 - max(width - 1, 0).bit_width(), 16))
+}
+
+spec fn are_page_starts(starts: [Int], all_pages: [[Entry]]) -> Bool {
+  starts.size == all_pages.size + 1
+    and every at, page in all_pages { 0 <= starts[at] and starts[at + 1] == starts[at] + page.size }
+}
+
+fn starts_of_pages(all_pages: [List<Entry>]) -> List<Int> {
+  claim are_page_starts(result, all_pages)
+
+  var starts: List<Int> = [0]
+  for at, page in all_pages {
+    invariant are_page_starts(starts, all_pages[..at]) and starts[at] >= 0
+
+    starts.push(starts[at] + page.size)
+  }
+
+  starts
+}
+
+fn starts_of_rows(places: [Place], page_starts: [Int]) -> List<u32> {
+  require page_starts.size > 0
+  claim result.size == places.size + 1 and result[places.size] == page_starts[page_starts.size - 1]
+  claim every row, place in places {
+    place.page < page_starts.size and result[row] == page_starts[place.page] + place.start
+  }
+
   var starts = List.filled(places.size + 1, u32(0))
-  starts[places.size] = u32(matrix.entry_count())
+  starts[places.size] = u32(page_starts[page_starts.size - 1])
   starts[..places.size].parallel_chunks(1 << 14, (first, edit chunk) => {
     for at, place in places[first..first + chunk.size] {
       chunk[at] = u32(page_starts[place.page] + place.start)
     }
   })
 
-  limit = (1 << (value_bits - 1)) - 1
-  pages_fit = reaches.map(reach => reach <= limit)
-  oversized = parallel.filled_by(if pages_fit.has(false) { places.size } else { 0 }, row => {
-    not pages_fit[places[row].page] and matrix.row(row).any(it => reach_of(it.value) > limit)
-  })
+  starts
+}
 
-  Packed { value_bits, magnitude: min(reaches.max() else 0, limit) + 1, starts, words, oversized }
+// Returns each page's greatest reach.
+fn pack_pages(
+  all_pages: [List<Entry>],
+  starts: [Int],
+  value_bits: ValueBits,
+  edit words: [Word],
+) -> List<Int> {
+  proved require are_page_starts(starts, all_pages)
+  claim result.size == all_pages.size
+  claim every at, page in all_pages {
+    starts[at + 1] <= words.size
+      and is_packed(words[starts[at]..starts[at + 1]], page, value_bits, result[at])
+  }
+
+  parallel.map_parts(
+    edit words,
+    starts,
+    (at, edit part) => pack(all_pages[at], value_bits, edit part),
+  )
+}
+
+inline fn has_larger_value(entries: [Entry], limit: Int) -> Bool {
+  claim result or every entry in entries { -limit - 1 <= entry.value <= limit }
+
+  entries.any(it => reach_of(it.value) > limit)
 }
 
 // Returns a value that isn't negative as it is, and -1 - value otherwise. So it fits in as many
 // bits.
-inline fn reach_of(value: Int) -> Int { value ^ (value >> 63) }
+inline fn reach_of(value: Int) -> Int {
+  claim result == max(value, -1 - value)
+
+  value ^ (value >> 63)
+}
 
 // Returns the values' greatest reach. Any that don't fit lose their high bits.
 simd fn pack(entries: [Entry], value_bits: ValueBits, edit words: [Word]) -> Int {
   require words.size == entries.size
+  claim is_packed(words, entries, value_bits, result)
 
   var reach = 0
   for at, entry in entries {
-    words[at] = Word.wrap((entry.column <<% value_bits) | (entry.value & ((1 << value_bits) - 1)))
+    invariant reach >= 0 and is_packed(words[..at], entries[..at], value_bits, reach)
+
+    words[at] = word_of(entry, value_bits)
     reach |= reach_of(entry.value)
   }
 
   reach
 }
 
-pub inline fn column_of(word: Word, value_bits: ValueBits) -> u32 { word >> value_bits }
+inline fn word_of(entry: Entry, value_bits: ValueBits) -> Word {
+  // A word gives back its column and its value.
+  claim if fits_word(entry, value_bits) { is_word_for(result, entry, value_bits) } by {
+    unfold column_in(result, value_bits)
+    unfold value_in(result, value_bits)
+    cases value_bits
+  }
+
+  Word.wrap((entry.column <<% value_bits) | (entry.value & ((1 << value_bits) - 1)))
+}
+
+pub inline fn column_of(word: Word, value_bits: ValueBits) -> u32 {
+  claim result == column_in(word, value_bits)
+
+  word >> value_bits
+}
 
 pub inline fn value_of(word: Word, value_bits: ValueBits) -> i32 {
+  claim result == value_in(word, value_bits)
+
   i32.wrap(word <<% (32 - value_bits)) >> (32 - value_bits)
 }
 
-pub inline fn Packed.row(self, row: Int) -> [Word] { @words[@starts[row]..@starts[row + 1]] }
+pub inline fn Packed.row(self, row: Int) -> [Word] {
+  claim 0 <= row < @rows.size and sparse.is_ascending(@rows[row])
+  claim if @is_held(row) { encodes(result, @rows[row], @value_bits) }
+
+  @words[@starts[row]..@starts[row + 1]]
+}
 
 pub inline fn Packed.row_size(self, row: Int) -> Int { Int(@starts[row + 1]) - @starts[row] }
 
 // A vector of terms, of which only the first `size` are real.
 pub data Block { columns: [u32; lanes], values: [i32; lanes], size: Int where 1 <= it <= lanes }
 
-// Visits the terms of a row that has an Outline. If they're many, the rows that the outline asked
-// for may have left the cache, and it's best to read ahead.
-pub inline fn Packed.each_block(self, scales: [Entry], reads_ahead: Bool, visit: fn(Block)) {
-  value_bits = @value_bits
-  for index, scale in scales {
-    if reads_ahead and index + 4 < scales.size { @prefetch_row(scales[index + 4].column) }
-    factor = i32(scale.value)
-    end = Int(@starts[scale.column + 1])
-    next_start = Int(@starts[scales[min(index + 1, scales.size - 1)].column])
-    for at in Int(@starts[scale.column])..end by lanes {
-      if reads_ahead {
-        past_end = at + word_lead - end
-        @words.prefetch(past_end + (if past_end < 0 { end } else { next_start }))
-      }
+// Where a scaled row's words are, and where those of the next one begin.
+pub data Run { factor: i32, start: Int, end: Int, next_start: Int }
 
-      from = @words[at..at + lanes]
-      var columns = [u32(0); lanes], values = [i32(0); lanes]
-      for k in 0..lanes { columns[k] = column_of(from[k], value_bits) }
-      if i16.of(factor) is some(small) {
-        for k in 0..lanes { values[k] = i32(small) * value_of(from[k], value_bits) }
-      } else {
-        // This is slower, as each product is checked. A lane past the row's end passes too, since
-        // the outline allowed for the largest value in any word.
-        for k in 0..lanes { values[k] = factor * value_of(from[k], value_bits) }
-      }
+// Begins the terms of one of the scales of a row that has an Outline. If they're many, the rows
+// that the outline asked for may have left the cache, and it's best to read ahead.
+pub inline fn Packed.run(self, scales: [Entry], index: Int, reads_ahead: Bool) -> Run {
+  proved require 0 <= index < scales.size and @is_held(scales[index].column)
+  claim result.start <= result.end
+  claim every column: Int {
+    @total_to(result, result.end, column) == term_at(scales[index], @rows, column)
+  } by {
+    run_is_row(self, result, scales[index].column, result.end - result.start, column)
+  }
 
-      visit(Block { columns, values, size: min(end - at, lanes) })
-    }
+  if reads_ahead and index + 4 < scales.size { @prefetch_row(scales[index + 4].column) }
+  scale = scales[index]
+  Run {
+    factor: i32(scale.value),
+    start: @starts[scale.column],
+    end: @starts[scale.column + 1],
+    next_start: @starts[scales[min(index + 1, scales.size - 1)].column],
   }
 }
 
+// What a run's terms before a word add to a column.
+pub spec fn Packed.total_to(self, run: Run, end: Int, column: Int) -> Int {
+  decreases end - run.start
+
+  if end <= run.start { return 0 }
+  word = @words.get(end - 1) else 0
+  @total_to(run, end - 1, column)
+    + if column_in(word, @value_bits) == column {
+      run.factor * value_in(word, @value_bits)
+    } else {
+      0
+    }
+}
+
+proof fn run_is_row(packed: Packed, run: Run, row: Int, count: Int, column: Int) {
+  require 0 <= row < packed.rows.size, packed.is_held(row), run.start == packed.starts[row]
+  require 0 <= count <= packed.rows[row].size, sparse.fits_int(column)
+  decreases count
+  claim packed.total_to(run, run.start + count, column)
+    == run.factor * value_at(packed.rows[row][..count], column)
+
+  if count > 0 {
+    run_is_row(packed, run, row, count - 1, column)
+    sparse.value_of_prefix(packed.rows[row], count - 1)
+    prove is_word_for(
+      packed.words[run.start + count - 1],
+      packed.rows[row][count - 1],
+      packed.value_bits,
+    )
+  }
+}
+
+// Returns a run's terms from a word on.
+pub inline fn Packed.block(self, run: Run, at: Int, reads_ahead: Bool) -> Block {
+  proved require run.start <= at
+  claim result.size == min(run.end - at, lanes)
+  claim every column: Int {
+    total_at(result.columns, result.values, result.size, column)
+      == @total_to(run, at + result.size, column) - @total_to(run, at, column)
+  } by {
+    block_is_part(self, run, at, result, result.size, column)
+  }
+
+  if reads_ahead {
+    past_end = at + word_lead - run.end
+    @words.prefetch(past_end + (if past_end < 0 { run.end } else { run.next_start }))
+  }
+
+  from = @words[at..at + lanes]
+  var columns = [u32(0); lanes], values = [i32(0); lanes]
+  for k in 0..lanes {
+    invariant every i in 0..k { columns[i] == column_in(from[i], @value_bits) }
+
+    columns[k] = column_of(from[k], @value_bits)
+  }
+
+  if i16.of(run.factor) is some(small) {
+    for k in 0..lanes {
+      invariant every i in 0..k { values[i] == run.factor * value_in(from[i], @value_bits) }
+
+      values[k] = i32(small) * value_of(from[k], @value_bits)
+    }
+  } else {
+    // This is slower, as each product is checked. A lane past the row's end passes too, since
+    // the outline allowed for the largest value in any word.
+    for k in 0..lanes {
+      invariant every i in 0..k { values[i] == run.factor * value_in(from[i], @value_bits) }
+
+      values[k] = run.factor * value_of(from[k], @value_bits)
+    }
+  }
+
+  Block { columns, values, size: min(run.end - at, lanes) }
+}
+
+proof fn block_is_part(packed: Packed, run: Run, at: Int, block: Block, count: Int, column: Int) {
+  require 0 <= count <= lanes, 0 <= at, run.start <= at, at + lanes <= packed.words.size
+  require every k in 0..lanes {
+    block.columns[k] == column_in(packed.words[at + k], packed.value_bits)
+      and block.values[k] == run.factor * value_in(packed.words[at + k], packed.value_bits)
+  }
+
+  decreases count
+  claim total_at(block.columns, block.values, count, column)
+    == packed.total_to(run, at + count, column) - packed.total_to(run, at, column)
+
+  if count > 0 { block_is_part(packed, run, at, block, count - 1, column) }
+}
+
 // Whether a row's words hold its true values.
-pub inline fn Packed.holds(self, row: Int) -> Bool { @oversized.is_empty() or not @oversized[row] }
+pub inline fn Packed.holds(self, row: Int) -> Bool {
+  claim result == @is_held(row)
+
+  @oversized.is_empty() or not @oversized[row]
+}
+
+pub spec fn Packed.is_held(self, row: Int) -> Bool { not (@oversized.get(row) else false) }
+
+pub spec fn Packed.holds_all(self, scales: [Entry]) -> Bool {
+  every scale in scales { @is_held(scale.column) }
+}
 
 // Asks the processor to load where a row starts, which prefetch_row will need.
 pub inline fn Packed.prefetch_start(self, row: Int) { @starts.prefetch(row) }
@@ -138,8 +393,20 @@ pub inline fn Packed.prefetch_row(self, row: Int) {
 
 // Whether the words hold the rows that `scales` name, and every sum of their terms fits in 32 bits.
 pub inline fn Packed.is_narrow(self, scales: [Entry]) -> Bool {
+  claim if result { @holds_all(scales) }
+
+  // A column's terms fit in 32 bits in any order, since they do even if none of them cancel.
+  claim if result {
+    every column: Int { ordinary.reach_at(scales, @rows, column) <= i32.max_value() }
+  }
+
   var reach = 0
-  for scale in scales {
+  for at, scale in scales {
+    invariant @holds_all(scales[..at]) and reach <= i32.max_value()
+    invariant every column: Int { ordinary.reach_at(scales[..at], @rows, column) <= reach }
+
+    prove scales[..at + 1][..at] == scales[..at]
+    proof if @is_held(scale.column) { ordinary.term_is_bounded(scale, @rows, @magnitude) }
     factor = i32.of(scale.value) else return false
     reach += Int(factor).abs() * @magnitude
     if reach > i32.max_value() or not @holds(scale.column) { return false }
@@ -155,6 +422,8 @@ pub data Outline { term_count: Size, lowest: Size, span: Size }
 // Outlines the sum of the rows that the first `count` of `scales` name, or returns none if a sum
 // might pass 32 bits. Rows are scattered through memory, so it asks for later ones ahead of time.
 pub inline fn Packed.outline(self, scales: [Entry], count: Size) -> Outline? {
+  claim if result is not none { count <= scales.size and @holds_all(scales[..count]) }
+
   var term_count = 0, lowest = Word.max_value(), highest = Word(0)
   for at, scale in scales[..count] {
     if at + 2 * prefetch_distance < scales.size {

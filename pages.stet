@@ -19,9 +19,6 @@ const bands_per_doubling = 8
 // Until a writer has seen this many entries, it can't tell how many are to come.
 const sample_size = 1 << 14
 
-// A long row is written this many entries at a time.
-const piece_size = 128
-
 // Where a row begins. It ends where the next one begins, or else at the end of its page.
 pub data Place { page: u32, start: u32 }
 
@@ -115,6 +112,19 @@ pub spec fn Writer.is_ready(self) -> Bool {
       or (@rows.size == 0 and @page.size == 0 and @first_row < @band_end))
 }
 
+pub spec fn Writer.last_row(self) -> [Entry] {
+  if @rows.size == 0 { [] } else { @rows[@rows.size - 1] }
+}
+
+// Whether the writer has added just one row since it was as given.
+pub spec fn Writer.has_added_to(self, was: Writer) -> Bool {
+  @is_ready() and @rows == was.rows + [@last_row()] and @first_row == was.first_row
+}
+
+pub spec fn Writer.has_same_rows(self, was: Writer) -> Bool {
+  @is_ready() and @rows == was.rows and @first_row == was.first_row
+}
+
 pub fn Writer.new(first_row: Size, end_row: Size) -> Writer {
   require starts_band(first_row), first_row < end_row
   claim result.is_ready() and result.rows.size == 0 and result.next_row() == first_row
@@ -153,23 +163,8 @@ pub inline fn Writer.try_write_row<E>(
   @append_row(room, (edit list) => append_piece(edit list, room, write))
 }
 
-// Adds a long row a piece at a time, since a slice has to be zeroed before it's written, and a
-// short one is then still in the cache. `write` is told how much of the room was in earlier pieces.
-pub inline fn Writer.write_in_pieces(edit self, room: Size, write: fn(Size, edit [Entry]) -> Size) {
-  _ = @append_row(room, (edit list) => {
-    for first in 0..room by piece_size {
-      _ = append_piece(
-        edit list,
-        min(room - first, piece_size),
-        (edit out) => write(first, edit out),
-      )
-    }
-
-    true
-  })
-}
-
-inline fn Writer.append_row<E>(
+// Adds the row that `append` puts at the end of a list, unless that returns false.
+pub inline fn Writer.append_row<E>(
   edit self,
   room: Size,
   append: fn(edit List<Entry>) -> Bool fails E,
@@ -182,7 +177,9 @@ inline fn Writer.append_row<E>(
   true
 }
 
-inline fn append_piece<E>(
+// Appends the entries that `write` puts at the front of a slice of this size, if it doesn't give
+// up.
+pub inline fn append_piece<E>(
   edit list: List<Entry>,
   room: Size,
   write: fn(edit [Entry]) -> Size? fails E,

@@ -2,6 +2,7 @@
 import ./buckets { BucketTable }
 import ./matrix { Matrix }
 import ./narrow { NarrowArray }
+import ./ordinary
 import ./packed { Packed }
 import ./pages { Writer }
 import ./product { Method }
@@ -9,6 +10,8 @@ import ./product { Method }
 pub type QuickSums { table: BucketTable = BucketTable(), array: NarrowArray = NarrowArray() }
 
 pub fn QuickSums.new() -> QuickSums { QuickSums {} }
+
+pub spec fn QuickSums.is_clear(self) -> Bool { @table.is_clear() and @array.is_clear() }
 
 // Adds the next row of the product to the writer, or else returns false.
 pub fn QuickSums.try_write_row(
@@ -18,6 +21,15 @@ pub fn QuickSums.try_write_row(
   choose: pure fn(Size, Size) -> Method,
   edit writer: Writer,
 ) -> Bool {
+  proved require @is_clear() and writer.is_ready()
+  claim @is_clear()
+  claim if result {
+    writer.has_added_to(old writer)
+      and ordinary.is_summed(writer.last_row(), left, right.rows, none, (old writer).next_row())
+  } else {
+    writer.has_same_rows(old writer)
+  }
+
   row = writer.next_row()
   scales = left.row(row)
   outline = right.outline(left.entries_from(row), scales.size) else return false
@@ -36,11 +48,10 @@ pub fn QuickSums.try_write_row(
     :dense => {
       @array.prepare(outline)
       slot_count = @array.gather(scales, right, outline)
-      writer.write_in_pieces(
-        slot_count,
-        (first, edit out) => @array.drain(first, outline.lowest, edit out),
-      )
-      true
+      writer.append_row(slot_count, (edit list) => {
+        @array.drain(slot_count, outline.lowest, edit list)
+        true
+      })
     }
   }
 }

@@ -1,9 +1,12 @@
 // What a list of entries means as a row of numbers. Only claims use this.
 import ./matrix { Entry }
+import ./ordering
 
 // The number that some entries, or some terms, put in a column.
 pub spec fn value_at(entries: [Entry], column: Int) -> Int {
   opaque
+
+  claim if entries.size == 0 { result == 0 }
 
   entries.sum(entry => if entry.column == column { entry.value } else { 0 })
 }
@@ -13,6 +16,11 @@ pub spec fn is_ascending(entries: [Entry]) -> Bool {
   every j in 0..entries.size {
     every i in 0..j { entries[i].column < entries[j].column }
   }
+}
+
+// Whether they have no zero either.
+pub spec fn is_tidy(entries: [Entry]) -> Bool {
+  is_ascending(entries) and every entry in entries { entry.value != 0 }
 }
 
 // Whether a row is sorted, with no repeated column, no column out of range and no stored zero.
@@ -38,10 +46,6 @@ pub spec fn is_same_row(a: [Entry], b: [Entry]) -> Bool {
 }
 
 pub spec fn fits_int(number: Int) -> Bool { Int.min_value() <= number <= Int.max_value() }
-
-pub proof fn value_of_none() {
-  claim every column: Int { value_at([], column) == 0 } by { unfold value_at([], column) }
-}
 
 pub proof fn value_with_one_more(entries: [Entry], entry: Entry) {
   claim every column: Int {
@@ -86,6 +90,20 @@ pub proof fn present_is_stored(entries: [Entry], at: Int) {
   }
 }
 
+// In a sorted row, a column has its entry's number, or else 0.
+pub proof fn values_are_stored(entries: [Entry]) {
+  require is_ascending(entries)
+  claim every at, entry in entries { value_at(entries, entry.column) == entry.value } by {
+    present_is_stored(entries, at)
+  }
+
+  claim every column: Int {
+    value_at(entries, column) == 0 or any entry in entries { entry.column == column }
+  } by {
+    absent_is_zero(entries, column)
+  }
+}
+
 pub proof fn order_is_ignored(a: [Entry], b: [Entry]) {
   require is_permutation(a, b)
   claim every column: Int { value_at(a, column) == value_at(b, column) } by {
@@ -100,4 +118,13 @@ pub proof fn repeats_ignore_order(a: [Entry], b: [Entry]) {
   claim has_repeat(a) == has_repeat(b)
 
   permutation_distinct(a, b, entry => entry.column)
+}
+
+pub proof fn sorting_tidies(sorted: [Entry], entries: [Entry]) {
+  require is_permutation(sorted, entries), ordering.is_in_order(sorted)
+  require not has_repeat(entries), every entry in entries { entry.value != 0 }
+  claim is_tidy(sorted) and is_same_row(sorted, entries)
+
+  order_is_ignored(sorted, entries)
+  repeats_ignore_order(sorted, entries)
 }

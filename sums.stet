@@ -13,12 +13,18 @@ pub type Carries { counts: List<i128> = [], pub readonly is_in_use: Bool = false
 
 pub fn Carries.new() -> Carries { Carries {} }
 
-pub fn Carries.grow_to(edit self, slot_count: Size) { @counts.grow_to(slot_count, 0) }
+pub fn Carries.grow_to(edit self, slot_count: Size) {
+  claim if (old self).is_empty() { @is_empty() }
+
+  @counts.grow_to(slot_count, 0)
+}
 
 // Adds a * b to a slot's sum, whose low bits are in `low`.
 pub inline fn Carries.add_product(edit self, slot: Int, edit low: Int, a: Int, b: Int) {
   // Nothing is lost, however large the numbers are.
   claim @whole_sum(slot, low) == (old self).whole_sum(slot, old low) + a * b
+  claim every other: Int { other == slot or @count(other) == (old self).count(other) }
+  claim if (old self).is_valid() { @is_valid() }
 
   if a.checked_mul(b) is some(product) and low.checked_add(product) is some(sum) {
     low = sum
@@ -30,6 +36,8 @@ pub inline fn Carries.add_product(edit self, slot: Int, edit low: Int, a: Int, b
 // Returns the sum's new low bits.
 fn Carries.add_large_product(edit self, slot: Int, low: Int, a: Int, b: Int) -> Int {
   claim @whole_sum(slot, result) == (old self).whole_sum(slot, low) + a * b
+  claim every other: Int { other == slot or @count(other) == (old self).count(other) }
+  claim if (old self).is_valid() { @is_valid() }
 
   sum = i128(a) * b + low
   carry = (sum - Int.min_value()).floor_div(carry_unit)
@@ -40,7 +48,7 @@ fn Carries.add_large_product(edit self, slot: Int, low: Int, a: Int, b: Int) -> 
 
 // Whether the slot's sum fits in an Int, in which case it equals its low bits.
 pub fn Carries.fits(self, slot: Int) -> Bool {
-  claim if @is_in_use or @is_empty() {
+  claim if @is_valid() {
     every low: Int {
       result == (Int.min_value() <= @whole_sum(slot, low) <= Int.max_value())
     }
@@ -51,15 +59,21 @@ pub fn Carries.fits(self, slot: Int) -> Bool {
 
 // Forgets the carries of one slot. Call finish_row after doing so for each slot that was used.
 pub fn Carries.clear(edit self, slot: Int) {
+  claim if (old self).is_valid() { @count(slot) == 0 }
+  claim every other: Int { other == slot or @count(other) == (old self).count(other) }
+  claim if (old self).is_valid() { @is_valid() }
+
   if @is_in_use { @counts[slot] = 0 }
 }
 
 pub fn Carries.finish_row(edit self) { @is_in_use = false }
 
-pub spec fn Carries.whole_sum(self, slot: Int, low: Int) -> Int {
-  low + (@counts.get(slot) else 0) * carry_unit
-}
+pub spec fn Carries.count(self, slot: Int) -> Int { @counts.get(slot) else 0 }
+
+pub spec fn Carries.whole_sum(self, slot: Int, low: Int) -> Int { low + @count(slot) * carry_unit }
 
 pub spec fn Carries.is_empty(self) -> Bool {
-  not @is_in_use and every count in @counts { count == 0 }
+  not @is_in_use and every slot in 0..@counts.size { @count(slot) == 0 }
 }
+
+pub spec fn Carries.is_valid(self) -> Bool { @is_in_use or @is_empty() }

@@ -1,0 +1,210 @@
+// What a product has to be. Only claims use this.
+import ./matrix { Entry, Matrix }
+import ./sparse { fits_int, value_at }
+
+// An entry of the product as a textbook defines it, in numbers of any size.
+pub spec fn entry_of(left: Matrix, right: Matrix, row: Int, column: Int) -> Int {
+  opaque
+
+  range_list(0, left.column_count).sum(k => left.at(row, k) * right.at(k, column))
+}
+
+pub spec fn is_wanted(mask: read Matrix?, row: Int, column: Int) -> Bool {
+  mask is not some(marks) or marks.at(row, column) != 0
+}
+
+// That entry if the mask wants it, and otherwise 0.
+pub spec fn wanted_entry(
+  left: Matrix,
+  right: Matrix,
+  mask: read Matrix?,
+  row: Int,
+  column: Int,
+) -> Int {
+  if is_wanted(mask, row, column) { entry_of(left, right, row, column) } else { 0 }
+}
+
+pub spec fn is_product_row(
+  entries: [Entry],
+  left: Matrix,
+  right: Matrix,
+  mask: read Matrix?,
+  row: Int,
+) -> Bool {
+  sparse.is_compact(entries, right.column_count) and every column in 0..right.column_count {
+    value_at(entries, column) == wanted_entry(left, right, mask, row, column)
+  }
+}
+
+// Whether this is the first wanted entry of its row that doesn't fit in an Int.
+pub spec fn is_first_overflow(
+  left: Matrix,
+  right: Matrix,
+  mask: read Matrix?,
+  row: Int,
+  column: Int,
+) -> Bool {
+  0 <= column < right.column_count
+    and not fits_int(wanted_entry(left, right, mask, row, column))
+    and every earlier in 0..column { fits_int(wanted_entry(left, right, mask, row, earlier)) }
+}
+
+// What one entry of the left matrix adds to a column, given the right matrix's rows.
+pub spec fn term_at(scale: Entry, rows: [[Entry]], column: Int) -> Int {
+  if 0 <= scale.column < rows.size { scale.value * value_at(rows[scale.column], column) } else { 0 }
+}
+
+// A column's sum as the code works it out, from just the left matrix's stored entries.
+pub spec fn sum_at(scales: [Entry], rows: [[Entry]], column: Int) -> Int {
+  opaque
+
+  claim if scales.size == 0 { result == 0 }
+
+  scales.sum(scale => term_at(scale, rows, column))
+}
+
+pub proof fn sum_with_one_more(scales: [Entry], scale: Entry, rows: [[Entry]]) {
+  claim every column: Int {
+    sum_at(scales + [scale], rows, column)
+      == sum_at(scales, rows, column) + term_at(scale, rows, column)
+  } by {
+    unfold sum_at(scales + [scale], rows, column)
+    unfold sum_at(scales, rows, column)
+  }
+}
+
+pub proof fn sum_of_prefix(scales: [Entry], at: Int, rows: [[Entry]]) {
+  require 0 <= at < scales.size
+  claim every column: Int {
+    sum_at(scales[..at + 1], rows, column)
+      == sum_at(scales[..at], rows, column) + term_at(scales[at], rows, column)
+  }
+
+  prove scales[..at + 1] == scales[..at] + [scales[at]]
+
+  sum_with_one_more(scales[..at], scales[at], rows)
+}
+
+// What a column's sum would be if none of its terms were negative.
+pub spec fn reach_at(scales: [Entry], rows: [[Entry]], column: Int) -> Int {
+  if scales.size == 0 { return 0 }
+  term = term_at(scales[scales.size - 1], rows, column)
+  reach_at(scales[..scales.size - 1], rows, column) + max(term, -term)
+}
+
+pub proof fn term_is_bounded(scale: Entry, rows: [[Entry]], magnitude: Int) {
+  spec limit = max(scale.value, -scale.value) * magnitude
+
+  require magnitude >= 0
+  require if 0 <= scale.column < rows.size {
+    sparse.is_ascending(rows[scale.column])
+      and every entry in rows[scale.column] { -magnitude <= entry.value <= magnitude }
+  }
+
+  claim every column: Int { -limit <= term_at(scale, rows, column) <= limit } by {
+    if 0 <= scale.column < rows.size {
+      sparse.values_are_stored(rows[scale.column])
+      prove -magnitude <= value_at(rows[scale.column], column) <= magnitude
+    }
+  }
+}
+
+proof fn zeros_add_nothing(scales: [Entry], right: Matrix, inner: Int, column: Int) {
+  require fits_int(column), fits_int(inner), every scale in scales { 0 <= scale.column < inner }
+  decreases scales.size
+  claim sum_at(scales, right.rows(), column)
+    == range_list(0, inner).sum(k => value_at(scales, k) * right.at(k, column))
+
+  last = scales.size - 1
+  if last < 0 {
+    sum_bounds(range_list(0, inner), k => value_at(scales, k) * right.at(k, column), 0, 0)
+  } else {
+    zeros_add_nothing(scales[..last], right, inner, column)
+    sum_of_prefix(scales, last, right.rows())
+    sparse.value_of_prefix(scales, last)
+    prove scales[..last + 1] == scales
+    sum_differs_at(
+      range_list(0, inner),
+      scales[last].column,
+      k => value_at(scales, k) * right.at(k, column),
+      k => value_at(scales[..last], k) * right.at(k, column),
+    )
+  }
+}
+
+// The code's sums are the textbook's, and are zero outside the matrix.
+pub proof fn sums_are_ordinary(left: Matrix, right: Matrix, row: Int) {
+  require 0 <= row < left.rows().size
+  claim every column: Int {
+    entry_of(left, right, row, column) == sum_at(left.rows()[row], right.rows(), column)
+  } by {
+    unfold entry_of(left, right, row, column)
+    zeros_add_nothing(left.rows()[row], right, left.column_count, column)
+  }
+
+  claim every column: Int {
+    0 <= column < right.column_count or sum_at(left.rows()[row], right.rows(), column) == 0
+  } by {
+    prove every entries in right.rows() { value_at(entries, column) == 0 } by {
+      sparse.absent_is_zero(entries, column)
+    }
+
+    unfold sum_at(left.rows()[row], right.rows(), column)
+    sum_bounds(left.rows()[row], scale => term_at(scale, right.rows(), column), 0, 0)
+  }
+}
+
+// Whether a row of a mask, if there is one, has a column.
+pub spec fn is_kept(wanted: [Entry]?, column: Int) -> Bool {
+  wanted is not some(marks) or value_at(marks, column) != 0
+}
+
+pub spec fn kept_sum(scales: [Entry], rows: [[Entry]], wanted: [Entry]?, column: Int) -> Int {
+  if is_kept(wanted, column) { sum_at(scales, rows, column) } else { 0 }
+}
+
+// What each way of summing a row has to give.
+pub spec fn holds_sums(
+  entries: [Entry],
+  scales: [Entry],
+  rows: [[Entry]],
+  wanted: [Entry]?,
+) -> Bool {
+  sparse.is_tidy(entries) and every column: Int {
+    value_at(entries, column) == kept_sum(scales, rows, wanted, column)
+  }
+}
+
+pub spec fn mask_row(mask: read Matrix?, row: Int) -> [Entry]? {
+  if mask is some(marks) {
+    if 0 <= row < marks.rows().size { some(marks.rows()[row]) } else { some([]) }
+  } else {
+    none
+  }
+}
+
+pub spec fn is_summed(
+  entries: [Entry],
+  left: Matrix,
+  rows: [[Entry]],
+  mask: read Matrix?,
+  row: Int,
+) -> Bool {
+  0 <= row < left.rows().size and holds_sums(entries, left.rows()[row], rows, mask_row(mask, row))
+}
+
+pub proof fn sums_make_the_row(
+  entries: [Entry],
+  left: Matrix,
+  right: Matrix,
+  mask: read Matrix?,
+  row: Int,
+) {
+  require is_summed(entries, left, right.rows(), mask, row)
+  claim is_product_row(entries, left, right, mask, row)
+
+  sums_are_ordinary(left, right, row)
+  prove every at, entry in entries { 0 <= entry.column < right.column_count } by {
+    sparse.present_is_stored(entries, at)
+  }
+}
