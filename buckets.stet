@@ -62,6 +62,7 @@ pub simd fn BucketTable.sum(
 ) -> Size? {
   require out.size == outline.term_count > 0
   proved require @is_clear() and right.holds_all(scales)
+  proved require every scale in scales { scale.value != 0 }
   claim @is_clear()
   claim if result is some(count) {
     count <= out.size and holds_sums(out[..count], scales, right.rows, none)
@@ -119,6 +120,7 @@ inline fn BucketTable.list_terms(
 ) -> Size {
   require 0 <= number_bits < 32
   proved require right.holds_all(scales)
+  proved require every scale in scales { scale.value != 0 }
   claim @has_terms(result, number_bits)
   claim every column: Int {
     total_at(@columns, @values, result, column) == sum_at(scales, right.rows, column)
@@ -154,14 +156,16 @@ inline fn BucketTable.list_terms(
 }
 
 spec fn BucketTable.has_terms(self, count: Int, number_bits: Int) -> Bool {
-  0 <= count <= min(@keys.size, min(@columns.size, @values.size))
-    and every at in 0..count { @keys[at] == key_of(@columns[at], at, number_bits) }
+  0 <= count <= min(@keys.size, min(@columns.size, @values.size)) and every at in 0..count {
+    @keys[at] == key_of(@columns[at], at, number_bits) and @values[at] != 0
+  }
 }
 
 // Each block is written whole, and the next one overwrites the lanes that weren't real.
 inline fn BucketTable.put_block(edit self, count: Int, block: Block, number_bits: Int) {
   require 0 <= number_bits < 32
   proved require @has_terms(count, number_bits)
+  proved require every k in 0..block.size { block.values[k] != 0 }
   claim @has_terms(count + block.size, number_bits)
   claim every column: Int {
     total_at(@columns, @values, count + block.size, column)
@@ -265,7 +269,7 @@ fn add_up(keys: [Key], number_bits: Int, columns: [u32], values: [i32], edit out
   spec numbers = numbers_of(keys, number_bits)
 
   require 0 <= number_bits < 32, columns.size == values.size, keys.size == out.size
-  proved require is_order_of(numbers, columns)
+  proved require is_order_of(numbers, columns) and every value in values { value != 0 }
   claim result <= out.size and sparse.is_tidy(out[..result])
   claim every column: Int {
     value_at(out[..result], column) == total_at(columns, values, keys.size, column)

@@ -95,12 +95,39 @@ pub simd fn NarrowArray.gather(
   claim never allocates
 
   word_count = outline.span.ceil_div(word_width)
-  edit marks = @marks[..word_count]
-  edit sums = @sums[..marks.size * word_width]
   is_crowded = outline.term_count * max_columns_per_unmarked_term >= outline.span
-  lowest = i32(outline.lowest)
-  edit slots = @term_slots[..batch_size + lanes]
-  edit terms = @terms[..batch_size + lanes]
+  add_rows(
+    scales,
+    right,
+    i32(outline.lowest),
+    is_crowded,
+    edit @term_slots[..batch_size + lanes],
+    edit @terms[..batch_size + lanes],
+    edit @sums[..word_count * word_width],
+    edit @marks[..word_count],
+  )
+  prove every slot in word_count * word_width..@sums.size { @sums[slot] == 0 }
+  prove are_marked(@sums, @marks[..word_count])
+  take_marks(edit @marks[..word_count_for(outline.span)], edit @used)
+}
+
+// Sums the scaled rows and marks their slots. Terms wait in `slots` and `terms` on the way.
+inline fn add_rows(
+  scales: [Entry],
+  right: Packed,
+  lowest: i32,
+  is_crowded: Bool,
+  edit slots: [i32],
+  edit terms: [i32],
+  edit sums: [i32],
+  edit marks: [u64],
+) {
+  proved require right.holds_all(scales) and every sum in sums { sum == 0 }
+  claim are_marked(sums, marks)
+  claim every column: Int {
+    sum_in(sums, column - lowest) == sum_at(scales, right.rows, column)
+  }
+
   var count = 0
   for index in 0..scales.size {
     invariant 0 <= count < batch_size and (is_crowded or are_marked(sums, marks))
@@ -137,8 +164,6 @@ pub simd fn NarrowArray.gather(
 
   add_batch(slots, terms, count, is_crowded, edit sums, edit marks, proof_only(lowest))
   if is_crowded { mark_nonzero(sums, edit marks) }
-  prove are_marked(@sums, @marks[..word_count])
-  take_marks(edit @marks[..word_count_for(outline.span)], edit @used)
 }
 
 // Each block is written whole, and the next one overwrites the lanes that weren't real.

@@ -40,7 +40,7 @@ pub type Packed {
   // Each row's words give back its columns and values, unless it's marked as oversized.
   claim @starts.size == @rows.size + 1
   claim every row, entries in @rows {
-    sparse.is_ascending(entries)
+    sparse.is_tidy(entries)
       and @starts[row] + entries.size == @starts[row + 1] <= @words.size
       and if not (@oversized.get(row) else false) {
         encodes(@words[@starts[row]..@starts[row + 1]], entries, @value_bits)
@@ -244,7 +244,7 @@ pub inline fn value_of(word: Word, value_bits: ValueBits) -> i32 {
 }
 
 pub inline fn Packed.row(self, row: Int) -> [Word] {
-  claim 0 <= row < @rows.size and sparse.is_ascending(@rows[row])
+  claim 0 <= row < @rows.size and sparse.is_ascending(@rows[row]) and result.size == @rows[row].size
   claim if @is_held(row) { encodes(result, @rows[row], @value_bits) }
 
   @words[@starts[row]..@starts[row + 1]]
@@ -263,6 +263,12 @@ pub data Run { factor: i32, start: Int, end: Int, next_start: Int }
 pub inline fn Packed.run(self, scales: [Entry], index: Int, reads_ahead: Bool) -> Run {
   proved require 0 <= index < scales.size and @is_held(scales[index].column)
   claim result.start <= result.end
+  claim if scales[index].value != 0 { @has_no_zero(result) } by {
+    prove every at in result.start..result.end { value_in(@words[at], @value_bits) != 0 } by {
+      prove is_word_for(@words[at], @rows[scales[index].column][at - result.start], @value_bits)
+    }
+  }
+
   claim every column: Int {
     @total_to(result, result.end, column) == term_at(scales[index], @rows, column)
   } by {
@@ -277,6 +283,11 @@ pub inline fn Packed.run(self, scales: [Entry], index: Int, reads_ahead: Bool) -
     end: @starts[scale.column + 1],
     next_start: @starts[scales[min(index + 1, scales.size - 1)].column],
   }
+}
+
+pub spec fn Packed.has_no_zero(self, run: Run) -> Bool {
+  run.factor != 0
+    and every at in run.start..run.end { value_in(@words.get(at) else 0, @value_bits) != 0 }
 }
 
 // What a run's terms before a word add to a column.
@@ -315,6 +326,10 @@ proof fn run_is_row(packed: Packed, run: Run, row: Int, count: Int, column: Int)
 pub inline fn Packed.block(self, run: Run, at: Int, reads_ahead: Bool) -> Block {
   proved require run.start <= at
   claim result.size == min(run.end - at, lanes)
+  claim if @has_no_zero(run) {
+    every k in 0..result.size { result.values[k] != 0 }
+  }
+
   claim every column: Int {
     total_at(result.columns, result.values, result.size, column)
       == @total_to(run, at + result.size, column) - @total_to(run, at, column)
@@ -423,9 +438,17 @@ pub data Outline { term_count: Size, lowest: Size, span: Size }
 // might pass 32 bits. Rows are scattered through memory, so it asks for later ones ahead of time.
 pub inline fn Packed.outline(self, scales: [Entry], count: Size) -> Outline? {
   claim if result is not none { count <= scales.size and @holds_all(scales[..count]) }
+  claim if result is some(outline) and outline.term_count == 0 {
+    every column: Int { ordinary.sum_at(scales[..count], @rows, column) == 0 }
+  }
 
   var term_count = 0, lowest = Word.max_value(), highest = Word(0)
   for at, scale in scales[..count] {
+    invariant term_count >= 0
+    invariant term_count > 0
+      or every column: Int { ordinary.sum_at(scales[..at], @rows, column) == 0 }
+
+    proof ordinary.sum_of_prefix(scales, at, @rows)
     if at + 2 * prefetch_distance < scales.size {
       @prefetch_start(scales[at + 2 * prefetch_distance].column)
       @prefetch_row(scales[at + prefetch_distance].column)

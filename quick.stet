@@ -32,7 +32,9 @@ pub fn QuickSums.try_write_row(
 
   row = writer.next_row()
   scales = left.row(row)
-  outline = right.outline(left.entries_from(row), scales.size) else return false
+  upcoming = left.entries_from(row)
+  prove upcoming[..scales.size] == scales
+  outline = right.outline(upcoming, scales.size) else return false
   if outline.term_count == 0 {
     writer.push_row([])
     return true
