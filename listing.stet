@@ -24,12 +24,6 @@ spec fn has_added(
   }
 }
 
-spec fn is_rising(slots: [u32]) -> Bool {
-  every j in 0..slots.size {
-    every i in 0..j { slots[i] < slots[j] }
-  }
-}
-
 spec fn is_among(slot: Int, slots: [u32]) -> Bool {
   any each in slots { each == slot }
 }

@@ -7,7 +7,7 @@ import ./matrix { Entry, output_lead }
 import ./ordinary { sum_at }
 import ./packed { Block, Outline, Packed, lanes }
 import ./sparse { value_at }
-import ./terms as term_lists { Terms, total_at }
+import ./terms as term_lists { Terms, is_rising, total_at }
 
 // The slots that one word of the bitmap covers, and the words that are searched at once.
 const word_width = 64

@@ -1,5 +1,11 @@
 // What a list of columns and a list of values mean as a row of numbers. Only claims use this.
 
+pub spec fn is_rising(columns: [u32]) -> Bool {
+  every j in 0..columns.size {
+    every i in 0..j { columns[i] < columns[j] }
+  }
+}
+
 // What the first `count` terms add to a column.
 pub spec fn total_at(columns: [Int], values: [Int], count: Int, column: Int) -> Int {
   decreases count
