@@ -25,7 +25,7 @@ pub spec fn place_of(keys: [Int], at: Int) -> Int {
   }
 }
 
-proof fn prefix_counts_alike(keys: [Int], size: Int, end: Int, key: Int) {
+pub proof fn prefix_counts_alike(keys: [Int], size: Int, end: Int, key: Int) {
   require 0 <= end <= size <= keys.size
   decreases end
   claim count_before(keys[..size], end, key) == count_before(keys, end, key)

@@ -5,7 +5,7 @@
 // looked up.
 import ./accumulator { Accumulator }
 import ./hashed { HashTable }
-import ./lookups { Lookup, Lookups, group_size }
+import ./lookups { Lookup, Lookups, Use, group_size }
 import ./matrix { Entry, Job, Matrix }
 import ./packed { Packed }
 import ./pages { Writer }
@@ -85,7 +85,7 @@ inline fn MaskedSums.plan_row(
     @columns.grow_to(@columns.size.round_up(group_size), 0)
     for scale in scales {
       if is_looked_up(scale, right, wanted.size) {
-        pending.announce(scale.column)
+        pending.announce(scale.column, proof_only(Use { scale, start, end: @columns.size }))
       } else {
         @scans.push(scale)
       }
