@@ -77,7 +77,8 @@ pub simd fn BucketTable.sum(
   if listed_count != out.size { panic("an outline counts each of its row's terms") }
 
   first = outline.lowest >> shift
-  edit buckets = @buckets[..((outline.lowest + outline.span - 1) >> shift) - first + 1]
+  bucket_count = ((outline.lowest + outline.span - 1) >> shift) - first + 1
+  edit buckets = @buckets[..bucket_count]
   columns = @columns[..out.size]
   keying: ProofOnly<Keying> =
     proof_only(Keying { keys: @keys[..out.size], columns, number_bits, shift, first })
@@ -101,7 +102,11 @@ pub simd fn BucketTable.sum(
     insert(edit buckets[index], key)
   }
 
-  if take_keys(edit buckets, edit @keys, keying) < out.size { return none }
+  taken_count = take_keys(edit buckets, edit @keys, keying)
+  prove are_vacant(@buckets[..bucket_count])
+  prove @buckets[bucket_count..] == (old @buckets)[bucket_count..]
+  prove @is_clear()
+  if taken_count < out.size { return none }
   proof keys_are_in_order(keying, @keys[..out.size])
   prove every column: Int {
     total_at(columns, @values[..out.size], out.size, column) == sum_at(scales, right.rows, column)

@@ -35,6 +35,7 @@ test "a masked row is scanned by the method that's chosen for its own bound" {
   var sums = MaskedSums(left, packed, mask, Job { first_row: 0, end_row: 2 }), writer = Writer(0, 2)
   for bound in bounds {
     is_written = sums.try_write_row(
+      proof_only(left),
       right,
       packed,
       mask,

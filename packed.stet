@@ -250,7 +250,11 @@ pub inline fn Packed.row(self, row: Int) -> [Word] {
   @words[@starts[row]..@starts[row + 1]]
 }
 
-pub inline fn Packed.row_size(self, row: Int) -> Int { Int(@starts[row + 1]) - @starts[row] }
+pub inline fn Packed.row_size(self, row: Int) -> Int {
+  claim 0 <= row < @rows.size and result == @rows[row].size
+
+  Int(@starts[row + 1]) - @starts[row]
+}
 
 // A vector of terms, of which only the first `size` are real.
 pub data Block { columns: [u32; lanes], values: [i32; lanes], size: Int where 1 <= it <= lanes }

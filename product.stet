@@ -118,7 +118,10 @@ fn multiply_rows(
   if mask is some(wanted) {
     var sums = MaskedSums(left, packed, wanted, job)
     for _ in job.first_row..job.end_row {
-      if sums.try_write_row(right, packed, wanted, choose, edit writer) { continue }
+      if sums.try_write_row(proof_only(left), right, packed, wanted, choose, edit writer) {
+        continue
+      }
+
       exact.write_row(left, right, mask, choose, edit writer)
     }
   } else {
