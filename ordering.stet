@@ -11,6 +11,9 @@ const max_ranked = 32
 // A bucket with more entries than this is sorted by itself, since insertion would be too slow.
 const max_inserted = 8
 
+// This many halvings narrow any range of columns down to one.
+type Halvings = Int where 0 <= it <= 56
+
 pub spec fn is_in_order(entries: [Entry]) -> Bool {
   every j in 0..entries.size {
     every i in 0..j { entries[i].column <= entries[j].column }
@@ -170,18 +173,23 @@ fn sort_crowded_buckets(edit entries: [Entry], ends: [Int]) {
 }
 
 // A very full bucket is split at the middle of its columns, so their range halves each time.
-fn sort_if_crowded(edit bucket: [Entry], edit scratch: [Entry; max_ranked]) {
+fn sort_if_crowded(
+  edit bucket: [Entry],
+  edit scratch: [Entry; max_ranked],
+  halvings: Halvings = 56,
+) {
+  decreases halvings
   claim is_permutation(bucket, old bucket)
 
   if bucket.size > max_ranked {
     (lowest, highest) = column_range(bucket)
-    if lowest == highest { return }
+    if lowest == highest or halvings == 0 { return }
     split = move_to_front(edit bucket, lowest + (highest - lowest) / 2)
     spec unsorted = bucket
-    sort_if_crowded(edit bucket[..split], edit scratch)
+    sort_if_crowded(edit bucket[..split], edit scratch, halvings - 1)
     proof counting.part_permutes(bucket, unsorted, 0, split)
     spec half_sorted = bucket
-    sort_if_crowded(edit bucket[split..], edit scratch)
+    sort_if_crowded(edit bucket[split..], edit scratch, halvings - 1)
     proof counting.part_permutes(bucket, half_sorted, split, bucket.size)
   } else if bucket.size > max_inserted {
     scratch[..bucket.size].copy_from(bucket)

@@ -49,6 +49,18 @@ pub spec fn is_first_overflow(
     and every earlier in 0..column { fits_int(wanted_entry(left, right, mask, row, earlier)) }
 }
 
+// Whether each wanted entry of a row fits in an Int.
+pub spec fn row_fits(left: Matrix, right: Matrix, mask: read Matrix?, row: Int) -> Bool {
+  every column in 0..right.column_count { fits_int(wanted_entry(left, right, mask, row, column)) }
+}
+
+pub spec fn shapes_match(left: Matrix, right: Matrix, mask: read Matrix?) -> Bool {
+  left.column_count == right.row_count()
+    and if mask is some(marks) {
+      marks.row_count() == left.row_count() and marks.column_count == right.column_count
+    }
+}
+
 // What one entry of the left matrix adds to a column, given the right matrix's rows.
 pub spec fn term_at(scale: Entry, rows: [[Entry]], column: Int) -> Int {
   if 0 <= scale.column < rows.size { scale.value * value_at(rows[scale.column], column) } else { 0 }
@@ -201,8 +213,9 @@ pub proof fn sums_make_the_row(
   row: Int,
 ) {
   require is_summed(entries, left, right.rows(), mask, row)
-  claim is_product_row(entries, left, right, mask, row)
+  claim is_product_row(entries, left, right, mask, row) and row_fits(left, right, mask, row)
 
+  sparse.values_are_stored(entries)
   sums_are_ordinary(left, right, row)
   prove every at, entry in entries { 0 <= entry.column < right.column_count } by {
     sparse.present_is_stored(entries, at)

@@ -3,10 +3,12 @@
 import parallel
 import ./exact { ExactSums }
 import ./masked { MaskedSums }
-import ./matrix { Job, Matrix }
+import ./matrix { Entry, Job, Matrix }
+import ./ordinary
 import ./packed { Packed }
 import ./pages { Bands, Writer }
 import ./quick { QuickSums }
+import ./sparse
 
 // Why there's no product.
 pub type ProductError =
@@ -74,6 +76,23 @@ pub fn multiply(
   choose: pure fn(Size, Size) -> Method,
   should_pack: fn(Int, Matrix, Bool) -> Bool,
 ) -> Matrix fails ProductError {
+  claim if succeeds {
+    result.row_count() == left.row_count() and result.column_count == right.column_count
+  }
+
+  claim if succeeds {
+    ordinary.shapes_match(left, right, mask)
+      and every row, entries in result.rows() { is_right(entries, left, right, mask, row) }
+  }
+
+  claim if fails problem {
+    if ordinary.shapes_match(left, right, mask) {
+      is_first_overflow(problem, left, right, mask, 0)
+    } else {
+      problem == shape_error(left, right)
+    }
+  }
+
   check_shapes(left, right, mask)
 
   terms_per_entry = mean_terms_per_entry(left, right)
@@ -91,8 +110,136 @@ pub fn multiply(
     end - first + terms_per_entry * left.entry_count_in(first, end)
   })
 
-  parts = parallel.map(jobs, job => multiply_rows(left, right, packed, mask, job, choose))
+  parts = run_jobs(left, Source { right, packed }, mask, jobs, choose)
+  prove every at, job in jobs { is_done(parts[at], left, right, mask, job) }
+  proof matrix.joins_jobs(parts, jobs, left.row_count())
+  prove every row, entries in matrix.all_rows(parts) {
+    is_right(entries, left, right, mask, row)
+  } by {
+    at = matrix.job_of(jobs, row)
+    prove is_done(parts[at], left, right, mask, jobs[at])
+  }
+
   Matrix.joined(right.column_count, parts)
+}
+
+// The right matrix, and its packed copy if it has one.
+type Source { right: read Matrix, packed: read Packed? }
+  claim if @packed is some(packed) { packed.rows == @right.rows() }
+
+// Runs the jobs on all cores.
+fn run_jobs(
+  left: Matrix,
+  source: Source,
+  mask: read Matrix?,
+  jobs: [Job],
+  choose: pure fn(Size, Size) -> Method,
+) -> List<Bands> fails ProductError {
+  proved require matrix.covers(jobs, left.row_count())
+  claim if succeeds {
+    result.size == jobs.size
+      and every at, job in jobs { is_done(result[at], left, source.right, mask, job) }
+  }
+
+  claim if fails problem { is_first_overflow(problem, left, source.right, mask, 0) }
+
+  reports = parallel.map(jobs, job => run_job(left, source, mask, job, choose))
+  prove every at, job in jobs { is_true_report(reports[at], left, source.right, mask, job) }
+  spec all_reports = reports
+  var parts = List<Bands>()
+  for at, report in take reports {
+    invariant parts.size == at
+      and every i, part in parts { is_done(part, left, source.right, mask, jobs[i]) }
+    invariant at == 0
+      or every row in 0..jobs[at - 1].end_row { ordinary.row_fits(left, source.right, mask, row) }
+
+    prove is_true_report(all_reports[at], left, source.right, mask, jobs[at])
+    match take report {
+      :done(part) => parts.push(part)
+      :failed(problem) => fail problem
+    }
+  }
+
+  parts
+}
+
+// How a job ended. A failure is kept as a value, so that a proof can see that the first one wins.
+type Report = done(Bands) | failed(ProductError)
+
+fn run_job(
+  left: Matrix,
+  source: Source,
+  mask: read Matrix?,
+  job: Job,
+  choose: pure fn(Size, Size) -> Method,
+) -> Report {
+  claim is_true_report(result, left, source.right, mask, job)
+
+  :done(multiply_rows(left, source.right, source.packed, mask, job, choose) catch problem {
+    return :failed(problem)
+  })
+}
+
+spec fn is_true_report(
+  report: Report,
+  left: Matrix,
+  right: Matrix,
+  mask: read Matrix?,
+  job: Job,
+) -> Bool {
+  match report {
+    :done(part) => is_done(part, left, right, mask, job)
+      and every row in job.first_row..job.end_row { ordinary.row_fits(left, right, mask, row) }
+    :failed(problem) => is_first_overflow(problem, left, right, mask, job.first_row)
+  }
+}
+
+pub spec fn is_right(
+  entries: [Entry],
+  left: Matrix,
+  right: Matrix,
+  mask: read Matrix?,
+  row: Int,
+) -> Bool {
+  opaque
+
+  claim if result {
+    sparse.is_compact(entries, right.column_count) and ordinary.row_fits(left, right, mask, row)
+  }
+
+  ordinary.is_product_row(entries, left, right, mask, row)
+    and ordinary.row_fits(left, right, mask, row)
+}
+
+spec fn is_done(part: Bands, left: Matrix, right: Matrix, mask: read Matrix?, job: Job) -> Bool {
+  part.is_valid()
+    and part.rows().size == job.end_row - job.first_row
+    and every at, entries in part.rows() {
+      is_right(entries, left, right, mask, job.first_row + at)
+    }
+}
+
+// Whether a failure names the first entry that overflows, from a row on.
+pub spec fn is_first_overflow(
+  problem: ProductError,
+  left: Matrix,
+  right: Matrix,
+  mask: read Matrix?,
+  first_row: Int,
+) -> Bool {
+  problem is :overflow(row, column)
+    and first_row <= row < left.row_count()
+    and ordinary.is_first_overflow(left, right, mask, row, column)
+    and every earlier in first_row..row { ordinary.row_fits(left, right, mask, earlier) }
+}
+
+// The failure for shapes that don't match.
+pub spec fn shape_error(left: Matrix, right: Matrix) -> ProductError {
+  if left.column_count != right.row_count() {
+    return :shape_mismatch(left.column_count, right.row_count())
+  }
+
+  :wrong_mask_shape(left.row_count(), right.column_count)
 }
 
 // Each job spreads out most of the right matrix's rows again, so a small mask gets few jobs.
@@ -109,30 +256,91 @@ fn multiply_rows(
   job: Job,
   choose: pure fn(Size, Size) -> Method,
 ) -> Bands fails ProductError {
+  proved require if packed_right is some(packed) { packed.rows == right.rows() }
+  claim if succeeds { is_done(result, left, right, mask, job) }
+  claim if succeeds {
+    every row in job.first_row..job.end_row { ordinary.row_fits(left, right, mask, row) }
+  }
+
+  claim if fails problem { is_first_overflow(problem, left, right, mask, job.first_row) }
+
   var writer = Writer(job.first_row, job.end_row), exact = ExactSums()
   packed = packed_right else {
-    for _ in job.first_row..job.end_row { exact.write_row(left, right, mask, choose, edit writer) }
+    for _row in job.first_row..job.end_row {
+      invariant exact.is_clear() and has_written(writer, left, right, mask, job.first_row, _row)
+
+      spec before = writer
+      exact.write_row(left, right, mask, choose, edit writer)
+      proof writes_one_more(writer, before, left, right, mask, job.first_row)
+    }
+
     return writer.finish()
   }
 
   if mask is some(wanted) {
     var sums = MaskedSums(left, packed, wanted, job)
-    for _ in job.first_row..job.end_row {
-      if sums.try_write_row(proof_only(left), right, packed, wanted, choose, edit writer) {
-        continue
+    for _row in job.first_row..job.end_row {
+      invariant exact.is_clear() and has_written(writer, left, right, mask, job.first_row, _row)
+      invariant sums.is_ready(left.rows(), packed, wanted, _row)
+
+      spec before = writer
+      if not sums.try_write_row(proof_only(left), right, packed, wanted, choose, edit writer) {
+        exact.write_row(left, right, mask, choose, edit writer)
       }
 
-      exact.write_row(left, right, mask, choose, edit writer)
+      proof writes_one_more(writer, before, left, right, mask, job.first_row)
     }
   } else {
     var sums = QuickSums()
-    for _ in job.first_row..job.end_row {
-      if sums.try_write_row(left, packed, choose, edit writer) { continue }
-      exact.write_row(left, right, mask, choose, edit writer)
+    for _row in job.first_row..job.end_row {
+      invariant exact.is_clear() and has_written(writer, left, right, mask, job.first_row, _row)
+      invariant sums.is_clear()
+
+      spec before = writer
+      if not sums.try_write_row(left, packed, choose, edit writer) {
+        exact.write_row(left, right, mask, choose, edit writer)
+      }
+
+      proof writes_one_more(writer, before, left, right, mask, job.first_row)
     }
   }
 
   writer.finish()
+}
+
+// Whether the writer has the product's rows first_row..end_row.
+spec fn has_written(
+  writer: Writer,
+  left: Matrix,
+  right: Matrix,
+  mask: read Matrix?,
+  first_row: Int,
+  end_row: Int,
+) -> Bool {
+  writer.is_ready()
+    and writer.next_row() == end_row
+    and writer.rows.size == end_row - first_row
+    and (every at, entries in writer.rows { is_right(entries, left, right, mask, first_row + at) })
+    and every row in first_row..end_row { ordinary.row_fits(left, right, mask, row) }
+}
+
+proof fn writes_one_more(
+  writer: Writer,
+  before: Writer,
+  left: Matrix,
+  right: Matrix,
+  mask: read Matrix?,
+  first_row: Int,
+) {
+  spec row = before.next_row()
+
+  require has_written(before, left, right, mask, first_row, row), writer.has_added_to(before)
+  require ordinary.is_summed(writer.last_row(), left, right.rows(), mask, row)
+
+  claim has_written(writer, left, right, mask, first_row, row + 1)
+
+  ordinary.sums_make_the_row(writer.last_row(), left, right, mask, row)
+  unfold is_right(writer.last_row(), left, right, mask, row)
 }
 
 // Estimates how many terms an entry of the left matrix gives rise to, from a sample of them.
@@ -147,6 +355,9 @@ fn mean_terms_per_entry(left: Matrix, right: Matrix) -> Int {
 }
 
 fn check_shapes(left: Matrix, right: Matrix, mask: read Matrix?) fails ProductError {
+  claim succeeds == ordinary.shapes_match(left, right, mask)
+  claim if fails problem { problem == shape_error(left, right) }
+
   if left.column_count != right.row_count() {
     fail :shape_mismatch(left.column_count, right.row_count())
   }

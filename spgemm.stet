@@ -3,6 +3,7 @@
 pub module
 
 import ./matrix
+import ./ordinary
 import ./product
 
 pub type Entry = matrix.Entry
@@ -16,7 +17,34 @@ pub type ProductError = product.ProductError
 // value doesn't fit in an Int.
 pub fn multiply(left: Matrix, right: Matrix, mask: read Matrix? = none) -> Matrix
     fails ProductError {
-  tested claim if succeeds { result.is_compact() }
+  claim if succeeds { result.row_count() == left.row_count() }
+  claim if succeeds { result.column_count == right.column_count }
+
+  // Each wanted entry is what ordinary multiplication gives, and the others are 0.
+  claim if succeeds {
+    every row in 0..left.row_count() {
+      every column in 0..right.column_count {
+        result.at(row, column) == ordinary.wanted_entry(left, right, mask, row, column)
+      }
+    }
+  }
+
+  // Each row is sorted, with no repeated column and no stored zero.
+  claim if succeeds { result.is_compact() }
+
+  // There's a product exactly when the shapes match and every wanted entry fits in an Int.
+  claim succeeds
+    == (ordinary.shapes_match(left, right, mask)
+      and every row in 0..left.row_count() { ordinary.row_fits(left, right, mask, row) })
+
+  // Otherwise the failure gives the shapes, or the first entry that doesn't fit.
+  claim if fails problem {
+    if ordinary.shapes_match(left, right, mask) {
+      product.is_first_overflow(problem, left, right, mask, 0)
+    } else {
+      problem == product.shape_error(left, right)
+    }
+  }
 
   product.multiply(left, right, mask, product.method_for, product.is_worth_packing)
 }
