@@ -72,6 +72,28 @@ pub proof fn row_of_rows(places: [Place], pages: [[Entry]], row: Int) {
   unfold rows_in(places, pages)
 }
 
+// The rows before this one have as many entries as the pages have before its place.
+pub proof fn rows_fill_pages(places: [Place], pages: [[Entry]], row: Int) {
+  require is_laid_out(places, pages), 0 <= row <= places.size
+  decreases row
+  claim size_of(rows_in(places, pages)[..row])
+    == if row == places.size {
+      size_of(pages)
+    } else {
+      size_of(pages[..places[row].page]) + places[row].start
+    }
+
+  if row > 0 {
+    (rows, page) = (rows_in(places, pages), Int(places[row - 1].page))
+    rows_fill_pages(places, pages, row - 1)
+    row_of_rows(places, pages, row - 1)
+    prove rows[..row] == rows[..row - 1] + [rows[row - 1]]
+      and pages[..page + 1] == pages[..page] + [pages[page]]
+    size_with_page(rows[..row - 1], rows[row - 1])
+    size_with_page(pages[..page], pages[page])
+  }
+}
+
 proof fn rows_are(places: [Place], pages: [[Entry]], rows: [[Entry]]) {
   require rows.size == places.size,
     every row in 0..rows.size { row_in(places, pages, row) == rows[row] }

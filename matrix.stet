@@ -63,7 +63,11 @@ pub InvalidRow is Shown {
 }
 
 // Returns a matrix that has no rows yet.
-pub fn Matrix.new(column_count: Size) -> Matrix { Matrix { column_count } }
+pub fn Matrix.new(column_count: Size) -> Matrix {
+  claim result.row_count() == 0 and result.column_count == column_count
+
+  Matrix { column_count }
+}
 
 // Builds a matrix from a list of entries for each row, as push_row does.
 pub fn Matrix.from_rows(column_count: Size, rows: [List<Entry>]) -> Matrix fails InvalidRow {
@@ -89,7 +93,7 @@ pub fn Matrix.from_rows(column_count: Size, rows: [List<Entry>]) -> Matrix fails
     prove holds_job(parts[job_of(jobs, row)], column_count, rows, jobs[job_of(jobs, row)])
   }
 
-  Matrix.joined(column_count, parts)
+  Matrix.joined(column_count, parts).with_known_shape(rows.size, column_count)
 }
 
 spec fn holds_row(stored: [Entry], given: [Entry], column_count: Int) -> Bool {
@@ -330,25 +334,46 @@ internal fn Matrix.joined(column_count: Size, take parts: List<Bands>) -> Matrix
   Matrix { column_count, places: take whole.places, pages: take whole.pages, stored_count }
 }
 
+// Only a claim that's quick to prove removes a caller's guards. This test never fails, but it
+// makes a claim about a shape quick.
+internal inline fn Matrix.with_known_shape(
+  take self,
+  row_count: Size,
+  column_count: Size,
+) -> Matrix {
+  proved require @row_count() == row_count and @column_count == column_count
+
+  if @row_count() != row_count or @column_count != column_count { panic("the shape is proved") }
+  self
+}
+
 pub fn Matrix.row_count(self) -> Size { @places.size }
 
 // Returns the number of entries that aren't zero.
-pub fn Matrix.entry_count(self) -> Size { @stored_count }
+pub fn Matrix.entry_count(self) -> Size {
+  claim result == layout.size_of(@rows())
+
+  proof layout.rows_fill_pages(@places, @pages, @places.size)
+  @stored_count
+}
 
 // Returns a row's nonzero entries, in order of column.
 pub inline fn Matrix.row(self, row: Int) -> [Entry] {
   require 0 <= row < @row_count()
   claim result == @rows()[row]
   claim sparse.is_compact(result, @column_count)
+  claim never panics
 
   proof layout.row_of_rows(@places, @pages, row)
   place = @places[row]
-  page = @pages[place.page][..]
-  if @places.get(row + 1) is some(next) and next.page == place.page {
-    page[place.start..next.start]
+  page = @pages.get(place.page) else panic("a row's page is proved to exist")
+  end = if @places.get(row + 1) is some(next) and next.page == place.page {
+    Int(next.start)
   } else {
-    page[place.start..]
+    page.size
   }
+
+  page.slice(place.start, end) else panic("a row is proved to lie in its page")
 }
 
 // Returns the entries of this row, and of the later ones in its page.
@@ -404,6 +429,7 @@ internal inline fn Matrix.prefetch_row(self, row: Int) {
 pub fn Matrix.get(self, row: Int, column: Int) -> Int {
   require 0 <= row < @row_count(), 0 <= column < @column_count
   claim result == @at(row, column)
+  claim never panics
 
   entries = @row(row)
   at = entries.partition_point(entry => entry.column < column)

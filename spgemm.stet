@@ -47,4 +47,5 @@ pub fn multiply(left: Matrix, right: Matrix, mask: read Matrix? = none) -> Matri
   }
 
   product.multiply(left, right, mask, product.method_for, product.is_worth_packing)
+    .with_known_shape(left.row_count(), right.column_count)
 }
