@@ -118,3 +118,24 @@ test "width alone costs no memory, with or without a mask" {
   limits = tasks.Limits { memory: 2 << 20 }
   expect tasks.isolated(limits, () => spread_product_size(width, is_masked)) == 80 * 32
 }
+
+// Returns the number of entries in a full row of numbers that are too large to pack.
+fn full_row_size(width: Size) -> Size {
+  right = Matrix.from_rows(width, [List.filled_by(width, column => Entry(column, 1 << 40))])
+  multiply(grid([[1]]), right).entry_count()
+}
+
+test "a row that fills up doesn't pay for a hash table" {
+  width = (1 << 14) + 1  // Its table would take 4 MB.
+  expect tasks.isolated(tasks.Limits { memory: 3 << 20 }, () => full_row_size(width)) == width
+}
+
+test "matrices with the same entries are equal, however they were made" (seed: Int) {
+  var rng = random.new(seed)
+  height = rng.below(40)
+  pushed = model.random_matrix(edit rng, height, 5, [4, 0, 2], :small)
+  identity = Matrix.from_rows(height, List.filled_by(height, row => [Entry(row, 1)]))
+  expect Matrix.from_rows(5, List.filled_by(height, row => pushed.row(row).reversed())) == pushed
+  expect multiply(identity, pushed) == pushed
+  expect multiply(identity, pushed, mask: pushed) == pushed
+}
