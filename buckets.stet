@@ -3,7 +3,7 @@
 // A column's hash is its high bits, and each slot is a bucket of 16 sorted keys that fills one
 // vector. Adding a key takes four instructions and no branch. Columns that are crowded together
 // overfill a bucket, and such a row is left to hashed.stet.
-part keying
+part proofs/buckets
 
 import masks
 import ./counting

@@ -1,5 +1,7 @@
 // Sums a row in an array with a slot for every column. A bitmap of the slots in use gives the
 // columns in order, so there's nothing to sort.
+part proofs/dense
+
 import masks
 import ./accumulator { Accumulator, SumTooLarge }
 import ./bitmap
@@ -141,41 +143,6 @@ pub DenseArray is Accumulator {
     @carries.finish_row()
     count
   }
-}
-
-spec fn low_in(sums: [Int], column: Int) -> Int { sums.get(column) else 0 }
-
-spec fn sum_in(sums: [Int], carries: Carries, column: Int) -> Int {
-  carries.whole_sum(column, low_in(sums, column))
-}
-
-spec fn is_zero(sums: [Int], carries: Carries, column: Int) -> Bool {
-  low_in(sums, column) == 0 and carries.count(column) == 0
-}
-
-// Whether the slots before `end` are clear, and the others are as they were.
-spec fn is_cleared_to(end: Int, sums: [Int], carries: Carries, was: DenseArray) -> Bool {
-  carries.is_valid() and every column: Int {
-    if column < end {
-      is_zero(sums, carries, column)
-    } else {
-      low_in(sums, column) == low_in(was.sums, column)
-        and carries.count(column) == was.carries.count(column)
-    }
-  }
-}
-
-// Whether the entries are the sums that the columns before `end` had.
-spec fn is_drained_to(end: Int, entries: [Entry], was: DenseArray) -> Bool {
-  sparse.is_tidy(entries)
-    and (every entry in entries { entry.column < end })
-    and every column: Int {
-      if column < end {
-        value_at(entries, column) == was.sum(column) and fits_int(was.sum(column))
-      } else {
-        value_at(entries, column) == 0
-      }
-    }
 }
 
 simd fn count_bits(words: [u64]) -> Size { words.sum(word => word.count_ones()) }

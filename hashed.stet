@@ -1,5 +1,5 @@
 // Sums a row in a hash table, with open addressing and linear probing.
-part probing
+part proofs/hashed
 
 import ./accumulator { Accumulator, SumTooLarge }
 import ./bitmap

@@ -3,7 +3,7 @@
 // A row of the right matrix is scanned into a hash table or a dense array as usual, unless it's
 // long beside the mask's row. Then nearly all its terms would be dropped, so the wanted ones are
 // looked up.
-part planning
+part proofs/masked
 
 import ./accumulator { Accumulator }
 import ./hashed { HashTable }

@@ -1,5 +1,5 @@
 // Sums a row in a dense array of 32-bit numbers, with a slot for each column of the row's span.
-part listing
+part proofs/narrow
 
 import masks
 import ./bitmap { rank_in }

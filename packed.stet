@@ -1,5 +1,7 @@
 // A copy of the right matrix at four bytes an entry, a quarter of its size. A product reads the
 // same rows over and over, in no order, so it's worth a copy that stays in the cache.
+part proofs/packed
+
 import parallel
 import ./layout
 import ./matrix { Entry, Matrix }
@@ -70,19 +72,6 @@ pub spec fn value_in(word: Word, value_bits: ValueBits) -> Int {
   i32.wrap(word <<% (32 - value_bits)) >> (32 - value_bits)
 }
 
-// Whether the words hold those of the entries that fit, and no value has more than this reach.
-spec fn is_packed(words: [Word], entries: [Entry], value_bits: ValueBits, reach: Int) -> Bool {
-  words.size == entries.size and every at, entry in entries {
-    -reach - 1 <= entry.value <= reach
-      and (not fits_word(entry, value_bits) or is_word_for(words[at], entry, value_bits))
-  }
-}
-
-spec fn fits_word(entry: Entry, value_bits: ValueBits) -> Bool {
-  half = 1 << (value_bits - 1)
-  0 <= entry.column < 1 << (32 - value_bits) and -half <= entry.value < half
-}
-
 // Returns none if the matrix is too wide or too long for 32 bits.
 pub fn Packed.of(matrix: Matrix) -> Packed? {
   claim if result is some(packed) { packed.rows == matrix.rows() }
@@ -131,11 +120,6 @@ fn value_bits_for(width: Size) -> ValueBits? {
   claim if result is some(bits) { width <= 1 << (32 - bits) }
 
   ValueBits.of(min(32 - max(width - 1, 0).bit_width(), 16))
-}
-
-spec fn are_page_starts(starts: [Int], all_pages: [[Entry]]) -> Bool {
-  starts.size == all_pages.size + 1
-    and every at, page in all_pages { 0 <= starts[at] and starts[at + 1] == starts[at] + page.size }
 }
 
 fn starts_of_pages(all_pages: [List<Entry>]) -> List<Int> {
@@ -308,24 +292,6 @@ pub spec fn Packed.total_to(self, run: Run, end: Int, column: Int) -> Int {
     }
 }
 
-proof fn run_is_row(packed: Packed, run: Run, row: Int, count: Int, column: Int) {
-  require 0 <= row < packed.rows.size, packed.is_held(row), run.start == packed.starts[row]
-  require 0 <= count <= packed.rows[row].size, sparse.fits_int(column)
-  decreases count
-  claim packed.total_to(run, run.start + count, column)
-    == run.factor * value_at(packed.rows[row][..count], column)
-
-  if count > 0 {
-    run_is_row(packed, run, row, count - 1, column)
-    sparse.value_of_prefix(packed.rows[row], count - 1)
-    prove is_word_for(
-      packed.words[run.start + count - 1],
-      packed.rows[row][count - 1],
-      packed.value_bits,
-    )
-  }
-}
-
 // Returns a run's terms from a word on.
 pub inline fn Packed.block(self, run: Run, at: Int, reads_ahead: Bool) -> Block {
   proved require run.start <= at
@@ -371,20 +337,6 @@ pub inline fn Packed.block(self, run: Run, at: Int, reads_ahead: Bool) -> Block 
   }
 
   Block { columns, values, size: min(run.end - at, lanes) }
-}
-
-proof fn block_is_part(packed: Packed, run: Run, at: Int, block: Block, count: Int, column: Int) {
-  require 0 <= count <= lanes, 0 <= at, run.start <= at, at + lanes <= packed.words.size
-  require every k in 0..lanes {
-    block.columns[k] == column_in(packed.words[at + k], packed.value_bits)
-      and block.values[k] == run.factor * value_in(packed.words[at + k], packed.value_bits)
-  }
-
-  decreases count
-  claim total_at(block.columns, block.values, count, column)
-    == packed.total_to(run, at + count, column) - packed.total_to(run, at, column)
-
-  if count > 0 { block_is_part(packed, run, at, block, count - 1, column) }
 }
 
 // Whether a row's words hold its true values.

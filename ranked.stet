@@ -2,7 +2,7 @@
 //
 // Each word of bits also records how many wanted columns come before it. That gives a column's
 // position in the mask's row, so the sums themselves take no more room than the row does.
-part ranking
+part proofs/ranked
 
 import masks
 import ./bitmap { rank_in }

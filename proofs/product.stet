@@ -1,0 +1,59 @@
+// Why the jobs' rows make up the product, and the first failure is the first overflow.
+part of product
+
+spec fn is_true_report(
+  report: Report,
+  left: Matrix,
+  right: Matrix,
+  mask: read Matrix?,
+  job: Job,
+) -> Bool {
+  match report {
+    :done(part) => is_done(part, left, right, mask, job)
+      and every row in job.first_row..job.end_row { ordinary.row_fits(left, right, mask, row) }
+    :failed(problem) => is_first_overflow(problem, left, right, mask, job.first_row)
+  }
+}
+
+spec fn is_done(part: Bands, left: Matrix, right: Matrix, mask: read Matrix?, job: Job) -> Bool {
+  part.is_valid()
+    and part.rows().size == job.end_row - job.first_row
+    and every at, entries in part.rows() {
+      is_right(entries, left, right, mask, job.first_row + at)
+    }
+}
+
+// Whether the writer has the product's rows first_row..end_row.
+spec fn has_written(
+  writer: Writer,
+  left: Matrix,
+  right: Matrix,
+  mask: read Matrix?,
+  first_row: Int,
+  end_row: Int,
+) -> Bool {
+  writer.is_ready()
+    and writer.next_row() == end_row
+    and writer.rows.size == end_row - first_row
+    and (every at, entries in writer.rows { is_right(entries, left, right, mask, first_row + at) })
+    and every row in first_row..end_row { ordinary.row_fits(left, right, mask, row) }
+}
+
+proof fn writes_one_more(
+  writer: Writer,
+  before: Writer,
+  left: Matrix,
+  right: Matrix,
+  mask: read Matrix?,
+  first_row: Int,
+) {
+  spec row = before.next_row()
+
+  require has_written(before, left, right, mask, first_row, row), writer.has_added_to(before)
+  require ordinary.is_summed(writer.last_row(), left, right.rows(), mask, row)
+
+  claim has_written(writer, left, right, mask, first_row, row + 1)
+
+  ordinary.sums_make_the_row(writer.last_row(), left, right, mask, row)
+  unfold is_right(writer.last_row(), left, right, mask, row)
+}
