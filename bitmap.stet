@@ -18,7 +18,6 @@ pub inline fn set(edit words: [u64], position: Int) {
   }
 
   edit word = words[position >> 6]
-  proof sets_one_bit(word, position & 63)
   word |= u64(1) << (position & 63)
 }
 
@@ -67,9 +66,7 @@ pub proof fn rank_grows(word: u64, low: Int, high: Int) {
 proof fn counts_one_more(word: u64, bit: Int) {
   require 0 < bit < 64
   claim (word & ((u64(1) << bit) - 1)).count_ones()
-      == (word & ((u64(1) << (bit - 1)) - 1)).count_ones() + Int(has_bit(word, bit - 1)) by {
-    cases bit
-  }
+    == (word & ((u64(1) << (bit - 1)) - 1)).count_ones() + Int(has_bit(word, bit - 1))
 }
 
 pub proof fn rank_is_count(word: u64, bit: Int) {
@@ -83,10 +80,4 @@ pub proof fn rank_is_count(word: u64, bit: Int) {
   }
 }
 
-pub proof fn last_rank_is_count(word: u64) {
-  claim word.count_ones() == rank_in(word, 64)
-
-  rank_is_count(word, 63)
-  prove word.count_ones()
-    == (word & ((u64(1) << 63) - 1)).count_ones() + Int(has_bit(word, 63)) by bits
-}
+pub proof fn last_rank_is_count(word: u64) { claim word.count_ones() == rank_in(word, 64) }

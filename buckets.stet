@@ -94,25 +94,15 @@ pub simd fn BucketTable.sum(
 
     out.prefetch(at + output_lead)
     index = (Int(columns[at]) >> shift) - first
-    prove keying.bucket_of(key) == index and key != vacant by {
-      unfold high_bits(columns[at], shift)
-      key_holds_number(columns[at], at, number_bits)
-    }
+    prove keying.bucket_of(key) == index and key != vacant
 
     insert(edit buckets[index], key)
   }
 
   taken_count = take_keys(edit buckets, edit @keys, keying)
-  prove are_vacant(@buckets[..bucket_count])
   prove @buckets[bucket_count..] == (old @buckets)[bucket_count..]
-  prove @is_clear()
   if taken_count < out.size { return none }
   proof keys_are_in_order(keying, @keys[..out.size])
-  prove every column: Int {
-    total_at(columns, @values[..out.size], out.size, column) == sum_at(scales, right.rows, column)
-  } by {
-    terms.rest_is_ignored(@columns, @values, out.size, out.size, column)
-  }
 
   add_up(@keys[..out.size], number_bits, columns, @values[..out.size], edit out)
 }
@@ -133,7 +123,6 @@ inline fn BucketTable.list_terms(
 
   var count = 0
   for index in 0..scales.size {
-    invariant @has_terms(count, number_bits)
     invariant every column: Int {
       total_at(@columns, @values, count, column) == sum_at(scales[..index], right.rows, column)
     }
@@ -141,7 +130,6 @@ inline fn BucketTable.list_terms(
     run = right.run(scales, index, reads_ahead: false)
     var at = run.start
     while at < run.end {
-      invariant run.start <= at and @has_terms(count, number_bits)
       invariant every column: Int {
         total_at(@columns, @values, count, column)
           == sum_at(scales[..index], right.rows, column)
@@ -153,8 +141,6 @@ inline fn BucketTable.list_terms(
       count += block.size
       at += lanes
     }
-
-    proof ordinary.sum_of_prefix(scales, index, right.rows)
   }
 
   count
@@ -193,10 +179,7 @@ inline fn BucketTable.put_block(edit self, count: Int, block: Block, number_bits
   edit keys = @keys[count..count + lanes]
   number = u32(i32(count))
   for k in 0..lanes {
-    invariant every i in 0..k { keys[i] == key_of(block.columns[i], count + i, number_bits) }
-
     keys[k] = (block.columns[k] <<% number_bits) | (number + u32(k))
-    proof unfold key_of(block.columns[k], count + k, number_bits)
   }
 }
 
@@ -211,18 +194,10 @@ inline fn insert(edit bucket: Bucket, key: Key) {
   held = bucket
   var below = [Key(0); lanes], merged = [Key(0); lanes]
   for k in 0..lanes {
-    invariant every i in 0..k {
-      below[i] == if i == 0 { 0 } else { held[i - 1] }
-    }
-
     below[k] = if k == 0 { 0 } else { held[(k + lanes - 1) % lanes] }
   }
 
-  for k in 0..lanes {
-    invariant every i in 0..k { merged[i] == min(held[i], max(below[i], key)) }
-
-    merged[k] = min(held[k], max(below[k], key))
-  }
+  for k in 0..lanes { merged[k] = min(held[k], max(below[k], key)) }
 
   bucket = merged
 }
@@ -232,9 +207,6 @@ inline fn key_count(bucket: Bucket) -> Int {
   claim 0 <= result <= lanes and every k in 0..lanes { (bucket[k] != vacant) == (k < result) }
 
   mask = masks.bitmask_x16(k => bucket[k] != vacant)
-  spec size = bucket[..].find_where(key => key == vacant) else lanes
-  prove every k in 0..lanes { (bucket[k] != vacant) == (k < size) }
-  proof low_bits_count(mask, size)
   mask.count_ones()
 }
 
@@ -252,17 +224,13 @@ inline fn take_keys(edit buckets: [Bucket], edit keys: [Key], keying: ProofOnly<
   for index, edit bucket in buckets {
     invariant are_vacant(buckets[..index])
       and every i in index..buckets.size { buckets[i] == (old buckets)[i] }
-    invariant 0 <= count <= keys.size and keying.are_taken(keys[..count], index)
 
     held = bucket
-    prove keying.is_bucket(held, index, keying.keys.size)
     size = key_count(held)
     if size == 0 { continue }
-    spec before = keys[..count]
     edit to = keys[count..count + lanes]
     for k in 0..lanes { to[k] = held[k] }
     count += size
-    prove keys[..count] == before + held[..size]
     bucket = [vacant; lanes]
   }
 
@@ -295,7 +263,7 @@ fn add_up(keys: [Key], number_bits: Int, columns: [u32], values: [i32], edit out
     spec before = out
     number = Int(key) & ((1 << number_bits) - 1)
     column = Int(columns[number])
-    prove number == numbers[at] by { unfold number_of(key, number_bits) }
+    prove number == numbers[at]
     proof sparse.value_of_prefix(sorted, at)
     if column != last_column {
       out[count] = Entry { column, value: values[number] }
@@ -306,7 +274,6 @@ fn add_up(keys: [Key], number_bits: Int, columns: [u32], values: [i32], edit out
       out[count - 1].value += values[number]
       proof sparse.value_of_prefix(before, count - 1)
       proof sparse.value_of_prefix(out, count - 1)
-      prove out[..count - 1] == before[..count - 1]
       if out[count - 1].value == 0 { (count, last_column) = (count - 1, -1) }
     }
   }

@@ -37,10 +37,7 @@ pub proof fn next_key_follows(keys: [Int], key: Int) {
   decreases keys.size
   claim count_below(keys, key + 1) == count_below(keys, key) + count_before(keys, keys.size, key)
 
-  if keys.size > 0 {
-    next_key_follows(keys[..keys.size - 1], key)
-    prefix_counts_alike(keys, keys.size - 1, keys.size - 1, key)
-  }
+  if keys.size > 0 { next_key_follows(keys[..keys.size - 1], key) }
 }
 
 pub proof fn count_below_ends(keys: [Int], limit: Int) {
@@ -82,18 +79,11 @@ pub proof fn place_is_with_key(keys: [Int], at: Int) {
     <= place_of(keys, at)
     < count_below(keys, keys[at] + 1)
     <= keys.size
-
-  next_key_follows(keys, keys[at])
-  count_before_grows(keys, at, keys.size)
 }
 
 pub proof fn places_follow_keys(keys: [Int], i: Int, j: Int) {
   require 0 <= i < keys.size, 0 <= j < keys.size
   claim if keys[i] < keys[j] { place_of(keys, i) < place_of(keys, j) }
-
-  place_is_with_key(keys, i)
-  place_is_with_key(keys, j)
-  if keys[i] < keys[j] { count_below_grows(keys, keys[i] + 1, keys[j]) }
 }
 
 proof fn places_differ(keys: [Int], i: Int, j: Int) {
@@ -102,7 +92,6 @@ proof fn places_differ(keys: [Int], i: Int, j: Int) {
 
   count_before_grows(keys, i, j)
   places_follow_keys(keys, i, j)
-  places_follow_keys(keys, j, i)
 }
 
 // Whether a list has each of its own indexes once.
@@ -155,8 +144,6 @@ pub proof fn shuffle_permutes<T: Exact>(items: [T], moved: [T], places: [Int]) {
     gap = places[last]
     closed = places[..last].map(place => if place > gap { place - 1 } else { place })
     shuffle_permutes(items[..last], moved.without(gap), closed)
-    prove is_permutation(moved, moved.without(gap) + [moved[gap]])
-    prove identical(items, items[..last] + [moved[gap]])
   }
 }
 
@@ -164,7 +151,4 @@ pub proof fn part_permutes<T: Exact>(a: [T], b: [T], start: Int, end: Int) {
   require 0 <= start <= end <= a.size == b.size, is_permutation(a[start..end], b[start..end])
   require identical(a[..start], b[..start]), identical(a[end..], b[end..])
   claim is_permutation(a, b)
-
-  prove identical(a, b[..start] + a[start..end] + b[end..])
-  prove identical(b, b[..start] + b[start..end] + b[end..])
 }

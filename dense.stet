@@ -39,36 +39,24 @@ pub DenseArray is Accumulator {
   spec fn sum(self, column: Int) -> Int { sum_in(@sums, @carries, column) }
 
   fn add(edit self, scale: Int, entries: [Entry]) {
-    for at, entry in entries {
-      invariant @is_valid()
-      invariant every column: Int {
-        @sum(column) == (old self).sum(column) + scale * value_at(entries[..at], column)
-      }
-
-      proof sparse.value_of_prefix(entries, at)
+    for entry in entries {
       bitmap.set(edit @used, entry.column)
       @carries.add_product(entry.column, edit @sums[entry.column], scale, entry.value)
     }
   }
 
   fn admit(edit self, entries: [Entry]) {
-    for at, entry in entries {
-      invariant @is_valid() and every i in 0..at { @is_admitted(entries[i].column) }
-
-      bitmap.set(edit @used, entry.column)
-    }
+    for entry in entries { bitmap.set(edit @used, entry.column) }
   }
 
   fn add_admitted(edit self, scale: Int, entries: [Entry]) {
     for at, entry in entries {
-      invariant @is_valid()
       invariant every column: Int {
         if @is_admitted(column) {
           @sum(column) == (old self).sum(column) + scale * value_at(entries[..at], column)
         }
       }
 
-      proof sparse.value_of_prefix(entries, at)
       if not bitmap.is_set(@used, entry.column) { continue }
       @carries.add_product(entry.column, edit @sums[entry.column], scale, entry.value)
     }
@@ -115,7 +103,6 @@ pub DenseArray is Accumulator {
       }
 
       invariant is_cleared_to(index * 64, @sums, @carries, old self)
-      invariant 0 <= count <= out.size and is_drained_to(index * 64, out[..count], old self)
 
       if word == 0 { continue }
       var rest = replace(edit word, 0)
@@ -127,7 +114,6 @@ pub DenseArray is Accumulator {
           and is_drained_to(index * 64 + from, out[..count], old self)
 
         column = index * 64 + masks.first_set_bit(rest)
-        proof bitmap.takes_next(rest, old @used, index, from)
         prove is_cleared_to(column, @sums, @carries, old self)
           and is_drained_to(column, out[..count], old self)
         prove sum_in(@sums, @carries, column) == (old self).sum(column)

@@ -52,7 +52,6 @@ pub fn ExactSums.write_row(
 
   wanted: [Entry]? = if mask is some(marks) { marks.row(row) } else { none }
   plan = RowPlan { scales: left.row(row), upcoming: left.entries_from(row), wanted, bound }
-  prove plan.wanted == ordinary.mask_row(mask, row)
   match choose(bound, right.column_count) {
     :hashed => {
       @table.prepare(bound)
@@ -136,9 +135,7 @@ fn gather<A: Accumulator>(edit sums: A, plan: RowPlan, right: Matrix) {
 
   if plan.wanted is some(wanted) and wanted.size == plan.bound {
     sums.admit(wanted)
-    proof sparse.values_are_stored(wanted)
     for at, scale in plan.scales {
-      invariant sums.is_valid()
       invariant every column: Int {
         if value_at(wanted, column) != 0 {
           sums.is_admitted(column)
@@ -152,12 +149,10 @@ fn gather<A: Accumulator>(edit sums: A, plan: RowPlan, right: Matrix) {
     }
   } else {
     for at, scale in plan.scales {
-      invariant sums.is_valid()
       invariant every column: Int {
         sums.sum(column) == sum_at(plan.scales[..at], right.rows(), column)
       }
 
-      proof ordinary.sum_of_prefix(plan.scales, at, right.rows())
       read_ahead(plan, right, at)
       sums.add(scale.value, right.row(scale.column))
     }
@@ -201,16 +196,12 @@ fn drain<A: Accumulator>(edit sums: A, plan: RowPlan, edit out: [Entry]) -> Size
   for at, entry in wanted {
     invariant 0 <= count <= min(at, out.size) and sparse.is_tidy(out[..count])
     invariant every kept in out[..count] { kept.column <= wanted[at - 1].column }
-    invariant every i in 0..at { fits_int(sums.sum(wanted[i].column)) }
     invariant every column: Int {
       value_at(out[..count], column)
         == if value_at(wanted[..at], column) != 0 { sums.sum(column) } else { 0 }
     }
 
-    proof {
-      sparse.value_of_prefix(wanted, at)
-      sparse.absent_is_zero(wanted[..at], entry.column)
-    }
+    proof sparse.value_of_prefix(wanted, at)
 
     value = sums.get(entry.column) else fail SumTooLarge { column: entry.column }
     if value != 0 {

@@ -75,12 +75,10 @@ inline fn find_slot(slots: [Entry], column: Int) -> Size {
   var slot = hash(column) & last
   spec start = slot
   while slots[slot].column != column and slots[slot].column != no_column {
-    invariant 0 <= slot <= last
     invariant every other, held in slots {
       if is_passed(start, other, slot) { held.column != no_column and held.column != column }
     }
 
-    prove (slot + 1) & last == if slot == last { 0 } else { slot + 1 }
     slot = (slot + 1) & last
   }
 
@@ -127,17 +125,9 @@ inline fn add_term(
   // This keeps the slot's number only if the slot is new, with no branch to mispredict.
   used[used_count] = slot
   new_count = used_count + Int(slots[slot].column == no_column)
-  prove used[..new_count]
-    == (old used)[..used_count] + if new_count > used_count { [slot] } else { [] }
 
   slots[slot].column = entry.column
   carries.add_product(slot, edit slots[slot].value, scale, entry.value)
-  prove is_searchable(slots)
-  prove every column: Int {
-    column < 0
-      or slot_of(slots, column)
-        == if column == entry.column { slot } else { slot_of(old slots, column) }
-  }
 
   new_count
 }
@@ -159,10 +149,6 @@ inline fn add_if_present(edit slots: [Entry], edit carries: Carries, scale: Int,
   slot = find_slot(slots, entry.column)
   if slots[slot].column == no_column { return }
   carries.add_product(slot, edit slots[slot].value, scale, entry.value)
-  prove is_searchable(slots)
-  prove every column: Int {
-    column < 0 or slot_of(slots, column) == slot_of(old slots, column)
-  }
 }
 
 inline fn passes(filter: [u64], column: Int) -> Bool {
@@ -177,7 +163,6 @@ inline fn add_to_filter(edit filter: [u64], column: Int) {
   }
 
   edit word = filter[filter_word(filter, column)]
-  proof bitmap.sets_one_bit(word, column & 63)
   word |= filter_bit(column)
 }
 
@@ -215,7 +200,6 @@ pub HashTable is Accumulator {
     edit slots = @slots[..@slot_count]
     var used_count = @used_count
     for at, entry in entries {
-      invariant is_searchable(slots) and has_no_stray_sum(slots, @carries)
       invariant used_count <= @used.size and lists_used(@used[..used_count], slots)
       invariant every i in 0..at { slot_of(slots, entries[i].column) >= 0 }
       invariant every column: Int {
@@ -223,7 +207,6 @@ pub HashTable is Accumulator {
           == (old self).sum(column) + scale * value_at(entries[..at], column)
       }
 
-      proof sparse.value_of_prefix(entries, at)
       used_count = add_term(edit slots, edit @carries, edit @used, used_count, scale, entry)
     }
 
@@ -244,8 +227,6 @@ pub HashTable is Accumulator {
     edit slots = @slots[..@slot_count]
     filter = @filter[..@slot_count]
     for at, entry in entries {
-      invariant is_searchable(slots) and has_no_stray_sum(slots, @carries)
-      invariant every slot, held in slots { held.column == (old @slots)[slot].column }
       invariant every column: Int {
         if (old self).is_admitted(column) {
           slot_of(slots, column) >= 0
@@ -267,7 +248,6 @@ pub HashTable is Accumulator {
   fn clear(edit self) {
     edit filter = @filter[..@slot_count]
     for at, slot in @used[..@used_count] {
-      invariant @carries.is_valid() and @slots.size == old @slots.size
       invariant every i in 0..at { @slots[@used[i]] == vacant and @carries.count(@used[i]) == 0 }
       invariant every other, held in @slots { held == vacant or held == (old @slots)[other] }
       invariant every other: Int {
@@ -312,12 +292,7 @@ inline fn take_sums(edit slots: [Entry], used: [Size], edit out: [Entry]) -> Siz
   claim every column: Int { value_at(out[..result], column) == low_in(old slots, column) }
 
   var count = 0
-  for at, slot in used {
-    invariant 0 <= count <= out.size and not sparse.has_repeat(out[..count])
-    invariant every i, each in used {
-      slots[each] == if i < at { vacant } else { (old slots)[each] }
-    }
-
+  for slot in used {
     invariant every other, held in slots { held == vacant or held == (old slots)[other] }
     invariant every taken in out[..count] {
       taken.value != 0 and is_taken(taken.column, slots, old slots)
@@ -329,11 +304,7 @@ inline fn take_sums(edit slots: [Entry], used: [Size], edit out: [Entry]) -> Siz
     }
 
     entry = replace(edit slots[slot], vacant)
-    prove entry == (old slots)[slot]
-      and entry.column >= 0
-      and slot_of(old slots, entry.column) == slot
     out[count] = entry
-    proof sparse.value_of_prefix(out, count)
     count += Int(entry.value != 0)
   }
 

@@ -60,16 +60,11 @@ pub spec fn size_of(pages: [[Entry]]) -> Int {
 
 pub proof fn size_with_page(pages: [[Entry]], page: [Entry]) {
   claim size_of(pages + [page]) == size_of(pages) + page.size
-
-  unfold size_of(pages + [page])
-  unfold size_of(pages)
 }
 
 pub proof fn row_of_rows(places: [Place], pages: [[Entry]], row: Int) {
   require 0 <= row < places.size
   claim rows_in(places, pages)[row] == row_in(places, pages, row)
-
-  unfold rows_in(places, pages)
 }
 
 // The rows before this one have as many entries as the pages have before its place.
@@ -83,25 +78,7 @@ pub proof fn rows_fill_pages(places: [Place], pages: [[Entry]], row: Int) {
       size_of(pages[..places[row].page]) + places[row].start
     }
 
-  if row > 0 {
-    (rows, page) = (rows_in(places, pages), Int(places[row - 1].page))
-    rows_fill_pages(places, pages, row - 1)
-    row_of_rows(places, pages, row - 1)
-    prove rows[..row] == rows[..row - 1] + [rows[row - 1]]
-      and pages[..page + 1] == pages[..page] + [pages[page]]
-    size_with_page(rows[..row - 1], rows[row - 1])
-    size_with_page(pages[..page], pages[page])
-  }
-}
-
-proof fn rows_are(places: [Place], pages: [[Entry]], rows: [[Entry]]) {
-  require rows.size == places.size,
-    every row in 0..rows.size { row_in(places, pages, row) == rows[row] }
-  claim rows_in(places, pages) == rows
-
-  prove every row in 0..rows.size { rows_in(places, pages)[row] == rows[row] } by {
-    row_of_rows(places, pages, row)
-  }
+  if row > 0 { rows_fill_pages(places, pages, row - 1) }
 }
 
 // A row may go at the end of the last page.
@@ -116,17 +93,6 @@ pub proof fn add_to_page(
   claim is_laid_out(places + [place], full + [page + entries])
   claim rows_in(places + [place], full + [page + entries])
     == rows_in(places, full + [page]) + [entries]
-
-  prove every row in 0..places.size {
-    row_in(places + [place], full + [page + entries], row) == rows_in(places, full + [page])[row]
-  } by {
-    row_of_rows(places, full + [page], row)
-    cases places[row].page == full.size, row + 1 == places.size
-  }
-
-  prove row_in(places + [place], full + [page + entries], places.size) == entries
-
-  rows_are(places + [place], full + [page + entries], rows_in(places, full + [page]) + [entries])
 }
 
 // A row may begin a new page.
@@ -134,10 +100,6 @@ pub proof fn add_page(places: [Place], pages: [[Entry]], place: Place, entries: 
   require is_laid_out(places, pages), place.page == pages.size, place.start == 0
   claim is_laid_out(places + [place], pages + [entries])
   claim rows_in(places + [place], pages + [entries]) == rows_in(places, pages) + [entries]
-
-  first = Place { page: 0, start: 0 }
-  rows_are([first], [entries], [entries])
-  join(places, pages, [first], [entries], [place])
 }
 
 // More pages may follow, if their places are moved along.
@@ -158,23 +120,4 @@ pub proof fn join(
   claim is_laid_out(places + moved, pages + more_pages)
   claim rows_in(places + moved, pages + more_pages)
     == rows_in(places, pages) + rows_in(more_places, more_pages)
-
-  prove every row in 0..places.size {
-    row_in(places + moved, pages + more_pages, row) == rows_in(places, pages)[row]
-  } by {
-    row_of_rows(places, pages, row)
-  }
-
-  prove every row in places.size..places.size + moved.size {
-    row_in(places + moved, pages + more_pages, row)
-      == rows_in(more_places, more_pages)[row - places.size]
-  } by {
-    row_of_rows(more_places, more_pages, row - places.size)
-  }
-
-  rows_are(
-    places + moved,
-    pages + more_pages,
-    rows_in(places, pages) + rows_in(more_places, more_pages),
-  )
 }

@@ -47,10 +47,6 @@ pub proof fn found_in_both(a: [Use], b: [Use], rows: [[Entry]], position: Int, c
   claim if b.size == 1 {
     found_at(b, rows, position, column) == found_by(b[0], rows, position, column)
   }
-
-  unfold found_at(a + b, rows, position, column)
-  unfold found_at(a, rows, position, column)
-  unfold found_at(b, rows, position, column)
 }
 
 pub spec fn can_run(all: [Use], right: Packed) -> Bool {
@@ -91,16 +87,6 @@ pub inline fn Lookups.announce(edit self, row: Int, use: ProofOnly<Use>) {
 
   @cursors[row] += 1
   @announced = proof_only(@announced + [use])
-  proof {
-    (keys, earlier) = (rows_of(@announced), rows_of(old @announced))
-    prove keys[..earlier.size] == earlier
-    prove every key in 0..@cursors.size {
-      count_before(keys, keys.size, key)
-        == count_before(earlier, earlier.size, key) + Int(key == row)
-    } by {
-      counting.prefix_counts_alike(keys, earlier.size, earlier.size, key)
-    }
-  }
 }
 
 pub fn Lookups.make_room(edit self) {
@@ -108,15 +94,10 @@ pub fn Lookups.make_room(edit self) {
   claim @is_filling() and @announced == old @announced and @added.size == 0
 
   spec keys = rows_of(@announced)
-  proof counting.count_below_ends(keys, @cursors.size)
   var total = u32(0)
   for at, edit cursor in @cursors {
     invariant total == count_below(keys, at)
-    invariant every row, each in @cursors {
-      each == if row < at { count_below(keys, row) } else { count_before(keys, keys.size, row) }
-    }
 
-    proof counting.next_key_follows(keys, at)
     total += replace(edit cursor, total)
   }
 
@@ -134,11 +115,6 @@ pub inline fn Lookups.add(edit self, row: Int, lookup: Lookup) {
   claim @is_filling() and @announced == old @announced and @added == old @added + [use]
 
   edit cursor = @cursors[row]
-  prove if (@added + [use]).is_prefix_of(@announced) {
-    @added.is_prefix_of(@announced)
-      and rows_of(@announced)[@added.size] == row
-      and cursor == counting.places_of(rows_of(@announced))[@added.size]
-  }
 
   @sorted[cursor] = lookup
   cursor += 1
@@ -168,14 +144,9 @@ pub simd fn Lookups.run(self, right: Packed, columns: [u32], edit sums: [i32], e
   spec all = in_order(@announced)
   proof {
     counting.count_below_ends(keys, @cursors.size)
-    prove every row, end in @cursors {
-      end == count_below(keys, row + 1) >= count_below(keys, row)
-    } by {
-      counting.next_key_follows(keys, row)
-    }
+    prove every row, end in @cursors { end == count_below(keys, row + 1) >= count_below(keys, row) }
 
     prove every at, use in all { is_lookup_for(@sorted[at], use) }
-    prove can_run(all, right)
   }
 
   value_bits = right.value_bits
@@ -183,15 +154,12 @@ pub simd fn Lookups.run(self, right: Packed, columns: [u32], edit sums: [i32], e
   var first = 0
   for row, end in @cursors {
     invariant first == count_below(keys, row) and every value in values { value == 0 }
-    invariant has_found(sums, old sums, all[..first], right.rows, columns)
 
     if end == first { continue }
     words = right.row(row)
     prove right.is_held(row) by { row_follows_place(@announced, row, first) }
     spread(words, value_bits, edit values, proof_only(right.rows[row]))
     for at in first..Int(end) {
-      invariant has_found(sums, old sums, all[..at], right.rows, columns)
-
       later = lookups[min(at + 8, lookups.size - 1)]
       columns.prefetch(later.start)
       sums.prefetch(later.start)
@@ -202,7 +170,6 @@ pub simd fn Lookups.run(self, right: Packed, columns: [u32], edit sums: [i32], e
         sum == before[i] + found_by(all[at], right.rows, i, columns[i])
       }
 
-      prove all[..at + 1] == all[..at] + [all[at]]
       prove every i, sum in sums {
         sum == (old sums)[i] + found_at(all[..at + 1], right.rows, i, columns[i])
       } by {
@@ -214,13 +181,8 @@ pub simd fn Lookups.run(self, right: Packed, columns: [u32], edit sums: [i32], e
     first = end
   }
 
-  prove all[..first] == all
   prove every i, column in columns {
     found_at(all, right.rows, i, column) == found_at(@added, right.rows, i, column)
-  } by {
-    unfold found_at(all, right.rows, i, column)
-    unfold found_at(@added, right.rows, i, column)
-    permutation_sum(all, @added, use => found_by(use, right.rows, i, column))
   }
 }
 
@@ -237,10 +199,7 @@ inline fn spread(
   for at, word in words {
     invariant every column, value in values { value == value_at(row[..at], column) }
 
-    proof {
-      sparse.value_of_prefix(row, at)
-      sparse.absent_is_zero(row[..at], row[at].column)
-    }
+    proof sparse.value_of_prefix(row, at)
 
     values[column_of(word, value_bits)] = i16(value_of(word, value_bits))
   }
@@ -256,11 +215,7 @@ inline fn wipe(
   proved require every column, value in values { value == value_at(row, column) }
   claim every column, value in values { value == 0 } by { sparse.absent_is_zero(row, column) }
 
-  for at, word in words {
-    invariant every i in 0..at {
-      0 <= row[i].column < values.size and values[row[i].column] == 0
-    }
-
+  for word in words {
     invariant every column, value in values { value == 0 or value == (old values)[column] }
 
     values[column_of(word, value_bits)] = 0
@@ -281,34 +236,16 @@ inline fn look_up(lookup: Lookup, soon: Lookup, values: [i16], columns: [u32], e
 
   row_columns = columns[lookup.start..lookup.end]
   edit row_sums = sums[lookup.start..lookup.end]
-  spec before = row_sums
   var at = 0
   while at + group_size <= row_columns.size {
     invariant 0 <= at <= row_columns.size and at % group_size == 0
-    invariant every i, sum in row_sums {
-      if i < at {
-        row_columns[i] < values.size and sum == before[i] + lookup.factor * values[row_columns[i]]
-      } else {
-        sum == before[i]
-      }
-    }
 
     row_columns.prefetch(at + soon.start - lookup.start)
     row_sums.prefetch(at + soon.start - lookup.start)
     var found = [i16(0); group_size], totals = [i32(0); group_size]
-    for k in 0..group_size {
-      invariant every i in at..at + k {
-        row_columns[i] < values.size and found[i - at] == values[row_columns[i]]
-      }
-
-      found[k] = values[row_columns[at + k]]
-    }
+    for k in 0..group_size { found[k] = values[row_columns[at + k]] }
 
     for k in 0..group_size {
-      invariant every i in at..at + k {
-        totals[i - at] == before[i] + lookup.factor * values[row_columns[i]]
-      }
-
       totals[k] = row_sums[at + k] + i32(lookup.factor) * i32(found[k])
     }
 

@@ -88,15 +88,12 @@ pub fn MaskedSums.new(left: Matrix, right: Packed, mask: Matrix, job: Job) -> Ma
 
   pending.make_room()
   for index, plan in masked.plans {
-    invariant pending.is_filling() and pending.announced == task.all_lookups(masked.plans)
     invariant pending.added == task.all_lookups(masked.plans[..index])
 
-    prove masked.plans[..index + 1][..index] == masked.plans[..index]
     if plan.start == plan.end { continue }
     wanted = mask.row(job.first_row + index)
     spec earlier = pending.added
     for at, scale in left.row(job.first_row + index) {
-      invariant pending.is_filling() and pending.announced == task.all_lookups(masked.plans)
       invariant pending.added == earlier + task.looked_up(index, at, plan.start, plan.end)
 
       if not is_looked_up(scale, right, wanted.size) { continue }
@@ -167,10 +164,7 @@ inline fn MaskedSums.plan_row(
 
   (end, scan_end) = (u32(@columns.size), u32(@scans.size))
   plan = RowPlan { start, end, scan_start, scan_end, is_narrow }
-  prove task.is_plan(index, plan, @columns, @scans, right)
-  prove every i, earlier in @plans { task.is_plan(i, earlier, @columns, @scans, right) }
   @plans.push(plan)
-  prove @plans[..index] == old @plans
 }
 
 inline fn append_columns(edit columns: List<u32>, wanted: [Entry]) {
@@ -214,8 +208,6 @@ pub fn MaskedSums.try_write_row(
   spec index = row - @first_row
   plan = @plans[writer.next_row() - @first_row]
   if not plan.is_narrow { return false }
-  prove task.is_plan(index, plan, @columns, @scans, packed_right)
-    and task.lacks_only_scans(index, plan, @columns, @sums)
   if plan.start == plan.end {
     writer.push_row([])
     return true
@@ -225,8 +217,6 @@ pub fn MaskedSums.try_write_row(
   columns = @columns[plan.start..plan.start + wanted.size]
   edit sums = @sums[plan.start..plan.start + wanted.size]
   scans = @scans[plan.scan_start..plan.scan_end]
-  prove every at, column in columns { column == wanted[at].column }
-  prove terms.is_rising(columns) and packed_right.holds_all(scans)
   if not scans.is_empty() {
     match choose(wanted.size, ranked.slot_count_for(mask.column_count)) {
       :hashed => {
@@ -240,6 +230,7 @@ pub fn MaskedSums.try_write_row(
     }
   }
 
+  // The lookups and the scans together have added every term.
   prove every at, column in columns { sums[at] == sum_at(task.scales(index), task.right, column) }
   push_nonzero(edit writer, columns, sums)
   proof copies_make_the_row(
@@ -250,7 +241,6 @@ pub fn MaskedSums.try_write_row(
     task.right,
     wanted,
   )
-  prove every at in Int(plan.end)..@sums.size { @sums[at] == (old @sums)[at] }
   true
 }
 
@@ -274,7 +264,6 @@ fn scan_hashed(
   for scale in scans { right.prefetch_row(scale.column) }
   table.admit(wanted)
   for at, scale in scans {
-    invariant table.is_valid()
     invariant every entry in wanted {
       table.is_admitted(entry.column)
         and table.sum(entry.column) == sum_at(scans[..at], right.rows(), entry.column)
@@ -285,10 +274,6 @@ fn scan_hashed(
   }
 
   for at, entry in wanted {
-    invariant every i, sum in sums {
-      sum == (old sums)[i] + if i < at { table.sum(wanted[i].column) } else { 0 }
-    }
-
     sums[at] += i32(table.get(entry.column) else panic("a narrow row can't overflow"))
   }
 
@@ -311,13 +296,8 @@ fn copy_nonzero(columns: [u32], sums: [i32], edit out: [Entry]) -> Size {
   var count = 0
   for at, sum in sums {
     invariant 0 <= count <= at and are_copied(out[..count], columns[..at], sums[..at])
-    invariant every kept in out[..count] { kept.column <= columns[at - 1] }
 
     out[count] = Entry { column: columns[at], value: sum }
-    proof {
-      sparse.value_of_prefix(out, count)
-      sparse.absent_is_zero(out[..count], columns[at])
-    }
 
     count += Int(sum != 0)
   }

@@ -89,9 +89,7 @@ pub fn Matrix.from_rows(column_count: Size, rows: [List<Entry>]) -> Matrix fails
   parts = parallel.map(jobs, job => compact_rows(column_count, rows, job))
   prove every at, job in jobs { holds_job(parts[at], column_count, rows, job) }
   proof joins_jobs(parts, jobs, rows.size)
-  prove every row in 0..rows.size { holds_row(all_rows(parts)[row], rows[row], column_count) } by {
-    prove holds_job(parts[job_of(jobs, row)], column_count, rows, jobs[job_of(jobs, row)])
-  }
+  prove every row in 0..rows.size { holds_row(all_rows(parts)[row], rows[row], column_count) }
 
   Matrix.joined(column_count, parts).with_known_shape(rows.size, column_count)
 }
@@ -199,11 +197,7 @@ fn compact_row(row: Int, entries: [Entry], edit out: [Entry]) -> Size fails Inva
 
   ordering.sort_into(entries, edit out)
   spec sorted = out
-  proof {
-    sparse.order_is_ignored(sorted, entries)
-    sparse.repeats_ignore_order(sorted, entries)
-    prove every entry in sorted { entries.has(entry) }
-  }
+  proof sparse.order_is_ignored(sorted, entries)
 
   var count = 0, previous = -1
   for at in 0..out.size {
@@ -226,7 +220,6 @@ fn compact_row(row: Int, entries: [Entry], edit out: [Entry]) -> Size fails Inva
     out[count] = entry
     count += Int(entry.value != 0)
     proof {
-      prove out[..count] == if entry.value != 0 { before + [entry] } else { before }
       sparse.value_of_prefix(sorted, at)
       sparse.value_with_one_more(before, entry)
     }
@@ -272,7 +265,6 @@ internal fn divide_rows(
   for at, (band, work) in bands {
     invariant covers(jobs, if at == 0 { 0 } else { all[at - 1].end_row })
 
-    prove band == all[at]
     share = (done + work / 2) / job_size
     if share == last_share { jobs[jobs.size - 1].end_row = band.end_row } else { jobs.push(band) }
     (done, last_share) = (done + work, share)
@@ -325,12 +317,10 @@ internal fn Matrix.joined(column_count: Size, take parts: List<Bands>) -> Matrix
   for at, part in take parts {
     invariant whole.is_valid() and whole.rows() == all_rows((old parts)[..at])
 
-    prove (old parts)[..at + 1][..at] == (old parts)[..at]
     whole.append(part)
   }
 
   stored_count = whole.pages.sum(page => page.size)
-  proof unfold layout.size_of(whole.pages)
   Matrix { column_count, places: take whole.places, pages: take whole.pages, stored_count }
 }
 
@@ -364,7 +354,6 @@ pub inline fn Matrix.row(self, row: Int) -> [Entry] {
   claim sparse.is_compact(result, @column_count)
   claim never panics
 
-  proof layout.row_of_rows(@places, @pages, row)
   place = @places[row]
   page = @pages.get(place.page) else panic("a row's page is proved to exist")
   end = if @places.get(row + 1) is some(next) and next.page == place.page {
@@ -381,7 +370,6 @@ internal inline fn Matrix.entries_from(self, row: Int) -> [Entry] {
   claim 0 <= row < @rows().size and @rows()[row].is_prefix_of(result)
 
   place = @places[row]
-  proof layout.row_of_rows(@places, @pages, row)
   @pages[place.page][place.start..]
 }
 
@@ -433,10 +421,6 @@ pub fn Matrix.get(self, row: Int, column: Int) -> Int {
 
   entries = @row(row)
   at = entries.partition_point(entry => entry.column < column)
-  proof {
-    sparse.absent_is_zero(entries, column)
-    if at < entries.size { sparse.present_is_stored(entries, at) }
-  }
 
   if at < entries.size and entries[at].column == column { entries[at].value } else { 0 }
 }

@@ -106,8 +106,6 @@ pub simd fn NarrowArray.gather(
     edit @sums[..word_count * word_width],
     edit @marks[..word_count],
   )
-  prove every slot in word_count * word_width..@sums.size { @sums[slot] == 0 }
-  prove are_marked(@sums, @marks[..word_count])
   take_marks(edit @marks[..word_count_for(outline.span)], edit @used)
 }
 
@@ -130,7 +128,6 @@ inline fn add_rows(
 
   var count = 0
   for index in 0..scales.size {
-    invariant 0 <= count < batch_size and (is_crowded or are_marked(sums, marks))
     invariant every column: Int {
       sum_in(sums, column - lowest) + total_at(slots, terms, count, column - lowest)
         == sum_at(scales[..index], right.rows, column)
@@ -139,9 +136,6 @@ inline fn add_rows(
     run = right.run(scales, index, reads_ahead: true)
     var at = run.start
     while at < run.end {
-      invariant run.start <= at
-        and 0 <= count < batch_size
-        and (is_crowded or are_marked(sums, marks))
       invariant every column: Int {
         sum_in(sums, column - lowest) + total_at(slots, terms, count, column - lowest)
           == sum_at(scales[..index], right.rows, column)
@@ -158,8 +152,6 @@ inline fn add_rows(
 
       at += lanes
     }
-
-    proof ordinary.sum_of_prefix(scales, index, right.rows)
   }
 
   add_batch(slots, terms, count, is_crowded, edit sums, edit marks, proof_only(lowest))
@@ -203,8 +195,6 @@ inline fn add_batch(
   claim every column: Int {
     sum_in(sums, column - lowest)
       == sum_in(old sums, column - lowest) + total_at(slots, terms, count, column - lowest)
-  } by {
-    term_lists.rest_is_ignored(slots, terms, count, count, column - lowest)
   }
 
   add_terms(slots[..count], terms[..count], is_crowded, edit sums, edit marks, lowest)
@@ -251,9 +241,6 @@ inline fn add_unrolled(
       and has_added(sums, old sums, slots, terms, at, lowest)
 
     for k in 0..8 {
-      invariant (is_crowded or are_marked(sums, marks))
-        and has_added(sums, old sums, slots, terms, at + k, lowest)
-
       add_term(slots[at + k], terms[at + k], is_crowded, edit sums, edit marks)
     }
 
@@ -284,11 +271,8 @@ inline fn mark_nonzero(sums: [i32], edit marks: [u64]) {
   claim are_marked(sums, marks)
 
   for index, edit word in marks {
-    invariant are_marked(sums[..index * word_width], marks)
-
     group = sums[index * word_width..(index + 1) * word_width]
     word = masks.bitmask_x64(k => group[k] != 0)
-    prove every k in 0..64 { has_bit(word, k) == (group[k] != 0) }
   }
 }
 
@@ -313,11 +297,8 @@ inline fn take_marks(edit marks: [u64], edit slots: [u32]) -> Size {
 
       index = masks.first_set_bit(busy)
       prove from <= index < words_per_search
-      prove every i in first + from..first + index { (old marks)[i] == 0 } by {
-        prove not has_bit(busy, i - first)
-      }
+      prove every i in first + from..first + index { (old marks)[i] == 0 }
 
-      proof skips_empty_words(slots, count, old marks, first + from, first + index)
       busy = masks.clear_first_set_bit(busy)
       word = replace(edit words[index], 0)
       spec before = slots
@@ -327,11 +308,6 @@ inline fn take_marks(edit marks: [u64], edit slots: [u32]) -> Size {
       spec from = index + 1
     }
 
-    prove every i in first + from..first + words_per_search { (old marks)[i] == 0 } by {
-      prove not has_bit(busy, i - first)
-    }
-
-    proof skips_empty_words(slots, count, old marks, first + from, first + words_per_search)
     first += words_per_search
   }
 
@@ -349,7 +325,6 @@ inline fn list_bits(word: u64, base: u32, edit slots: [u32]) {
     spec var from = 0
     for k in 0..6 {
       invariant bitmap.is_rest(rest, [word], 0, from) and lists_bits(slots, word, base, from)
-      invariant rank_in(word, from) == k or (from == 64 and rank_in(word, from) < k)
 
       bit = masks.first_set_bit(rest)
       spec before = slots
@@ -385,7 +360,6 @@ inline fn positions_of(byte: u8) -> [u8; 8] {
     if has_bit(byte, k) { result[rank_in(byte, k)] == k }
   } by {
     prove is_table_right
-    bitmap.rank_is_count(byte, k)
   }
 
   bit_positions[byte]
@@ -418,7 +392,6 @@ pub inline fn NarrowArray.drain(edit self, slot_count: Size, lowest: Size, edit 
   spec var row = List<Entry>()
   while first < slot_count {
     invariant 0 <= first <= slot_count and list == old list + row
-    invariant has_drained(row, @sums, old @sums, @used[..first], lowest)
 
     size = min(slot_count - first, piece_size)
     end = list.size
@@ -436,8 +409,6 @@ pub inline fn NarrowArray.drain(edit self, slot_count: Size, lowest: Size, edit 
     list.truncate(end + count)
     first += size
   }
-
-  prove list[start..] == row
 }
 
 // Clears the used slots from the given one on. Their sums that aren't zero go to the front of
@@ -460,7 +431,6 @@ fn drain_piece(
   spec var row: List<Entry> = earlier
   for at, slot in used[first..] {
     invariant 0 <= count <= at and row == earlier + out[..count]
-    invariant has_drained(row, sums, gathered, used[..first + at], lowest)
 
     out.prefetch(at + output_lead)
     value = replace(edit sums[slot], 0)

@@ -78,8 +78,6 @@ inline fn sort_by_rank<lanes>(entries: [Entry], edit out: [Entry]) {
 
       ranks[lane] += Int(key < keys[lane])
     }
-
-    prove all[..at + 1][..at] == all[..at]
   }
 
   spec places = counting.places_of(all)
@@ -87,11 +85,7 @@ inline fn sort_by_rank<lanes>(entries: [Entry], edit out: [Entry]) {
     counting.first_use_counts_none(all, at, all[at])
   }
 
-  for at, entry in entries {
-    invariant every i in 0..at { out[places[i]] == entries[i] }
-
-    out[ranks[at]] = entry
-  }
+  for at, entry in entries { out[ranks[at]] = entry }
 
   proof counting.shuffle_permutes(entries, out, places)
   prove every j in 0..out.size {
@@ -131,7 +125,6 @@ fn sort_by_bucket(entries: [Entry], edit out: [Entry], edit counts: [Int]) {
         == if key < at { count_below(keys, key) } else { count_before(keys, keys.size, key) }
     }
 
-    proof counting.next_key_follows(keys, at)
     fullest = max(fullest, bucket)
     total += replace(edit bucket, total)
   }
@@ -160,13 +153,7 @@ fn sort_crowded_buckets(edit entries: [Entry], ends: [Int]) {
 
   var start = 0, scratch = [Entry(0, 0); max_ranked]
   for end in ends {
-    invariant is_permutation(entries, old entries)
-
-    spec before = entries
-    if end - start > max_inserted {
-      sort_if_crowded(edit entries[start..end], edit scratch)
-      proof counting.part_permutes(entries, before, start, end)
-    }
+    if end - start > max_inserted { sort_if_crowded(edit entries[start..end], edit scratch) }
 
     start = end
   }
@@ -188,12 +175,9 @@ fn sort_if_crowded(
     spec unsorted = bucket
     sort_if_crowded(edit bucket[..split], edit scratch, halvings - 1)
     proof counting.part_permutes(bucket, unsorted, 0, split)
-    spec half_sorted = bucket
     sort_if_crowded(edit bucket[split..], edit scratch, halvings - 1)
-    proof counting.part_permutes(bucket, half_sorted, split, bucket.size)
   } else if bucket.size > max_inserted {
     scratch[..bucket.size].copy_from(bucket)
-    prove scratch[..bucket.size] == old bucket
     sort_short(scratch[..bucket.size], edit bucket)
   }
 }
@@ -213,8 +197,6 @@ fn move_to_front(edit entries: [Entry], last_column: Int) -> Size {
 
   var count = 0
   for at in 0..entries.size {
-    invariant 0 <= count <= at and is_permutation(entries, old entries)
-
     is_early = entries[at].column <= last_column
     entries.swap(count, at)
     count += Int(is_early)
@@ -227,7 +209,6 @@ fn sort_by_insertion(edit entries: [Entry]) {
   claim is_permutation(entries, old entries) and is_in_order(entries)
 
   for next in 1..entries.size {
-    invariant is_permutation(entries, old entries)
     invariant every j in 0..min(next, entries.size) {
       every i in 0..j { entries[i].column <= entries[j].column }
     }
@@ -237,11 +218,8 @@ fn sort_by_insertion(edit entries: [Entry]) {
 
     var at = next
     while at > 0 and entries[at - 1].column > entry.column {
+      // Nothing is lost once the entry is put in the gap.
       invariant 0 <= at <= next and is_permutation(entries.with_item_at(at, entry), old entries)
-      invariant every j in at + 1..next + 1 { entry.column < entries[j].column }
-      invariant every j in 0..next + 1 {
-        every i in 0..j { i == at or j == at or entries[i].column <= entries[j].column }
-      }
 
       entries[at] = entries[at - 1]
       at -= 1

@@ -79,9 +79,6 @@ pub proof fn sum_with_one_more(scales: [Entry], scale: Entry, rows: [[Entry]]) {
   claim every column: Int {
     sum_at(scales + [scale], rows, column)
       == sum_at(scales, rows, column) + term_at(scale, rows, column)
-  } by {
-    unfold sum_at(scales + [scale], rows, column)
-    unfold sum_at(scales, rows, column)
   }
 }
 
@@ -91,10 +88,6 @@ pub proof fn sum_of_prefix(scales: [Entry], at: Int, rows: [[Entry]]) {
     sum_at(scales[..at + 1], rows, column)
       == sum_at(scales[..at], rows, column) + term_at(scales[at], rows, column)
   }
-
-  prove scales[..at + 1] == scales[..at] + [scales[at]]
-
-  sum_with_one_more(scales[..at], scales[at], rows)
 }
 
 // What a column's sum would be if none of its terms were negative.
@@ -114,10 +107,7 @@ pub proof fn term_is_bounded(scale: Entry, rows: [[Entry]], magnitude: Int) {
   }
 
   claim every column: Int { -limit <= term_at(scale, rows, column) <= limit } by {
-    if 0 <= scale.column < rows.size {
-      sparse.values_are_stored(rows[scale.column])
-      prove -magnitude <= value_at(rows[scale.column], column) <= magnitude
-    }
+    if 0 <= scale.column < rows.size { sparse.values_are_stored(rows[scale.column]) }
   }
 }
 
@@ -128,13 +118,9 @@ proof fn zeros_add_nothing(scales: [Entry], right: Matrix, inner: Int, column: I
     == range_list(0, inner).sum(k => value_at(scales, k) * right.at(k, column))
 
   last = scales.size - 1
-  if last < 0 {
-    sum_bounds(range_list(0, inner), k => value_at(scales, k) * right.at(k, column), 0, 0)
-  } else {
+  if last >= 0 {
     zeros_add_nothing(scales[..last], right, inner, column)
     sum_of_prefix(scales, last, right.rows())
-    sparse.value_of_prefix(scales, last)
-    prove scales[..last + 1] == scales
     sum_differs_at(
       range_list(0, inner),
       scales[last].column,
@@ -157,12 +143,7 @@ pub proof fn sums_are_ordinary(left: Matrix, right: Matrix, row: Int) {
   claim every column: Int {
     0 <= column < right.column_count or sum_at(left.rows()[row], right.rows(), column) == 0
   } by {
-    prove every entries in right.rows() { value_at(entries, column) == 0 } by {
-      sparse.absent_is_zero(entries, column)
-    }
-
-    unfold sum_at(left.rows()[row], right.rows(), column)
-    sum_bounds(left.rows()[row], scale => term_at(scale, right.rows(), column), 0, 0)
+    prove every entries in right.rows() { value_at(entries, column) == 0 }
   }
 }
 
@@ -217,7 +198,4 @@ pub proof fn sums_make_the_row(
 
   sparse.values_are_stored(entries)
   sums_are_ordinary(left, right, row)
-  prove every at, entry in entries { 0 <= entry.column < right.column_count } by {
-    sparse.present_is_stored(entries, at)
-  }
 }

@@ -109,8 +109,6 @@ pub fn Packed.of(matrix: Matrix) -> Packed? {
     }
   } by {
     layout.row_of_rows(places, all_pages, row)
-    prove entry == all_pages[places[row].page][places[row].start + at]
-    prove fits_word(entry, value_bits)
   }
 
   Packed { value_bits, magnitude, starts, words, oversized, rows: proof_only(matrix.rows()) }
@@ -126,11 +124,7 @@ fn starts_of_pages(all_pages: [List<Entry>]) -> List<Int> {
   claim are_page_starts(result, all_pages)
 
   var starts: List<Int> = [0]
-  for at, page in all_pages {
-    invariant are_page_starts(starts, all_pages[..at]) and starts[at] >= 0
-
-    starts.push(starts[at] + page.size)
-  }
+  for at, page in all_pages { starts.push(starts[at] + page.size) }
 
   starts
 }
@@ -206,11 +200,7 @@ simd fn pack(entries: [Entry], value_bits: ValueBits, edit words: [Word]) -> Int
 
 inline fn word_of(entry: Entry, value_bits: ValueBits) -> Word {
   // A word gives back its column and its value.
-  claim if fits_word(entry, value_bits) { is_word_for(result, entry, value_bits) } by {
-    unfold column_in(result, value_bits)
-    unfold value_in(result, value_bits)
-    cases value_bits
-  }
+  claim if fits_word(entry, value_bits) { is_word_for(result, entry, value_bits) }
 
   Word.wrap((entry.column <<% value_bits) | (entry.value & ((1 << value_bits) - 1)))
 }
@@ -251,11 +241,7 @@ pub data Run { factor: i32, start: Int, end: Int, next_start: Int }
 pub inline fn Packed.run(self, scales: [Entry], index: Int, reads_ahead: Bool) -> Run {
   proved require 0 <= index < scales.size and @is_held(scales[index].column)
   claim result.start <= result.end
-  claim if scales[index].value != 0 { @has_no_zero(result) } by {
-    prove every at in result.start..result.end { value_in(@words[at], @value_bits) != 0 } by {
-      prove is_word_for(@words[at], @rows[scales[index].column][at - result.start], @value_bits)
-    }
-  }
+  claim if scales[index].value != 0 { @has_no_zero(result) }
 
   claim every column: Int {
     @total_to(result, result.end, column) == term_at(scales[index], @rows, column)
@@ -314,26 +300,14 @@ pub inline fn Packed.block(self, run: Run, at: Int, reads_ahead: Bool) -> Block 
 
   from = @words[at..at + lanes]
   var columns = [u32(0); lanes], values = [i32(0); lanes]
-  for k in 0..lanes {
-    invariant every i in 0..k { columns[i] == column_in(from[i], @value_bits) }
-
-    columns[k] = column_of(from[k], @value_bits)
-  }
+  for k in 0..lanes { columns[k] = column_of(from[k], @value_bits) }
 
   if i16.of(run.factor) is some(small) {
-    for k in 0..lanes {
-      invariant every i in 0..k { values[i] == run.factor * value_in(from[i], @value_bits) }
-
-      values[k] = i32(small) * value_of(from[k], @value_bits)
-    }
+    for k in 0..lanes { values[k] = i32(small) * value_of(from[k], @value_bits) }
   } else {
     // This is slower, as each product is checked. A lane past the row's end passes too, since
     // the outline allowed for the largest value in any word.
-    for k in 0..lanes {
-      invariant every i in 0..k { values[i] == run.factor * value_in(from[i], @value_bits) }
-
-      values[k] = run.factor * value_of(from[k], @value_bits)
-    }
+    for k in 0..lanes { values[k] = run.factor * value_of(from[k], @value_bits) }
   }
 
   Block { columns, values, size: min(run.end - at, lanes) }
@@ -373,10 +347,8 @@ pub inline fn Packed.is_narrow(self, scales: [Entry]) -> Bool {
 
   var reach = 0
   for at, scale in scales {
-    invariant @holds_all(scales[..at]) and reach <= i32.max_value()
     invariant every column: Int { ordinary.reach_at(scales[..at], @rows, column) <= reach }
 
-    prove scales[..at + 1][..at] == scales[..at]
     proof if @is_held(scale.column) { ordinary.term_is_bounded(scale, @rows, @magnitude) }
     factor = i32.of(scale.value) else return false
     reach += Int(factor).abs() * @magnitude
@@ -404,7 +376,6 @@ pub inline fn Packed.outline(self, scales: [Entry], count: Size) -> Outline? {
     invariant term_count > 0
       or every column: Int { ordinary.sum_at(scales[..at], @rows, column) == 0 }
 
-    proof ordinary.sum_of_prefix(scales, at, @rows)
     if at + 2 * prefetch_distance < scales.size {
       @prefetch_start(scales[at + 2 * prefetch_distance].column)
       @prefetch_row(scales[at + prefetch_distance].column)

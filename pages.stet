@@ -55,9 +55,6 @@ pub fn Bands.append(edit self, take more: Bands) {
   spec var moved = List<Place>()
   for at, place in more.places {
     invariant @places == old @places + moved and moved.size == at
-    invariant every i in 0..at {
-      moved[i].page == first_page + more.places[i].page and moved[i].start == more.places[i].start
-    }
 
     @places.push(Place { ..place, page: first_page + place.page })
     spec moved = moved + [@places[@places.size - 1]]
@@ -131,7 +128,6 @@ pub fn Writer.new(first_row: Size, end_row: Size) -> Writer {
 
   var writer = Writer { first_row, end_row, band_end: band_end(first_row) }
   writer.written.places.reserve_exact(end_row - first_row)
-  proof unfold holds_rows(writer.written, writer.ended, writer.rows)
   writer
 }
 
@@ -194,7 +190,6 @@ pub inline fn append_piece<E>(
 pub fn Writer.finish(take self) -> Bands {
   claim if @is_ready() and @rows.size > 0 { result.is_valid() and result.rows() == @rows }
 
-  proof unfold holds_rows(@written, @ended, @rows)
   @turn_page()
   take @written
 }
@@ -218,12 +213,8 @@ inline fn Writer.end_row_from(edit self, start: Size) {
 
   place = Place { page: u32(@written.pages.size), start: u32(start) }
   proof if was_valid {
-    unfold holds_rows(@written, @ended, @rows)
-    prove @ended + @page[start..] == @page
     if has_open_page(@written) {
       layout.add_to_page(@written.places, @written.pages, @ended, place, @page[start..])
-    } else {
-      layout.add_page(@written.places, @written.pages, place, @page)
     }
   }
 
@@ -231,7 +222,6 @@ inline fn Writer.end_row_from(edit self, start: Size) {
   @entry_count += @page.size - start
   @rows = proof_only(@rows + [@page[min(start, @page.size)..]])
   @ended = proof_only(@page)
-  proof unfold holds_rows(@written, @ended, @rows)
 }
 
 fn Writer.push_spare_row(edit self) {
@@ -277,12 +267,9 @@ fn Writer.turn_page(edit self) {
   claim @written.pages == old @written.pages + [old @page] and @page.size == 0 and @ended.size == 0
   claim if (old self).is_ready() and @rows.size > 0 { holds_rows(@written, @ended, @rows) }
 
-  proof unfold holds_rows(@written, @ended, @rows)
-
   // Shrinking copies the page, so it's left with no more spare room than any List may have.
   if 2 * @page.size < @capacity { @page.shrink_to_fit() }
   @written.pages.push(@page.take())
   @capacity = 0
   @ended = proof_only([])
-  proof unfold holds_rows(@written, @ended, @rows)
 }

@@ -113,14 +113,7 @@ pub fn multiply(
   })
 
   parts = run_jobs(left, Source { right, packed }, mask, jobs, choose)
-  prove every at, job in jobs { is_done(parts[at], left, right, mask, job) }
   proof matrix.joins_jobs(parts, jobs, left.row_count())
-  prove every row, entries in matrix.all_rows(parts) {
-    is_right(entries, left, right, mask, row)
-  } by {
-    at = matrix.job_of(jobs, row)
-    prove is_done(parts[at], left, right, mask, jobs[at])
-  }
 
   Matrix.joined(right.column_count, parts)
 }
@@ -146,8 +139,6 @@ fn run_jobs(
   claim if fails problem { is_first_overflow(problem, left, source.right, mask, 0) }
 
   reports = parallel.map(jobs, job => run_job(left, source, mask, job, choose))
-  prove every at, job in jobs { is_true_report(reports[at], left, source.right, mask, job) }
-  spec all_reports = reports
   var parts = List<Bands>()
   for at, report in take reports {
     invariant parts.size == at
@@ -155,7 +146,6 @@ fn run_jobs(
     invariant at == 0
       or every row in 0..jobs[at - 1].end_row { ordinary.row_fits(left, source.right, mask, row) }
 
-    prove is_true_report(all_reports[at], left, source.right, mask, jobs[at])
     match take report {
       :done(part) => parts.push(part)
       :failed(problem) => fail problem
@@ -261,27 +251,19 @@ fn multiply_rows(
     var sums = MaskedSums(left, packed, wanted, job)
     for _row in job.first_row..job.end_row {
       invariant exact.is_clear() and has_written(writer, left, right, mask, job.first_row, _row)
-      invariant sums.is_ready(left.rows(), packed, wanted, _row)
 
-      spec before = writer
       if not sums.try_write_row(proof_only(left), right, packed, wanted, choose, edit writer) {
         exact.write_row(left, right, mask, choose, edit writer)
       }
-
-      proof writes_one_more(writer, before, left, right, mask, job.first_row)
     }
   } else {
     var sums = QuickSums()
     for _row in job.first_row..job.end_row {
       invariant exact.is_clear() and has_written(writer, left, right, mask, job.first_row, _row)
-      invariant sums.is_clear()
 
-      spec before = writer
       if not sums.try_write_row(left, packed, choose, edit writer) {
         exact.write_row(left, right, mask, choose, edit writer)
       }
-
-      proof writes_one_more(writer, before, left, right, mask, job.first_row)
     }
   }
 

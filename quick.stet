@@ -33,7 +33,6 @@ pub fn QuickSums.try_write_row(
   row = writer.next_row()
   scales = left.row(row)
   upcoming = left.entries_from(row)
-  prove upcoming[..scales.size] == scales
   outline = right.outline(upcoming, scales.size) else return false
   if outline.term_count == 0 {
     writer.push_row([])

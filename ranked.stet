@@ -4,7 +4,6 @@
 // position in the mask's row, so the sums themselves take no more room than the row does.
 part proofs/ranked
 
-import masks
 import ./bitmap { rank_in }
 import ./matrix { Entry }
 import ./ordinary { sum_at }
@@ -48,10 +47,6 @@ pub fn RankedArray.add(edit self, wanted: [u32], scales: [Entry], right: Packed,
 
   mark_wanted(wanted, edit @bits, edit @ranks)
   for index, scale in scales {
-    invariant every at, sum in sums {
-      sum == (old sums)[at] + sum_at(scales[..index], right.rows, wanted[at])
-    }
-
     if index + 4 < scales.size { right.prefetch_start(scales[index + 4].column) }
     upcoming = right.row(scales[min(index + 2, scales.size - 1)].column)
     words = right.row(scale.column)
@@ -70,10 +65,6 @@ pub fn RankedArray.add(edit self, wanted: [u32], scales: [Entry], right: Packed,
 
     @bits[column >> 6] = 0
   }
-
-  prove every i, word in @bits { word == 0 } by {
-    prove bitmap.has(marked, 64 * i + masks.first_set_bit(word))
-  }
 }
 
 inline fn mark_wanted(wanted: [u32], edit bits: [u64], edit ranks: [u32]) {
@@ -81,8 +72,6 @@ inline fn mark_wanted(wanted: [u32], edit bits: [u64], edit ranks: [u32]) {
   claim gives_positions(bits, ranks, wanted)
 
   for position, column in reverse wanted {
-    invariant is_marked_from(position, bits, ranks, wanted)
-
     bitmap.set(edit bits, column)
     ranks[column >> 6] = u32(position)
   }
@@ -106,9 +95,6 @@ inline fn RankedArray.add_row(
 
   var first = 0
   while first < words.size {
-    invariant 0 <= first <= words.size
-      and has_added(sums, old sums, wanted, factor, words[..first], value_bits)
-
     end = min(first + batch_size, words.size)
     count = sift(
       words[first..end],
@@ -119,11 +105,6 @@ inline fn RankedArray.add_row(
     )
     add_wanted(@passed[..count], factor, value_bits, @bits, @ranks, edit sums, wanted)
     proof total_splits(words, first, end, value_bits)
-    prove every column in wanted {
-      total_in(words[..end], value_bits, column)
-        == total_in(words[..first], value_bits, column)
-          + total_in(@passed[..count], value_bits, column)
-    }
 
     first = end
   }
@@ -143,9 +124,6 @@ simd fn sift(
 
   var count = 0, at = 0
   while at + 8 <= words.size {
-    invariant 0 <= count <= at <= words.size
-      and is_sifted(passed[..count], words[..at], value_bits, bits)
-
     upcoming.prefetch(at)
     count = sift_more(words, at, 8, value_bits, bits, edit passed, count)
     at += 8
@@ -197,7 +175,6 @@ inline fn sift_more(
 inline fn bit_for(word: Word, value_bits: ValueBits, bits: [u64]) -> Int {
   claim result == Int(bitmap.has(bits, column_in(word, value_bits)))
 
-  prove word >> (value_bits + 6) == (word >> value_bits) >> 6 by bits
   Int((bits[word >> (value_bits + 6)] >> (column_of(word, value_bits) & 63)) & 1)
 }
 

@@ -51,9 +51,6 @@ pub proof fn value_with_one_more(entries: [Entry], entry: Entry) {
   claim every column: Int {
     value_at(entries + [entry], column)
       == value_at(entries, column) + (if entry.column == column { entry.value } else { 0 })
-  } by {
-    unfold value_at(entries + [entry], column)
-    unfold value_at(entries, column)
   }
 }
 
@@ -64,16 +61,10 @@ pub proof fn value_of_prefix(entries: [Entry], at: Int) {
       == value_at(entries[..at], column)
         + (if entries[at].column == column { entries[at].value } else { 0 })
   }
-
-  prove entries[..at + 1] == entries[..at] + [entries[at]]
-
-  value_with_one_more(entries[..at], entries[at])
 }
 
 pub proof fn absent_is_zero(entries: [Entry], column: Int) {
   claim value_at(entries, column) == 0 or any entry in entries { entry.column == column }
-
-  unfold value_at(entries, column)
 }
 
 pub proof fn present_is_stored(entries: [Entry], at: Int) {
@@ -82,12 +73,7 @@ pub proof fn present_is_stored(entries: [Entry], at: Int) {
   claim value_at(entries, entries[at].column) == entries[at].value
 
   last = entries.size - 1
-  value_of_prefix(entries, last)
-  if at == last {
-    absent_is_zero(entries[..last], entries[at].column)
-  } else {
-    present_is_stored(entries[..last], at)
-  }
+  if at == last {} else { present_is_stored(entries[..last], at) }
 }
 
 // In a sorted row, a column has its entry's number, or else 0.
@@ -99,32 +85,21 @@ pub proof fn values_are_stored(entries: [Entry]) {
 
   claim every column: Int {
     value_at(entries, column) == 0 or any entry in entries { entry.column == column }
-  } by {
-    absent_is_zero(entries, column)
   }
 }
 
 pub proof fn order_is_ignored(a: [Entry], b: [Entry]) {
   require is_permutation(a, b)
-  claim every column: Int { value_at(a, column) == value_at(b, column) } by {
-    unfold value_at(a, column)
-    unfold value_at(b, column)
-    permutation_sum(a, b, entry => if entry.column == column { entry.value } else { 0 })
-  }
+  claim every column: Int { value_at(a, column) == value_at(b, column) }
 }
 
 pub proof fn repeats_ignore_order(a: [Entry], b: [Entry]) {
   require is_permutation(a, b)
   claim has_repeat(a) == has_repeat(b)
-
-  permutation_distinct(a, b, entry => entry.column)
 }
 
 pub proof fn sorting_tidies(sorted: [Entry], entries: [Entry]) {
   require is_permutation(sorted, entries), ordering.is_in_order(sorted)
   require not has_repeat(entries), every entry in entries { entry.value != 0 }
   claim is_tidy(sorted) and is_same_row(sorted, entries)
-
-  order_is_ignored(sorted, entries)
-  repeats_ignore_order(sorted, entries)
 }

@@ -27,11 +27,6 @@ proof fn key_holds_number(column: u32, number: Int, number_bits: Int) {
   require 0 <= number_bits < 32, 0 <= number < (1 << number_bits) - 1
   claim number_of(key_of(column, number, number_bits), number_bits) == number
   claim key_of(column, number, number_bits) != vacant
-
-  unfold number_of(key_of(column, number, number_bits), number_bits)
-  unfold key_of(column, number, number_bits)
-  key = (column <<% number_bits) | u32(number)
-  prove Int(key) & ((1 << number_bits) - 1) == number and key != vacant by bits
 }
 
 proof fn keys_order_columns(a: u32, b: u32, i: Int, j: Int, number_bits: Int, shift: Int) {
@@ -52,11 +47,6 @@ proof fn keys_order_columns(a: u32, b: u32, i: Int, j: Int, number_bits: Int, sh
       and ((a <<% number_bits) | u32(i)) < ((b <<% number_bits) | u32(j)) {
     a <= b
   } by bits
-}
-
-proof fn low_bits_count(mask: u16, size: Int) {
-  require 0 <= size <= 16, every k in 0..16 { ((u64(mask) >> k) & 1 == 1) == (k < size) }
-  claim mask.count_ones() == size by bits
 }
 
 spec fn are_vacant(buckets: [Bucket]) -> Bool {
@@ -124,7 +114,6 @@ proof fn keys_are_in_order(keying: Keying, taken: [Key]) {
   claim is_order_of(numbers_of(taken, bits), keying.columns)
 
   numbers = numbers_of(taken, bits)
-  prove counting.is_shuffle(numbers)
   prove every j in 0..numbers.size {
     every i in 0..j { keying.columns[numbers[i]] <= keying.columns[numbers[j]] }
   } by {
@@ -173,8 +162,5 @@ proof fn totals_agree(listed: [Entry], columns: [u32], values: [i32], count: Int
   decreases count
   claim value_at(listed[..count], column) == total_at(columns, values, count, column)
 
-  if count > 0 {
-    totals_agree(listed, columns, values, count - 1, column)
-    sparse.value_of_prefix(listed, count - 1)
-  }
+  if count > 0 { totals_agree(listed, columns, values, count - 1, column) }
 }

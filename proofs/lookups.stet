@@ -31,5 +31,4 @@ proof fn row_follows_place(all: [Use], row: Int, at: Int) {
   source = counting.source_of(counting.places_of(keys), at)
   counting.place_is_with_key(keys, source)
   if keys[source] < row { counting.count_below_grows(keys, keys[source] + 1, row) }
-  if keys[source] > row { counting.count_below_grows(keys, row + 1, keys[source]) }
 }

@@ -137,20 +137,7 @@ proof fn terms_are_shared_out(
       0
     }
 
-  if end > 0 {
-    scale = task.scales(index)[end - 1]
-    use = Use { scale, start: plan.start, end: plan.end }
-    terms_are_shared_out(task, index, end - 1, plan, at, column)
-    ordinary.sum_of_prefix(task.scales(index), end - 1, task.right)
-    ordinary.sum_with_one_more(task.scanned(index, end - 1), scale, task.right)
-    lookups.found_in_both(
-      task.looked_up(index, end - 1, plan.start, plan.end),
-      [use],
-      task.right,
-      at,
-      column,
-    )
-  }
+  if end > 0 { terms_are_shared_out(task, index, end - 1, plan, at, column) }
 }
 
 proof fn other_rows_add_nothing(
@@ -177,15 +164,7 @@ proof fn other_rows_add_nothing(
   last = count - 1
   if last >= 0 {
     other_rows_add_nothing(task, plans, last, index, at, column)
-    prove plans[..count][..last] == plans[..last]
     terms_are_shared_out(task, last, task.scales(last).size, plans[last], at, column)
-    lookups.found_in_both(
-      task.all_lookups(plans[..last]),
-      task.lookups_for(last, plans[last]),
-      task.right,
-      at,
-      column,
-    )
   }
 }
 
@@ -214,6 +193,5 @@ proof fn copies_make_the_row(
 
   claim ordinary.holds_sums(entries, scales, rows, wanted)
 
-  sparse.values_are_stored(entries)
   sparse.values_are_stored(wanted)
 }

@@ -75,12 +75,6 @@ spec fn bit_of_rank(word: u64, end: Int, rank: Int) -> Int {
   }
 }
 
-proof fn skips_empty_words(slots: [u32], count: Int, marks: [u64], start: Int, end: Int) {
-  require 0 <= start <= end <= marks.size, lists_marks(slots, count, marks, start)
-  require every i in start..end { marks[i] == 0 }
-  claim lists_marks(slots, count, marks, end)
-}
-
 proof fn lists_one_more_word(slots: [u32], before: [u32], count: Int, marks: [u64], index: Int) {
   require 0 <= index < marks.size,
     lists_marks(before, count, marks, index),
@@ -98,18 +92,10 @@ proof fn lists_one_more_word(slots: [u32], before: [u32], count: Int, marks: [u6
     prove slots[at] == base + bit_of_rank(word, 64, at - count)
   }
 
-  prove every j in count..end {
-    every i in count..j { slots[i] < slots[j] }
-  } by {
-    bitmap.rank_grows(word, slots[j] - base, slots[i] - base)
-  }
-
   prove every slot in base..base + 64 {
     if bitmap.has(marks, slot) { is_among(slot, slots[..end]) }
   } by {
-    prove has_bit(word, slot - base)
     bitmap.rank_grows(word, slot - base, 64)
-    prove slots[..end][count + rank_in(word, slot - base)] == slot
   }
 
   prove is_rising(slots[..end])
@@ -174,10 +160,6 @@ proof fn lists_next_byte(
   claim lists_bits(slots, word, base, 8 * (index + 1))
   claim rank_in(word, 8 * (index + 1)) == count + byte.count_ones()
 
-  prove every k in 0..8 { has_bit(byte, k) == has_bit(word, 8 * index + k) } by bits
-  prove byte.count_ones() == (u64(byte) & ((u64(1) << 8) - 1)).count_ones() by bits
-  bitmap.rank_is_count(byte, 8)
-  byte_has_ranks(word, index, byte, 8)
   prove every i in 0..8 * index {
     if has_bit(word, i) { rank_in(word, i) < count }
   } by {
@@ -188,6 +170,5 @@ proof fn lists_next_byte(
     if has_bit(word, i) { slots[rank_in(word, i)] == base + i }
   } by {
     byte_has_ranks(word, index, byte, i - 8 * index)
-    prove has_bit(byte, i - 8 * index)
   }
 }

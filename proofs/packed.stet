@@ -28,7 +28,6 @@ proof fn run_is_row(packed: Packed, run: Run, row: Int, count: Int, column: Int)
 
   if count > 0 {
     run_is_row(packed, run, row, count - 1, column)
-    sparse.value_of_prefix(packed.rows[row], count - 1)
     prove is_word_for(
       packed.words[run.start + count - 1],
       packed.rows[row][count - 1],

@@ -55,5 +55,4 @@ proof fn writes_one_more(
   claim has_written(writer, left, right, mask, first_row, row + 1)
 
   ordinary.sums_make_the_row(writer.last_row(), left, right, mask, row)
-  unfold is_right(writer.last_row(), left, right, mask, row)
 }

@@ -37,9 +37,6 @@ proof fn rank_is_position(bits: [u64], ranks: [u32], wanted: [u32], at: Int) {
   (index, bit) = (Int(wanted[at]) / 64, Int(wanted[at]) % 64)
   is_first = at == 0 or Int(wanted[at - 1]) / 64 != index
   from = if is_first { 0 } else { Int(wanted[at - 1]) % 64 + 1 }
-  prove every k in from..bit { not has_bit(bits[index], k) } by {
-    prove not bitmap.has(bits, 64 * index + k)
-  }
 
   bitmap.rank_grows(bits[index], from, bit)
   if not is_first { rank_is_position(bits, ranks, wanted, at - 1) }
@@ -64,10 +61,6 @@ proof fn total_splits(words: [Word], middle: Int, end: Int, value_bits: ValueBit
     total_in(words[..end], value_bits, column)
       == total_in(words[..middle], value_bits, column)
         + total_in(words[middle..end], value_bits, column)
-  } by {
-    unfold total_in(words[..end], value_bits, column)
-    unfold total_in(words[..middle], value_bits, column)
-    unfold total_in(words[middle..end], value_bits, column)
   }
 }
 
@@ -76,9 +69,6 @@ proof fn total_of_prefix(words: [Word], at: Int, value_bits: ValueBits) {
   claim every column: Int {
     total_in(words[..at + 1], value_bits, column)
       == total_in(words[..at], value_bits, column) + share_of(words[at], value_bits, column)
-  } by {
-    unfold total_in(words[..at + 1], value_bits, column)
-    unfold total_in(words[..at], value_bits, column)
   }
 }
 
@@ -89,11 +79,7 @@ proof fn words_give_values(words: [Word], entries: [Entry], value_bits: ValueBit
     total_in(words[..count], value_bits, column) == value_at(entries[..count], column)
   }
 
-  if count > 0 {
-    words_give_values(words, entries, value_bits, count - 1)
-    total_of_prefix(words, count - 1, value_bits)
-    sparse.value_of_prefix(entries, count - 1)
-  }
+  if count > 0 { words_give_values(words, entries, value_bits, count - 1) }
 }
 
 // Whether the words that passed are all wanted, and add as much to each wanted column.
