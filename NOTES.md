@@ -9,6 +9,8 @@
 - **Does every term under a mask have to pass through the hash table or the dense array?** We take it
   that only scanned terms do. Where that's quicker, a mask's columns are looked up in the right
   matrix's row instead, so a row that wants only a few columns may use neither.
+- **How tight does a row's size bound have to be?** We take any true bound to do. For small numbers
+  under a mask it's the size of the mask's row, even if the row has fewer terms than that.
 - **What does a column that is listed twice in an input row mean?** It could mean the sum or the
   later value, so we refuse it.
 

@@ -39,6 +39,8 @@ demo/main.stet finds friends in common and counts triangles. To try it, run
 A row's bound is the least of its number of terms, the width, and the size of the mask's row. If
 that's at least a 64th of the slots that a dense array would need, the row goes in one. Otherwise it
 goes in a hash table that's sized by the bound, so width alone costs nothing, up to 2^56 columns.
+On the quick paths below, a row's span stands in for the width, and under a mask the bound is just
+the size of the mask's row.
 
 Building and multiplying use all the cores, and `STET_CORES` limits them. A matrix takes 16 bytes an
 entry and 8 a row, in pages that the cores fill separately (pages.stet).
@@ -77,24 +79,42 @@ more memory. bench/odd.stet times tiny and unusual inputs, and bench/main.stet c
 with a plain version that has a Map for each row.
 
 ## What's proved
+These hold for every input, on the exact path and all the quick ones. The claims are in spgemm.stet
+and matrix.stet, and ordinary.stet has the textbook product that they refer to.
+
+- A product has the right shape, and each entry is what ordinary multiplication gives. With a mask,
+  it has the entries that the mask asks for and no others. So the method never changes an answer.
+- There's a product exactly when the shapes match and every wanted entry fits in 64 bits. Otherwise
+  the failure gives the shapes, or the first entry that doesn't fit.
+- In every matrix, each row is sorted, with no repeated column, column out of range or stored zero.
+- `from_rows` and `push_row` accept exactly the rows whose columns are in range and not repeated, and
+  store the numbers that they're given. `push_row` keeps the earlier rows, and a refused row leaves
+  the matrix unchanged.
+- `row` and `get` return what's stored, and never panic for a position inside the matrix.
+  `entry_count` counts what's stored.
+- A packed word gives back its column and value, unless its row is left to the exact path. A row takes
+  a quick path only if each column's terms would fit in 32 bits even if none of them canceled.
 - The loops that sum, sort, copy out and clear a row never allocate. Memory grows only outside them.
-- On the exact path, adding one term to a sum loses nothing, however large the numbers are. That each
-  term is added once, to the right sum, is only tested.
-- The rule that sizes hashed.stet's table gives a power of two, at least twice the bound and under
-  four times it.
 - The rule that picks a method picks the dense array for a bound that equals the array's number of
-  slots, and never for a bound under a 64th of it. That it's given the right numbers is only tested.
-- `push_row` refuses a column that's out of range, and a refused row leaves the matrix unchanged.
+  slots, and never for a bound under a 64th of it. The rule that sizes hashed.stet's table gives a
+  power of two, at least twice the bound and under four times it. The rule that allows packing under
+  a mask does so only if two bytes a column come to no more than the right matrix takes.
+
+**Where the proofs stop.** They cover calls that return or fail. They don't show that building or
+multiplying ends, or never panics. Indexes, 32-bit sums and a row's count of terms are checked at run
+time, so scratch space that was too small could cause a panic or an endless search, but never a wrong
+answer. They take Stet's own libraries as given, including that a parallel loop has a plain loop's
+result, and they say nothing about time.
+
+A program that imports this package proves some of these claims again in its first `stet prove`.
 
 ## What's only tested
-- A product equals ordinary multiplication, with or without a mask, and an overflow is reported
-  exactly when a wanted entry doesn't fit. Random products are compared with big-integer ones, and
-  test/large.stet compares large ones, made on all cores, with the plain version.
-- A matrix accepts every valid row, and refuses a repeated column. `from_rows` gives the matrix that
-  `push_row` would, or the same failure.
-- Rows come out sorted, with no repeated columns or stored zeros.
-- Hashed, dense and mixed rows give the same answers and the same failures, on every path.
-- A row takes a quick path only if its sums fit in 32 bits.
-- A row's bound is right, and the row clears only the slots that it used.
-
-Indexes and sums are checked at run time wherever the compiler can't rule out a bad one.
+- Building and multiplying finish without a panic, and a row's bound is right. Random products are
+  compared with big-integer ones by every method, and test/large.stet compares large ones, made on all
+  cores, with the plain version.
+- Each path gives the rule above a row's own bound, and uses the method that it picks.
+- A row clears only the slots that it used, with or without a mask.
+- Width alone costs no memory, with or without a mask.
+- Matrices with the same shape and entries are `==`, however they were made.
+- An `InvalidRow` names the first bad row, and a column that's at fault in it.
+- The example above leaves its caller with no unproved guard (test/caller.sh).

@@ -29,7 +29,7 @@ pub fn multiply(left: Matrix, right: Matrix, mask: read Matrix? = none) -> Matri
     }
   }
 
-  // Each row is sorted, with no repeated column and no stored zero.
+  // Each row is sorted, with no repeated column and no stored zero, as in every Matrix.
   claim if succeeds { result.is_compact() }
 
   // There's a product exactly when the shapes match and every wanted entry fits in an Int.
