@@ -61,7 +61,7 @@ pub simd fn BucketTable.sum(
   edit out: [Entry],
 ) -> Size? {
   require out.size == outline.term_count > 0
-  proved require @is_clear() and right.holds_all(scales)
+  proved require @is_clear() and right.holds_all(scales) and right.fits_32_bits(scales)
   proved require every scale in scales { scale.value != 0 }
   claim @is_clear()
   claim if result is some(count) {

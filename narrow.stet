@@ -86,7 +86,7 @@ pub simd fn NarrowArray.gather(
   right: Packed,
   outline: Outline,
 ) -> Size {
-  proved require @is_clear() and right.holds_all(scales)
+  proved require @is_clear() and right.holds_all(scales) and right.fits_32_bits(scales)
   claim @has_listed(result)
   claim every column: Int {
     @sum(column - outline.lowest) == sum_at(scales, right.rows, column)

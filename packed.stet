@@ -336,14 +336,18 @@ pub inline fn Packed.prefetch_row(self, row: Int) {
   @words.prefetch(start + lanes - 1)
 }
 
+// Whether each column's terms fit in 32 bits in any order, since they do even if none cancel.
+pub spec fn Packed.fits_32_bits(self, scales: [Entry]) -> Bool {
+  opaque
+
+  every column: Int { ordinary.reach_at(scales, @rows, column) <= i32.max_value() }
+}
+
 // Whether the words hold the rows that `scales` name, and every sum of their terms fits in 32 bits.
 pub inline fn Packed.is_narrow(self, scales: [Entry]) -> Bool {
   claim if result { @holds_all(scales) }
 
-  // A column's terms fit in 32 bits in any order, since they do even if none of them cancel.
-  claim if result {
-    every column: Int { ordinary.reach_at(scales, @rows, column) <= i32.max_value() }
-  }
+  claim if result { @fits_32_bits(scales) }
 
   var reach = 0
   for at, scale in scales {
@@ -365,7 +369,10 @@ pub data Outline { term_count: Size, lowest: Size, span: Size }
 // Outlines the sum of the rows that the first `count` of `scales` name, or returns none if a sum
 // might pass 32 bits. Rows are scattered through memory, so it asks for later ones ahead of time.
 pub inline fn Packed.outline(self, scales: [Entry], count: Size) -> Outline? {
-  claim if result is not none { count <= scales.size and @holds_all(scales[..count]) }
+  claim if result is not none {
+    count <= scales.size and @holds_all(scales[..count]) and @fits_32_bits(scales[..count])
+  }
+
   claim if result is some(outline) and outline.term_count == 0 {
     every column: Int { ordinary.sum_at(scales[..count], @rows, column) == 0 }
   }

@@ -87,6 +87,7 @@ spec fn Task.is_plan(
         and (not plan.is_narrow or @scales(index).size == 0 or @wanted(index).size == 0)
     } else {
       right.holds_all(@scales(index))
+        and right.fits_32_bits(@scales(index))
         and (plan.end - plan.start) % group_size == 0
         and scans[plan.scan_start..plan.scan_end] == @scans_for(index)
         and plan.start + @wanted(index).size <= plan.end
