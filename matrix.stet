@@ -337,7 +337,11 @@ internal inline fn Matrix.with_known_shape(
   self
 }
 
-pub fn Matrix.row_count(self) -> Size { @places.size }
+pub fn Matrix.row_count(self) -> Size {
+  claim result == @rows().size
+
+  @places.size
+}
 
 // Returns the number of entries that aren't zero.
 pub fn Matrix.entry_count(self) -> Size {
