@@ -24,6 +24,8 @@
 6. The inner loop doesn't allocate, and clears only the slots that it used. So a short row stays
    cheap after a long one, however wide the matrix is.
 7. Matrices with the same shape and entries are equal, however they were made.
+8. With a mask, each use of a long row of the right matrix costs about as much as the columns that I
+   want from it, however large my numbers are and however wide the matrix is.
 
 ## Other rules
 - A product grows as it's written, and running out of memory isn't reported as a failure.

@@ -58,8 +58,12 @@ of the quick paths. Any other row takes the exact path, which is a few times slo
 
 With a mask, the quick path doesn't scan a right row that's at least half as long as the mask's row,
 or any at all for a mask's row of up to 8 entries. It looks up the wanted columns instead
-(lookups.stet). The hash isn't keyed, so columns that were chosen to collide can make a product slow,
-though not wrong.
+(lookups.stet). The exact path searches a right row for the wanted columns if it's more than 32 times
+as long as the mask's row. So on either path, a node that links to a hub doesn't pay for all of the
+hub's links.
+
+The hash isn't keyed, so columns that were chosen to collide can make a product slow, though not
+wrong.
 
 These are times to build the graphs from lists and multiply them, on a 2 GHz Xeon server, as the
 median of nine runs. The peak memory is one run's, and includes the lists. To get your own, run
@@ -114,6 +118,8 @@ A program that imports this package proves some of these claims again in its fir
   cores, with the plain version.
 - Each path gives the rule above a row's own bound, and uses the method that it picks.
 - A row clears only the slots that it used, with or without a mask.
+- Under a mask, each use of a long right row costs about as much as the columns that are wanted from
+  it, whatever the weights and the width. test/hub.stet tries that on a million nodes.
 - Width alone costs no memory, with or without a mask.
 - Matrices with the same shape and entries are `==`, however they were made.
 - An `InvalidRow` names the first bad row, and a column that's at fault in it.

@@ -11,6 +11,9 @@ import ./sparse { fits_int, value_at }
 // How many rows of the right matrix lie between asking for one and using it.
 const prefetch_distance = 6
 
+// Searching a row for one column takes about as long as scanning this many terms.
+const terms_per_search = 32
+
 pub type ExactSums { table: HashTable = HashTable(), array: DenseArray = DenseArray() }
 
 pub fn ExactSums.new() -> ExactSums { ExactSums {} }
@@ -145,7 +148,7 @@ fn gather<A: Accumulator>(edit sums: A, plan: RowPlan, right: Matrix) {
 
       proof ordinary.sum_of_prefix(plan.scales, at, right.rows())
       read_ahead(plan, right, at)
-      sums.add_admitted(scale.value, right.row(scale.column))
+      add_wanted(edit sums, scale.value, right.row(scale.column), wanted)
     }
   } else {
     for at, scale in plan.scales {
@@ -157,6 +160,50 @@ fn gather<A: Accumulator>(edit sums: A, plan: RowPlan, right: Matrix) {
       sums.add(scale.value, right.row(scale.column))
     }
   }
+}
+
+// Adds a scaled row's terms in the wanted columns. A long row is searched for just those, or else
+// every row of the product that uses a hub's row would pay for all of it.
+inline fn add_wanted<A: Accumulator>(edit sums: A, scale: Int, entries: [Entry], wanted: [Entry]) {
+  proved require sums.is_valid() and sparse.is_ascending(entries) and sparse.is_ascending(wanted)
+  proved require every entry in entries { entry.column >= 0 }
+  proved require every mark in wanted { sums.is_admitted(mark.column) }
+  claim sums.is_valid()
+  claim every mark in wanted {
+    sums.is_admitted(mark.column)
+      and sums.sum(mark.column)
+        == (old sums).sum(mark.column) + scale * value_at(entries, mark.column)
+  }
+
+  if entries.size <= terms_per_search * wanted.size {
+    sums.add_admitted(scale, entries)
+    return
+  }
+
+  for done, mark in wanted {
+    invariant sums.is_valid()
+    invariant every at, each in wanted {
+      sums.is_admitted(each.column)
+        and sums.sum(each.column)
+          == (old sums).sum(each.column)
+            + if at < done { scale * value_at(entries, each.column) } else { 0 }
+    }
+
+    sums.add_admitted(scale, entry_in(entries, mark.column))
+  }
+}
+
+// Returns just a row's entry in a column, or nothing if it has none.
+inline fn entry_in(entries: [Entry], column: Int) -> [Entry] {
+  proved require sparse.is_ascending(entries)
+  claim every entry in result { entries.has(entry) }
+  claim every other: Int {
+    value_at(result, other) == if other == column { value_at(entries, column) } else { 0 }
+  }
+
+  at = entries.partition_point(entry => entry.column < column)
+  proof sparse.values_are_stored(entries)
+  entries[at..at + Int(at < entries.size and entries[at].column == column)]
 }
 
 // The right matrix's rows are scattered through memory, so this asks for later ones ahead of time,

@@ -14,7 +14,7 @@ pub const group_size = 8
 
 // One use of a row of the right matrix. It's scaled by `factor`, and looked up at the columns in
 // start..end of a list that has a sum for each.
-pub data Lookup { start: u32, end: u32, factor: i16 }
+pub data Lookup { start: u32, end: u32, factor: i32 }
 
 // Sorts lookups by the row that they use. Announce each one, then make room, and then add each one.
 pub type Lookups {
@@ -245,8 +245,11 @@ inline fn look_up(lookup: Lookup, soon: Lookup, values: [i16], columns: [u32], e
     var found = [i16(0); group_size], totals = [i32(0); group_size]
     for k in 0..group_size { found[k] = values[row_columns[at + k]] }
 
-    for k in 0..group_size {
-      totals[k] = row_sums[at + k] + i32(lookup.factor) * i32(found[k])
+    if i16.of(lookup.factor) is some(small) {
+      for k in 0..group_size { totals[k] = row_sums[at + k] + i32(small) * i32(found[k]) }
+    } else {
+      // This is slower, as each product is checked.
+      for k in 0..group_size { totals[k] = row_sums[at + k] + lookup.factor * i32(found[k]) }
     }
 
     for k in 0..group_size { row_sums[at + k] = totals[k] }

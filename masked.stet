@@ -43,8 +43,7 @@ pub fn can_index(left: Matrix, mask: Matrix) -> Bool {
 inline fn is_looked_up(scale: Entry, right: Packed, wanted_count: Size) -> Bool {
   claim result == prefers_lookup(scale, right.rows, wanted_count)
 
-  i16.of(scale.value) is not none
-    and (wanted_count <= group_size or wanted_count <= 2 * right.row_size(scale.column))
+  wanted_count <= group_size or wanted_count <= 2 * right.row_size(scale.column)
 }
 
 // Whether everything is in place to write the job's rows from this one on.
@@ -100,7 +99,7 @@ pub fn MaskedSums.new(left: Matrix, right: Packed, mask: Matrix, job: Job) -> Ma
       pending.add(scale.column, Lookup {
         start: plan.start,
         end: plan.end,
-        factor: i16(scale.value),
+        factor: i32(scale.value),
       })
     }
   }

@@ -1,11 +1,11 @@
 import random
 import ./model
 
-test "a right row is looked up if it's long beside the mask's row, and its scale is small" {
+test "a right row is looked up if it's long beside the mask's row, whatever its scale" {
   right = try Packed.of(Matrix.from_rows(10, [List.filled_by(10, column => Entry(column, 1)), []]))
   expect is_looked_up(Entry(0, 1), right, 20) and not is_looked_up(Entry(0, 1), right, 21)
   expect is_looked_up(Entry(1, 1), right, 8) and not is_looked_up(Entry(1, 1), right, 9)
-  expect not is_looked_up(Entry(0, 32_768), right, 1)
+  expect is_looked_up(Entry(0, 32_768), right, 1)
 }
 
 test "a mask keeps just its entries of the whole product, in long and short rows" (seed: Int) {

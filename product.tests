@@ -60,8 +60,8 @@ test "under a mask, a long row costs about as much as the columns that are wante
     mask: Matrix.from_rows(width, List.filled(height, wanted.map(column => Entry(column, 1)))),
   }
 
-  // Scanning the long row each time would make four million terms. Only a narrow matrix is packed or
-  // made dense by force, since both take memory for each column.
+  // Scanning the long row each time would make four million terms. Only a narrow matrix is packed
+  // or made dense by force, since both take memory for each column.
   policy = if stride == 1 { Policy.all[rng.below(3)] } else { :always_hashed }
   is_packed = stride == 1 and rng.below(3) > 0
   limits = tasks.Limits { cpu: :total(20ms) }  // A test counts this in steps, so it never varies.

@@ -17,8 +17,7 @@ spec fn Task.wanted(self, index: Int) -> [Entry] { @mask.get(@first_row + index)
 spec fn prefers_lookup(scale: Entry, rows: [[Entry]], wanted_count: Int) -> Bool {
   opaque
 
-  -32_768 <= scale.value < 32_768
-    and (wanted_count <= group_size or wanted_count <= 2 * (rows.get(scale.column) else []).size)
+  wanted_count <= group_size or wanted_count <= 2 * (rows.get(scale.column) else []).size
 }
 
 // The scales among the first `end` that are scanned.
