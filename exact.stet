@@ -181,7 +181,6 @@ inline fn add_wanted<A: Accumulator>(edit sums: A, scale: Int, entries: [Entry],
   }
 
   for done, mark in wanted {
-    invariant sums.is_valid()
     invariant every at, each in wanted {
       sums.is_admitted(each.column)
         and sums.sum(each.column)
@@ -202,7 +201,6 @@ inline fn entry_in(entries: [Entry], column: Int) -> [Entry] {
   }
 
   at = entries.partition_point(entry => entry.column < column)
-  proof sparse.values_are_stored(entries)
   entries[at..at + Int(at < entries.size and entries[at].column == column)]
 }
 
