@@ -10,7 +10,13 @@
   that only scanned terms do. Where that's quicker, a mask's columns are looked up in the right
   matrix's row instead, so a row that wants only a few columns may use neither.
 - **How tight does a row's size bound have to be?** We take any true bound to do. For small numbers
-  under a mask it's the size of the mask's row, even if the row has fewer terms than that.
+  under a mask it's the size of the mask's row, even if the row has fewer terms than that. Without a
+  mask it counts terms, which is costly where many share a column. A 512 by 1,024 block times a 1,024
+  by 1,024 one takes 0.5 s and 45 MB, but 6 s and 2.1 GB on four cores if the same columns are spread
+  over a width of 2^26. Counting each row's columns first would avoid that, and slow other products.
+- **Can a matrix come from an attacker?** We take it that it can't, so the hash has no secret key. One
+  row of 100,000 columns that were chosen to collide takes 3.6 s and not 7 ms, and the time grows with
+  the square of the row. A key would need a random seed, from the caller or from a port.
 - **What does a column that is listed twice in an input row mean?** It could mean the sum or the
   later value, so we refuse it.
 
@@ -30,5 +36,6 @@
 ## Other rules
 - A product grows as it's written, and running out of memory isn't reported as a failure.
 - The answer, and which failure is reported, don't depend on the number of cores. Later rows may
-  still be worked out after one has failed, so a failure can take as long as a success.
+  still be worked out after one has failed, so a failure can take as much time and memory as a
+  success.
 - A mask's entry whose value is zero is dropped like any other, so that position isn't wanted.

@@ -38,12 +38,16 @@ demo/main.stet finds friends in common and counts triangles. To try it, run
 ## How it works
 A row's bound is the least of its number of terms, the width, and the size of the mask's row. If
 that's at least a 64th of the slots that a dense array would need, the row goes in one. Otherwise it
-goes in a hash table that's sized by the bound, so width alone costs nothing, up to 2^56 columns.
-On the quick paths below, a row's span stands in for the width, and under a mask the bound is just
-the size of the mask's row.
+goes in a hash table that's sized by the bound, so a row of few terms is cheap at any width, up to
+2^56 columns. On the quick paths below, a row's span stands in for the width, and under a mask the
+bound is just the size of the mask's row.
 
-Building and multiplying use all the cores, and `STET_CORES` limits them. A matrix takes 16 bytes an
-entry and 8 a row, in pages that the cores fill separately (pages.stet).
+Each core's scratch space follows the bound, and not the size of the answer. So in a wide matrix, a
+row of a million terms can take 500 MB, even if they fall in only a thousand columns.
+
+Building and multiplying use all the cores, and `STET_CORES` limits them. Inside `tasks.isolated` or
+a server's request they use only one. A matrix takes 16 bytes an entry and 8 a row, in pages that the
+cores fill separately (pages.stet).
 
 Unless it's small, a product first copies the right matrix to four bytes an entry (packed.stet). That
 needs a width of at most 2^28, and values that fit beside a column: up to 2,047 at a million columns,
@@ -98,11 +102,12 @@ and matrix.stet, and ordinary.stet has the textbook product that they refer to.
   `entry_count` counts what's stored.
 - A packed word gives back its column and value, unless its row is left to the exact path. A row takes
   a quick path only if each column's terms would fit in 32 bits even if none of them canceled.
-- The loops that sum, sort, copy out and clear a row never allocate. Memory grows only outside them.
-- The rule that picks a method picks the dense array for a bound that equals the array's number of
-  slots, and never for a bound under a 64th of it. The rule that sizes hashed.stet's table gives a
-  power of two, at least twice the bound and under four times it. The rule that allows packing under
-  a mask does so only if two bytes a column come to no more than the right matrix takes.
+- The inner loops that sum, sort, copy out and clear a product's row never allocate. Memory grows
+  between them, which on the quick dense path may be after every 128 entries that are copied out.
+- A bound that would fill the dense array picks it, and a bound under a 64th of it never does.
+- hashed.stet's table gets a power of two of slots, at least twice the bound and under four times it.
+- Under a mask, the quick path is allowed only if its array of two bytes a column is no larger than
+  the right matrix.
 
 **Where the proofs stop.** They cover calls that return or fail. They don't show that building or
 multiplying ends, or never panics. Indexes, 32-bit sums and a row's count of terms are checked at run
@@ -116,11 +121,11 @@ A program that imports this package proves some of these claims again in its fir
 - Building and multiplying finish without a panic, and a row's bound is right. Random products are
   compared with big-integer ones by every method, and test/large.stet compares large ones, made on all
   cores, with the plain version.
-- Each path gives the rule above a row's own bound, and uses the method that it picks.
+- Each path picks a row's method from that row's own bound, and then uses it.
 - A row clears only the slots that it used, with or without a mask.
 - Under a mask, each use of a long right row costs about as much as the columns that are wanted from
   it, whatever the weights and the width. test/hub.stet tries that on a million nodes.
-- Width alone costs no memory, with or without a mask.
+- Rows of few terms need little memory at any width, with or without a mask.
 - Matrices with the same shape and entries are `==`, however they were made.
 - An `InvalidRow` names the first bad row, and a column that's at fault in it.
 - The example above leaves its caller with no unproved guard (test/caller.sh).
