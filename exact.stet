@@ -1,5 +1,6 @@
 // Sums a row of any product, however wide the matrix is and however large its numbers are.
 import ./accumulator { Accumulator, SumTooLarge }
+import ./choices { Choices }
 import ./dense { DenseArray }
 import ./hashed { HashTable }
 import ./matrix { Entry, Matrix }
@@ -42,7 +43,7 @@ pub fn ExactSums.write_row(
   claim if fails problem {
     problem is :overflow(at, column)
       and at == next
-      and ordinary.is_first_overflow(left, right, mask, at, column)
+      and ordinary.is_first_overflow(left, right, Choices { mask }, at, column)
   }
 
   row = writer.next_row()

@@ -1,4 +1,5 @@
 import random
+import ./choices { Choices }
 import ./model
 
 test "a right row is looked up if it's long beside the mask's row, whatever its scale" {
@@ -17,8 +18,8 @@ test "a mask keeps just its entries of the whole product, in long and short rows
   right = model.random_matrix(edit rng, 6, width, columns, :signs)
   mask = model.random_matrix(edit rng, 3, width, columns, :signs)
   method = Method.all[rng.below(2)]
-  whole = product.multiply(left, right, none, (_, _) => :dense, (_, _, _) => false)
-  part = product.multiply(left, right, mask, (_, _) => method, (_, _, _) => true)
+  whole = product.multiply(left, right, Choices {}, (_, _) => :dense, (_, _, _) => false)
+  part = product.multiply(left, right, Choices { mask }, (_, _) => method, (_, _, _) => true)
   for row in 0..3 {
     expect part.row(row) == whole.row(row).filter(entry => mask.get(row, entry.column) != 0)
   }

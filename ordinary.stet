@@ -1,4 +1,5 @@
 // What a product has to be. Only claims use this.
+import ./choices { Choices }
 import ./matrix { Entry, Matrix }
 import ./sparse { fits_int, value_at }
 
@@ -17,22 +18,22 @@ pub spec fn is_wanted(mask: read Matrix?, row: Int, column: Int) -> Bool {
 pub spec fn wanted_entry(
   left: Matrix,
   right: Matrix,
-  mask: read Matrix?,
+  choices: Choices,
   row: Int,
   column: Int,
 ) -> Int {
-  if is_wanted(mask, row, column) { entry_of(left, right, row, column) } else { 0 }
+  if is_wanted(choices.mask, row, column) { entry_of(left, right, row, column) } else { 0 }
 }
 
 pub spec fn is_product_row(
   entries: [Entry],
   left: Matrix,
   right: Matrix,
-  mask: read Matrix?,
+  choices: Choices,
   row: Int,
 ) -> Bool {
   sparse.is_compact(entries, right.column_count) and every column in 0..right.column_count {
-    value_at(entries, column) == wanted_entry(left, right, mask, row, column)
+    value_at(entries, column) == wanted_entry(left, right, choices, row, column)
   }
 }
 
@@ -40,23 +41,25 @@ pub spec fn is_product_row(
 pub spec fn is_first_overflow(
   left: Matrix,
   right: Matrix,
-  mask: read Matrix?,
+  choices: Choices,
   row: Int,
   column: Int,
 ) -> Bool {
   0 <= column < right.column_count
-    and not fits_int(wanted_entry(left, right, mask, row, column))
-    and every earlier in 0..column { fits_int(wanted_entry(left, right, mask, row, earlier)) }
+    and not fits_int(wanted_entry(left, right, choices, row, column))
+    and every earlier in 0..column { fits_int(wanted_entry(left, right, choices, row, earlier)) }
 }
 
 // Whether each wanted entry of a row fits in an Int.
-pub spec fn row_fits(left: Matrix, right: Matrix, mask: read Matrix?, row: Int) -> Bool {
-  every column in 0..right.column_count { fits_int(wanted_entry(left, right, mask, row, column)) }
+pub spec fn row_fits(left: Matrix, right: Matrix, choices: Choices, row: Int) -> Bool {
+  every column in 0..right.column_count {
+    fits_int(wanted_entry(left, right, choices, row, column))
+  }
 }
 
-pub spec fn shapes_match(left: Matrix, right: Matrix, mask: read Matrix?) -> Bool {
+pub spec fn shapes_match(left: Matrix, right: Matrix, choices: Choices) -> Bool {
   left.column_count == right.row_count()
-    and if mask is some(marks) {
+    and if choices.mask is some(marks) {
       marks.row_count() == left.row_count() and marks.column_count == right.column_count
     }
 }
@@ -190,11 +193,11 @@ pub proof fn sums_make_the_row(
   entries: [Entry],
   left: Matrix,
   right: Matrix,
-  mask: read Matrix?,
+  choices: Choices,
   row: Int,
 ) {
-  require is_summed(entries, left, right.rows(), mask, row)
-  claim is_product_row(entries, left, right, mask, row) and row_fits(left, right, mask, row)
+  require is_summed(entries, left, right.rows(), choices.mask, row)
+  claim is_product_row(entries, left, right, choices, row) and row_fits(left, right, choices, row)
 
   sparse.values_are_stored(entries)
   sums_are_ordinary(left, right, row)

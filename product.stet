@@ -3,6 +3,7 @@
 part proofs/product
 
 import parallel
+import ./choices { Choices }
 import ./exact { ExactSums }
 import ./masked { MaskedSums }
 import ./matrix { Entry, Job, Matrix }
@@ -74,7 +75,7 @@ pub fn is_worth_packing(term_count: Int, right: Matrix, is_masked: Bool) -> Bool
 pub fn multiply(
   left: Matrix,
   right: Matrix,
-  mask: read Matrix?,
+  choices: Choices,
   choose: pure fn(Size, Size) -> Method,
   should_pack: fn(Int, Matrix, Bool) -> Bool,
 ) -> Matrix fails ProductError {
@@ -83,26 +84,26 @@ pub fn multiply(
   }
 
   claim if succeeds {
-    ordinary.shapes_match(left, right, mask)
-      and every row, entries in result.rows() { is_right(entries, left, right, mask, row) }
+    ordinary.shapes_match(left, right, choices)
+      and every row, entries in result.rows() { is_right(entries, left, right, choices, row) }
   }
 
   claim if fails problem {
-    if ordinary.shapes_match(left, right, mask) {
-      is_first_overflow(problem, left, right, mask, 0)
+    if ordinary.shapes_match(left, right, choices) {
+      is_first_overflow(problem, left, right, choices, 0)
     } else {
       problem == shape_error(left, right)
     }
   }
 
-  check_shapes(left, right, mask)
+  check_shapes(left, right, choices)
 
   terms_per_entry = mean_terms_per_entry(left, right)
-  is_packed = should_pack(terms_per_entry * left.entry_count(), right, mask is not none)
-    and (mask is not some(marks) or masked.can_index(left, marks))
+  is_packed = should_pack(terms_per_entry * left.entry_count(), right, choices.mask is not none)
+    and (choices.mask is not some(marks) or masked.can_index(left, marks))
   packed = if is_packed { Packed.of(right) } else { none }
 
-  most_jobs = if packed is not none and mask is some(wanted) {
+  most_jobs = if packed is not none and choices.mask is some(wanted) {
     masked_job_count(right, wanted)
   } else {
     matrix.usual_job_count
@@ -112,7 +113,7 @@ pub fn multiply(
     end - first + terms_per_entry * left.entry_count_in(first, end)
   })
 
-  parts = run_jobs(left, Source { right, packed }, mask, jobs, choose)
+  parts = run_jobs(left, Source { right, packed }, choices, jobs, choose)
   proof matrix.joins_jobs(parts, jobs, left.row_count())
 
   Matrix.joined(right.column_count, parts)
@@ -126,25 +127,26 @@ type Source { right: read Matrix, packed: read Packed? }
 fn run_jobs(
   left: Matrix,
   source: Source,
-  mask: read Matrix?,
+  choices: Choices,
   jobs: [Job],
   choose: pure fn(Size, Size) -> Method,
 ) -> List<Bands> fails ProductError {
   proved require matrix.covers(jobs, left.row_count())
   claim if succeeds {
     result.size == jobs.size
-      and every at, job in jobs { is_done(result[at], left, source.right, mask, job) }
+      and every at, job in jobs { is_done(result[at], left, source.right, choices, job) }
   }
 
-  claim if fails problem { is_first_overflow(problem, left, source.right, mask, 0) }
+  claim if fails problem { is_first_overflow(problem, left, source.right, choices, 0) }
 
-  reports = parallel.map(jobs, job => run_job(left, source, mask, job, choose))
+  reports = parallel.map(jobs, job => run_job(left, source, choices, job, choose))
   var parts = List<Bands>()
   for at, report in take reports {
     invariant parts.size == at
-      and every i, part in parts { is_done(part, left, source.right, mask, jobs[i]) }
-    invariant at == 0
-      or every row in 0..jobs[at - 1].end_row { ordinary.row_fits(left, source.right, mask, row) }
+      and every i, part in parts { is_done(part, left, source.right, choices, jobs[i]) }
+    invariant at == 0 or every row in 0..jobs[at - 1].end_row {
+      ordinary.row_fits(left, source.right, choices, row)
+    }
 
     match take report {
       :done(part) => parts.push(part)
@@ -161,13 +163,13 @@ type Report = done(Bands) | failed(ProductError)
 fn run_job(
   left: Matrix,
   source: Source,
-  mask: read Matrix?,
+  choices: Choices,
   job: Job,
   choose: pure fn(Size, Size) -> Method,
 ) -> Report {
-  claim is_true_report(result, left, source.right, mask, job)
+  claim is_true_report(result, left, source.right, choices, job)
 
-  :done(multiply_rows(left, source.right, source.packed, mask, job, choose) catch problem {
+  :done(multiply_rows(left, source.right, source.packed, choices, job, choose) catch problem {
     return :failed(problem)
   })
 }
@@ -176,17 +178,17 @@ pub spec fn is_right(
   entries: [Entry],
   left: Matrix,
   right: Matrix,
-  mask: read Matrix?,
+  choices: Choices,
   row: Int,
 ) -> Bool {
   opaque
 
   claim if result {
-    sparse.is_compact(entries, right.column_count) and ordinary.row_fits(left, right, mask, row)
+    sparse.is_compact(entries, right.column_count) and ordinary.row_fits(left, right, choices, row)
   }
 
-  ordinary.is_product_row(entries, left, right, mask, row)
-    and ordinary.row_fits(left, right, mask, row)
+  ordinary.is_product_row(entries, left, right, choices, row)
+    and ordinary.row_fits(left, right, choices, row)
 }
 
 // Whether a failure names the first entry that overflows, from a row on.
@@ -194,13 +196,13 @@ pub spec fn is_first_overflow(
   problem: ProductError,
   left: Matrix,
   right: Matrix,
-  mask: read Matrix?,
+  choices: Choices,
   first_row: Int,
 ) -> Bool {
   problem is :overflow(row, column)
     and first_row <= row < left.row_count()
-    and ordinary.is_first_overflow(left, right, mask, row, column)
-    and every earlier in first_row..row { ordinary.row_fits(left, right, mask, earlier) }
+    and ordinary.is_first_overflow(left, right, choices, row, column)
+    and every earlier in first_row..row { ordinary.row_fits(left, right, choices, earlier) }
 }
 
 // The failure for shapes that don't match.
@@ -222,47 +224,49 @@ fn multiply_rows(
   left: Matrix,
   right: Matrix,
   packed_right: read Packed?,
-  mask: read Matrix?,
+  choices: Choices,
   job: Job,
   choose: pure fn(Size, Size) -> Method,
 ) -> Bands fails ProductError {
   proved require if packed_right is some(packed) { packed.rows == right.rows() }
-  claim if succeeds { is_done(result, left, right, mask, job) }
+  claim if succeeds { is_done(result, left, right, choices, job) }
   claim if succeeds {
-    every row in job.first_row..job.end_row { ordinary.row_fits(left, right, mask, row) }
+    every row in job.first_row..job.end_row { ordinary.row_fits(left, right, choices, row) }
   }
 
-  claim if fails problem { is_first_overflow(problem, left, right, mask, job.first_row) }
+  claim if fails problem {
+    is_first_overflow(problem, left, right, choices, job.first_row)
+  }
 
   var writer = Writer(job.first_row, job.end_row), exact = ExactSums()
   packed = packed_right else {
     for _row in job.first_row..job.end_row {
-      invariant exact.is_clear() and has_written(writer, left, right, mask, job.first_row, _row)
+      invariant exact.is_clear() and has_written(writer, left, right, choices, job.first_row, _row)
 
       spec before = writer
-      exact.write_row(left, right, mask, choose, edit writer)
-      proof writes_one_more(writer, before, left, right, mask, job.first_row)
+      exact.write_row(left, right, choices.mask, choose, edit writer)
+      proof writes_one_more(writer, before, left, right, choices, job.first_row)
     }
 
     return writer.finish()
   }
 
-  if mask is some(wanted) {
+  if choices.mask is some(wanted) {
     var sums = MaskedSums(left, packed, wanted, job)
     for _row in job.first_row..job.end_row {
-      invariant exact.is_clear() and has_written(writer, left, right, mask, job.first_row, _row)
+      invariant exact.is_clear() and has_written(writer, left, right, choices, job.first_row, _row)
 
       if not sums.try_write_row(proof_only(left), right, packed, wanted, choose, edit writer) {
-        exact.write_row(left, right, mask, choose, edit writer)
+        exact.write_row(left, right, choices.mask, choose, edit writer)
       }
     }
   } else {
     var sums = QuickSums()
     for _row in job.first_row..job.end_row {
-      invariant exact.is_clear() and has_written(writer, left, right, mask, job.first_row, _row)
+      invariant exact.is_clear() and has_written(writer, left, right, choices, job.first_row, _row)
 
       if not sums.try_write_row(left, packed, choose, edit writer) {
-        exact.write_row(left, right, mask, choose, edit writer)
+        exact.write_row(left, right, choices.mask, choose, edit writer)
       }
     }
   }
@@ -281,15 +285,15 @@ fn mean_terms_per_entry(left: Matrix, right: Matrix) -> Int {
   term_count.ceil_div(max(sample_size, 1))
 }
 
-fn check_shapes(left: Matrix, right: Matrix, mask: read Matrix?) fails ProductError {
-  claim succeeds == ordinary.shapes_match(left, right, mask)
+fn check_shapes(left: Matrix, right: Matrix, choices: Choices) fails ProductError {
+  claim succeeds == ordinary.shapes_match(left, right, choices)
   claim if fails problem { problem == shape_error(left, right) }
 
   if left.column_count != right.row_count() {
     fail :shape_mismatch(left.column_count, right.row_count())
   }
 
-  if mask is some(wanted)
+  if choices.mask is some(wanted)
       and (wanted.row_count() != left.row_count() or wanted.column_count != right.column_count) {
     fail :wrong_mask_shape(left.row_count(), right.column_count)
   }

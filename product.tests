@@ -22,7 +22,7 @@ fn outcome_under(policy: Policy, is_packed: Bool, factors: Factors) -> Outcome {
   product = multiply(
     factors.left,
     factors.right,
-    factors.mask,
+    Choices { mask: factors.mask },
     (bound, _) => method_under(policy, bound),
     (_, _, _) => is_packed,
   ) catch e {

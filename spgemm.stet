@@ -2,6 +2,7 @@
 
 pub module
 
+import ./choices { Choices }
 import ./matrix
 import ./ordinary
 import ./product
@@ -17,6 +18,8 @@ pub type ProductError = product.ProductError
 // value doesn't fit in an Int.
 pub fn multiply(left: Matrix, right: Matrix, mask: read Matrix? = none) -> Matrix
     fails ProductError {
+  spec asked = Choices { mask }
+
   claim if succeeds { result.row_count() == left.row_count() }
   claim if succeeds { result.column_count == right.column_count }
 
@@ -24,7 +27,7 @@ pub fn multiply(left: Matrix, right: Matrix, mask: read Matrix? = none) -> Matri
   claim if succeeds {
     every row in 0..left.row_count() {
       every column in 0..right.column_count {
-        result.at(row, column) == ordinary.wanted_entry(left, right, mask, row, column)
+        result.at(row, column) == ordinary.wanted_entry(left, right, asked, row, column)
       }
     }
   }
@@ -34,18 +37,18 @@ pub fn multiply(left: Matrix, right: Matrix, mask: read Matrix? = none) -> Matri
 
   // There's a product exactly when the shapes match and every wanted entry fits in an Int.
   claim succeeds
-    == (ordinary.shapes_match(left, right, mask)
-      and every row in 0..left.row_count() { ordinary.row_fits(left, right, mask, row) })
+    == (ordinary.shapes_match(left, right, asked)
+      and every row in 0..left.row_count() { ordinary.row_fits(left, right, asked, row) })
 
   // Otherwise the failure gives the shapes, or the first entry that doesn't fit.
   claim if fails problem {
-    if ordinary.shapes_match(left, right, mask) {
-      product.is_first_overflow(problem, left, right, mask, 0)
+    if ordinary.shapes_match(left, right, asked) {
+      product.is_first_overflow(problem, left, right, asked, 0)
     } else {
       problem == product.shape_error(left, right)
     }
   }
 
-  product.multiply(left, right, mask, product.method_for, product.is_worth_packing)
+  product.multiply(left, right, Choices { mask }, product.method_for, product.is_worth_packing)
     .with_known_shape(left.row_count(), right.column_count)
 }

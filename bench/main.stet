@@ -1,5 +1,6 @@
 // Times the squaring of some large graphs by each method, and checks that the answers agree. Give
 // it a word to run only the graphs whose names contain it.
+import ../choices { Choices }
 import ../product { Method }
 import ../spgemm { Matrix }
 import ./graphs { Graph }
@@ -31,7 +32,13 @@ fn compare(name: Str, links: Graph, is_masked: Bool = false) {
       time(
         method.name,
         expected,
-        () => product.multiply(graph, graph, mask, (_, _) => method, product.is_worth_packing),
+        () => product.multiply(
+          graph,
+          graph,
+          Choices { mask },
+          (_, _) => method,
+          product.is_worth_packing,
+        ),
       )
     )
   }

@@ -5,21 +5,21 @@ spec fn is_true_report(
   report: Report,
   left: Matrix,
   right: Matrix,
-  mask: read Matrix?,
+  choices: Choices,
   job: Job,
 ) -> Bool {
   match report {
-    :done(part) => is_done(part, left, right, mask, job)
-      and every row in job.first_row..job.end_row { ordinary.row_fits(left, right, mask, row) }
-    :failed(problem) => is_first_overflow(problem, left, right, mask, job.first_row)
+    :done(part) => is_done(part, left, right, choices, job)
+      and every row in job.first_row..job.end_row { ordinary.row_fits(left, right, choices, row) }
+    :failed(problem) => is_first_overflow(problem, left, right, choices, job.first_row)
   }
 }
 
-spec fn is_done(part: Bands, left: Matrix, right: Matrix, mask: read Matrix?, job: Job) -> Bool {
+spec fn is_done(part: Bands, left: Matrix, right: Matrix, choices: Choices, job: Job) -> Bool {
   part.is_valid()
     and part.rows().size == job.end_row - job.first_row
     and every at, entries in part.rows() {
-      is_right(entries, left, right, mask, job.first_row + at)
+      is_right(entries, left, right, choices, job.first_row + at)
     }
 }
 
@@ -28,15 +28,17 @@ spec fn has_written(
   writer: Writer,
   left: Matrix,
   right: Matrix,
-  mask: read Matrix?,
+  choices: Choices,
   first_row: Int,
   end_row: Int,
 ) -> Bool {
   writer.is_ready()
     and writer.next_row() == end_row
     and writer.rows.size == end_row - first_row
-    and (every at, entries in writer.rows { is_right(entries, left, right, mask, first_row + at) })
-    and every row in first_row..end_row { ordinary.row_fits(left, right, mask, row) }
+    and (every at, entries in writer.rows {
+      is_right(entries, left, right, choices, first_row + at)
+    })
+    and every row in first_row..end_row { ordinary.row_fits(left, right, choices, row) }
 }
 
 proof fn writes_one_more(
@@ -44,15 +46,15 @@ proof fn writes_one_more(
   before: Writer,
   left: Matrix,
   right: Matrix,
-  mask: read Matrix?,
+  choices: Choices,
   first_row: Int,
 ) {
   spec row = before.next_row()
 
-  require has_written(before, left, right, mask, first_row, row), writer.has_added_to(before)
-  require ordinary.is_summed(writer.last_row(), left, right.rows(), mask, row)
+  require has_written(before, left, right, choices, first_row, row), writer.has_added_to(before)
+  require ordinary.is_summed(writer.last_row(), left, right.rows(), choices.mask, row)
 
-  claim has_written(writer, left, right, mask, first_row, row + 1)
+  claim has_written(writer, left, right, choices, first_row, row + 1)
 
-  ordinary.sums_make_the_row(writer.last_row(), left, right, mask, row)
+  ordinary.sums_make_the_row(writer.last_row(), left, right, choices, row)
 }
