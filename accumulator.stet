@@ -1,6 +1,7 @@
 // What a product needs from the scratch space in which it sums one row.
 import ./matrix { Entry }
 import ./sparse { fits_int, value_at }
+import ./sums { Sum }
 
 // The sum in this column doesn't fit in an Int.
 pub data SumTooLarge { column: Int }
@@ -44,6 +45,12 @@ pub trait Accumulator {
   get(self, column: Int) -> Int?
     proved require @is_valid() and column >= 0
     claim if result is some(value) { value == @sum(column) } else { not fits_int(@sum(column)) }
+
+  // Returns false only if every sum fits in an Int.
+  has_carries(self) -> Bool
+
+  // Returns the whole sum of each column that has one, in any order. Some may be zero.
+  list(self) -> List<Sum>
 
   // Forgets the sums, touching only the slots that hold one.
   clear(edit self)

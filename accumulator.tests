@@ -36,6 +36,13 @@ fn follow<A: Accumulator>(edit sums: A, rows: [(Use, List<Term>)]) {
       expect sums.get(column) == (model.get(column) else zero).to_int()
     }
 
+    listed = sums.list()
+    expect listed.map(sum => sum.column).sorted() == model.keys().sorted()
+    for sum in listed {
+      expect model.get(sum.column) == Integer.from_i128(sum.carries).shl(64).add_int(sum.low)
+      expect sum.carries == 0 or sums.has_carries()
+    }
+
     if use is not :add_and_drain {
       sums.clear()
       continue

@@ -7,13 +7,13 @@ import ./accumulator { Accumulator, SumTooLarge }
 import ./bitmap
 import ./matrix { Entry }
 import ./sparse { fits_int, value_at }
-import ./sums { Carries }
+import ./sums { Carries, Sum }
 
 pub type DenseArray { sums: List<Int> = [], carries: Carries = Carries(), used: List<u64> = [] }
 
 pub fn DenseArray.new() -> DenseArray { DenseArray {} }
 
-// Makes room for a row of the given width. Nothing else allocates.
+// Makes room for a row of the given width. Nothing else allocates, except `list`.
 pub fn DenseArray.prepare(edit self, width: Size) {
   proved require @is_clear()
   claim @is_valid() and every column: Int { @sum(column) == 0 }
@@ -64,6 +64,22 @@ pub DenseArray is Accumulator {
 
   fn get(self, column: Int) -> Int? {
     if @carries.fits(column) { @sums[column] } else { none }
+  }
+
+  fn has_carries(self) -> Bool { @carries.is_in_use }
+
+  fn list(self) -> List<Sum> {
+    var listed = List<Sum>()
+    for index, word in @used {
+      var rest = word
+      while rest != 0 {
+        column = index * 64 + masks.first_set_bit(rest)
+        listed.push(@carries.sum_of(column, column, @sums[column]))
+        rest = masks.clear_first_set_bit(rest)
+      }
+    }
+
+    listed
   }
 
   fn clear(edit self) {

@@ -6,7 +6,7 @@ import ./bitmap
 import ./matrix { Entry }
 import ./ordering
 import ./sparse { fits_int, value_at }
-import ./sums { Carries }
+import ./sums { Carries, Sum }
 
 const no_column = -1
 const vacant = Entry { column: no_column, value: 0 }
@@ -44,7 +44,7 @@ fn slot_count_for(bound: Size) -> Size {
   1 << (2 * bound - 1).bit_width()
 }
 
-// Makes room for a row of at most `bound` columns. Nothing else allocates.
+// Makes room for a row of at most `bound` columns. Nothing else allocates, except `list`.
 pub fn HashTable.prepare(edit self, bound: Size) {
   require bound >= 1
   proved require @is_clear()
@@ -243,6 +243,12 @@ pub HashTable is Accumulator {
   fn get(self, column: Int) -> Int? {
     slot = find_slot(@slots[..@slot_count], column)
     if @carries.fits(slot) { @slots[slot].value } else { none }
+  }
+
+  fn has_carries(self) -> Bool { @carries.is_in_use }
+
+  fn list(self) -> List<Sum> {
+    @used[..@used_count].map(slot => @carries.sum_of(slot, @slots[slot].column, @slots[slot].value))
   }
 
   fn clear(edit self) {

@@ -7,6 +7,11 @@
 // What one carry is worth.
 const carry_unit: i128 = 1 << 64
 
+// A column's whole sum, which fits in an Int if it has no carries.
+pub data Sum { column: Int, low: Int, carries: i128 = 0 }
+
+pub spec fn Sum.value(self) -> Int { @low + @carries * carry_unit }
+
 // The slot's whole sum is `low + counts[slot] * carry_unit`. A count can't overflow, since a carry
 // is at most 2^62 and a sum has fewer than 2^56 terms.
 pub type Carries { counts: List<i128> = [], pub readonly is_in_use: Bool = false }
@@ -55,6 +60,11 @@ pub fn Carries.fits(self, slot: Int) -> Bool {
   }
 
   not @is_in_use or @counts[slot] == 0
+}
+
+// Returns the whole sum of a slot, given its column and its low bits.
+pub fn Carries.sum_of(self, slot: Int, column: Int, low: Int) -> Sum {
+  Sum { column, low, carries: @counts[slot] }
 }
 
 // Forgets the carries of one slot. Call finish_row after doing so for each slot that was used.
