@@ -2,4 +2,11 @@
 import ./matrix { Matrix }
 
 // These are the options of spgemm.multiply, which says what each one means.
-pub data Choices { mask: read Matrix? = none }
+pub data Choices {
+  mask: read Matrix? = none,
+  exclusion: read Matrix? = none,
+  no_diagonal: Bool = false,
+}
+
+// A mask is applied while a row is summed. The other choices wait until it has been.
+pub fn Choices.needs_sifting(self) -> Bool { @exclusion is not none or @no_diagonal }

@@ -8,6 +8,7 @@ import ./ordinary { holds_sums, is_kept, kept_sum, sum_at }
 import ./pages { Writer }
 import ./product { Method, ProductError }
 import ./sparse { fits_int, value_at }
+import ./sums { Sum }
 
 // How many rows of the right matrix lie between asking for one and using it.
 const prefetch_distance = 6
@@ -54,8 +55,7 @@ pub fn ExactSums.write_row(
     return
   }
 
-  wanted: [Entry]? = if mask is some(marks) { marks.row(row) } else { none }
-  plan = RowPlan { scales: left.row(row), upcoming: left.entries_from(row), wanted, bound }
+  plan = RowPlan(left, mask, row, bound)
   match choose(bound, right.column_count) {
     :hashed => {
       @table.prepare(bound)
@@ -64,6 +64,36 @@ pub fn ExactSums.write_row(
     :dense => {
       @array.prepare(right.column_count)
       push_sums(edit writer, edit @array, plan, right)
+    }
+  }
+}
+
+// Does the same for a row that will be sifted, where it's too soon to tell what overflows. So if
+// some of its sums may not fit in an Int, this returns them all, and writes nothing.
+pub fn ExactSums.draft_row(
+  edit self,
+  left: Matrix,
+  right: Matrix,
+  mask: read Matrix?,
+  choose: pure fn(Size, Size) -> Method,
+  edit writer: Writer,
+) -> List<Sum>? {
+  row = writer.next_row()
+  bound = row_bound(left, right, mask, row)
+  if bound == 0 {
+    writer.push_row([])
+    return none
+  }
+
+  plan = RowPlan(left, mask, row, bound)
+  match choose(bound, right.column_count) {
+    :hashed => {
+      @table.prepare(bound)
+      draft_sums(edit writer, edit @table, plan, right)
+    }
+    :dense => {
+      @array.prepare(right.column_count)
+      draft_sums(edit writer, edit @array, plan, right)
     }
   }
 }
@@ -95,6 +125,11 @@ type RowPlan {
   bound: Size,        // The row has at most this many entries.
 }
 
+inline fn RowPlan.new(left: Matrix, mask: read Matrix?, row: Size, bound: Size) -> RowPlan {
+  wanted: [Entry]? = if mask is some(marks) { marks.row(row) } else { none }
+  RowPlan { scales: left.row(row), upcoming: left.entries_from(row), wanted, bound }
+}
+
 spec fn RowPlan.is_valid(self) -> Bool {
   @wanted is not some(marks) or (sparse.is_tidy(marks) and every mark in marks { mark.column >= 0 })
 }
@@ -122,6 +157,26 @@ fn push_sums<A: Accumulator>(edit writer: Writer, edit sums: A, plan: RowPlan, r
   writer.write_row(sums.size(), (edit out) => drain(edit sums, plan, edit out)) catch too_large {
     fail ProductError.overflow(writer.next_row(), too_large.column)
   }
+}
+
+fn draft_sums<A: Accumulator>(
+  edit writer: Writer,
+  edit sums: A,
+  plan: RowPlan,
+  right: Matrix,
+) -> List<Sum>? {
+  gather(edit sums, plan, right)
+  if sums.has_carries() {
+    listed = sums.list()
+    sums.clear()
+    return listed
+  }
+
+  writer.write_row(sums.size(), (edit out) => drain(edit sums, plan, edit out)) catch _ {
+    panic("a sum with no carries fits")
+  }
+
+  none
 }
 
 // Sums a row's terms. The accumulator is given the mask's columns or the terms', whichever are

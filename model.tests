@@ -1,6 +1,7 @@
 // Ordinary multiplication in big integers, and random matrices to try it on.
 import big { Integer }
 import random
+import ./choices { Choices }
 import ./matrix { Entry, Matrix }
 import ./product { Method, ProductError }
 
@@ -8,15 +9,15 @@ pub type Outcome = product(Matrix) | refused(ProductError)
 
 // Works out each entry by itself, as a row times a column. It skips only the columns that are all
 // zero in the right matrix, so that it can be used on very wide ones.
-pub fn ordinary_product(left: Matrix, right: Matrix, mask: read Matrix?) -> Outcome {
-  var columns = Set<Int>()
-  for k in 0..right.row_count() { columns.extend(right.row(k).map(entry => entry.column)) }
-
+pub fn ordinary_product(left: Matrix, right: Matrix, choices: Choices) -> Outcome {
+  columns = used_columns(right)
   var rows = List<List<Entry>>()
   for row in 0..left.row_count() {
     var entries = List<Entry>()
-    for column in columns.keys().sorted() {
-      if mask is some(wanted) and wanted.get(row, column) == 0 { continue }
+    for column in columns {
+      if choices.mask is some(wanted) and wanted.get(row, column) == 0 { continue }
+      if choices.exclusion is some(excluded) and excluded.get(row, column) != 0 { continue }
+      if choices.no_diagonal and row == column { continue }
       var sum = Integer.from_int(0)
       for k in 0..left.column_count {
         sum = sum.add(Integer.from_int(left.get(row, k)).mul_int(right.get(k, column)))
@@ -74,7 +75,17 @@ pub fn random_columns(edit rng: random.Rng, width: Size, count: Size) -> List<In
   Set.of(List.filled_by(count, _ => [0, width - 1].get(rng.below(16)) else rng.below(width))).keys()
 }
 
-pub data Factors { left: Matrix, right: Matrix, mask: Matrix? }
+pub data Factors {
+  left: Matrix,
+  right: Matrix,
+  mask: Matrix?,
+  exclusion: Matrix? = none,
+  no_diagonal: Bool = false,
+}
+
+pub fn Factors.choices(self) -> Choices {
+  Choices { mask: @mask, exclusion: @exclusion, no_diagonal: @no_diagonal }
+}
 
 pub fn random_factors(edit rng: random.Rng, width: Size) -> Factors {
   inner = rng.below(7)
@@ -93,6 +104,24 @@ pub fn random_factors(edit rng: random.Rng, width: Size) -> Factors {
       none
     },
   }
+}
+
+// Returns random factors with any mix of the choices.
+pub fn random_sifted_factors(edit rng: random.Rng, width: Size) -> Factors {
+  var factors = random_factors(edit rng, width)
+  if rng.below(2) == 0 {
+    columns = Set.of(used_columns(factors.right) + random_columns(edit rng, width, 4)).keys()
+    factors.exclusion = random_matrix(edit rng, factors.left.row_count(), width, columns, :small)
+  }
+
+  factors.no_diagonal = rng.below(2) == 0
+  factors
+}
+
+fn used_columns(matrix: Matrix) -> List<Int> {
+  var columns = Set<Int>()
+  for row in 0..matrix.row_count() { columns.extend(matrix.row(row).map(entry => entry.column)) }
+  columns.keys().sorted()
 }
 
 // Stands in for the rule that picks a method, to check what a row tells it.

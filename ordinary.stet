@@ -10,11 +10,15 @@ pub spec fn entry_of(left: Matrix, right: Matrix, row: Int, column: Int) -> Int 
   range_list(0, left.column_count).sum(k => left.at(row, k) * right.at(k, column))
 }
 
-pub spec fn is_wanted(mask: read Matrix?, row: Int, column: Int) -> Bool {
-  mask is not some(marks) or marks.at(row, column) != 0
+// Whether an entry with this value may be kept.
+pub spec fn is_candidate(value: Int, choices: Choices, row: Int, column: Int) -> Bool {
+  value != 0
+    and (choices.mask is not some(wanted) or wanted.at(row, column) != 0)
+    and (choices.exclusion is not some(excluded) or excluded.at(row, column) == 0)
+    and not (choices.no_diagonal and row == column)
 }
 
-// That entry if the mask wants it, and otherwise 0.
+// The textbook's entry if the product keeps it, and otherwise 0.
 pub spec fn wanted_entry(
   left: Matrix,
   right: Matrix,
@@ -22,7 +26,8 @@ pub spec fn wanted_entry(
   row: Int,
   column: Int,
 ) -> Int {
-  if is_wanted(choices.mask, row, column) { entry_of(left, right, row, column) } else { 0 }
+  value = entry_of(left, right, row, column)
+  if is_candidate(value, choices, row, column) { value } else { 0 }
 }
 
 pub spec fn is_product_row(
@@ -59,9 +64,14 @@ pub spec fn row_fits(left: Matrix, right: Matrix, choices: Choices, row: Int) ->
 
 pub spec fn shapes_match(left: Matrix, right: Matrix, choices: Choices) -> Bool {
   left.column_count == right.row_count()
-    and if choices.mask is some(marks) {
-      marks.row_count() == left.row_count() and marks.column_count == right.column_count
-    }
+    and has_product_shape(choices.mask, left, right)
+    and has_product_shape(choices.exclusion, left, right)
+}
+
+pub spec fn has_product_shape(marks: read Matrix?, left: Matrix, right: Matrix) -> Bool {
+  if marks is some(given) {
+    given.row_count() == left.row_count() and given.column_count == right.column_count
+  }
 }
 
 // What one entry of the left matrix adds to a column, given the right matrix's rows.

@@ -131,6 +131,22 @@ pub fn Writer.new(first_row: Size, end_row: Size) -> Writer {
   writer
 }
 
+// Returns a writer that holds just one row at a time, for a row that may yet lose entries. Written
+// straight to a page, it would claim memory for them all, and might turn the page too soon.
+pub fn Writer.for_drafts() -> Writer {
+  Writer { first_row: 0, end_row: 0, band_end: 0, capacity: Size.max_items() }
+}
+
+// Forgets the last draft, and gets ready for a draft of this row in the same memory.
+pub inline fn Writer.begin_draft(edit self, row: Size) {
+  (@first_row, @end_row, @band_end) = (row, row + 1, row + 1)
+  @written.places.clear()
+  @page.clear()
+}
+
+// Returns the row that was written since begin_draft, to be changed at will.
+pub inline fn Writer.draft(edit self) -> edit List<Entry> { @page }
+
 pub fn Writer.next_row(self) -> Int { @first_row + @written.places.size }
 
 pub fn Writer.push_row(edit self, entries: [Entry]) {

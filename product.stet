@@ -5,18 +5,21 @@ part proofs/product
 import parallel
 import ./choices { Choices }
 import ./exact { ExactSums }
+import ./huge
 import ./masked { MaskedSums }
 import ./matrix { Entry, Job, Matrix }
 import ./ordinary
 import ./packed { Packed }
 import ./pages { Bands, Writer }
 import ./quick { QuickSums }
+import ./sieve
 import ./sparse
 
 // Why there's no product.
 pub type ProductError =
   | shape_mismatch(left_columns: Int, right_rows: Int)
   | wrong_mask_shape(expected_rows: Int, expected_columns: Int)
+  | wrong_exclusion_shape(expected_rows: Int, expected_columns: Int)
   | overflow(row: Int, column: Int)
 
 pub ProductError is Shown {
@@ -27,6 +30,8 @@ pub ProductError is Shown {
       }
       :wrong_mask_shape(rows, columns) =>
         "the mask has to be {rows} by {columns}, as the product is"
+      :wrong_exclusion_shape(rows, columns) =>
+        "the exclusion has to be {rows} by {columns}, as the product is"
       :overflow(row, column) => "the product overflows at row {row}, column {column}"
     }
   }
@@ -92,7 +97,7 @@ pub fn multiply(
     if ordinary.shapes_match(left, right, choices) {
       is_first_overflow(problem, left, right, choices, 0)
     } else {
-      problem == shape_error(left, right)
+      problem == shape_error(left, right, choices)
     }
   }
 
@@ -169,9 +174,12 @@ fn run_job(
 ) -> Report {
   claim is_true_report(result, left, source.right, choices, job)
 
-  :done(multiply_rows(left, source.right, source.packed, choices, job, choose) catch problem {
-    return :failed(problem)
-  })
+  {
+    if choices.needs_sifting() { return :done(sift_rows(left, source, choices, job, choose)) }
+    :done(multiply_rows(left, source.right, source.packed, choices, job, choose))
+  } catch problem {
+    :failed(problem)
+  }
 }
 
 pub spec fn is_right(
@@ -206,12 +214,16 @@ pub spec fn is_first_overflow(
 }
 
 // The failure for shapes that don't match.
-pub spec fn shape_error(left: Matrix, right: Matrix) -> ProductError {
+pub spec fn shape_error(left: Matrix, right: Matrix, choices: Choices) -> ProductError {
   if left.column_count != right.row_count() {
     return :shape_mismatch(left.column_count, right.row_count())
   }
 
-  :wrong_mask_shape(left.row_count(), right.column_count)
+  if not ordinary.has_product_shape(choices.mask, left, right) {
+    return :wrong_mask_shape(left.row_count(), right.column_count)
+  }
+
+  :wrong_exclusion_shape(left.row_count(), right.column_count)
 }
 
 // Each job spreads out most of the right matrix's rows again, so a small mask gets few jobs.
@@ -274,6 +286,45 @@ fn multiply_rows(
   writer.finish()
 }
 
+// Sums each row in the same ways, but as a draft, and writes only the entries that it keeps.
+fn sift_rows(
+  left: Matrix,
+  source: Source,
+  choices: Choices,
+  job: Job,
+  choose: pure fn(Size, Size) -> Method,
+) -> Bands fails ProductError {
+  right = source.right
+  var writer = Writer(job.first_row, job.end_row), drafts = Writer.for_drafts()
+  var exact = ExactSums(), quick = QuickSums(), under_mask: MaskedSums? = none
+  if source.packed is some(packed) and choices.mask is some(wanted) {
+    under_mask = MaskedSums(left, packed, wanted, job)
+  }
+
+  for row in job.first_row..job.end_row {
+    drafts.begin_draft(row)
+    is_drafted = if source.packed is not some(packed) {
+      false
+    } else if choices.mask is some(wanted) {
+      edit sums = under_mask else panic("a packed job with a mask has its sums")
+      sums.try_write_row(proof_only(left), right, packed, wanted, choose, edit drafts)
+    } else {
+      quick.try_write_row(left, packed, choose, edit drafts)
+    }
+
+    if not is_drafted
+        and exact.draft_row(left, right, choices.mask, choose, edit drafts) is some(sums) {
+      writer.push_row(huge.sift(sums, choices, row))
+    } else {
+      edit entries = drafts.draft()
+      sieve.sift(edit entries, choices, row)
+      writer.push_row(entries)
+    }
+  }
+
+  writer.finish()
+}
+
 // Estimates how many terms an entry of the left matrix gives rise to, from a sample of them.
 fn mean_terms_per_entry(left: Matrix, right: Matrix) -> Int {
   var term_count = 0, sample_size = 0
@@ -287,14 +338,17 @@ fn mean_terms_per_entry(left: Matrix, right: Matrix) -> Int {
 
 fn check_shapes(left: Matrix, right: Matrix, choices: Choices) fails ProductError {
   claim succeeds == ordinary.shapes_match(left, right, choices)
-  claim if fails problem { problem == shape_error(left, right) }
+  claim if fails problem { problem == shape_error(left, right, choices) }
 
   if left.column_count != right.row_count() {
     fail :shape_mismatch(left.column_count, right.row_count())
   }
 
-  if choices.mask is some(wanted)
-      and (wanted.row_count() != left.row_count() or wanted.column_count != right.column_count) {
-    fail :wrong_mask_shape(left.row_count(), right.column_count)
-  }
+  (height, width) = (left.row_count(), right.column_count)
+  if not has_shape(choices.mask, height, width) { fail :wrong_mask_shape(height, width) }
+  if not has_shape(choices.exclusion, height, width) { fail :wrong_exclusion_shape(height, width) }
+}
+
+fn has_shape(marks: read Matrix?, height: Size, width: Size) -> Bool {
+  marks is not some(given) or (given.row_count() == height and given.column_count == width)
 }

@@ -22,7 +22,7 @@ fn outcome_under(policy: Policy, is_packed: Bool, factors: Factors) -> Outcome {
   product = multiply(
     factors.left,
     factors.right,
-    Choices { mask: factors.mask },
+    factors.choices(),
     (bound, _) => method_under(policy, bound),
     (_, _, _) => is_packed,
   ) catch e {
@@ -36,9 +36,22 @@ test "the choice of method never changes the answer" (seed: Int) {
   var rng = random.new(seed)
   width = [1, 5, 63, 64, 65, 300, 70_000][rng.below(7)]
   factors = model.random_factors(edit rng, width)
-  expected = model.ordinary_product(factors.left, factors.right, factors.mask)
+  expected = model.ordinary_product(factors.left, factors.right, factors.choices())
   for policy in Policy.all {
     for is_packed in [false, true] { expect outcome_under(policy, is_packed, factors) == expected }
+  }
+}
+
+test "the choice of method never changes which entries are kept" (seed: Int) {
+  var rng = random.new(seed)
+  for width in [5, [1, 63, 64, 65, 300, 70_000][rng.below(6)]] {
+    factors = model.random_sifted_factors(edit rng, width)
+    expected = model.ordinary_product(factors.left, factors.right, factors.choices())
+    for policy in Policy.all {
+      for is_packed in [false, true] {
+        expect outcome_under(policy, is_packed, factors) == expected
+      }
+    }
   }
 }
 

@@ -12,13 +12,21 @@ pub type Matrix = matrix.Matrix
 pub type InvalidRow = matrix.InvalidRow
 pub type ProductError = product.ProductError
 
-// Returns left times right. With a mask, it has entries only where the mask has them.
+// Returns left times right. These choices leave entries out, and any of them may be used together:
+// - `mask`, a matrix of the product's shape, leaves out those at which it's zero.
+// - `exclusion`, another such matrix, leaves out those at which it isn't zero.
+// - `no_diagonal` leaves out those whose row and column have the same number.
 //
-// It fails if the shapes don't match, or with the first wanted entry, in reading order, whose exact
+// It fails if the shapes don't match, or with the first kept entry, in reading order, whose exact
 // value doesn't fit in an Int.
-pub fn multiply(left: Matrix, right: Matrix, mask: read Matrix? = none) -> Matrix
-    fails ProductError {
-  spec asked = Choices { mask }
+pub fn multiply(
+  left: Matrix,
+  right: Matrix,
+  mask: read Matrix? = none,
+  exclusion: read Matrix? = none,
+  no_diagonal: Bool = false,
+) -> Matrix fails ProductError {
+  spec asked = Choices { mask, exclusion, no_diagonal }
 
   claim if succeeds { result.row_count() == left.row_count() }
   claim if succeeds { result.column_count == right.column_count }
@@ -45,10 +53,11 @@ pub fn multiply(left: Matrix, right: Matrix, mask: read Matrix? = none) -> Matri
     if ordinary.shapes_match(left, right, asked) {
       product.is_first_overflow(problem, left, right, asked, 0)
     } else {
-      problem == product.shape_error(left, right)
+      problem == product.shape_error(left, right, asked)
     }
   }
 
-  product.multiply(left, right, Choices { mask }, product.method_for, product.is_worth_packing)
+  chosen = Choices { mask, exclusion, no_diagonal }
+  product.multiply(left, right, chosen, product.method_for, product.is_worth_packing)
     .with_known_shape(left.row_count(), right.column_count)
 }

@@ -78,7 +78,7 @@ test "a product equals ordinary multiplication" (seed: Int) {
     Outcome.refused(e)
   }
 
-  expect outcome == model.ordinary_product(factors.left, factors.right, factors.mask)
+  expect outcome == model.ordinary_product(factors.left, factors.right, factors.choices())
 }
 
 test "a product that's long enough to be read ahead equals ordinary multiplication" {
@@ -94,7 +94,8 @@ test "a product that's long enough to be read ahead equals ordinary multiplicati
     none
   }
 
-  expect Outcome.product(multiply(left, right, mask)) == model.ordinary_product(left, right, mask)
+  expect Outcome.product(multiply(left, right, mask))
+    == model.ordinary_product(left, right, Choices { mask })
 }
 
 test "the first entry that overflows is reported, whichever job finds it" {
@@ -138,4 +139,45 @@ test "matrices with the same entries are equal, however they were made" (seed: I
   expect Matrix.from_rows(5, List.filled_by(height, row => pushed.row(row).reversed())) == pushed
   expect multiply(identity, pushed) == pushed
   expect multiply(identity, pushed, mask: pushed) == pushed
+}
+
+fn five_friends() -> Matrix {
+  grid([[0, 1, 1, 0, 0], [1, 0, 1, 1, 0], [1, 1, 0, 1, 0], [0, 1, 1, 0, 1], [0, 0, 0, 1, 0]])
+}
+
+test "a graph that's its own exclusion gives the pairs that aren't yet linked" {
+  friends = five_friends()
+  expect multiply(friends, friends, exclusion: friends, no_diagonal: true)
+    == grid([[0, 0, 0, 2, 0], [0, 0, 0, 0, 1], [0, 0, 0, 0, 1], [2, 0, 0, 0, 0], [0, 1, 1, 0, 0]])
+}
+
+test "an exclusion wins over a mask" {
+  (mask, exclusion) = (grid([[1, 1, 0]]), grid([[0, -4, 0]]))
+  expect multiply(grid([[1]]), grid([[7, 8, 9]]), mask, exclusion) == grid([[7, 0, 0]])
+}
+
+test "a product that isn't square has a diagonal too" {
+  expect multiply(grid([[1], [1]]), grid([[7, 8, 9]]), no_diagonal: true)
+    == grid([[0, 8, 9], [7, 0, 9]])
+  expect multiply(grid([[1], [2], [3]]), grid([[7]]), no_diagonal: true) == grid([[0], [14], [21]])
+}
+
+test "an exclusion's shape is checked after the others, and before any overflow" {
+  (left, right) = (grid([[each(1, largest)], [1]]), grid([[7, 8, 9]]))
+  exclusion = each(grid([[0, 0], [0, 0]]), grid([[0, 0, 0]]))
+  expect multiply(left, right, exclusion: exclusion) fails :wrong_exclusion_shape(2, 3)
+  expect multiply(left, right, grid([[1, 1, 1]]), exclusion) fails :wrong_mask_shape(2, 3)
+  expect multiply(left, left, grid([[1, 1, 1]]), exclusion) fails :shape_mismatch(1, 2)
+  expect "{ProductError.wrong_exclusion_shape(2, 3)}"
+    == "the exclusion has to be 2 by 3, as the product is"
+}
+
+test "an entry that's excluded or on the diagonal can't overflow, or spoil the next row" {
+  width = each(3, 1 << 30)
+  right = Matrix.from_rows(width, [[Entry(0, largest), Entry(1, 3), Entry(2, largest)]])
+  exclusion = Matrix.from_rows(width, [[Entry(2, 1)], []])
+  expect multiply(grid([[2], [1]]), right, exclusion: exclusion, no_diagonal: true)
+    == Matrix.from_rows(width, [[Entry(1, 6)], [Entry(0, largest), Entry(2, largest)]])
+  expect multiply(grid([[2], [1]]), right, exclusion: exclusion) fails :overflow(0, 0)
+  expect multiply(grid([[2], [1]]), right, no_diagonal: true) fails :overflow(0, 2)
 }

@@ -1,0 +1,31 @@
+import random
+import ./matrix { Matrix }
+
+// Returns a row that has each column by a chance of one in `gap`.
+fn random_row(edit rng: random.Rng, width: Size, value: fn(edit random.Rng, Int) -> Int) -> Matrix {
+  gap = 1 + rng.below(1 << rng.below(6))
+  var entries = List<Entry>()
+  for column in 0..width {
+    if rng.below(gap) == 0 { entries.push(Entry(column, value(edit rng, column))) }
+  }
+
+  Matrix.from_rows(width, [entries])
+}
+
+test "a row of many blocks loses just its excluded columns" (seed: Int) {
+  var rng = random.new(seed)
+  width = rng.below(200)
+  sums = random_row(edit rng, width, (edit _, column) => column + 1)
+  exclusion = random_row(edit rng, width, (edit _, _) => 1)
+  var entries = copy sums.row(0)
+  sift(edit entries, Choices { exclusion }, 0)
+  expect entries == sums.row(0).filter(entry => exclusion.get(0, entry.column) == 0)
+}
+
+test "the diagonal is found in any block, and at either end of one" {
+  row = each(0, 31, 32, 63, 64, 69, 70)
+  full = List.filled_by(70, column => Entry(column, 1))
+  var entries = copy full
+  sift(edit entries, Choices { no_diagonal: true }, row)
+  expect entries == full.filter(entry => entry.column != row)
+}
