@@ -6,7 +6,10 @@ pub data Choices {
   mask: read Matrix? = none,
   exclusion: read Matrix? = none,
   no_diagonal: Bool = false,
+  floor: Int? = none,
 }
 
 // A mask is applied while a row is summed. The other choices wait until it has been.
-pub fn Choices.needs_sifting(self) -> Bool { @exclusion is not none or @no_diagonal }
+pub fn Choices.needs_sifting(self) -> Bool {
+  @exclusion is not none or @no_diagonal or @floor is not none
+}

@@ -15,6 +15,7 @@ pub fn sift(sums: [Sum], choices: Choices, row: Size) -> List<Entry> fails Produ
 
 fn is_candidate(sum: Sum, choices: Choices, row: Size) -> Bool {
   (sum.low != 0 or sum.carries != 0)
+    and (choices.floor is not some(floor) or (sum.carries, sum.low) >= (0, floor))
     and not (choices.no_diagonal and sum.column == row)
     and (choices.mask is not some(wanted) or wanted.get(row, sum.column) != 0)
     and (choices.exclusion is not some(excluded) or excluded.get(row, sum.column) == 0)

@@ -23,6 +23,7 @@ pub fn ordinary_product(left: Matrix, right: Matrix, choices: Choices) -> Outcom
         sum = sum.add(Integer.from_int(left.get(row, k)).mul_int(right.get(k, column)))
       }
 
+      if choices.floor is some(floor) and sum.compare(Integer.from_int(floor)) < 0 { continue }
       value = sum.to_int() else return :refused(:overflow(row, column))
       entries.push(Entry(column, value))
     }
@@ -81,10 +82,11 @@ pub data Factors {
   mask: Matrix?,
   exclusion: Matrix? = none,
   no_diagonal: Bool = false,
+  floor: Int? = none,
 }
 
 pub fn Factors.choices(self) -> Choices {
-  Choices { mask: @mask, exclusion: @exclusion, no_diagonal: @no_diagonal }
+  Choices { mask: @mask, exclusion: @exclusion, no_diagonal: @no_diagonal, floor: @floor }
 }
 
 pub fn random_factors(edit rng: random.Rng, width: Size) -> Factors {
@@ -115,6 +117,10 @@ pub fn random_sifted_factors(edit rng: random.Rng, width: Size) -> Factors {
   }
 
   factors.no_diagonal = rng.below(2) == 0
+  if rng.below(2) == 0 {
+    factors.floor = random_value(edit rng, Values.all[rng.below(4)])
+  }
+
   factors
 }
 

@@ -16,6 +16,7 @@ pub spec fn is_candidate(value: Int, choices: Choices, row: Int, column: Int) ->
     and (choices.mask is not some(wanted) or wanted.at(row, column) != 0)
     and (choices.exclusion is not some(excluded) or excluded.at(row, column) == 0)
     and not (choices.no_diagonal and row == column)
+    and (choices.floor is not some(floor) or value >= floor)
 }
 
 // The textbook's entry if the product keeps it, and otherwise 0.

@@ -15,7 +15,8 @@ pub fn sift(edit entries: List<Entry>, choices: Choices, row: Size) {
   entries.grow_to(entries.size.round_up(block_size), padding)
   if choices.exclusion is some(excluded) { strike(edit entries, excluded.row(row)) }
   if choices.no_diagonal { strike(edit entries, [Entry(row, 1)]) }
-  entries.retain(entry => entry.value != 0)
+  floor = choices.floor else Int.min_value()
+  entries.retain(entry => entry.value != 0 and entry.value >= floor)
 }
 
 // Sets the values in the marked columns to zero.

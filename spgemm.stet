@@ -16,6 +16,7 @@ pub type ProductError = product.ProductError
 // - `mask`, a matrix of the product's shape, leaves out those at which it's zero.
 // - `exclusion`, another such matrix, leaves out those at which it isn't zero.
 // - `no_diagonal` leaves out those whose row and column have the same number.
+// - `floor` leaves out those that are below it.
 //
 // It fails if the shapes don't match, or with the first kept entry, in reading order, whose exact
 // value doesn't fit in an Int.
@@ -25,8 +26,9 @@ pub fn multiply(
   mask: read Matrix? = none,
   exclusion: read Matrix? = none,
   no_diagonal: Bool = false,
+  floor: Int? = none,
 ) -> Matrix fails ProductError {
-  spec asked = Choices { mask, exclusion, no_diagonal }
+  spec asked = Choices { mask, exclusion, no_diagonal, floor }
 
   claim if succeeds { result.row_count() == left.row_count() }
   claim if succeeds { result.column_count == right.column_count }
@@ -57,7 +59,7 @@ pub fn multiply(
     }
   }
 
-  chosen = Choices { mask, exclusion, no_diagonal }
+  chosen = Choices { mask, exclusion, no_diagonal, floor }
   product.multiply(left, right, chosen, product.method_for, product.is_worth_packing)
     .with_known_shape(left.row_count(), right.column_count)
 }

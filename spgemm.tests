@@ -181,3 +181,24 @@ test "an entry that's excluded or on the diagonal can't overflow, or spoil the n
   expect multiply(grid([[2], [1]]), right, exclusion: exclusion) fails :overflow(0, 0)
   expect multiply(grid([[2], [1]]), right, no_diagonal: true) fails :overflow(0, 2)
 }
+
+test "a floor keeps the entries that equal it" {
+  friends = five_friends()
+  expect multiply(friends, friends, exclusion: friends, no_diagonal: true, floor: 2)
+    == grid([[0, 0, 0, 2, 0], [0, 0, 0, 0, 0], [0, 0, 0, 0, 0], [2, 0, 0, 0, 0], [0, 0, 0, 0, 0]])
+  expect multiply(grid([[1]]), grid([[5, -2, 7, 5, 0, 5]]), floor: 5) == grid([[5, 0, 7, 5, 0, 5]])
+}
+
+test "a floor never lets through an entry that cancels" {
+  (left, right) = (grid([[1, 1]]), grid([[4, -3, -1], [-4, 0, 0]]))
+  expect multiply(left, right, floor: -3).row(0) == [Entry(1, -3), Entry(2, -1)]
+  expect multiply(left, right, floor: 0).row(0) == []
+}
+
+test "a floor is compared with exact values" {
+  (left, right, exclusion) = (grid([[1 << 62]]), grid([[2, 1, -3, 4]]), grid([[1, 0, 0, 1]]))
+  expect multiply(left, right, exclusion: exclusion, floor: Int.min_value())
+    == grid([[0, 1 << 62, 0, 0]])
+  expect multiply(left, right, exclusion: exclusion) fails :overflow(0, 2)
+  expect multiply(left, right, floor: largest) fails :overflow(0, 0)
+}
