@@ -7,9 +7,10 @@ pub data Choices {
   exclusion: read Matrix? = none,
   no_diagonal: Bool = false,
   floor: Int? = none,
+  limit: Size? = none,
 }
 
 // A mask is applied while a row is summed. The other choices wait until it has been.
 pub fn Choices.needs_sifting(self) -> Bool {
-  @exclusion is not none or @no_diagonal or @floor is not none
+  @exclusion is not none or @no_diagonal or @floor is not none or @limit is not none
 }

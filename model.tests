@@ -13,7 +13,7 @@ pub fn ordinary_product(left: Matrix, right: Matrix, choices: Choices) -> Outcom
   columns = used_columns(right)
   var rows = List<List<Entry>>()
   for row in 0..left.row_count() {
-    var entries = List<Entry>()
+    var candidates = List<(Int, Integer)>()
     for column in columns {
       if choices.mask is some(wanted) and wanted.get(row, column) == 0 { continue }
       if choices.exclusion is some(excluded) and excluded.get(row, column) != 0 { continue }
@@ -24,6 +24,14 @@ pub fn ordinary_product(left: Matrix, right: Matrix, choices: Choices) -> Outcom
       }
 
       if choices.floor is some(floor) and sum.compare(Integer.from_int(floor)) < 0 { continue }
+      if not sum.is_zero() { candidates.push((column, sum)) }
+    }
+
+    var entries = List<Entry>()
+    for at, (column, sum) in candidates {
+      better_count = candidates[..at].count(((_, earlier)) => earlier.compare(sum) >= 0)
+        + candidates[at + 1..].count(((_, later)) => later.compare(sum) > 0)
+      if choices.limit is some(limit) and better_count >= limit { continue }
       value = sum.to_int() else return :refused(:overflow(row, column))
       entries.push(Entry(column, value))
     }
@@ -83,10 +91,17 @@ pub data Factors {
   exclusion: Matrix? = none,
   no_diagonal: Bool = false,
   floor: Int? = none,
+  limit: Size? = none,
 }
 
 pub fn Factors.choices(self) -> Choices {
-  Choices { mask: @mask, exclusion: @exclusion, no_diagonal: @no_diagonal, floor: @floor }
+  Choices {
+    mask: @mask,
+    exclusion: @exclusion,
+    no_diagonal: @no_diagonal,
+    floor: @floor,
+    limit: @limit,
+  }
 }
 
 pub fn random_factors(edit rng: random.Rng, width: Size) -> Factors {
@@ -119,6 +134,10 @@ pub fn random_sifted_factors(edit rng: random.Rng, width: Size) -> Factors {
   factors.no_diagonal = rng.below(2) == 0
   if rng.below(2) == 0 {
     factors.floor = random_value(edit rng, Values.all[rng.below(4)])
+  }
+
+  if rng.below(4) > 0 {
+    factors.limit = [0, 1, 1, 2, 3, rng.below(24), 1 << 56][rng.below(7)]
   }
 
   factors

@@ -19,6 +19,22 @@ pub spec fn is_candidate(value: Int, choices: Choices, row: Int, column: Int) ->
     and (choices.floor is not some(floor) or value >= floor)
 }
 
+// The larger value wins, and of equal values the lower column.
+pub spec fn beats(value: Int, column: Int, other_value: Int, other_column: Int) -> Bool {
+  value > other_value or (value == other_value and column < other_column)
+}
+
+// How many of a row's candidates beat its entry in this column.
+pub spec fn rank_of(left: Matrix, right: Matrix, choices: Choices, row: Int, column: Int) -> Int {
+  opaque
+
+  range_list(0, right.column_count).count(other => {
+    value = entry_of(left, right, row, other)
+    is_candidate(value, choices, row, other)
+      and beats(value, other, entry_of(left, right, row, column), column)
+  })
+}
+
 // The textbook's entry if the product keeps it, and otherwise 0.
 pub spec fn wanted_entry(
   left: Matrix,
@@ -28,7 +44,8 @@ pub spec fn wanted_entry(
   column: Int,
 ) -> Int {
   value = entry_of(left, right, row, column)
-  if is_candidate(value, choices, row, column) { value } else { 0 }
+  has_place = choices.limit is not some(limit) or rank_of(left, right, choices, row, column) < limit
+  if is_candidate(value, choices, row, column) and has_place { value } else { 0 }
 }
 
 pub spec fn is_product_row(

@@ -11,12 +11,16 @@ const block_size = 32
 // This fills up a row's last block. Like any entry whose value is zero, it's never kept.
 const padding = Entry { column: Int.max_value(), value: 0 }
 
+// A cut lets through the entries above its value, and the first `ties` of those that equal it.
+data Cut { value: Int, ties: Int }
+
 pub fn sift(edit entries: List<Entry>, choices: Choices, row: Size) {
   entries.grow_to(entries.size.round_up(block_size), padding)
   if choices.exclusion is some(excluded) { strike(edit entries, excluded.row(row)) }
   if choices.no_diagonal { strike(edit entries, [Entry(row, 1)]) }
   floor = choices.floor else Int.min_value()
-  entries.retain(entry => entry.value != 0 and entry.value >= floor)
+  limit = choices.limit else entries.size
+  entries.truncate(keep(edit entries, find_cut(entries, floor, limit)))
 }
 
 // Sets the values in the marked columns to zero.
@@ -37,4 +41,59 @@ simd fn strike(edit entries: [Entry], marks: [Entry]) {
       hits = masks.clear_first_set_bit(hits)
     }
   }
+}
+
+// Returns a cut that lets through `limit` of the entries that reach the floor, or else all of them.
+// It halves a range of values by counting, which moves nothing and has no branch to mispredict.
+simd fn find_cut(entries: [Entry], floor: Int, limit: Size) -> Cut {
+  simd512.enable()
+  if entries.size <= limit or count_from(entries, floor) <= limit {
+    return Cut { value: floor, ties: limit }
+  }
+
+  var low = Int.max_value(), high = floor, above = 0
+  for entry in entries {
+    (low, high) = (min(low, entry.value), max(high, entry.value))
+  }
+
+  low = max(low, floor)
+  while low < high {
+    middle = Int((i128(low) + high + 1) >> 1)
+    count = count_from(entries, middle)
+    if count == limit { return Cut { value: middle, ties: limit } }
+    is_enough = count > limit
+    low = if is_enough { middle } else { low }
+    high = if is_enough { high } else { middle - 1 }
+    above = if is_enough { above } else { count }
+  }
+
+  Cut { value: low, ties: limit - above }
+}
+
+inline fn reaches(entry: Entry, least: Int) -> Bool { (entry.value >= least) & (entry.value != 0) }
+
+inline fn count_from(entries: [Entry], least: Int) -> Size {
+  entries.count(entry => reaches(entry, least))
+}
+
+// Moves the entries that a cut lets through to the front, in order, and returns how many there are.
+simd fn keep(edit entries: [Entry], cut: Cut) -> Size {
+  simd512.enable()
+  var count = 0, ties = cut.ties
+  for index in 0..entries.size / block_size {
+    // Most of a row may tie, so the ties aren't visited once there's no room for them.
+    least = if ties <= 0 and cut.value < Int.max_value() { cut.value + 1 } else { cut.value }
+    first = index * block_size
+    block = entries[first..first + block_size]
+    var rest = u64(masks.bitmask_x32(k => reaches(block[k], least)))
+    while rest != 0 {
+      entry = entries[first + masks.first_set_bit(rest)]
+      entries[count] = entry
+      count += Int((entry.value > cut.value) | (ties > 0))
+      ties -= Int(entry.value == cut.value)
+      rest = masks.clear_first_set_bit(rest)
+    }
+  }
+
+  count
 }

@@ -1,5 +1,6 @@
 import random
 import ./matrix { Matrix }
+import ./model { Values }
 
 // Returns a row that has each column by a chance of one in `gap`.
 fn random_row(edit rng: random.Rng, width: Size, value: fn(edit random.Rng, Int) -> Int) -> Matrix {
@@ -28,4 +29,32 @@ test "the diagonal is found in any block, and at either end of one" {
   var entries = copy full
   sift(edit entries, Choices { no_diagonal: true }, row)
   expect entries == full.filter(entry => entry.column != row)
+}
+
+test "a row keeps what sorting its candidates would" (seed: Int) {
+  var rng = random.new(seed)
+  width = rng.below(200)
+  values = Values.all[rng.below(4)]
+  sums = random_row(edit rng, width, (edit source, _) => model.random_value(edit source, values))
+  exclusion = random_row(edit rng, width, (edit _, _) => 1)
+  floor = [Int.min_value(), 0, model.random_value(edit rng, values)][rng.below(3)]
+  limit = rng.below(1 << rng.below(8))
+
+  var expected =
+    sums.row(0).filter(entry => { entry.value >= floor and exclusion.get(0, entry.column) == 0 })
+
+  expected.sort_with((a, b) => a.value > b.value)
+  expected.truncate(limit)
+  var entries = copy sums.row(0)
+  sift(edit entries, Choices { exclusion, floor, limit }, 0)
+  expect entries == expected.sorted_by(entry => entry.column)
+}
+
+test "ties at either end of an Int's range are cut off at the limit" {
+  value = each(Int.min_value(), Int.max_value())
+  full = List.filled_by(100, column => Entry(column, value))
+  limit = each(0, 1, 32, 33, 99, 100, 101)
+  var entries = copy full
+  sift(edit entries, Choices { limit }, 0)
+  expect entries == full.first_items(limit)
 }

@@ -17,6 +17,8 @@ pub type ProductError = product.ProductError
 // - `exclusion`, another such matrix, leaves out those at which it isn't zero.
 // - `no_diagonal` leaves out those whose row and column have the same number.
 // - `floor` leaves out those that are below it.
+// - `limit` comes last, and keeps only that many of each row's nonzero entries: the largest,
+//   counting their signs, and of equal ones those in the lowest columns.
 //
 // It fails if the shapes don't match, or with the first kept entry, in reading order, whose exact
 // value doesn't fit in an Int.
@@ -27,8 +29,9 @@ pub fn multiply(
   exclusion: read Matrix? = none,
   no_diagonal: Bool = false,
   floor: Int? = none,
+  limit: Size? = none,
 ) -> Matrix fails ProductError {
-  spec asked = Choices { mask, exclusion, no_diagonal, floor }
+  spec asked = Choices { mask, exclusion, no_diagonal, floor, limit }
 
   claim if succeeds { result.row_count() == left.row_count() }
   claim if succeeds { result.column_count == right.column_count }
@@ -59,7 +62,7 @@ pub fn multiply(
     }
   }
 
-  chosen = Choices { mask, exclusion, no_diagonal, floor }
+  chosen = Choices { mask, exclusion, no_diagonal, floor, limit }
   product.multiply(left, right, chosen, product.method_for, product.is_worth_packing)
     .with_known_shape(left.row_count(), right.column_count)
 }

@@ -202,3 +202,48 @@ test "a floor is compared with exact values" {
   expect multiply(left, right, exclusion: exclusion) fails :overflow(0, 2)
   expect multiply(left, right, floor: largest) fails :overflow(0, 0)
 }
+
+test "a limit keeps each person's best new match" {
+  friends = five_friends()
+  expect multiply(friends, friends, exclusion: friends, no_diagonal: true, limit: 1)
+    == grid([[0, 0, 0, 2, 0], [0, 0, 0, 0, 1], [0, 0, 0, 0, 1], [2, 0, 0, 0, 0], [0, 1, 0, 0, 0]])
+}
+
+test "a limit keeps the largest candidates, and of equal ones the lowest columns" {
+  (one, right) = (grid([[1]]), grid([[5, -2, 7, 5, 0, 5]]))
+  expect multiply(one, right, limit: 3) == grid([[5, 0, 7, 5, 0, 0]])
+  expect multiply(one, right, limit: 0).row(0) == []
+  expect multiply(one, right, limit: 1 << 56) == right
+
+  (mask, exclusion) = (grid([[0, 1, 1, 0, 0, 1]]), grid([[0, 0, 1, 0, 0, 0]]))
+  expect multiply(one, right, exclusion: exclusion, limit: 2) == grid([[5, 0, 0, 5, 0, 0]])
+  expect multiply(one, right, mask, exclusion, limit: 2) == grid([[0, -2, 0, 0, 0, 5]])
+}
+
+test "an entry that cancels takes no place from a negative one" {
+  expect multiply(grid([[1, 1]]), grid([[4, -3, -1], [-4, 0, 0]]), limit: 1) == grid([[0, 0, -1]])
+}
+
+test "entries that don't fit are ranked by their exact values, and overflow only if they're kept" {
+  (left, right, exclusion) = (grid([[1 << 62]]), grid([[2, 1, -3, 4]]), grid([[1, 0, 0, 1]]))
+  expect multiply(left, right, limit: 1) fails :overflow(0, 3)
+  expect multiply(left, right, limit: 2) fails :overflow(0, 0)
+  expect multiply(left, right, limit: 0).row(0) == []
+  expect multiply(left, right, exclusion: exclusion, limit: 1) == grid([[0, 1 << 62, 0, 0]])
+  expect multiply(left, right, exclusion: exclusion, limit: 2) fails :overflow(0, 2)
+}
+
+test "sums that pass 128 bits are still told apart by their last bit" {
+  left = grid([List.filled(9, largest) + [1]])
+  sign = each(1, -1)
+  right = grid(List.filled(9, List.filled(3, sign * largest)) + [[0, 1, 1]])
+  expect multiply(left, right, limit: 1) fails :overflow(0, 1)
+}
+
+test "the widest matrix can be sifted" {
+  width = 1 << 56
+  right = Matrix.from_rows(width, [[Entry(0, 4), Entry(1 << 55, 9), Entry(width - 1, 6)]])
+  exclusion = Matrix.from_rows(width, [[Entry(1 << 55, 1)]])
+  expect multiply(grid([[1]]), right, exclusion: exclusion, limit: 1).row(0)
+    == [Entry(width - 1, 6)]
+}
