@@ -67,10 +67,12 @@ test "under a mask, a long row costs about as much as the columns that are wante
   (scale, value) = (any_weight(edit rng), [1, any_weight(edit rng)][rng.below(2)])
   width = long_size * stride
   wanted = model.random_columns(edit rng, long_size, 1 + rng.below(12)).map(at => at * stride)
+  is_sifted = each(false, true)
   factors = Factors {
     left: Matrix.from_rows(1, List.filled(height, [Entry(0, scale)])),
     right: Matrix.from_rows(width, [List.filled_by(long_size, at => Entry(at * stride, value))]),
     mask: Matrix.from_rows(width, List.filled(height, wanted.map(column => Entry(column, 1)))),
+    limit: if is_sifted { wanted.size } else { none },
   }
 
   // Scanning the long row each time would make four million terms. Only a narrow matrix is packed

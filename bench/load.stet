@@ -5,7 +5,16 @@ import ./graphs { Graph }
 
 const repeats = 9
 
-type Load = scattered | mesh | social | triangles | candidates | steps
+type Load =
+  | scattered
+  | mesh
+  | social
+  | triangles
+  | candidates
+  | steps
+  | scattered_best
+  | mesh_best
+  | social_best
 
 // Runs a job several times, and prints its first and its median time, which include freeing it all.
 fn time<E>(load: Load, job: fn() -> Matrix fails E) {
@@ -37,11 +46,22 @@ fn time_square(load: Load, graph: Graph) {
   })
 }
 
+// Finds each node's ten best matches among those that it isn't linked to.
+fn time_best(load: Load, graph: Graph) {
+  time(load, () => {
+    links = graphs.adjacency(graph)
+    multiply(links, links, exclusion: links, no_diagonal: true, limit: 10)
+  })
+}
+
 fn run(load: Load) {
   match load {
     :scattered => time_square(load, graphs.scattered(1_000_000, 4, 16))
     :mesh => time_square(load, graphs.mesh(1000))
     :social => time_square(load, graphs.social(16, 16))
+    :scattered_best => time_best(load, graphs.scattered(1_000_000, 4, 16))
+    :mesh_best => time_best(load, graphs.mesh(1000))
+    :social_best => time_best(load, graphs.social(16, 16))
     :triangles => {
       graph = graphs.social(18, 16)
       time(load, () => {

@@ -9,6 +9,7 @@ const node_count = 1_000_000
 const limits = tasks.Limits { cpu: :total(30s) }
 
 data WrongSum { found: Int, expected: Int }
+data WrongRow { row: Int }
 
 // Node 0 is the hub, and the others make a ring around it. The hub's link to node 1 may have a
 // weight of its own.
@@ -34,6 +35,29 @@ fn check_sum(left: Matrix, right: Matrix, expected: Int) {
   if found != expected { fail WrongSum { found, expected } }
 }
 
+// Each node's best link is to the hub, and the hub's is to node 1. Both have two paths.
+fn check_best(left: Matrix, right: Matrix, path_weight: Int) {
+  _ = tasks.isolated(
+    limits,
+    () => spgemm.multiply(left, right, mask: right, limit: 1).entry_count(),
+  )
+  best = spgemm.multiply(left, right, mask: right, limit: 1)
+  for row in 0..node_count {
+    if best.row(row) != [Entry(Int(row == 0), 2 * path_weight)] { fail WrongRow { row } }
+  }
+}
+
+// Every sum that the mask wants is far below the floor, or is excluded, and none of them fits.
+fn check_nothing_kept() {
+  (left, right) = (wheel(-(1 << 40)), wheel(1 << 40))
+  count = tasks.isolated(limits, () => {
+    spgemm.multiply(left, right, mask: right, floor: 0, limit: 1).entry_count()
+      + spgemm.multiply(right, right, mask: right, exclusion: left, no_diagonal: true).entry_count()
+  })
+
+  if count != 0 { fail WrongSum { found: count, expected: 0 } }
+}
+
 fn main() {
   // Each link of the ring makes a triangle, which has six paths of two steps.
   path_count = 6 * (node_count - 1)
@@ -45,4 +69,9 @@ fn main() {
   check_sum(heavy, heavy, path_count + 4 * (50_000 - 1))
   check_sum(wheel(32_768), plain, 32_768 * path_count)
   check_sum(plain, wheel(1, width: 1 << 32), path_count)
+
+  check_best(plain, plain, 1)
+  check_best(wheel(1 << 40), plain, 1 << 40)
+  check_best(plain, wheel(1, width: 1 << 32), 1)
+  check_nothing_kept()
 }

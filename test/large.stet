@@ -12,9 +12,30 @@ fn checked_product(name: Str, left: Matrix, right: Matrix, mask: read Matrix? = 
   product
 }
 
+// Sifts a whole product as an analyst would by hand, with a sort for each row.
+fn best_by_hand(whole: Matrix, links: Matrix, floor: Int, limit: Size) -> Matrix {
+  Matrix.from_rows(whole.column_count, List.filled_by(whole.row_count(), row => {
+    var entries = whole.row(row).filter(entry => {
+      entry.column != row and entry.value >= floor and links.get(row, entry.column) == 0
+    })
+
+    entries.sort_by(entry => (-entry.value, entry.column))
+    entries.truncate(limit)
+    entries
+  }))
+}
+
 fn check_square(name: Str, links: Graph) {
   graph = graphs.adjacency(links)
-  _ = checked_product(name, graph, graph)
+  whole = checked_product(name, graph, graph)
+  for (floor, limit) in [(Int.min_value(), 10), (2, 300)] {
+    best =
+      spgemm.multiply(graph, graph, exclusion: graph, no_diagonal: true, floor: floor, limit: limit)
+    if best != best_by_hand(whole, graph, floor, limit) {
+      fail WrongProduct { name: "{name}, with a limit of {limit}" }
+    }
+  }
+
   _ = checked_product("{name}, masked by itself", graph, graph, graph)
 }
 
@@ -47,7 +68,14 @@ fn check_long_rows() {
   }))
 
   left = Matrix.from_rows(2, List.filled_by(12, row => [Entry(0, 1), Entry(1, row % 3 - 1)]))
-  _ = checked_product("long rows", left, right)
+  whole = checked_product("long rows", left, right)
+
+  // Rows that lose most of their entries have to be laid out like any others, or `==` would fail.
+  links = Matrix.from_rows(width, List.filled(12, List<Entry>()))
+  if spgemm.multiply(left, right, no_diagonal: true, limit: 140_000)
+      != best_by_hand(whole, links, Int.min_value(), 140_000) {
+    fail WrongProduct { name: "long rows, with a limit" }
+  }
 }
 
 // Several cores find an overflow at once, and the first row's has to be the one that's reported.
