@@ -8,6 +8,9 @@ import ./matrix { Entry }
 
 const block_size = 32
 
+// A long row is first thinned by a cut that suits this small a part of it.
+const blocks_per_sampled_block = 16
+
 // This fills up a row's last block. Like any entry whose value is zero, it's never kept.
 const padding = Entry { column: Int.max_value(), value: 0 }
 
@@ -15,12 +18,22 @@ const padding = Entry { column: Int.max_value(), value: 0 }
 data Cut { value: Int, ties: Int }
 
 pub fn sift(edit entries: List<Entry>, choices: Choices, row: Size) {
-  entries.grow_to(entries.size.round_up(block_size), padding)
+  pad(edit entries)
   if choices.exclusion is some(excluded) { strike(edit entries, excluded.row(row)) }
   if choices.no_diagonal { strike(edit entries, [Entry(row, 1)]) }
   floor = choices.floor else Int.min_value()
   limit = choices.limit else entries.size
+  sample_size = entries.size / (blocks_per_sampled_block * block_size) * block_size
+  if sample_size > limit {
+    entries.truncate(keep(edit entries, find_cut(entries[..sample_size], floor, limit)))
+    pad(edit entries)
+  }
+
   entries.truncate(keep(edit entries, find_cut(entries, floor, limit)))
+}
+
+inline fn pad(edit entries: List<Entry>) {
+  entries.grow_to(entries.size.round_up(block_size), padding)
 }
 
 // Sets the values in the marked columns to zero.

@@ -33,7 +33,7 @@ test "the diagonal is found in any block, and at either end of one" {
 
 test "a row keeps what sorting its candidates would" (seed: Int) {
   var rng = random.new(seed)
-  width = rng.below(200)
+  width = rng.below([200, 2000][rng.below(2)])
   values = Values.all[rng.below(4)]
   sums = random_row(edit rng, width, (edit source, _) => model.random_value(edit source, values))
   exclusion = random_row(edit rng, width, (edit _, _) => 1)
@@ -57,4 +57,18 @@ test "ties at either end of an Int's range are cut off at the limit" {
   var entries = copy full
   sift(edit entries, Choices { limit }, 0)
   expect entries == full.first_items(limit)
+}
+
+test "a long row keeps its best entries, however little its first ones are like the rest" {
+  shape = each(0..4)
+  full = List.filled_by(1100, column => {
+    Entry(column, [1 + column, 2000 - column, 7, if column < 100 { 5 } else { -5 }][shape])
+  })
+
+  // The exclusion leaves the sample with fewer candidates than the limit, or with none.
+  excluded_count = each(0, 60, 100)
+  exclusion = Matrix.from_rows(full.size, [copy full[..excluded_count]])
+  var entries = copy full
+  sift(edit entries, Choices { exclusion, limit: 10 }, 0)
+  expect entries == if shape == 0 { full.last_items(10) } else { full[excluded_count..][..10] }
 }
