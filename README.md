@@ -2,7 +2,8 @@
 
 A Stet package that multiplies sparse matrices of 64-bit integers. It bounds the size of each output
 row, and sums the row in a small reusable hash table, or in a dense array if the row may fill up.
-The product is exact, or else you're told which entry overflows.
+The product is exact, or else you're told which entry overflows. It can keep just the best entries of
+each row, without ever holding the rest.
 
 Add it with `stet add DIR graphs/spgemm`, where DIR is this folder.
 
@@ -20,10 +21,15 @@ fn main() {
   wanted = Matrix.from_rows(2, [[], [Entry(0, 1)]])
   masked = multiply(a, b, mask: wanted)
   Console.print("{masked.get(0, 0)} {masked.get(1, 0)}")  // 0 -15
+
+  // Find each person's ten best matches, among those that they aren't yet linked to.
+  links = Matrix.from_rows(3, [[Entry(1, 1)], [Entry(0, 1), Entry(2, 1)], [Entry(1, 1)]])
+  best = multiply(links, links, exclusion: links, no_diagonal: true, limit: 10)
+  Console.print("{best.row(0)}")  // [Entry { column: 2, value: 1 }], as both know person 1.
 }
 ```
 
-demo/main.stet finds friends in common and counts triangles. To try it, run
+demo/main.stet suggests new friends and counts triangles. To try it, run
 `stet build demo/main.stet -o tmp/demo && tmp/demo`.
 
 | Call | What it does |
@@ -31,9 +37,23 @@ demo/main.stet finds friends in common and counts triangles. To try it, run
 | `Matrix.from_rows(column_count, rows)` | Builds a matrix. A row's entries may be in any order, and zeros are dropped. It fails with `InvalidRow` for a column that's repeated or out of range. |
 | `Matrix(column_count)`, `push_row(entries)` | The same, a row at a time. |
 | `multiply(left, right)` | Returns the product. It fails with a `ProductError` if the shapes don't match, or with `:overflow(row, column)` for the first entry that doesn't fit. Huge terms that cancel are fine. |
-| `multiply(left, right, mask)` | Returns only the entries at which `mask`, a matrix of the product's shape, isn't zero. The others can't cause an overflow. |
+| `multiply(left, right, mask: …, limit: …)` | Returns only the entries that the choices below keep. The others can't cause an overflow. |
 | `row(r)`, `get(r, c)` | A row's nonzero entries in order, or one number. A position outside the matrix panics. |
 | `row_count()`, `column_count`, `entry_count()`, `==` | The shape, the number of nonzero entries, and equality. |
+
+`multiply` has five optional choices, and any of them may be used with any others.
+
+| Choice | What it leaves out |
+|-|-|
+| `mask: m` | The entries at which `m`, a matrix of the product's shape, is zero. |
+| `exclusion: m` | The entries at which `m`, a matrix of the product's shape, isn't zero, even if the mask asks for them. |
+| `no_diagonal: true` | The entries whose row and column have the same number. The product needn't be square. |
+| `floor: n` | The entries below `n`. Those that equal it stay. |
+| `limit: n` | All but the `n` largest of the nonzero entries that the other choices leave in each row. Signs count, so -1 beats -3, and of equal values the lower column wins. `n` is from 0 to 2^56. |
+
+The rows are still sorted by column, and not by value. Entries are compared by their exact values,
+even if those don't fit in 64 bits. A matrix of the wrong shape fails with `:wrong_mask_shape` or
+`:wrong_exclusion_shape`, which give the shape that it has to have.
 
 ## How it works
 A row's bound is the least of its number of terms, the width, and the size of the mask's row. If
@@ -65,6 +85,11 @@ or any at all for a mask's row of up to 8 entries. It looks up the wanted column
 (lookups.stet). The exact path searches a right row for the wanted columns if it's more than 32 times
 as long as the mask's row. So on either path, a node that links to a hub doesn't pay for all of the
 hub's links.
+
+With any choice but a mask, a row is summed in the same ways, but into a draft that the next row
+reuses, and only what it keeps is copied to the product (sieve.stet). So memory follows the entries
+that are kept, and one whole row for each core. A row in which a sum passes 64 bits, even on the way,
+is sifted by sorting its exact sums instead (huge.stet), which is a few times slower.
 
 The hash isn't keyed, so columns that were chosen to collide can make a product slow, though not
 wrong.

@@ -18,15 +18,14 @@ fn adjacency() -> Matrix {
 fn main() {
   friends = adjacency()
 
-  // The square counts the paths of two steps, which are the friends that two people share.
-  shared = multiply(friends, friends)
+  // The square counts the paths of two steps, which are the friends that two people share. This
+  // keeps only each person's best match, leaving out their friends and themselves.
+  matches = multiply(friends, friends, exclusion: friends, no_diagonal: true, limit: 1)
   for person, name in names {
-    for entry in shared.row(person) {
-      if entry.column > person and friends.get(person, entry.column) == 0 {
-        Console.print(
-          "{name} could meet {names[entry.column]}: {entry.value.with_noun("friend")} in common"
-        )
-      }
+    for entry in matches.row(person) {
+      Console.print(
+        "{name} could meet {names[entry.column]}: {entry.value.with_noun("friend")} in common"
+      )
     }
   }
 

@@ -8,6 +8,8 @@ test "the demo suggests friends and counts triangles" {
     "Ada could meet Di: 2 friends in common",
     "Bo could meet Ed: 1 friend in common",
     "Cy could meet Ed: 1 friend in common",
+    "Di could meet Ada: 2 friends in common",
+    "Ed could meet Bo: 1 friend in common",
     "2 triangles",
   ]
 }
