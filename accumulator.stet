@@ -1,7 +1,7 @@
 // What a product needs from the scratch space in which it sums one row.
 import ./matrix { Entry }
 import ./sparse { fits_int, value_at }
-import ./sums { Sum }
+import ./sums { Sum, are_distinct, has_column }
 
 // The sum in this column doesn't fit in an Int.
 pub data SumTooLarge { column: Int }
@@ -51,6 +51,9 @@ pub trait Accumulator {
 
   // Returns the whole sum of each column that has one, in any order. Some may be zero.
   list(self) -> List<Sum>
+    proved require @is_valid()
+    claim are_distinct(result) and every each in result { each.value() == @sum(each.column) }
+    claim every column: Int { @sum(column) == 0 or has_column(result, column) }
 
   // Forgets the sums, touching only the slots that hold one.
   clear(edit self)

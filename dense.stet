@@ -7,7 +7,7 @@ import ./accumulator { Accumulator, SumTooLarge }
 import ./bitmap
 import ./matrix { Entry }
 import ./sparse { fits_int, value_at }
-import ./sums { Carries, Sum }
+import ./sums { Carries, Sum, has_column }
 
 pub type DenseArray { sums: List<Int> = [], carries: Carries = Carries(), used: List<u64> = [] }
 
@@ -71,10 +71,19 @@ pub DenseArray is Accumulator {
   fn list(self) -> List<Sum> {
     var listed = List<Sum>()
     for index, word in @used {
+      invariant is_listed_to(index * 64, listed, self)
+
       var rest = word
+      spec var from = 0
       while rest != 0 {
+        invariant bitmap.is_rest(rest, @used, index, from)
+        invariant is_listed_to(index * 64 + from, listed, self)
+
         column = index * 64 + masks.first_set_bit(rest)
+        proof bitmap.takes_next(rest, @used, index, from)
+        prove is_listed_to(column, listed, self)
         listed.push(@carries.sum_of(column, column, @sums[column]))
+        spec from = column - index * 64 + 1
         rest = masks.clear_first_set_bit(rest)
       }
     }

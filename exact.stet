@@ -4,7 +4,7 @@ import ./choices { Choices }
 import ./dense { DenseArray }
 import ./hashed { HashTable }
 import ./matrix { Entry, Matrix }
-import ./ordinary { holds_sums, is_kept, kept_sum, sum_at }
+import ./ordinary { holds_sums, is_kept, kept_sum, lists_sums, sum_at }
 import ./pages { Writer }
 import ./product { Method, ProductError }
 import ./sparse { fits_int, value_at }
@@ -78,6 +78,17 @@ pub fn ExactSums.draft_row(
   choose: pure fn(Size, Size) -> Method,
   edit writer: Writer,
 ) -> List<Sum>? {
+  spec next = (old writer).next_row()
+
+  proved require @is_clear() and writer.is_ready()
+  claim @is_clear() and 0 <= next < left.rows().size
+  claim if result is some(listed) {
+    lists_sums(listed, left.rows()[next], right.rows(), ordinary.mask_row(mask, next))
+  } else {
+    writer.has_added_to(old writer)
+      and ordinary.is_summed(writer.last_row(), left, right.rows(), mask, next)
+  }
+
   row = writer.next_row()
   bound = row_bound(left, right, mask, row)
   if bound == 0 {
@@ -165,6 +176,16 @@ fn draft_sums<A: Accumulator>(
   plan: RowPlan,
   right: Matrix,
 ) -> List<Sum>? {
+  proved require writer.is_ready() and plan.is_valid()
+  proved require sums.is_valid() and every column: Int { sums.sum(column) == 0 }
+  claim sums.is_clear()
+  claim if result is some(listed) {
+    lists_sums(listed, plan.scales, right.rows(), plan.wanted)
+  } else {
+    writer.has_added_to(old writer)
+      and holds_sums(writer.last_row(), plan.scales, right.rows(), plan.wanted)
+  }
+
   gather(edit sums, plan, right)
   if sums.has_carries() {
     listed = sums.list()

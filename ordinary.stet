@@ -2,6 +2,7 @@
 import ./choices { Choices }
 import ./matrix { Entry, Matrix }
 import ./sparse { fits_int, value_at }
+import ./sums { Sum }
 
 // An entry of the product as a textbook defines it, in numbers of any size.
 pub spec fn entry_of(left: Matrix, right: Matrix, row: Int, column: Int) -> Int {
@@ -199,6 +200,17 @@ pub spec fn holds_sums(
   }
 }
 
+// The same for sums that may not fit in an Int. Those outside the mask may have any value.
+pub spec fn lists_sums(listed: [Sum], scales: [Entry], rows: [[Entry]], wanted: [Entry]?) -> Bool {
+  sums.are_distinct(listed)
+    and (every sum in listed {
+      if is_kept(wanted, sum.column) { sum.value() == sum_at(scales, rows, sum.column) }
+    })
+    and every column: Int {
+      kept_sum(scales, rows, wanted, column) == 0 or sums.has_column(listed, column)
+    }
+}
+
 pub spec fn mask_row(mask: read Matrix?, row: Int) -> [Entry]? {
   if mask is some(marks) {
     if 0 <= row < marks.rows().size { some(marks.rows()[row]) } else { some([]) }
@@ -224,7 +236,7 @@ pub proof fn sums_make_the_row(
   choices: Choices,
   row: Int,
 ) {
-  require is_summed(entries, left, right.rows(), choices.mask, row)
+  require is_summed(entries, left, right.rows(), choices.mask, row), not choices.needs_sifting()
   claim is_product_row(entries, left, right, choices, row) and row_fits(left, right, choices, row)
 
   sparse.values_are_stored(entries)

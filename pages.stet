@@ -139,13 +139,23 @@ pub fn Writer.for_drafts() -> Writer {
 
 // Forgets the last draft, and gets ready for a draft of this row in the same memory.
 pub inline fn Writer.begin_draft(edit self, row: Size) {
+  claim @is_ready() and @rows.size == 0 and @next_row() == row
+
   (@first_row, @end_row, @band_end) = (row, row + 1, row + 1)
   @written.places.clear()
+  @written.pages.clear()
   @page.clear()
+  @spare.clear()
+  (@rows, @ended) = (proof_only([]), proof_only([]))
 }
 
 // Returns the row that was written since begin_draft, to be changed at will.
-pub inline fn Writer.draft(edit self) -> edit List<Entry> { @page }
+pub inline fn Writer.draft(self) -> edit List<Entry> { @page }
+
+pub proof fn draft_is_last_row(drafts: Writer) {
+  require drafts.is_ready(), drafts.rows.size == 1
+  claim drafts.draft() == drafts.last_row()
+}
 
 pub fn Writer.next_row(self) -> Int { @first_row + @written.places.size }
 

@@ -12,6 +12,7 @@ import ./ordinary
 import ./packed { Packed }
 import ./pages { Bands, Writer }
 import ./quick { QuickSums }
+import ./ranking
 import ./sieve
 import ./sparse
 
@@ -241,6 +242,7 @@ fn multiply_rows(
   choose: pure fn(Size, Size) -> Method,
 ) -> Bands fails ProductError {
   proved require if packed_right is some(packed) { packed.rows == right.rows() }
+  proved require not choices.needs_sifting()
   claim if succeeds { is_done(result, left, right, choices, job) }
   claim if succeeds {
     every row in job.first_row..job.end_row { ordinary.row_fits(left, right, choices, row) }
@@ -294,6 +296,15 @@ fn sift_rows(
   job: Job,
   choose: pure fn(Size, Size) -> Method,
 ) -> Bands fails ProductError {
+  claim if succeeds { is_done(result, left, source.right, choices, job) }
+  claim if succeeds {
+    every row in job.first_row..job.end_row { ordinary.row_fits(left, source.right, choices, row) }
+  }
+
+  claim if fails problem {
+    is_first_overflow(problem, left, source.right, choices, job.first_row)
+  }
+
   right = source.right
   var writer = Writer(job.first_row, job.end_row), drafts = Writer.for_drafts()
   var exact = ExactSums(), quick = QuickSums(), under_mask: MaskedSums? = none
@@ -302,6 +313,12 @@ fn sift_rows(
   }
 
   for row in job.first_row..job.end_row {
+    invariant exact.is_clear() and quick.is_clear()
+    invariant has_written(writer, left, right, choices, job.first_row, row)
+    invariant if source.packed is some(packed) and choices.mask is some(wanted) {
+      under_mask is some(sums) and sums.is_ready(left.rows(), packed, wanted, row)
+    }
+
     drafts.begin_draft(row)
     is_drafted = if source.packed is not some(packed) {
       false
@@ -314,10 +331,13 @@ fn sift_rows(
 
     if not is_drafted
         and exact.draft_row(left, right, choices.mask, choose, edit drafts) is some(sums) {
-      writer.push_row(huge.sift(sums, choices, row))
+      writer.push_row(huge.sift(sums, choices, row, proof_only(left), proof_only(right)))
     } else {
+      proof pages.draft_is_last_row(drafts)
       edit entries = drafts.draft()
+      spec summed = entries
       sieve.sift(edit entries, choices, row)
+      proof ranking.sifting_makes_the_row(entries, summed, left, right, choices, row)
       writer.push_row(entries)
     }
   }

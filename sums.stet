@@ -12,6 +12,12 @@ pub data Sum { column: Int, low: Int, carries: i128 = 0 }
 
 pub spec fn Sum.value(self) -> Int { @low + @carries * carry_unit }
 
+pub spec fn are_distinct(all: [Sum]) -> Bool { all.all_distinct(sum => sum.column) }
+
+pub spec fn has_column(all: [Sum], column: Int) -> Bool {
+  any sum in all { sum.column == column }
+}
+
 // The slot's whole sum is `low + counts[slot] * carry_unit`. A count can't overflow, since a carry
 // is at most 2^62 and a sum has fewer than 2^56 terms.
 pub type Carries { counts: List<i128> = [], pub readonly is_in_use: Bool = false }
@@ -64,6 +70,8 @@ pub fn Carries.fits(self, slot: Int) -> Bool {
 
 // Returns the whole sum of a slot, given its column and its low bits.
 pub fn Carries.sum_of(self, slot: Int, column: Int, low: Int) -> Sum {
+  claim result.column == column and result.value() == @whole_sum(slot, low)
+
   Sum { column, low, carries: @counts[slot] }
 }
 

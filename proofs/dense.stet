@@ -35,3 +35,12 @@ spec fn is_drained_to(end: Int, entries: [Entry], was: DenseArray) -> Bool {
       }
     }
 }
+
+// Whether the list has the sums of the columns before `end`.
+spec fn is_listed_to(end: Int, listed: [Sum], array: DenseArray) -> Bool {
+  listed.all_distinct(sum => sum.column)
+    and (every sum in listed { sum.column < end and sum.value() == array.sum(sum.column) })
+    and every column: Int {
+      column >= end or array.sum(column) == 0 or has_column(listed, column)
+    }
+}

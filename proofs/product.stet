@@ -53,6 +53,7 @@ proof fn writes_one_more(
 
   require has_written(before, left, right, choices, first_row, row), writer.has_added_to(before)
   require ordinary.is_summed(writer.last_row(), left, right.rows(), choices.mask, row)
+  require not choices.needs_sifting()
 
   claim has_written(writer, left, right, choices, first_row, row + 1)
 
