@@ -56,9 +56,29 @@ pub spec fn is_product_row(
   choices: Choices,
   row: Int,
 ) -> Bool {
-  sparse.is_compact(entries, right.column_count) and every column in 0..right.column_count {
-    value_at(entries, column) == wanted_entry(left, right, choices, row, column)
-  }
+  sparse.is_compact(entries, right.column_count)
+    and every column in 0..right.column_count {
+      value_at(entries, column) == wanted_entry(left, right, choices, row, column)
+    }
+    and is_fair_row(entries, left, right, choices, row)
+}
+
+// Whether a row is within its limit, and lacks a candidate only if it's full of ones that are at
+// least as large. This doesn't use ranks, so that it can't share a mistake with wanted_entry.
+pub spec fn is_fair_row(
+  entries: [Entry],
+  left: Matrix,
+  right: Matrix,
+  choices: Choices,
+  row: Int,
+) -> Bool {
+  (choices.limit is not some(most) or entries.size <= most)
+    and every column in 0..right.column_count {
+      value = entry_of(left, right, row, column)
+      if is_candidate(value, choices, row, column) and value_at(entries, column) == 0 {
+        choices.limit == entries.size and every entry in entries { entry.value >= value }
+      }
+    }
 }
 
 // Whether this is the first wanted entry of its row that doesn't fit in an Int.

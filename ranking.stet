@@ -177,6 +177,13 @@ pub proof fn best_sums_are_wanted(
     wanted_entry(left, right, choices, number, column) == 0 or sums.has_column(kept, column)
   }
 
+  claim every column in 0..right.column_count {
+    value = entry_of(left, right, number, column)
+    if is_candidate(value, choices, number, column) and not sums.has_column(kept, column) {
+      choices.limit == kept.size and every sum in kept { sum.value() >= value }
+    }
+  }
+
   row = Row { left, right, choices, number }
   columns = kept.map(sum => sum.column)
   ordinary.sums_are_ordinary(left, right, number)

@@ -45,6 +45,11 @@ pub fn multiply(
     }
   }
 
+  // Nobody gets more entries than they asked for, or loses a match to make room for a worse one.
+  claim if succeeds {
+    every row, entries in result.rows() { ordinary.is_fair_row(entries, left, right, asked, row) }
+  }
+
   // Each row is sorted, with no repeated column and no stored zero, as in every Matrix.
   claim if succeeds { result.is_compact() }
 
