@@ -71,8 +71,6 @@ pub DenseArray is Accumulator {
   fn list(self) -> List<Sum> {
     var listed = List<Sum>()
     for index, word in @used {
-      invariant is_listed_to(index * 64, listed, self)
-
       var rest = word
       spec var from = 0
       while rest != 0 {
@@ -80,7 +78,6 @@ pub DenseArray is Accumulator {
         invariant is_listed_to(index * 64 + from, listed, self)
 
         column = index * 64 + masks.first_set_bit(rest)
-        proof bitmap.takes_next(rest, @used, index, from)
         prove is_listed_to(column, listed, self)
         listed.push(@carries.sum_of(column, column, @sums[column]))
         spec from = column - index * 64 + 1

@@ -35,7 +35,6 @@ pub fn sift(
   }
 
   var kept = best_of(listed, choices, row)
-  spec best = kept
   kept.sort_by(sum => sum.column)
   prove ranking.are_best_sums(kept, listed, choices, row)
   proof ranking.best_sums_are_wanted(kept, listed, left, right, choices, row)

@@ -104,7 +104,6 @@ proof fn best_is_wanted(row: Row, columns: [Int], column: Int) {
 
   betters = row.betters(column, row.right.column_count)
   rank_counts_betters(row, column, row.right.column_count)
-  prove rank_of(row.left, row.right, row.choices, row.number, column) == betters.size
   if columns.has(column) {
     pigeonhole(betters + [column], other => other, columns)
   } else if row.has_candidate(column) {

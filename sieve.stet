@@ -1,10 +1,9 @@
 // Cuts a row down to the entries that it keeps, in place, once it has been summed under its mask.
 //
 // A loop over single entries would take as long as summing the row did, so these work on blocks.
-import masks
-
 part proofs/sieve
 
+import masks
 import cpu/simd512
 import ./choices { Choices }
 import ./matrix { Entry }
@@ -14,7 +13,8 @@ import ./sparse { value_at }
 
 const block_size = 32
 
-// A long row is first thinned by a cut that suits this small a part of it.
+// Finding a cut reads a row many times. So a long row is first thinned by the cut for a sample of
+// it.
 const blocks_per_sampled_block = 16
 
 // This fills up a row's last block. Like any entry whose value is zero, it's never kept.
@@ -23,6 +23,7 @@ const padding = Entry { column: Int.max_value(), value: 0 }
 // A cut lets through the entries above its value, and the first `ties` of those that equal it.
 data Cut { value: Int, ties: Size }
 
+// Leaves just the entries that the choices keep of this row of the product.
 pub fn sift(edit entries: List<Entry>, choices: Choices, row: Size) {
   proved require sparse.is_tidy(entries)
   proved require every entry in entries {
@@ -101,7 +102,6 @@ simd fn strike(edit entries: [Entry], marks: [Entry]) {
   simd512.enable()
   var next = 0
   for index in 0..entries.size / block_size {
-    invariant 0 <= next <= marks.size
     invariant every at, entry in entries {
       if at < index * block_size {
         is_struck(entry, (old entries)[at], marks)
@@ -120,28 +120,13 @@ simd fn strike(edit entries: [Entry], marks: [Entry]) {
     var hits = u64(0)
     while next < marks.size and marks[next].column <= block[block_size - 1].column {
       invariant 0 <= next <= marks.size and are_hits(hits, block, marks, next)
-      invariant every at in (index + 1) * block_size..(old entries).size {
-        every i in 0..next {
-          marks[i].column < (old entries)[at].column or (old entries)[at].value == 0
-        }
-      }
 
       column = marks[next].column
       hits |= masks.bitmask_x32(k => block[k].column == column)
       next += 1
     }
 
-    spec before = block
-    prove every k in 0..block_size { block[k].column <= block[block_size - 1].column }
-    prove every k in 0..block_size {
-      if block[k].value != 0 { has_bit(hits, k) == (value_at(marks, block[k].column) != 0) }
-    }
-
     zero_values(edit block, hits)
-    prove every k in 0..block_size { is_struck(block[k], before[k], marks) }
-    prove every at in index * block_size..(index + 1) * block_size {
-      is_struck(block[at - index * block_size], (old entries)[at], marks)
-    }
   }
 }
 
@@ -184,7 +169,6 @@ simd fn find_cut(entries: [Entry], floor: Int, limit: Size) -> Cut {
     (low, high) = (min(low, entry.value), max(high, entry.value))
   }
 
-  proof counts_at_ends(entries, floor, low, high)
   low = max(low, floor)
   while low < high {
     invariant floor <= low <= high and reach_count(entries, low) > limit

@@ -38,12 +38,6 @@ spec fn reach_count(entries: [Entry], least: Int) -> Int {
   entries.count(entry => is_reaching(entry, least))
 }
 
-proof fn counts_at_ends(entries: [Entry], floor: Int, low: Int, high: Int) {
-  require every entry in entries { low <= entry.value <= high }
-  claim reach_count(entries, max(low, floor)) == reach_count(entries, floor)
-  claim reach_count(entries, high + 1) == 0
-}
-
 // How many entries a cut lets through.
 spec fn yield_of(cut: Cut, entries: [Entry]) -> Int {
   min(reach_count(entries, cut.value), reach_count(entries, cut.value + 1) + cut.ties)
@@ -165,8 +159,6 @@ proof fn cut_gives_top(entries: [Entry], sample_size: Int, cut: Cut, floor: Int,
 
   counts_the_yield(entries, entries.size, cut)
   keeps_the_better(entries, entries.size, cut)
-  prove kept.size == yield_of(cut, entries)
-  prove yield_of(cut, entries) >= yield_of(cut, entries[..sample_size])
 }
 
 proof fn top_of_top(
@@ -181,12 +173,7 @@ proof fn top_of_top(
   require is_top(kept, padded, floor, limit)
   claim is_top(kept, pool, floor, limit)
 
-  prove every entry in kept { thinned.has(entry) }
-
-  if kept.size < limit {
-    prove every at, entry in thinned { padded[at] == entry and kept.has(entry) }
-    pigeonhole(thinned, entry => entry, kept)
-  }
+  if kept.size < limit { pigeonhole(thinned, entry => entry, kept) }
 }
 
 // A limit of the pool's own size leaves nothing out.
