@@ -17,6 +17,9 @@ const block_size = 32
 // it.
 const blocks_per_sampled_block = 16
 
+// With up to this many entries, a cut is found sooner without the padding, one entry at a time.
+const max_tiny_size = 7
+
 // This fills up a row's last block. Like any entry whose value is zero, it's never kept.
 const padding = Entry { column: Int.max_value(), value: 0 }
 
@@ -32,6 +35,7 @@ pub fn sift(edit entries: List<Entry>, choices: Choices, row: Size) {
 
   claim ranking.are_best_entries(entries, old entries, choices, row)
 
+  size = entries.size
   pad(edit entries)
   if choices.exclusion is some(excluded) { strike(edit entries, excluded.row(row)) }
   if choices.no_diagonal { strike(edit entries, [Entry(row, 1)]) }
@@ -50,18 +54,18 @@ pub fn sift(edit entries: List<Entry>, choices: Choices, row: Size) {
     }
   }
 
-  keep_best(edit entries, floor, limit)
+  keep_best(edit entries, size, floor, limit)
   proof if choices.limit is none { top_has_all(entries, pool, floor) }
 }
 
-// Keeps the best `limit` of the entries that reach the floor.
-inline fn keep_best(edit entries: List<Entry>, floor: Int, limit: Size) {
-  proved require is_padded(entries)
+// Keeps the best `limit` of the entries that reach the floor. `size` doesn't count the padding.
+inline fn keep_best(edit entries: List<Entry>, size: Size, floor: Int, limit: Size) {
+  proved require is_padded(entries) and size <= entries.size and is_blank_from(entries, size)
   claim is_top(entries, old entries, floor, limit) and entries.size <= limit
 
   sample_size = entries.size / (blocks_per_sampled_block * block_size) * block_size
   if sample_size <= limit {
-    cut_down(edit entries, entries.size, floor, limit)
+    cut_down(edit entries, if size <= max_tiny_size { size } else { entries.size }, floor, limit)
     return
   }
 
@@ -77,7 +81,7 @@ inline fn keep_best(edit entries: List<Entry>, floor: Int, limit: Size) {
 inline fn cut_down(edit entries: List<Entry>, sample_size: Size, floor: Int, limit: Size) {
   proved require is_padded(entries) and sample_size <= entries.size
   claim is_top(entries, old entries, floor, limit)
-  claim if sample_size == old entries.size { entries.size <= limit }
+  claim if is_blank_from(old entries, sample_size) { entries.size <= limit }
 
   cut = find_cut(entries[..sample_size], floor, limit)
   proof cut_gives_top(entries, sample_size, cut, floor, limit)

@@ -16,6 +16,10 @@ spec fn is_padding_of(padded: [Entry], entries: [Entry]) -> Bool {
   }
 }
 
+spec fn is_blank_from(entries: [Entry], start: Size) -> Bool {
+  every at in start..entries.size { entries[at].value == 0 }
+}
+
 spec fn is_struck(entry: Entry, was: Entry, marks: [Entry]) -> Bool {
   entry.column == was.column
     and entry.value == if value_at(marks, was.column) != 0 { 0 } else { was.value }
@@ -148,14 +152,14 @@ spec fn is_top(kept: [Entry], pool: [Entry], floor: Int, limit: Int) -> Bool {
     }
 }
 
-proof fn cut_gives_top(entries: [Entry], sample_size: Int, cut: Cut, floor: Int, limit: Int) {
+proof fn cut_gives_top(entries: [Entry], sample_size: Size, cut: Cut, floor: Int, limit: Int) {
   spec kept = let_through(entries, entries.size, cut)
 
   require is_padded(entries), 0 <= sample_size <= entries.size
   require suits(cut, entries[..sample_size], floor, limit)
 
   claim is_top(kept, entries, floor, limit)
-  claim if sample_size == entries.size { kept.size <= limit }
+  claim if is_blank_from(entries, sample_size) { kept.size <= limit }
 
   counts_the_yield(entries, entries.size, cut)
   keeps_the_better(entries, entries.size, cut)
