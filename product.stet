@@ -319,6 +319,7 @@ fn sift_rows(
       under_mask is some(sums) and sums.is_ready(left.rows(), packed, wanted, row)
     }
 
+    spec before = writer
     drafts.begin_draft(row)
     is_drafted = if source.packed is not some(packed) {
       false
@@ -331,14 +332,22 @@ fn sift_rows(
 
     if not is_drafted
         and exact.draft_row(left, right, choices.mask, choose, edit drafts) is some(sums) {
-      writer.push_row(huge.sift(sums, choices, row, proof_only(left), proof_only(right)))
+      kept = huge.sift(sums, choices, row, proof_only(left), proof_only(right))
+      writer.push_row(kept)
+      proof pushes_one_more(writer, before, kept, left, right, choices, job.first_row)
     } else {
       proof pages.draft_is_last_row(drafts)
       edit entries = drafts.draft()
       spec summed = entries
+
+      // The proof can do without these steps and pushes_one_more, but then takes each importer half
+      // a minute.
+      prove ordinary.is_summed(summed, left, right.rows(), choices.mask, row)
+      proof ranking.summed_row_is_masked(summed, left, right, choices, row)
       sieve.sift(edit entries, choices, row)
       proof ranking.sifting_makes_the_row(entries, summed, left, right, choices, row)
       writer.push_row(entries)
+      proof pushes_one_more(writer, before, entries, left, right, choices, job.first_row)
     }
   }
 

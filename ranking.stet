@@ -111,6 +111,21 @@ proof fn best_is_wanted(row: Row, columns: [Int], column: Int) {
   }
 }
 
+pub proof fn summed_row_is_masked(
+  summed: [Entry],
+  left: Matrix,
+  right: Matrix,
+  choices: Choices,
+  number: Int,
+) {
+  require ordinary.is_summed(summed, left, right.rows(), choices.mask, number)
+  claim every entry in summed {
+    choices.mask is not some(wanted) or wanted.at(number, entry.column) != 0
+  }
+
+  sparse.values_are_stored(summed)
+}
+
 pub proof fn sifting_makes_the_row(
   kept: [Entry],
   summed: [Entry],

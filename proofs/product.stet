@@ -59,3 +59,22 @@ proof fn writes_one_more(
 
   ordinary.sums_make_the_row(writer.last_row(), left, right, choices, row)
 }
+
+proof fn pushes_one_more(
+  writer: Writer,
+  before: Writer,
+  entries: [Entry],
+  left: Matrix,
+  right: Matrix,
+  choices: Choices,
+  first_row: Int,
+) {
+  spec row = before.next_row()
+
+  require has_written(before, left, right, choices, first_row, row)
+  require writer.is_ready(), writer.rows == before.rows + [entries], writer.next_row() == row + 1
+  require ordinary.is_product_row(entries, left, right, choices, row)
+  require ordinary.row_fits(left, right, choices, row)
+
+  claim has_written(writer, left, right, choices, first_row, row + 1)
+}
