@@ -70,6 +70,7 @@ pub DenseArray is Accumulator {
 
   fn list(self) -> List<Sum> {
     var listed = List<Sum>()
+    listed.reserve_exact(@size())
     for index, word in @used {
       var rest = word
       spec var from = 0

@@ -10,7 +10,7 @@ import ./sums { Sum, are_distinct }
 
 // Returns the entries that a row keeps, given its sums in any order.
 pub fn sift(
-  listed: [Sum],
+  take listed: List<Sum>,
   choices: Choices,
   row: Size,
   left: ProofOnly<Matrix>,
@@ -34,10 +34,11 @@ pub fn sift(
       and ordinary.is_first_overflow(left, right, choices, row, column)
   }
 
+  spec all = listed
   var kept = best_of(listed, choices, row)
   kept.sort_by(sum => sum.column)
-  prove ranking.are_best_sums(kept, listed, choices, row)
-  proof ranking.best_sums_are_wanted(kept, listed, left, right, choices, row)
+  prove ranking.are_best_sums(kept, all, choices, row)
+  proof ranking.best_sums_are_wanted(kept, all, left, right, choices, row)
   if kept.first_where(sum => sum.carries != 0) is some(sum) { fail :overflow(row, sum.column) }
   entries = kept.map(sum => Entry(sum.column, sum.low))
   prove sparse.is_compact(entries, right.column_count)
@@ -45,11 +46,12 @@ pub fn sift(
   entries
 }
 
-fn best_of(listed: [Sum], choices: Choices, row: Size) -> List<Sum> {
+fn best_of(take listed: List<Sum>, choices: Choices, row: Size) -> List<Sum> {
   proved require are_distinct(listed)
-  claim ranking.are_best_sums(result, listed, choices, row)
+  claim ranking.are_best_sums(result, old listed, choices, row)
 
-  var kept = listed.filter(sum => is_candidate(sum, choices, row))
+  var kept = listed
+  kept.retain(sum => is_candidate(sum, choices, row))
   prove are_distinct(kept)
   if choices.limit is some(limit) and kept.size > limit {
     kept.sort_with(beats)
