@@ -1,7 +1,10 @@
 # Notes
 
 ## Open questions about the spec
-None.
+- **Is half as long again "about as long"?** Choosing ten from each row of a social graph takes no
+  longer than its whole product. Where rows have only 25 to 100 entries, there's little writing to
+  save, and it takes 1.3 to 1.6 times as long. We take that to be close enough. Closing the gap would
+  mean choosing inside each of the quick paths.
 
 ## Rules that must always hold
 1. Every entry that a product keeps is what ordinary multiplication gives.

@@ -108,17 +108,26 @@ median of nine runs. The peak memory is one run's, and includes the lists. To ge
 | 300 rows, taken three steps through that graph | 30 M | 1.9 s | 0.63 s | 750 MB |
 
 The first run takes up to half as long again, as its memory is new, and repeated runs hold up to a quarter
-more memory. bench/odd.stet times tiny and unusual inputs, and bench/main.stet compares the methods
-with a plain version that has a Map for each row.
+more memory.
+
+Choosing each node's ten best new matches in the social graph takes as long as its whole square, or a
+fifth less on a first run, and the peak is 95 MB. In the first two graphs, whose rows are short and
+keep a tenth or more of their entries, it takes 1.3 to 1.6 times as long as the square.
+
+bench/odd.stet times tiny and unusual inputs, and bench/main.stet compares the methods with a plain
+version that has a Map for each row.
 
 ## What's proved
 These hold for every input, on the exact path and all the quick ones. The claims are in spgemm.stet
 and matrix.stet, and ordinary.stet has the textbook product that they refer to.
 
-- A product has the right shape, and each entry is what ordinary multiplication gives. With a mask,
-  it has the entries that the mask asks for and no others. So the method never changes an answer.
-- There's a product exactly when the shapes match and every wanted entry fits in 64 bits. Otherwise
-  the failure gives the shapes, or the first entry that doesn't fit.
+- A product has the right shape, and each entry that it keeps is what ordinary multiplication gives.
+  It keeps exactly the nonzero entries that the mask, the exclusion, the diagonal and the floor let
+  through, and with a limit, just the best of those in each row. So the method never changes an answer.
+- No row has more entries than the limit. An entry that the other choices let through is missing only
+  if its row is full of entries that are at least as large.
+- There's a product exactly when the shapes match and every kept entry fits in 64 bits. Otherwise
+  the failure gives the first shape that's wrong, or the first kept entry that doesn't fit.
 - In every matrix, each row is sorted, with no repeated column, column out of range or stored zero.
 - `from_rows` and `push_row` accept exactly the rows whose columns are in range and not repeated, and
   store the numbers that they're given. `push_row` keeps the earlier rows, and a refused row leaves
@@ -127,8 +136,9 @@ and matrix.stet, and ordinary.stet has the textbook product that they refer to.
   `entry_count` counts what's stored.
 - A packed word gives back its column and value, unless its row is left to the exact path. A row takes
   a quick path only if each column's terms would fit in 32 bits even if none of them canceled.
-- The inner loops that sum, sort, copy out and clear a product's row never allocate. Memory grows
-  between them, which on the quick dense path may be after every 128 entries that are copied out.
+- The inner loops that sum, sort, sift, copy out and clear a product's row never allocate. Memory grows
+  between them, which on the quick dense path may be after every 128 entries that are copied out. This
+  doesn't cover listing, sifting and clearing a row that goes to huge.stet, which has lists of its own.
 - A bound that would fill the dense array picks it, and a bound under a 64th of it never does.
 - hashed.stet's table gets a power of two of slots, at least twice the bound and under four times it.
 - Under a mask, the quick path is allowed only if its array of two bytes a column is no larger than
@@ -144,12 +154,15 @@ A program that imports this package proves some of these claims again in its fir
 
 ## What's only tested
 - Building and multiplying finish without a panic, and a row's bound is right. Random products are
-  compared with big-integer ones by every method, and test/large.stet compares large ones, made on all
-  cores, with the plain version.
+  compared with big-integer ones by every method and with any mix of the choices, and test/large.stet
+  compares large ones, made on all cores, with the plain version.
+- Entries that aren't kept never pile up, and a huge limit takes no memory. test/star.stet sifts 100
+  million entries within 8 MB.
 - Each path picks a row's method from that row's own bound, and then uses it.
 - A row clears only the slots that it used, with or without a mask.
 - Under a mask, each use of a long right row costs about as much as the columns that are wanted from
-  it, whatever the weights and the width. test/hub.stet tries that on a million nodes.
+  it, whatever the weights, the width and the other choices. test/hub.stet tries that on a million
+  nodes.
 - Rows of few terms need little memory at any width, with or without a mask.
 - Matrices with the same shape and entries are `==`, however they were made.
 - An `InvalidRow` names the first bad row, and a column that's at fault in it.
