@@ -1,15 +1,15 @@
 # Notes
 
 ## Open questions about the spec
-- **Is half as long again "about as long"?** Choosing ten from each row of a social graph takes no
-  longer than its whole product. Where rows have only 25 to 100 entries, there's little writing to
-  save, and it takes 1.3 to 1.6 times as long. We take that to be close enough. Closing the gap would
-  mean choosing inside each of the quick paths.
+- **What should a change do if its sum doesn't fit in 64 bits?** The ticket lets the amount be any
+  64-bit integer, and names only one refusal. Rule 2 forbids a wrapped number, so we refuse that
+  change too, with a failure of its own that gives the row and the column.
 
 ## Rules that must always hold
 1. Every entry that a product keeps is what ordinary multiplication gives.
 2. I never get a wrapped number. I'm told of an overflow exactly when an entry that I would keep
-   doesn't fit, and the failure names the first such entry in reading order.
+   doesn't fit, and the failure names the first such entry in reading order. That goes for a change to
+   one entry as well as for a product.
 3. Every row is sorted by column, with no repeated column and no stored zero.
 4. Each row holds exactly its best candidates, up to the limit, whatever the method and the number of
    cores. A candidate is a nonzero entry that the mask, the exclusion, the diagonal and the floor all
@@ -17,11 +17,13 @@
 5. Whether a row is hashed or dense follows from its size bound, and never changes my answer.
 6. The inner loop doesn't allocate, and clears only the slots that it used. So a short row stays
    cheap after a long one, however wide the matrix is.
-7. Matrices with the same shape and entries are equal, however they were made.
+7. Matrices with the same shape and entries are equal, however they were made or changed.
 8. With a mask, each use of a long row of the right matrix costs about as much as the columns that I
    want from it, however large my numbers are, however wide the matrix is, and whichever other
    choices I make.
 9. Entries that I don't keep never pile up in memory, and a huge limit takes no extra memory.
+10. A change that is accepted alters just that one entry, by just that amount.
+11. A change that is refused leaves the matrix as it was.
 
 ## Other rules
 - Overflow is judged on exact values, and so are the floor and which entries are best. A term or a
@@ -33,7 +35,10 @@
 - Having no floor isn't the same as a floor of -2^63, which leaves out the entries that are too
   negative to fit.
 - Choosing ten entries from each row of a large graph takes about as long as its whole product, or
-  less.
+  less. Where rows are short, it may take up to about 1.6 times as long.
+- A change that brings an entry to 0 removes it, by rule 3, so it no longer marks anything in a mask
+  or an exclusion. Adding 0 changes nothing, but is still refused outside the matrix.
+- In a large graph, a change takes far less time than building the matrix again.
 - A mask's columns may be looked up without either accumulator.
 - Any true bound on a row's size will do, even though one that counts terms can cost much memory in
   a wide matrix.
