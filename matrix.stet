@@ -3,6 +3,7 @@ import parallel
 import ./layout
 import ./ordering
 import ./pages { Bands, Place, Writer }
+import ./splicing
 import ./sparse { value_at }
 
 // Work is divided into about this many jobs for the cores to share, if there's enough of it.
@@ -58,6 +59,20 @@ pub InvalidRow is Shown {
     match self {
       :column_out_of_range(row, column) => "row {row} has column {column}, which is out of range"
       :repeated_column(row, column) => "row {row} has column {column} more than once"
+    }
+  }
+}
+
+// Why a change to an entry was refused.
+pub type InvalidChange =
+  | position_out_of_range(row: Int, column: Int)
+  | sum_overflows(row: Int, column: Int)
+
+pub InvalidChange is Shown {
+  fn text(self) -> Text {
+    match self {
+      :position_out_of_range(row, column) => "row {row}, column {column} is outside the matrix"
+      :sum_overflows(row, column) => "the sum overflows at row {row}, column {column}"
     }
   }
 }
@@ -226,6 +241,39 @@ fn compact_row(row: Int, entries: [Entry], edit out: [Entry]) -> Size fails Inva
   }
 
   count
+}
+
+// Adds an amount to the number at a position, which is 0 if nothing is stored there. An entry that
+// comes to 0 is removed. It fails if the position is outside the matrix, or if the sum doesn't fit
+// in an Int.
+pub fn Matrix.add_at(edit self, row: Int, column: Int, amount: Int) fails InvalidChange {
+  if not (0 <= row < @row_count() and 0 <= column < @column_count) {
+    fail :position_out_of_range(row, column)
+  }
+
+  sum = @get(row, column).checked_add(amount) else fail :sum_overflows(row, column)
+  @set(row, column, sum)
+  @rewrite_band(row)
+}
+
+// Stores a number in the page that its row is in, even if the row no longer belongs there.
+fn Matrix.set(edit self, row: Size, column: Size, value: Int) {
+  entries = @row(row)
+  first = entries.partition_point(entry => entry.column < column)
+  end = first + Int(first < entries.size and entries[first].column == column)
+  replacement: List<Entry> = if value == 0 { [] } else { [Entry(column, value)] }
+  @stored_count += replacement.size - (end - first)
+  splicing.replace_entries(edit @places, edit @pages, row, first, end, replacement)
+}
+
+// Divides a row's band among pages afresh, as building the matrix would. Otherwise `==` could tell
+// two matrices with the same entries apart.
+fn Matrix.rewrite_band(edit self, row: Size) {
+  (first_row, end_row) = (pages.band_start(row), min(pages.band_end(row), @row_count()))
+  var writer = Writer(first_row, end_row)
+  for at in first_row..end_row { writer.push_row(@row(at)) }
+
+  splicing.replace_band(edit @places, edit @pages, first_row, writer.finish())
 }
 
 // Some whole bands of rows, for one core to write.

@@ -29,6 +29,8 @@ fn band_size(row: Size) -> Size {
   (1 << (row.bit_width() - 1)) / bands_per_doubling
 }
 
+pub fn band_start(row: Size) -> Int { row & ~(band_size(row) - 1) }
+
 // Returns the first row of the next band.
 pub fn band_end(row: Size) -> Int { (row | (band_size(row) - 1)) + 1 }
 

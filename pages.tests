@@ -6,6 +6,7 @@ test "bands follow one another, and none is more than an eighth of the rows befo
     end = band_end(row)
     expect starts_band(row) and not starts_band(row + 1) and not starts_band(end - 1)
     expect band_end(end - 1) == end
+    expect band_start(row) == row and band_start(end - 1) == row
     expect end - row <= max(8, row / 8)
     row = end
   }
@@ -43,4 +44,33 @@ test "a page is seldom copied, even if its last rows are far longer than the oth
   }
 
   expect capacities.size < 20
+}
+
+fn with_row_sizes(sizes: [Int], entries: [Entry]) -> Matrix {
+  var writer = Writer(0, sizes.size)
+  for size in sizes { writer.push_row(entries[..size]) }
+  Matrix.joined(entries.size, [writer.finish()])
+}
+
+test "a change that turns a page at another row leaves the pages that building would" {
+  set_time_limit(120s)
+  (full, half) = (max_page_size, max_page_size / 2)
+
+  // The row gains an entry and then loses it. Row 8 begins another band.
+  (sizes, row) = each<(List<Int>, Int)>(
+    ([half, half - 1, 1, 0, 0, 0, 0, 0, 2, 1], 0),  // The last rows need a page of their own.
+    ([half, half, half, half, 1], 0),  // Each page passes a row to the next.
+    ([full - 1, 1, 5], 1),  // The row itself moves.
+    ([0, full, 0, 0], 1),  // Not even an empty row may follow one that's longer than a page.
+    ([0, full + 1], 0),  // A row that's longer than a page may follow only empty ones.
+  )
+
+  entries = List.filled_by(full + 1, column => Entry(column, 1))
+  var matrix = with_row_sizes(sizes, entries), grown = copy sizes
+  grown[row] += 1
+  matrix.add_at(row, sizes[row], 1)
+  is_grown = matrix == with_row_sizes(grown, entries)
+  matrix.add_at(row, sizes[row], -1)
+  is_restored = matrix == with_row_sizes(sizes, entries)
+  expect is_grown and is_restored
 }

@@ -10,6 +10,7 @@ import ./product
 pub type Entry = matrix.Entry
 pub type Matrix = matrix.Matrix
 pub type InvalidRow = matrix.InvalidRow
+pub type InvalidChange = matrix.InvalidChange
 pub type ProductError = product.ProductError
 
 // Returns left times right. These choices leave entries out, and any of them may be used together:

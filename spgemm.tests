@@ -247,3 +247,30 @@ test "the widest matrix can be sifted" {
   expect multiply(grid([[1]]), right, exclusion: exclusion, limit: 1).row(0)
     == [Entry(width - 1, 6)]
 }
+
+test "a new link changes the suggestions" {
+  var friends = five_friends()
+  friends.add_at(0, 3, 1)
+  friends.add_at(3, 0, 1)
+  expect multiply(friends, friends, exclusion: friends, no_diagonal: true, limit: 1)
+    == grid([[0, 0, 0, 0, 1], [0, 0, 0, 0, 1], [0, 0, 0, 0, 1], [0, 0, 0, 0, 0], [1, 0, 0, 0, 0]])
+}
+
+test "a product can be changed and given more rows, and an earlier copy stays as it was" {
+  var product = multiply(grid([[1], [2]]), grid([[7, 0, 9]]))
+  earlier = product
+  product.add_at(0, 1, 5)
+  product.push_row([Entry(1, 3)])
+  product.add_at(2, 1, 1)
+  expect product == grid([[7, 5, 9], [14, 0, 18], [0, 4, 0]])
+  expect earlier == grid([[7, 0, 9], [14, 0, 18]])
+}
+
+test "an entry that a change brings to zero no longer marks its position" {
+  (one, right) = (grid([[1]]), grid([[7, 8, 9]]))
+  var marks = grid([[2, 1, 0]])
+  marks.add_at(0, 0, -2)
+  marks.add_at(0, 2, -1)
+  expect multiply(one, right, mask: marks) == grid([[0, 8, 9]])
+  expect multiply(one, right, exclusion: marks) == grid([[7, 0, 0]])
+}
