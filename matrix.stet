@@ -253,7 +253,11 @@ pub fn Matrix.add_at(edit self, row: Int, column: Int, amount: Int) fails Invali
 
   sum = @get(row, column).checked_add(amount) else fail :sum_overflows(row, column)
   @set(row, column, sum)
-  @rewrite_band(row)
+
+  // A page that has grown too long shows it at its last row, and one that has shrunk at the row
+  // after that. The changed row may also fit in the page before.
+  next = splicing.page_end(@places, row)
+  if @is_misplaced(next - 1) or @is_misplaced(next) or @is_misplaced(row) { @rewrite_band(row) }
 }
 
 // Stores a number in the page that its row is in, even if the row no longer belongs there.
@@ -264,6 +268,14 @@ fn Matrix.set(edit self, row: Size, column: Size, value: Int) {
   replacement: List<Entry> = if value == 0 { [] } else { [Entry(column, value)] }
   @stored_count += replacement.size - (end - first)
   splicing.replace_entries(edit @places, edit @pages, row, first, end, replacement)
+}
+
+// Whether a row shares a page with the one before it and shouldn't, or the other way round.
+fn Matrix.is_misplaced(self, row: Size) -> Bool {
+  if row == @row_count() or pages.starts_band(row) { return false }
+  previous = @places[row - 1]
+  fits = pages.fits_page(previous.start + @row(row - 1).size, @row(row).size)
+  fits != (@places[row].page == previous.page)
 }
 
 // Divides a row's band among pages afresh, as building the matrix would. Otherwise `==` could tell
