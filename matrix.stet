@@ -247,6 +247,26 @@ fn compact_row(row: Int, entries: [Entry], edit out: [Entry]) -> Size fails Inva
 // comes to 0 is removed. It fails if the position is outside the matrix, or if the sum doesn't fit
 // in an Int.
 pub fn Matrix.add_at(edit self, row: Int, column: Int, amount: Int) fails InvalidChange {
+  spec is_inside = 0 <= row < (old self).row_count() and 0 <= column < old @column_count
+
+  claim @row_count() == (old self).row_count() and @column_count == old @column_count
+
+  // That entry changes by just that amount, and no other changes at all.
+  claim if succeeds { @at(row, column) == (old self).at(row, column) + amount }
+  claim every r: Int {
+    every c: Int {
+      (r == row and c == column) or @at(r, c) == (old self).at(r, c)
+    }
+  }
+
+  // It's refused only for one of those two reasons, and then nothing changes.
+  claim succeeds == (is_inside and sparse.fits_int((old self).at(row, column) + amount))
+  claim if fails { identical(self, old self) }
+  claim if fails problem {
+    problem
+      == if is_inside { :sum_overflows(row, column) } else { :position_out_of_range(row, column) }
+  }
+
   if not (0 <= row < @row_count() and 0 <= column < @column_count) {
     fail :position_out_of_range(row, column)
   }
@@ -262,10 +282,19 @@ pub fn Matrix.add_at(edit self, row: Int, column: Int, amount: Int) fails Invali
 
 // Stores a number in the page that its row is in, even if the row no longer belongs there.
 fn Matrix.set(edit self, row: Size, column: Size, value: Int) {
+  proved require row < @row_count() and column < @column_count
+  claim @row_count() == (old self).row_count() and @column_count == old @column_count
+  claim every other in 0..@row_count() {
+    other == row or @rows()[other] == (old self).rows()[other]
+  }
+
+  claim sparse.is_set(@rows()[row], (old self).rows()[row], column, value)
+
   entries = @row(row)
   first = entries.partition_point(entry => entry.column < column)
   end = first + Int(first < entries.size and entries[first].column == column)
   replacement: List<Entry> = if value == 0 { [] } else { [Entry(column, value)] }
+  proof sparse.splice_sets(entries, first, end, replacement, column, value, @column_count)
   @stored_count += replacement.size - (end - first)
   splicing.replace_entries(edit @places, edit @pages, row, first, end, replacement)
 }
@@ -281,9 +310,16 @@ fn Matrix.is_misplaced(self, row: Size) -> Bool {
 // Divides a row's band among pages afresh, as building the matrix would. Otherwise `==` could tell
 // two matrices with the same entries apart.
 fn Matrix.rewrite_band(edit self, row: Size) {
+  proved require row < @row_count()
+  claim @rows() == (old self).rows() and @column_count == old @column_count
+
   (first_row, end_row) = (pages.band_start(row), min(pages.band_end(row), @row_count()))
   var writer = Writer(first_row, end_row)
-  for at in first_row..end_row { writer.push_row(@row(at)) }
+  for at in first_row..end_row {
+    invariant writer.is_ready() and writer.rows == @rows()[first_row..at]
+
+    writer.push_row(@row(at))
+  }
 
   splicing.replace_band(edit @places, edit @pages, first_row, writer.finish())
 }

@@ -103,3 +103,31 @@ pub proof fn sorting_tidies(sorted: [Entry], entries: [Entry]) {
   require not has_repeat(entries), every entry in entries { entry.value != 0 }
   claim is_tidy(sorted) and is_same_row(sorted, entries)
 }
+
+// Whether a row has this value in a column, and is otherwise the same as it was.
+pub spec fn is_set(entries: [Entry], was: [Entry], column: Int, value: Int) -> Bool {
+  every other: Int {
+    value_at(entries, other) == if other == column { value } else { value_at(was, other) }
+  }
+}
+
+// A column is set by replacing its entry, if it has one, with another or with none.
+pub proof fn splice_sets(
+  entries: [Entry],
+  first: Int,
+  end: Int,
+  replacement: [Entry],
+  column: Int,
+  value: Int,
+  width: Int,
+) {
+  require is_compact(entries, width), 0 <= column < width, 0 <= first <= end <= entries.size
+  require every at, entry in entries {
+    (at < first) == (entry.column < column) and (at >= end) == (entry.column > column)
+  }
+
+  require replacement.size == Int(value != 0)
+  require every entry in replacement { entry.column == column and entry.value == value }
+  claim is_compact(entries[..first] + replacement + entries[end..], width)
+  claim is_set(entries[..first] + replacement + entries[end..], entries, column, value)
+}
