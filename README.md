@@ -23,19 +23,24 @@ fn main() {
   Console.print("{masked.get(0, 0)} {masked.get(1, 0)}")  // 0 -15
 
   // Find each person's ten best matches, among those that they aren't yet linked to.
-  links = Matrix.from_rows(3, [[Entry(1, 1)], [Entry(0, 1), Entry(2, 1)], [Entry(1, 1)]])
+  var links = Matrix.from_rows(3, [[Entry(1, 1)], [Entry(0, 1), Entry(2, 1)], [Entry(1, 1)]])
   best = multiply(links, links, exclusion: links, no_diagonal: true, limit: 10)
   Console.print("{best.row(0)}")  // [Entry { column: 2, value: 1 }], as both know person 1.
+
+  // Person 0 takes up that suggestion, so add 1 at row 0, column 2.
+  links.add_at(0, 2, 1)
+  Console.print("{links.get(0, 2)}")  // 1
 }
 ```
 
-demo/main.stet suggests new friends and counts triangles. To try it, run
+demo/main.stet suggests new friends, counts triangles, and records a new friendship. To try it, run
 `stet build demo/main.stet -o tmp/demo && tmp/demo`.
 
 | Call | What it does |
 |-|-|
 | `Matrix.from_rows(column_count, rows)` | Builds a matrix. A row's entries may be in any order, and zeros are dropped. It fails with `InvalidRow` for a column that's repeated or out of range. |
 | `Matrix(column_count)`, `push_row(entries)` | The same, a row at a time. |
+| `add_at(row, column, amount)` | Adds to one entry, which is 0 if nothing is stored there. An entry that comes to 0 is removed. It fails with an `InvalidChange`, and changes nothing, for `:position_out_of_range(row, column)`, or for `:sum_overflows(row, column)` if the sum doesn't fit in 64 bits. |
 | `multiply(left, right)` | Returns the product. It fails with a `ProductError` if the shapes don't match, or with `:overflow(row, column)` for the first entry that doesn't fit. Huge terms that cancel are fine. |
 | `multiply(left, right, mask: …, limit: …)` | Returns only the entries that the choices below keep. The others can't cause an overflow. |
 | `row(r)`, `get(r, c)` | A row's nonzero entries in order, or one number. A position outside the matrix panics. |
@@ -68,6 +73,11 @@ row of a million terms can take 500 MB, even if they fall in only a thousand col
 Building and multiplying use all the cores, and `STET_CORES` limits them. Inside `tasks.isolated` or
 a server's request they use only one. A matrix takes 16 bytes an entry and 8 a row, in pages that the
 cores fill separately (pages.stet).
+
+A change that makes or removes an entry moves the later entries of its page, which holds up to 16 MB
+or one longer row (splicing.stet). A page that outgrows its memory gets spare room, as any List does.
+If a row then belongs in another page, its band is written again, so that equal matrices are still
+stored alike. A band is eight rows, or at most an eighth of the rows before it.
 
 Unless it's small, a product first copies the right matrix to four bytes an entry (packed.stet). That
 needs a width of at most 2^28, and values that fit beside a column: up to 2,047 at a million columns,
@@ -114,6 +124,10 @@ Choosing each node's ten best new matches in the social graph takes as long as i
 fifth less on a first run, and the peak is 95 MB. In the first two graphs, whose rows are short and
 keep a tenth or more of their entries, it takes 1.3 to 1.6 times as long as the square.
 
+Making or removing a link among a million nodes with ten links each takes about 0.25 ms, which is a
+hundredth of the time to build them from lists. Writing a band again usually takes under a tenth of a
+build, but up to half if nearly all the entries are in that one band. bench/changes.stet times changes.
+
 bench/odd.stet times tiny and unusual inputs, and bench/main.stet compares the methods with a plain
 version that has a Map for each row.
 
@@ -132,6 +146,9 @@ and matrix.stet, and ordinary.stet has the textbook product that they refer to.
 - `from_rows` and `push_row` accept exactly the rows whose columns are in range and not repeated, and
   store the numbers that they're given. `push_row` keeps the earlier rows, and a refused row leaves
   the matrix unchanged.
+- `add_at` alters just its one entry, by just its amount, and keeps the shape. It's refused exactly
+  when the position is outside the matrix or the sum doesn't fit. Then the failure says which, and
+  gives the position, and the matrix is unchanged.
 - `row` and `get` return what's stored, and never panic for a position inside the matrix.
   `entry_count` counts what's stored.
 - A packed word gives back its column and value, unless its row is left to the exact path. A row takes
@@ -144,8 +161,8 @@ and matrix.stet, and ordinary.stet has the textbook product that they refer to.
 - Under a mask, the quick path is allowed only if its array of two bytes a column is no larger than
   the right matrix.
 
-**Where the proofs stop.** They cover calls that return or fail. They don't show that building or
-multiplying ends, or never panics. Indexes, 32-bit sums and a row's count of terms are checked at run
+**Where the proofs stop.** They cover calls that return or fail. They don't show that building,
+changing or multiplying ends, or never panics. Indexes, 32-bit sums and a row's count of terms are checked at run
 time, so scratch space that was too small could cause a panic or an endless search, but never a wrong
 answer. They take Stet's own libraries as given, including that a parallel loop has a plain loop's
 result, and they say nothing about time.
@@ -164,6 +181,8 @@ A program that imports this package proves some of these claims again in its fir
   it, whatever the weights, the width and the other choices. test/hub.stet tries that on a million
   nodes.
 - Rows of few terms need little memory at any width, with or without a mask.
-- Matrices with the same shape and entries are `==`, however they were made.
+- Matrices with the same shape and entries are `==`, however they were made or changed.
+- A change finishes without a panic, and is quick. test/changes.stet makes a thousand in a graph of a
+  million nodes, and others that move rows between pages, and compares them with building again.
 - An `InvalidRow` names the first bad row, and a column that's at fault in it.
 - The example above leaves its caller with no unproved guard (test/caller.sh).

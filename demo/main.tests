@@ -1,6 +1,6 @@
 import system { FakeLog, FakeStdout }
 
-test "the demo suggests friends and counts triangles" {
+test "the demo suggests friends, counts triangles and records a new friendship" {
   var stdout = FakeStdout.new()
   code = with Console = edit stdout, Log = FakeLog.new() { main() }
   expect code == 0
@@ -11,5 +11,10 @@ test "the demo suggests friends and counts triangles" {
     "Di could meet Ada: 2 friends in common",
     "Ed could meet Bo: 1 friend in common",
     "2 triangles",
+    "Ada and Di become friends",
+    "Ada could meet Ed: 1 friend in common",
+    "Bo could meet Ed: 1 friend in common",
+    "Cy could meet Ed: 1 friend in common",
+    "Ed could meet Ada: 1 friend in common",
   ]
 }
