@@ -162,10 +162,10 @@ and matrix.stet, and ordinary.stet has the textbook product that they refer to.
   the right matrix.
 
 **Where the proofs stop.** They cover calls that return or fail. They don't show that building,
-changing or multiplying ends, or never panics. Indexes, 32-bit sums and a row's count of terms are checked at run
-time, so scratch space that was too small could cause a panic or an endless search, but never a wrong
-answer. They take Stet's own libraries as given, including that a parallel loop has a plain loop's
-result, and they say nothing about time.
+changing or multiplying ends, or never panics. Indexes, 32-bit sums and a row's count of terms are
+checked at run time, so scratch space that was too small could cause a panic or an endless search,
+but never a wrong answer. They take Stet's own libraries as given, including that a parallel loop
+has a plain loop's result, and they say nothing about time.
 
 A program that imports this package proves some of these claims again in its first `stet prove`.
 
