@@ -132,14 +132,14 @@ bench/odd.stet times tiny and unusual inputs, and bench/main.stet compares the m
 version that has a Map for each row.
 
 ## What's proved
-These hold for every input, on the exact path and all the quick ones. The claims are in spgemm.stet
-and matrix.stet, and ordinary.stet has the textbook product that they refer to.
+These rules about answers hold for every input, on the exact path and all the quick ones. Their claims
+are in spgemm.stet and matrix.stet, and ordinary.stet has the textbook product that they refer to.
 
 - A product has the right shape, and each entry that it keeps is what ordinary multiplication gives.
   It keeps exactly the nonzero entries that the mask, the exclusion, the diagonal and the floor let
   through, and with a limit, just the best of those in each row. So the method never changes an answer.
-- No row has more entries than the limit. An entry that the other choices let through is missing only
-  if its row is full of entries that are at least as large.
+- No row has more entries than the limit. The limit drops an entry only from a row that's full of
+  entries that are at least as large.
 - There's a product exactly when the shapes match and every kept entry fits in 64 bits. Otherwise
   the failure gives the first shape that's wrong, or the first kept entry that doesn't fit.
 - In every matrix, each row is sorted, with no repeated column, column out of range or stored zero.
@@ -151,21 +151,28 @@ and matrix.stet, and ordinary.stet has the textbook product that they refer to.
   gives the position, and the matrix is unchanged.
 - `row` and `get` return what's stored, and never panic for a position inside the matrix.
   `entry_count` counts what's stored.
-- A packed word gives back its column and value, unless its row is left to the exact path. A row takes
-  a quick path only if each column's terms would fit in 32 bits even if none of them canceled.
-- The inner loops that sum, sort, sift, copy out and clear a product's row never allocate. Memory grows
-  between them, which on the quick dense path may be after every 128 entries that are copied out. This
-  doesn't cover listing, sifting and clearing a row that goes to huge.stet, which has lists of its own.
-- A bound that would fill the dense array picks it, and a bound under a 64th of it never does.
-- hashed.stet's table gets a power of two of slots, at least twice the bound and under four times it.
-- Under a mask, the quick path is allowed only if its array of two bytes a column is no larger than
-  the right matrix.
+
+These rules about how a product is made are proved too, each beside its own code.
+
+- A row takes a quick path only if packing lost nothing from the entries that it uses, and its sums
+  would fit in 32 bits even if no terms canceled.
+- The inner loops that sum, sort, sift, copy out and clear a row never allocate. The code around them
+  may, for any row or after every 128 entries that it copies out. This doesn't cover planning a masked
+  product, or choosing from a row whose sums pass 64 bits (huge.stet), which both make lists.
+
+Three rules size the scratch space. Each is proved only of the function that makes the choice. That
+a product gives it the right sizes, and then does as it says, is only tested.
+
+- A row is dense if its bound would fill the dense array, and never if its bound is under a 64th of it.
+- The hash table in hashed.stet gets at least two slots for each entry of the bound, and under four.
+- Under a mask, the quick path needs two bytes for each column, and is chosen only if that's no more
+  memory than the right matrix takes.
 
 **Where the proofs stop.** They cover calls that return or fail. They don't show that building,
 changing or multiplying ends, or never panics. Indexes, 32-bit sums and a row's count of terms are
 checked at run time, so scratch space that was too small could cause a panic or an endless search,
-but never a wrong answer. They take Stet's own libraries as given, including that a parallel loop
-has a plain loop's result, and they say nothing about time.
+but never a wrong answer. The proofs take Stet's own libraries as given, including that a parallel
+loop has a plain loop's result. They set no limit on a call's time or its total memory.
 
 A program that imports this package proves some of these claims again in its first `stet prove`.
 
