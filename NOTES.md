@@ -1,9 +1,7 @@
 # Notes
 
 ## Open questions about the spec
-- **What should a change do if its sum doesn't fit in 64 bits?** The ticket lets the amount be any
-  64-bit integer, and names only one refusal. Rule 2 forbids a wrapped number, so we refuse that
-  change too, with a failure of its own that gives the row and the column.
+None.
 
 ## Rules that must always hold
 1. Every entry that a product keeps is what ordinary multiplication gives.
@@ -19,8 +17,8 @@
    cheap after a long one, however wide the matrix is.
 7. Matrices with the same shape and entries are equal, however they were made or changed.
 8. With a mask, each use of a long row of the right matrix costs about as much as the columns that I
-   want from it, however large my numbers are, however wide the matrix is, and whichever other
-   choices I make.
+   want from it, however few rows I multiply, however large my numbers are, however wide the matrix
+   is, and whichever other choices I make.
 9. Entries that I don't keep never pile up in memory, and a huge limit takes no extra memory.
 10. A change that is accepted alters just that one entry, by just that amount.
 11. A change that is refused leaves the matrix as it was.
@@ -35,7 +33,11 @@
 - Having no floor isn't the same as a floor of -2^63, which leaves out the entries that are too
   negative to fit.
 - Choosing ten entries from each row of a large graph takes about as long as its whole product, or
-  less. Where rows are short, it may take up to about 1.6 times as long.
+  less, in any order of the values. Where rows are short, it may take up to about 1.6 times as long,
+  or about twice on a processor without AVX-512.
+- A row of the product may cost the time to read its row of the exclusion once, even under a mask.
+- A product takes about as long wherever its linked nodes are numbered.
+- A change whose sum doesn't fit in 64 bits is refused, and the failure gives its row and column.
 - A change that brings an entry to 0 removes it, by rule 3, so it no longer marks anything in a mask
   or an exclusion. Adding 0 changes nothing, but is still refused outside the matrix.
 - In a large graph, a change takes far less time than building the matrix again.

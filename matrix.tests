@@ -116,6 +116,14 @@ test "a change may reach either end of an Int, but not pass it" {
   expect matrix == Matrix.from_rows(4, [[Entry(1, 5), Entry(3, 2)], [Entry(2, edge)]])
 }
 
+test "the largest entry can't be raised, and can still be lowered" {
+  var matrix = Matrix.from_rows(2, [[Entry(1, Int.max_value())]])
+  expect matrix.add_at(0, 1, 1) fails :sum_overflows(0, 1)
+  expect matrix.row(0) == [Entry(1, Int.max_value())]
+  matrix.add_at(0, 1, -1)
+  expect matrix.row(0) == [Entry(1, Int.max_value() - 1)]
+}
+
 test "a refused change says where it was" {
   expect "{InvalidChange.position_out_of_range(2, -1)}" == "row 2, column -1 is outside the matrix"
   expect "{InvalidChange.sum_overflows(1, 2)}" == "the sum overflows at row 1, column 2"
