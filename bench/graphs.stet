@@ -7,6 +7,22 @@ pub type Graph = List<List<Entry>>
 
 pub fn adjacency(graph: Graph) -> Matrix { Matrix.from_rows(graph.size, graph) }
 
+// Returns the sum of a matrix's entries.
+pub fn total(matrix: Matrix) -> Int {
+  var sum = 0
+  for row in 0..matrix.row_count() { sum += matrix.row(row).sum(entry => entry.value) }
+  sum
+}
+
+// Node 0 is a hub that's linked both ways to all the others, and those make a ring.
+pub fn wheel(node_count: Size, weight: Int = 1) -> Graph {
+  ring_size = node_count - 1
+  List.filled_by(node_count, node => {
+    if node == 0 { return List.filled_by(ring_size, at => Entry(1 + at, weight)) }
+    [0, 1 + node % ring_size, 1 + (node - 2).floor_mod(ring_size)].map(to => Entry(to, weight))
+  })
+}
+
 // Each node links to between `fewest` and `most` others, chosen at random.
 pub fn scattered(node_count: Size, fewest: Size, most: Size) -> Graph {
   var rng = random.new(1)
