@@ -274,3 +274,24 @@ test "an entry that a change brings to zero no longer marks its position" {
   expect multiply(one, right, mask: marks) == grid([[0, 8, 9]])
   expect multiply(one, right, exclusion: marks) == grid([[7, 0, 0]])
 }
+
+test "a masked product costs about as much as the columns it wants, for any number of rows" (
+  seed: Int,
+) {
+  var rng = random.new(seed)
+  (width, hub_count, height) = (1 << 14, 1 + rng.below(2), 1 + rng.below(1 << rng.below(8)))
+  value = [1, 1, 1 << 40][rng.below(3)]
+  hub = List.filled_by(width, column => Entry(column, value))
+  right = Matrix.from_rows(width, List.filled(hub_count, hub))
+  left = grid(List.filled(height, List.filled(hub_count, 1)))
+  wanted = List.filled_by(height, _ => model.random_columns(edit rng, width, rng.below(6)))
+  sums = wanted.map(columns => columns.map(column => Entry(column, hub_count * value)))
+  mask = Matrix.from_rows(width, sums)
+  limit: Size? = if rng.below(2) == 0 { 10 } else { none }
+
+  // A test counts this time in steps, so it never varies. It doesn't depend on the width.
+  allowed = 2us * (10 + height + hub_count * mask.entry_count())
+  limits = tasks.Limits { cpu: :total(allowed) }
+  is_right = tasks.isolated(limits, () => multiply(left, right, mask, limit: limit)) == mask
+  expect is_right
+}
