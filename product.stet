@@ -50,6 +50,10 @@ const min_packed_terms = 1 << 13
 // About this many of the left matrix's entries are read to estimate the work.
 const max_sampled_entries = 1024
 
+// Under a mask, a long row is only searched. Each wanted column then counts as this many terms,
+// which is about what it costs beside the work of packing a masked product.
+const terms_per_wanted_column = 4
+
 // Chooses for a row that has at most `bound` entries, and whose dense array would have `width`
 // slots.
 pub fn method_for(bound: Size, width: Size) -> Method {
@@ -104,7 +108,7 @@ pub fn multiply(
 
   check_shapes(left, right, choices)
 
-  terms_per_entry = mean_terms_per_entry(left, right)
+  terms_per_entry = mean_terms_per_entry(left, right, choices.mask)
   is_packed = should_pack(terms_per_entry * left.entry_count(), right, choices.mask is not none)
     and (choices.mask is not some(marks) or masked.can_index(left, marks))
   packed = if is_packed { Packed.of(right) } else { none }
@@ -354,11 +358,18 @@ fn sift_rows(
   writer.finish()
 }
 
-// Estimates how many terms an entry of the left matrix gives rise to, from a sample of them.
-fn mean_terms_per_entry(left: Matrix, right: Matrix) -> Int {
+// Estimates how many terms an entry of the left matrix gives rise to, from a sample of them. Those
+// that a mask saves don't count, or a few uses of a hub would seem to be worth packing the matrix.
+fn mean_terms_per_entry(left: Matrix, right: Matrix, mask: read Matrix?) -> Int {
   var term_count = 0, sample_size = 0
-  left.sample_entries(max_sampled_entries, entry => {
-    term_count += right.row(entry.column).size
+  left.sample_entries(max_sampled_entries, (entry, place) => {
+    size = right.row(entry.column).size
+    term_count += if mask is some(wanted) and size > terms_per_wanted_column {
+      min(size, terms_per_wanted_column * wanted.row(left.row_at(place)).size)
+    } else {
+      size
+    }
+
     sample_size += 1
   })
 

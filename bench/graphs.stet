@@ -18,7 +18,10 @@ pub fn total(matrix: Matrix) -> Int {
 pub fn wheel(node_count: Size, weight: Int = 1) -> Graph {
   ring_size = node_count - 1
   List.filled_by(node_count, node => {
-    if node == 0 { return List.filled_by(ring_size, at => Entry(1 + at, weight)) }
+    if node == 0 {
+      return List.filled_by(ring_size, at => Entry(1 + at, weight))
+    }
+
     [0, 1 + node % ring_size, 1 + (node - 2).floor_mod(ring_size)].map(to => Entry(to, weight))
   })
 }
