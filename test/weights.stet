@@ -1,0 +1,64 @@
+// Times masked products that use a long row, with large numbers against small ones.
+import cores
+import random
+import ../bench/graphs
+import ../bench/timing
+import ../spgemm { Entry, Matrix, multiply }
+
+const width = 1_000_000
+
+// Large numbers take two to four times as long.
+const most_ratio = 6.0
+
+data WrongProduct { name: Text }
+
+fn random_row(edit rng: random.Rng, size: Size) -> List<Entry> {
+  Set.of(List.filled_by(size, _ => rng.below(width))).map(column => Entry(column, 1))
+}
+
+fn full_row(first: Int) -> Matrix {
+  entries = List.filled_by(width, column => Entry(column, if column == 0 { first } else { 1 }))
+  Matrix.from_rows(width, [entries])
+}
+
+fn check_one_weight() {
+  var rng = random.new(6)
+  left = Matrix.from_rows(1, List.filled(20_000, [Entry(0, 1)]))
+  scattered = Matrix.from_rows(width, List.filled_by(20_000, _ => random_row(edit rng, 500)))
+  regular = Matrix.from_rows(width, List.filled_by(20_000, row => {
+    List.filled_by(500, at => Entry(row % 2000 + 2000 * at, 1))
+  }))
+
+  light = full_row(2047)
+  for (weight, total) in [(2047, 10_020_460), (2048, 10_020_470), (1 << 40, 10_995_126_277_750)] {
+    (name, right) = ("a weight of {weight}", full_row(weight))
+    product = multiply(left, right, mask: regular)
+    if product.entry_count() != 10_000_000 or graphs.total(product) != total {
+      fail WrongProduct { name }
+    }
+
+    check_time(name, left, right, left, light, regular)
+    check_time("{name}, with a random mask", left, right, left, light, scattered)
+  }
+}
+
+fn check_time(
+  name: Str,
+  left: Matrix,
+  right: Matrix,
+  light_left: Matrix,
+  light_right: Matrix,
+  mask: Matrix,
+) {
+  timing.check_ratio(
+    name,
+    most_ratio,
+    () => multiply(left, right, mask),
+    () => multiply(light_left, light_right, mask),
+  )
+}
+
+fn main() {
+  cores.at_most(1)
+  check_one_weight()
+}
