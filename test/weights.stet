@@ -58,7 +58,37 @@ fn check_time(
   )
 }
 
+// Each row of the product uses a hub and a few short rows. The large number is one of the hub's
+// values, all of them, or the scale that the left matrix gives it.
+fn check_any_weight(seed: Int) {
+  var rng = random.new(seed)
+  (height, wanted_count, short_count) = (8000, 300 + rng.below(300), rng.below(3))
+  gap = 1 << rng.below(3)
+  hub = List.filled_by(width / gap, at => Entry(at * gap + rng.below(gap), 1))
+  shorts = List.filled_by(short_count, _ => random_row(edit rng, 5))
+  scales = List.filled_by(1 + short_count, column => Entry(column, 1))
+  mask = Matrix.from_rows(width, List.filled_by(height, _ => random_row(edit rng, wanted_count)))
+
+  weight = (2 * rng.below(2) - 1) << (32 + rng.below(31))
+  var heavy_hub = copy hub, heavy_scales = copy scales
+  match seed % 3 {
+    0 => heavy_hub[rng.below(hub.size)].value = weight
+    1 => heavy_hub = hub.map(entry => Entry(entry.column, weight))
+    else => heavy_scales[0].value = weight
+  }
+
+  check_time(
+    "seed {seed}",
+    Matrix.from_rows(scales.size, List.filled(height, heavy_scales)),
+    Matrix.from_rows(width, [heavy_hub] + shorts),
+    Matrix.from_rows(scales.size, List.filled(height, scales)),
+    Matrix.from_rows(width, [hub] + shorts),
+    mask,
+  )
+}
+
 fn main() {
   cores.at_most(1)
+  for seed in 0..6 { check_any_weight(seed) }
   check_one_weight()
 }
