@@ -7,14 +7,12 @@ import ./matrix { Entry, Matrix }
 import ./ordinary { holds_sums, is_kept, kept_sum, lists_sums, sum_at }
 import ./pages { Writer }
 import ./product { Method, ProductError }
+import ./searched
 import ./sparse { fits_int, value_at }
 import ./sums { Sum }
 
 // How many rows of the right matrix lie between asking for one and using it.
 const prefetch_distance = 6
-
-// Searching a row for one column takes about as long as scanning this many terms.
-const terms_per_search = 32
 
 pub type ExactSums { table: HashTable = HashTable(), array: DenseArray = DenseArray() }
 
@@ -56,6 +54,7 @@ pub fn ExactSums.write_row(
   }
 
   plan = RowPlan(left, mask, row, bound)
+  if try_searching(plan, right, edit writer) { return }
   match choose(bound, right.column_count) {
     :hashed => {
       @table.prepare(bound)
@@ -97,6 +96,7 @@ pub fn ExactSums.draft_row(
   }
 
   plan = RowPlan(left, mask, row, bound)
+  if try_searching(plan, right, edit writer) { return none }
   match choose(bound, right.column_count) {
     :hashed => {
       @table.prepare(bound)
@@ -143,6 +143,24 @@ inline fn RowPlan.new(left: Matrix, mask: read Matrix?, row: Size, bound: Size) 
 
 spec fn RowPlan.is_valid(self) -> Bool {
   @wanted is not some(marks) or (sparse.is_tidy(marks) and every mark in marks { mark.column >= 0 })
+}
+
+// Adds a masked row without an accumulator, if that suits it, or else returns false.
+inline fn try_searching(plan: RowPlan, right: Matrix, edit writer: Writer) -> Bool {
+  proved require writer.is_ready() and plan.is_valid()
+  claim if result {
+    writer.has_added_to(old writer)
+      and holds_sums(writer.last_row(), plan.scales, right.rows(), plan.wanted)
+  } else {
+    writer.has_same_rows(old writer)
+  }
+
+  plan.wanted is some(wanted)
+    and searched.suits(plan.scales, right, wanted)
+    and writer.try_write_row(
+      wanted.size,
+      (edit out) => searched.sum(plan.scales, right, wanted, edit out),
+    )
 }
 
 // Adds a row to the product, which grows between the inner loops and never inside one.
@@ -244,7 +262,7 @@ fn gather<A: Accumulator>(edit sums: A, plan: RowPlan, right: Matrix) {
 inline fn add_wanted<A: Accumulator>(edit sums: A, scale: Int, entries: [Entry], wanted: [Entry]) {
   proved require sums.is_valid() and sparse.is_ascending(entries) and sparse.is_ascending(wanted)
   proved require every entry in entries { entry.column >= 0 }
-  proved require every mark in wanted { sums.is_admitted(mark.column) }
+  proved require every mark in wanted { mark.column >= 0 and sums.is_admitted(mark.column) }
   claim sums.is_valid()
   claim every mark in wanted {
     sums.is_admitted(mark.column)
@@ -252,33 +270,42 @@ inline fn add_wanted<A: Accumulator>(edit sums: A, scale: Int, entries: [Entry],
         == (old sums).sum(mark.column) + scale * value_at(entries, mark.column)
   }
 
-  if entries.size <= terms_per_search * wanted.size {
+  if not searched.is_long(entries, wanted) {
     sums.add_admitted(scale, entries)
     return
   }
 
-  for done, mark in wanted {
-    invariant every at, each in wanted {
-      sums.is_admitted(each.column)
-        and sums.sum(each.column)
-          == (old sums).sum(each.column)
-            + if at < done { scale * value_at(entries, each.column) } else { 0 }
+  var first = 0
+  while first < wanted.size {
+    invariant 0 <= first <= wanted.size and has_added(sums, old sums, scale, entries, wanted, first)
+
+    marks = wanted[first..min(first + searched.lanes, wanted.size)]
+    values = searched.values_in(entries, marks)
+    for k, mark in marks {
+      invariant has_added(sums, old sums, scale, entries, wanted, first + k)
+
+      if values[k] != 0 { sums.add_admitted(scale, [Entry(mark.column, values[k])]) }
     }
 
-    sums.add_admitted(scale, entry_in(entries, mark.column))
+    first += marks.size
   }
 }
 
-// Returns just a row's entry in a column, or nothing if it has none.
-inline fn entry_in(entries: [Entry], column: Int) -> [Entry] {
-  proved require sparse.is_ascending(entries)
-  claim every entry in result { entries.has(entry) }
-  claim every other: Int {
-    value_at(result, other) == if other == column { value_at(entries, column) } else { 0 }
+// Whether a scaled row's terms have been added in just the first `done` of the wanted columns.
+spec fn has_added<A: Accumulator>(
+  sums: A,
+  before: A,
+  scale: Int,
+  entries: [Entry],
+  wanted: [Entry],
+  done: Int,
+) -> Bool {
+  sums.is_valid() and every at, mark in wanted {
+    sums.is_admitted(mark.column)
+      and sums.sum(mark.column)
+        == before.sum(mark.column)
+          + if at < done { scale * value_at(entries, mark.column) } else { 0 }
   }
-
-  at = entries.partition_point(entry => entry.column < column)
-  entries[at..at + Int(at < entries.size and entries[at].column == column)]
 }
 
 // The right matrix's rows are scattered through memory, so this asks for later ones ahead of time,
