@@ -1,0 +1,56 @@
+// Squares one graph with its linked nodes numbered in several ways, on all the cores.
+import random
+import ../bench/graphs
+import ../bench/timing
+import ../spgemm { Entry, Matrix, multiply }
+
+const node_count = 1 << 20
+
+// On four cores, leaving the work to one takes three times as long.
+const most_ratio = 1.5
+
+data WrongSquare { first: Int }
+
+// The nodes from `first` on each link to `degree` of their own number, and the rest to none.
+fn cluster(first: Size, size: Size, degree: Size) -> Matrix {
+  var rng = random.new(7)
+  graphs.adjacency(List.filled_by(node_count, node => {
+    var targets = Set<Int>()
+    while first <= node < first + size and targets.size < degree { targets.add(rng.below(size)) }
+    targets.map(target => Entry(first + target, 1))
+  }))
+}
+
+fn check_cluster(size: Size, degree: Size) {
+  front = cluster(0, size, degree)
+  for first in [node_count / 2, node_count - size] {
+    moved = cluster(first, size, degree)
+    if not is_renumbered(
+      multiply(moved, moved),
+      multiply(front, front),
+      first,
+      size * degree * degree,
+    ) {
+      fail WrongSquare { first }
+    }
+
+    timing.check_ratio(
+      "{size} nodes from {first}",
+      most_ratio,
+      () => multiply(moved, moved),
+      () => multiply(front, front),
+      clock: :since_boot,
+    )
+  }
+}
+
+// Whether two squares are the same but for the numbering, and have the right total.
+fn is_renumbered(moved: Matrix, front: Matrix, first: Size, total: Int) -> Bool {
+  graphs.total(moved) == total
+    and moved.entry_count() == front.entry_count()
+    and every row in first..node_count {
+      moved.row(row) == front.row(row - first).map(it => Entry(first + it.column, it.value))
+    }
+}
+
+fn main() { check_cluster(1 << 15, 50) }
