@@ -10,10 +10,12 @@ import ./matrix { Entry }
 pub const max_page_size = 1 << 20
 
 // The first rows are in short bands, since a matrix of a few long rows needs sharing out too. After
-// those, each doubling of the row number is divided into eight. More would waste memory, as a
-// band's last page is seldom full.
+// those, each doubling of the row number is divided into eight, or more if its bands would be too
+// long to share out a small part of a graph. Shorter ones would waste memory, as a band's last page
+// is seldom full, and new memory is slower to get in small pieces.
 const short_band_rows = 1024
 const short_band_size = 8
+const long_band_size = 4096
 const bands_per_doubling = 8
 
 // Until a writer has seen this many entries, it can't tell how many are to come.
@@ -26,7 +28,7 @@ pub data Place { page: u32, start: u32 }
 // size depends only on where it is, so matrices of any height have enough bands to share out.
 fn band_size(row: Size) -> Size {
   if row < short_band_rows { return short_band_size }
-  (1 << (row.bit_width() - 1)) / bands_per_doubling
+  min((1 << (row.bit_width() - 1)) / bands_per_doubling, long_band_size)
 }
 
 pub fn band_start(row: Size) -> Int { row & ~(band_size(row) - 1) }

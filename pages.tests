@@ -1,13 +1,14 @@
 import ./matrix { Matrix }
 
-test "bands follow one another, and none is more than an eighth of the rows before it" {
-  var row = 0
-  while row < 1 << 40 {
+test "bands follow one another, and none has over 4,096 rows or an eighth of those before it" {
+  var row = each(0, (1 << 32) - (1 << 20), (1 << 40) - (1 << 20))
+  last = row + (1 << 22)
+  while row < last {
     end = band_end(row)
     expect starts_band(row) and not starts_band(row + 1) and not starts_band(end - 1)
     expect band_end(end - 1) == end
     expect band_start(row) == row and band_start(end - 1) == row
-    expect end - row <= max(8, row / 8)
+    expect end - row <= (row / 8).clamp(8, 4096)
     row = end
   }
 }
