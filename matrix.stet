@@ -314,25 +314,65 @@ fn Matrix.rewrite_band(edit self, row: Size) {
   claim @rows() == (old self).rows() and @column_count == old @column_count
 
   (first_row, end_row) = (pages.band_start(row), min(pages.band_end(row), @row_count()))
-  var writer = Writer(first_row, end_row)
-  for at in first_row..end_row {
-    invariant writer.is_ready() and writer.rows == @rows()[first_row..at]
+  jobs = @jobs_by_page(first_row, end_row)
+  parts = parallel.map(jobs, job => @copy_rows(job))
+  var band = Bands {}
+  for at, part in take parts {
+    invariant band.is_valid()
+      and band.rows() == @rows()[first_row..if at == 0 { first_row } else { jobs[at - 1].end_row }]
 
-    writer.push_row(@row(at))
+    band.append(part)
   }
 
-  splicing.replace_band(edit @places, edit @pages, first_row, writer.finish())
+  splicing.replace_band(edit @places, edit @pages, first_row, band)
 }
 
-// Some whole bands of rows, for one core to write.
+// Returns a job for each page that a band ought to have.
+fn Matrix.jobs_by_page(self, first_row: Size, end_row: Size) -> List<Job> {
+  claim if first_row < end_row { covers_from(result, first_row, end_row) }
+
+  var jobs: List<Job> = [Job { first_row, end_row: first_row + 1 }], size = @row(first_row).size
+  for row in first_row + 1..end_row {
+    invariant covers_from(jobs, first_row, row)
+
+    if pages.fits_page(size, @row(row).size) {
+      jobs[jobs.size - 1].end_row = row + 1
+    } else {
+      jobs.push(Job { first_row: row, end_row: row + 1 })
+      size = 0
+    }
+
+    size += @row(row).size
+  }
+
+  jobs
+}
+
+fn Matrix.copy_rows(self, job: Job) -> Bands {
+  require job.end_row <= @row_count()
+  claim result.is_valid() and result.rows() == @rows()[job.first_row..job.end_row]
+
+  var writer = Writer(job.first_row, job.end_row)
+  for row in job.first_row..job.end_row {
+    invariant writer.is_ready() and writer.rows == @rows()[job.first_row..row]
+
+    writer.push_row(@row(row))
+  }
+
+  writer.finish()
+}
+
+// Some rows for one core to write. They're nearly always whole bands.
 internal data Job { first_row: Size, end_row: Size }
 
 // Whether the jobs take each row once, in order.
-internal spec fn covers(jobs: [Job], row_count: Int) -> Bool {
+internal spec fn covers(jobs: [Job], row_count: Int) -> Bool { covers_from(jobs, 0, row_count) }
+
+spec fn covers_from(jobs: [Job], first_row: Int, end_row: Int) -> Bool {
   (every at, job in jobs {
-    job.first_row == (if at == 0 { 0 } else { jobs[at - 1].end_row })
-      and job.first_row < job.end_row <= row_count
-  }) and row_count == if jobs.size == 0 { 0 } else { jobs[jobs.size - 1].end_row }
+    job.first_row == (if at == 0 { first_row } else { jobs[at - 1].end_row })
+      and first_row <= job.first_row < job.end_row <= end_row
+  }) and end_row == if jobs.size == 0 { first_row } else { jobs[jobs.size - 1].end_row }
 }
 
 // Divides a matrix's rows into jobs of about equal work, given the work in each range of rows.
@@ -343,30 +383,63 @@ internal fn divide_rows(
 ) -> List<Job> {
   claim covers(result, row_count)
 
-  var bands = List<(Job, Int)>(), row = 0
-  while row < row_count {
-    invariant 0 <= row <= row_count and covers(bands.map(band => band.0), row)
+  var runs = weigh_runs(row_count, pages.band_end, work_in)
+  total = runs.sum(((_, work)) => work)
+  job_size = max(min_job_size, total.ceil_div(most_jobs))
+  busy = runs.filter_map(((band, work)) => {
+    if work > max(total / 3, 4 * job_size) and is_spread(band, work, work_in) { band } else { none }
+  })
 
-    end_row = min(pages.band_end(row), row_count)
-    bands.push((Job { first_row: row, end_row }, work_in(row, end_row)))
-    row = end_row
+  // Splitting a band means copying it afterward, so it's only for one that would idle most cores.
+  if not busy.is_empty() {
+    runs = weigh_runs(row_count, row => {
+      is_busy = busy.any(band => band.first_row <= row < band.end_row)
+      if is_busy { row + pages.short_band_size } else { pages.band_end(row) }
+    }, work_in)
   }
 
-  total = bands.sum(((_, work)) => work)
-  job_size = max(min_job_size, total.ceil_div(most_jobs))
-
-  // A band goes to the job whose share of the work its middle falls in.
+  // A run goes to the job whose share of the work its middle falls in.
   var jobs = List<Job>(), done = 0, last_share = -1
-  spec all = bands.map(band => band.0)
-  for at, (band, work) in bands {
+  spec all = runs.map(run => run.0)
+  for at, (run, work) in runs {
     invariant covers(jobs, if at == 0 { 0 } else { all[at - 1].end_row })
 
     share = (done + work / 2) / job_size
-    if share == last_share { jobs[jobs.size - 1].end_row = band.end_row } else { jobs.push(band) }
+    if share == last_share { jobs[jobs.size - 1].end_row = run.end_row } else { jobs.push(run) }
     (done, last_share) = (done + work, share)
   }
 
   jobs
+}
+
+// Cuts the rows into runs, given where one that begins at a row ends, and finds the work in each.
+fn weigh_runs(
+  row_count: Size,
+  end_of: fn(Size) -> Int,
+  work_in: fn(Size, Size) -> Int,
+) -> List<(Job, Int)> {
+  claim covers(result.map(run => run.0), row_count)
+
+  var runs = List<(Job, Int)>(), row = 0
+  while row < row_count {
+    invariant 0 <= row <= row_count and covers(runs.map(run => run.0), row)
+
+    end_row = min(end_of(row), row_count)
+    runs.push((Job { first_row: row, end_row }, work_in(row, end_row)))
+    row = end_row
+  }
+
+  runs
+}
+
+// Whether splitting a band would help. It wouldn't if most of its work is in a few rows, such as a
+// hub's.
+fn is_spread(band: Job, work: Int, work_in: fn(Size, Size) -> Int) -> Bool {
+  for row in band.first_row..band.end_row by pages.short_band_size {
+    if 2 * work_in(row, min(row + pages.short_band_size, band.end_row)) > work { return false }
+  }
+
+  true
 }
 
 internal spec fn all_rows(parts: [Bands]) -> [[Entry]] {
@@ -402,22 +475,38 @@ internal proof fn joins_jobs(parts: [Bands], jobs: [Job], row_count: Int) {
   }
 }
 
-// Makes a matrix of what the jobs of divide_rows wrote. No entry is copied.
+// Makes a matrix of what the jobs of divide_rows wrote. Only a band that they split is copied.
 internal fn Matrix.joined(column_count: Size, take parts: List<Bands>) -> Matrix {
   proved require every part in parts { part.is_valid() }
   proved require every row in all_rows(parts) { sparse.is_compact(row, column_count) }
   claim result.column_count == column_count and result.rows() == all_rows(parts)
 
-  var whole = Bands {}
+  var whole = Bands {}, split_bands = List<Size>()
   whole.places.reserve_exact(parts.sum(part => part.places.size))
   for at, part in take parts {
     invariant whole.is_valid() and whole.rows() == all_rows((old parts)[..at])
+    invariant every row in split_bands { row < whole.places.size }
 
+    row = whole.places.size
+    if not pages.starts_band(row) { split_bands.push_unique(pages.band_start(row)) }
     whole.append(part)
   }
 
   stored_count = whole.pages.sum(page => page.size)
-  Matrix { column_count, places: take whole.places, pages: take whole.pages, stored_count }
+  var matrix = Matrix {
+    column_count,
+    places: take whole.places,
+    pages: take whole.pages,
+    stored_count,
+  }
+
+  for row in split_bands {
+    invariant matrix.column_count == column_count and matrix.rows() == all_rows(old parts)
+
+    matrix.rewrite_band(row)
+  }
+
+  matrix
 }
 
 // Only a claim that's quick to prove removes a caller's guards. This test never fails, but it
@@ -481,9 +570,11 @@ internal fn Matrix.all_places(self) -> [Place] {
   @places
 }
 
-// Returns the number of entries in some whole bands.
+// Returns the number of entries in some rows.
 internal fn Matrix.entry_count_in(self, first_row: Size, end_row: Size) -> Size {
-  @pages[@places[first_row].page..@places[end_row - 1].page + 1].sum(page => page.size)
+  (first, last) = (@places[first_row], @places[end_row - 1])
+  full_pages = @pages[first.page..last.page].sum(page => page.size)
+  full_pages + last.start + @row(end_row - 1).size - first.start
 }
 
 // Visits about `count` evenly spaced entries, or all of them if there are few, and their places.

@@ -75,6 +75,28 @@ test "a matrix that's built by several jobs equals one that's built a row at a t
   }
 }
 
+test "a matrix is stored alike if several jobs had to share one of its bands" {
+  busy = List.filled_by(1000, column => Entry(column, 1))
+  first = each(2048, 2140, 2260)
+  rows = List.filled_by(2400, row => if first <= row < first + 140 { copy busy } else { [] })
+  jobs = divide_rows(rows.size, usual_job_count, (from, to) => rows[from..to].sum(row => row.size))
+  expect jobs.any(job => not pages.starts_band(job.first_row))
+
+  var pushed = Matrix(busy.size)
+  for row in rows { pushed.push_row(row) }
+  is_same = Matrix.from_rows(busy.size, rows) == pushed
+  expect is_same
+  expect pushed.entry_count_in(first + 3, first + 130) == 127_000
+}
+
+test "a band isn't split for the sake of one long row" {
+  jobs = divide_rows(1 << 20, usual_job_count, (from, to) => {
+    to - from + if from <= 999_999 < to { 1 << 30 } else { 0 }
+  })
+
+  expect jobs.all(job => pages.starts_band(job.first_row))
+}
+
 test "the first bad row is reported, and in it a stray column before the lowest repeat" {
   good = List.filled_by(40, column => Entry(39 - column, 1))
   var rows = List.filled(1000, good)

@@ -14,7 +14,7 @@ pub const max_page_size = 1 << 20
 // long to share out a small part of a graph. Shorter ones would waste memory, as a band's last page
 // is seldom full, and new memory is slower to get in small pieces.
 const short_band_rows = 1024
-const short_band_size = 8
+pub const short_band_size = 8
 const long_band_size = 4096
 const bands_per_doubling = 8
 
@@ -43,8 +43,8 @@ pub fn fits_page(page_size: Size, row_size: Size) -> Bool {
   page_size == 0 or page_size + row_size <= max_page_size
 }
 
-// The rows of some bands, which aren't yet part of a matrix. Places count from their own first
-// page.
+// The rows of some bands, or of a part of one, which aren't yet part of a matrix. Places count from
+// their own first page.
 pub data Bands { places: List<Place> = [], pages: List<List<Entry>> = [] }
 
 pub spec fn Bands.is_valid(self) -> Bool { layout.is_laid_out(@places, @pages) }
@@ -68,7 +68,8 @@ pub fn Bands.append(edit self, take more: Bands) {
   @pages.append(take more.pages)
 }
 
-// Writes Bands a row at a time. Nothing checks the rows, so they have to be compact already.
+// Writes Bands a row at a time. Nothing checks the rows, so they have to be compact already. Its
+// first row begins a page, even if that's inside a band.
 pub type Writer {
   first_row: Size,
   end_row: Size,
@@ -127,7 +128,7 @@ pub spec fn Writer.has_same_rows(self, was: Writer) -> Bool {
 }
 
 pub fn Writer.new(first_row: Size, end_row: Size) -> Writer {
-  require starts_band(first_row), first_row < end_row
+  require first_row < end_row
   claim result.is_ready() and result.rows.size == 0 and result.next_row() == first_row
 
   var writer = Writer { first_row, end_row, band_end: band_end(first_row) }

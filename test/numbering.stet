@@ -1,6 +1,7 @@
 // Squares one graph with its linked nodes numbered in several ways, on all the cores.
 import random
 import ../bench/graphs
+import ../bench/plain
 import ../bench/timing
 import ../spgemm { Entry, Matrix, multiply }
 
@@ -53,4 +54,27 @@ fn is_renumbered(moved: Matrix, front: Matrix, first: Size, total: Int) -> Bool 
     }
 }
 
-fn main() { check_cluster(1 << 15, 50) }
+// These nodes are all in one band, which several jobs write, and whose square needs several pages.
+fn check_split_band() {
+  graph = cluster(node_count - 4000, 4000, 50)
+  squares = [
+    multiply(graph, graph),
+    multiply(graph, graph, graph),
+    multiply(graph, graph, limit: 9),
+  ]
+  for square in squares {
+    var pushed = Matrix(node_count)
+    for row in 0..node_count { pushed.push_row(square.row(row)) }
+    if square != pushed { fail WrongSquare { first: node_count - 4000 } }
+  }
+
+  if squares[1] != plain.multiply(graph, graph, graph) {
+    fail WrongSquare { first: node_count - 4000 }
+  }
+}
+
+fn main() {
+  check_cluster(1 << 15, 50)
+  check_cluster(1 << 10, 500)
+  check_split_band()
+}
