@@ -1,0 +1,34 @@
+// Times choosing ten entries from each row, against the whole product.
+import cores
+import ../bench/timing
+import ../spgemm { Entry, Matrix, multiply }
+
+// Choosing from long rows takes less time than the whole product.
+const most_for_long_rows = 1.3
+
+data WrongProduct { name: Text }
+
+fn check_time(name: Str, most: F64, left: Matrix, right: Matrix) {
+  timing.check_ratio(
+    name,
+    most,
+    () => multiply(left, right, limit: 10),
+    () => multiply(left, right),
+  )
+}
+
+// Each row of the product has these values, of which the best ten begin at a column.
+fn check_long_rows(name: Str, values: [Int], first_best: Size) {
+  row = List.filled_by(values.size, column => Entry(column, values[column]))
+  (left, right) =
+    (Matrix.from_rows(1, List.filled(5000, [Entry(0, 1)])), Matrix.from_rows(row.size, [row]))
+  best = Matrix.from_rows(row.size, List.filled(5000, copy row[first_best..][..10]))
+  if multiply(left, right, limit: 10) != best { fail WrongProduct { name } }
+  check_time(name, most_for_long_rows, left, right)
+}
+
+fn main() {
+  cores.at_most(1)
+  check_long_rows("falling", List.filled_by(20_000, column => 20_000 - column), 0)
+  check_long_rows("rising", List.filled_by(20_000, column => column + 1), 19_990)
+}
