@@ -1,4 +1,5 @@
 import random
+import tasks
 import ./matrix { Matrix }
 import ./model { Values }
 
@@ -71,4 +72,29 @@ test "a long row keeps its best entries, however little its first ones are like 
   var entries = copy full
   sift(edit entries, Choices { exclusion, limit: 10 }, 0)
   expect entries == if shape == 0 { full.last_items(10) } else { full[excluded_count..][..10] }
+}
+
+test "choosing ten reads a long row only a few times, in any order of its values" (seed: Int) {
+  var rng = random.new(seed)
+
+  // A value has its column's bits, with some moved and some flipped. So the row may rise, fall or
+  // have teeth of any size, and dropping the lowest bits makes ties.
+  var places = List.filled_by(12, bit => bit)
+  for _ in 0..rng.below(8) { places.swap(rng.below(12), rng.below(12)) }
+  (flips, dropped) = ([0, 4095, rng.below(4096)][rng.below(3)], [0, rng.below(13)][rng.below(2)])
+  full = List.filled_by(3000 + rng.below(1097), column => {
+    var value = 0
+    for bit, place in places { value |= ((column >> bit) & 1) << place }
+    Entry(column, 1 + ((value ^ flips) >> dropped))
+  })
+
+  // A test counts this time in steps, about a hundred to a microsecond, so it never varies.
+  limits = tasks.Limits { cpu: :total(1us * (8 * full.size / 100)) }
+  kept = tasks.isolated(limits, () => {
+    var entries = copy full
+    sift(edit entries, Choices { limit: 10 }, 0)
+    entries
+  })
+
+  expect kept == full.sorted_by(it => -it.value)[..10].sorted_by(it => it.column)
 }
