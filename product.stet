@@ -13,7 +13,7 @@ import ./packed { Packed }
 import ./pages { Bands, Writer }
 import ./quick { QuickSums }
 import ./ranking
-import ./sieve
+import ./sieve { Sieve }
 import ./sparse
 
 // Why there's no product.
@@ -310,7 +310,7 @@ fn sift_rows(
   }
 
   right = source.right
-  var writer = Writer(job.first_row, job.end_row), drafts = Writer.for_drafts()
+  var writer = Writer(job.first_row, job.end_row), drafts = Writer.for_drafts(), sifter = Sieve()
   var exact = ExactSums(), quick = QuickSums(), under_mask: MaskedSums? = none
   if source.packed is some(packed) and choices.mask is some(wanted) {
     under_mask = MaskedSums(left, packed, wanted, job)
@@ -348,7 +348,7 @@ fn sift_rows(
       // a minute.
       prove ordinary.is_summed(summed, left, right.rows(), choices.mask, row)
       proof ranking.summed_row_is_masked(summed, left, right, choices, row)
-      sieve.sift(edit entries, choices, row)
+      sifter.sift(edit entries, choices, row)
       proof ranking.sifting_makes_the_row(entries, summed, left, right, choices, row)
       writer.push_row(entries)
       proof pushes_one_more(writer, before, entries, left, right, choices, job.first_row)

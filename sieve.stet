@@ -5,20 +5,20 @@ part proofs/sieve
 
 import masks
 import cpu/simd512
+import ./bitmap
 import ./choices { Choices }
 import ./matrix { Entry }
 import ./ordinary
 import ./ranking
 import ./sparse { value_at }
 
-const block_size = 32
+const block_size = 16
 
-// Finding a cut reads a row many times. So a long row is first thinned by the cut for a sample of
-// it.
-const blocks_per_sampled_block = 16
-
-// With up to this many entries, a cut is found sooner without the padding, one entry at a time.
-const max_tiny_size = 7
+// Finding a cut reads its values many times. So a long row is first thinned by the cut for its
+// peaks, each of which is the best of a group of this many entries. Only the groups of the best
+// peaks can have a better entry, so few are left, in whatever order the row has its values.
+const min_group_size = 4
+const max_group_size = 32
 
 // This fills up a row's last block. Like any entry whose value is zero, it's never kept.
 const padding = Entry { column: Int.max_value(), value: 0 }
@@ -26,8 +26,12 @@ const padding = Entry { column: Int.max_value(), value: 0 }
 // A cut lets through the entries above its value, and the first `ties` of those that equal it.
 data Cut { value: Int, ties: Size }
 
+pub type Sieve { peaks: List<Int> = [] }
+
+pub fn Sieve.new() -> Sieve { Sieve {} }
+
 // Leaves just the entries that the choices keep of this row of the product.
-pub fn sift(edit entries: List<Entry>, choices: Choices, row: Size) {
+pub simd fn Sieve.sift(edit self, edit entries: List<Entry>, choices: Choices, row: Size) {
   proved require sparse.is_tidy(entries)
   proved require every entry in entries {
     choices.mask is not some(wanted) or wanted.at(row, entry.column) != 0
@@ -35,6 +39,7 @@ pub fn sift(edit entries: List<Entry>, choices: Choices, row: Size) {
 
   claim ranking.are_best_entries(entries, old entries, choices, row)
 
+  simd512.enable()
   size = entries.size
   pad(edit entries)
   if choices.exclusion is some(excluded) { strike(edit entries, excluded.row(row)) }
@@ -54,38 +59,114 @@ pub fn sift(edit entries: List<Entry>, choices: Choices, row: Size) {
     }
   }
 
-  keep_best(edit entries, size, floor, limit)
+  @keep_best(edit entries, size, floor, limit)
   proof if choices.limit is none { top_has_all(entries, pool, floor) }
 }
 
 // Keeps the best `limit` of the entries that reach the floor. `size` doesn't count the padding.
-inline fn keep_best(edit entries: List<Entry>, size: Size, floor: Int, limit: Size) {
+inline fn Sieve.keep_best(
+  edit self,
+  edit entries: List<Entry>,
+  size: Size,
+  floor: Int,
+  limit: Size,
+) {
   proved require is_padded(entries) and size <= entries.size and is_blank_from(entries, size)
   claim is_top(entries, old entries, floor, limit) and entries.size <= limit
 
-  sample_size = entries.size / (blocks_per_sampled_block * block_size) * block_size
-  if sample_size <= limit {
-    cut_down(edit entries, if size <= max_tiny_size { size } else { entries.size }, floor, limit)
+  if size <= limit {
+    cut = Cut { value: floor, ties: limit }
+    proof floor_gives_top(entries, size, cut, floor, limit)
+    entries.truncate(keep(edit entries, cut))
     return
   }
 
-  cut_down(edit entries, sample_size, floor, limit)
+  // There have to be well over `limit` peaks, or their cut would be too low to help.
+  group_size = min(entries.size.ceil_div((2 * limit + 1).round_up(block_size)), max_group_size)
+  if group_size < min_group_size {
+    @cut_down(edit entries, 1, floor, limit)
+    return
+  }
+
+  @cut_down(edit entries, group_size, floor, limit)
+  if entries.size <= limit { return }
   spec thinned = entries
   pad(edit entries)
   spec padded = entries
-  cut_down(edit entries, entries.size, floor, limit)
+  @cut_down(edit entries, 1, floor, limit)
   proof top_of_top(entries, padded, thinned, old entries, floor, limit)
 }
 
-// Applies the cut that suits the first entries to them all. Whatever it drops isn't among the best.
-inline fn cut_down(edit entries: List<Entry>, sample_size: Size, floor: Int, limit: Size) {
-  proved require is_padded(entries) and sample_size <= entries.size
+// Applies the cut that suits the peaks to all the entries. Whatever it drops isn't among the best.
+inline fn Sieve.cut_down(
+  edit self,
+  edit entries: List<Entry>,
+  group_size: Size,
+  floor: Int,
+  limit: Size,
+) {
+  proved require is_padded(entries) and group_size >= 1
   claim is_top(entries, old entries, floor, limit)
-  claim if is_blank_from(old entries, sample_size) { entries.size <= limit }
+  claim if group_size == 1 { entries.size <= limit }
 
-  cut = find_cut(entries[..sample_size], floor, limit)
-  proof cut_gives_top(entries, sample_size, cut, floor, limit)
+  @peaks.grow_to((entries.size / block_size).ceil_div(group_size) * block_size, 0)
+  count = list_peaks(entries, group_size, floor, edit @peaks)
+  cut = find_cut(@peaks[..count], floor, limit)
+  proof peaks_give_top(entries, @peaks[..count], group_size == 1, cut, floor, limit)
   entries.truncate(keep(edit entries, cut))
+}
+
+// Writes the peak of each group to the front of `peaks`, and returns how many there are. A group is
+// the entries that have the same place in each of some adjacent blocks.
+inline fn list_peaks(entries: [Entry], group_size: Size, floor: Int, edit peaks: [Int]) -> Size {
+  proved require entries.size % block_size == 0 and group_size >= 1
+  claim result <= peaks.size and result % block_size == 0
+  claim are_peaks(peaks[..result], entries, floor, group_size == 1)
+  claim never allocates
+
+  var count = 0, first = 0
+  while first < entries.size {
+    invariant 0 <= first <= entries.size and first % block_size == 0
+    invariant 0 <= count <= peaks.size and count % block_size == 0
+    invariant are_peaks(peaks[..count], entries[..first], floor, group_size == 1)
+
+    end = min(first + group_size * block_size, entries.size)
+    best = peaks_of(entries[first..end], floor)
+    spec earlier = peaks[..count]
+    edit to = peaks[count..count + block_size]
+    for k in 0..block_size { to[k] = best[k] }
+    prove peaks[..count + block_size] == earlier + best[..]
+    prove entries[..end] == entries[..first] + entries[first..end]
+    proof peaks_join(earlier, entries[..first], best, entries[first..end], floor, group_size == 1)
+    (count, first) = (count + block_size, end)
+  }
+
+  count
+}
+
+// Returns the best value at each place in some blocks, or the floor if none is better.
+inline fn peaks_of(entries: [Entry], floor: Int) -> [Int; block_size] {
+  proved require entries.size % block_size == 0
+  claim are_peaks(result, entries, floor, entries.size <= block_size)
+
+  var best = [floor; block_size], first = 0
+  while first < entries.size {
+    invariant 0 <= first <= entries.size and first % block_size == 0
+    invariant are_peaks(best, entries[..first], floor, first <= block_size)
+    invariant first > 0 or every peak in best { peak == floor }
+
+    block = entries[first..first + block_size]
+    spec before = best
+    for k in 0..block_size { best[k] = raised(best[k], block[k], floor) }
+    proof raising_gives_peaks(best, before, entries, first, floor)
+    first += block_size
+  }
+
+  best
+}
+
+inline fn raised(peak: Int, entry: Entry, floor: Int) -> Int {
+  max(peak, if entry.value == 0 { floor } else { entry.value })
 }
 
 inline fn pad(edit entries: List<Entry>) {
@@ -96,14 +177,13 @@ inline fn pad(edit entries: List<Entry>) {
 }
 
 // Sets the values in the marked columns to zero.
-simd fn strike(edit entries: [Entry], marks: [Entry]) {
+inline fn strike(edit entries: [Entry], marks: [Entry]) {
   proved require is_padded(entries) and sparse.is_tidy(marks)
   claim is_padded(entries)
   claim every at, entry in entries { is_struck(entry, (old entries)[at], marks) }
   claim never allocates
 
   proof sparse.values_are_stored(marks)
-  simd512.enable()
   var next = 0
   for index in 0..entries.size / block_size {
     invariant every at, entry in entries {
@@ -126,7 +206,7 @@ simd fn strike(edit entries: [Entry], marks: [Entry]) {
       invariant 0 <= next <= marks.size and are_hits(hits, block, marks, next)
 
       column = marks[next].column
-      hits |= masks.bitmask_x32(k => block[k].column == column)
+      hits |= masks.bitmask_x16(k => block[k].column == column)
       next += 1
     }
 
@@ -155,31 +235,31 @@ inline fn zero_values(edit block: [Entry], hits: u64) {
   }
 }
 
-// Returns a cut that lets through `limit` of the entries that reach the floor, or else all of them.
-// It halves a range of values by counting, which moves nothing and has no branch to mispredict.
-simd fn find_cut(entries: [Entry], floor: Int, limit: Size) -> Cut {
-  claim suits(result, entries, floor, limit)
+// Returns a cut that lets through `limit` of the peaks, or else is as low as the floor. It halves a
+// range of values by counting, which moves nothing and has no branch to mispredict.
+inline fn find_cut(peaks: [Int], floor: Int, limit: Size) -> Cut {
+  proved require peaks.size % block_size == 0
+  claim suits(result, peaks, floor, limit)
   claim never allocates
 
-  simd512.enable()
-  if entries.size <= limit or count_from(entries, floor) <= limit {
-    return Cut { value: floor, ties: limit }
+  var low = Int.max_value(), high = floor, count = 0
+  for at, peak in peaks {
+    invariant high >= floor and (low > floor or floor == Int.max_value())
+    invariant every i in 0..at { peaks[i] <= high and (peaks[i] <= floor or low <= peaks[i]) }
+    invariant count == peak_count(peaks[..at], floor + 1)
+
+    (low, high) = (min(low, if peak > floor { peak } else { Int.max_value() }), max(high, peak))
+    count += Int(peak > floor)
   }
 
-  var low = Int.max_value(), high = floor, above = 0
-  for at, entry in entries {
-    invariant high >= floor and every i in 0..at { low <= entries[i].value <= high }
-
-    (low, high) = (min(low, entry.value), max(high, entry.value))
-  }
-
-  low = max(low, floor)
+  if count <= limit { return Cut { value: floor, ties: limit - count } }
+  var above = 0
   while low < high {
-    invariant floor <= low <= high and reach_count(entries, low) > limit
-    invariant above == reach_count(entries, high + 1) <= limit
+    invariant floor < low <= high and peak_count(peaks, low) > limit
+    invariant above == peak_count(peaks, high + 1) <= limit
 
     middle = Int((i128(low) + high + 1) >> 1)
-    count = count_from(entries, middle)
+    count = count_from(peaks, middle)
     if count == limit { return Cut { value: middle, ties: limit } }
     is_enough = count > limit
     low = if is_enough { middle } else { low }
@@ -190,21 +270,34 @@ simd fn find_cut(entries: [Entry], floor: Int, limit: Size) -> Cut {
   Cut { value: low, ties: limit - above }
 }
 
-inline fn reaches(entry: Entry, least: Int) -> Bool { (entry.value >= least) & (entry.value != 0) }
+inline fn count_from(peaks: [Int], least: Int) -> Size {
+  proved require peaks.size % block_size == 0
+  claim result == peak_count(peaks, least)
 
-inline fn count_from(entries: [Entry], least: Int) -> Size {
-  claim result == reach_count(entries, least)
+  var count = 0
+  for index in 0..peaks.size / block_size {
+    invariant count == peak_count(peaks[..index * block_size], least)
 
-  entries.count(entry => reaches(entry, least))
+    block = peaks[index * block_size..(index + 1) * block_size]
+    reaching = u64(masks.bitmask_x16(k => block[k] >= least))
+    proof bits_count_peaks(reaching, block, block_size, least)
+    proof bitmap.last_rank_is_count(reaching)
+    proof bitmap.rank_grows(reaching, block_size, 64)
+    prove peaks[..(index + 1) * block_size] == peaks[..index * block_size] + block
+    count += reaching.count_ones()
+  }
+
+  count
 }
 
+inline fn reaches(entry: Entry, least: Int) -> Bool { (entry.value >= least) & (entry.value != 0) }
+
 // Moves the entries that a cut lets through to the front, in order, and returns how many there are.
-simd fn keep(edit entries: [Entry], cut: Cut) -> Size {
+inline fn keep(edit entries: [Entry], cut: Cut) -> Size {
   proved require entries.size % block_size == 0
   claim result <= entries.size and entries[..result] == let_through(old entries, entries.size, cut)
   claim never allocates
 
-  simd512.enable()
   var count = 0, ties: Int = cut.ties
   for index in 0..entries.size / block_size {
     invariant has_kept(entries, count, ties, old entries, index * block_size, cut)
@@ -213,7 +306,7 @@ simd fn keep(edit entries: [Entry], cut: Cut) -> Size {
     least = if ties <= 0 and cut.value < Int.max_value() { cut.value + 1 } else { cut.value }
     first = index * block_size
     block = entries[first..first + block_size]
-    var rest = u64(masks.bitmask_x32(k => reaches(block[k], least)))
+    var rest = u64(masks.bitmask_x16(k => reaches(block[k], least)))
     spec var from = 0
     while rest != 0 {
       invariant 0 <= from <= block_size

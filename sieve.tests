@@ -3,6 +3,11 @@ import tasks
 import ./matrix { Matrix }
 import ./model { Values }
 
+fn sift(edit entries: List<Entry>, choices: Choices, row: Size) {
+  var sieve = Sieve()
+  sieve.sift(edit entries, choices, row)
+}
+
 // Returns a row that has each column by a chance of one in `gap`.
 fn random_row(edit rng: random.Rng, width: Size, value: fn(edit random.Rng, Int) -> Int) -> Matrix {
   gap = 1 + rng.below(1 << rng.below(6))
@@ -66,7 +71,7 @@ test "a long row keeps its best entries, however little its first ones are like 
     Entry(column, [1 + column, 2000 - column, 7, if column < 100 { 5 } else { -5 }][shape])
   })
 
-  // The exclusion leaves the sample with fewer candidates than the limit, or with none.
+  // The exclusion leaves the first groups with few candidates, or with none.
   excluded_count = each(0, 60, 100)
   exclusion = Matrix.from_rows(full.size, [copy full[..excluded_count]])
   var entries = copy full

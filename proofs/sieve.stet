@@ -42,16 +42,88 @@ spec fn reach_count(entries: [Entry], least: Int) -> Int {
   entries.count(entry => is_reaching(entry, least))
 }
 
-// How many entries a cut lets through.
-spec fn yield_of(cut: Cut, entries: [Entry]) -> Int {
-  min(reach_count(entries, cut.value), reach_count(entries, cut.value + 1) + cut.ties)
+spec fn peak_count(peaks: [Int], least: Int) -> Int { peaks.count(peak => peak >= least) }
+
+proof fn bits_count_peaks(bits: u64, peaks: [Int], end: Int, least: Int) {
+  require 0 <= end <= peaks.size <= 64
+  require every k, peak in peaks { has_bit(bits, k) == (peak >= least) }
+  decreases end
+  claim bitmap.rank_in(bits, end) == peak_count(peaks[..end], least)
+
+  if end > 0 { bits_count_peaks(bits, peaks, end - 1, least) }
 }
 
-// Whether a cut lets through `limit` entries, or else fewer because it's as low as it can be.
-spec fn suits(cut: Cut, entries: [Entry], floor: Int, limit: Int) -> Bool {
-  cut.value >= floor
-    and (yield_of(cut, entries) == limit
-      or (yield_of(cut, entries) < limit and cut.value == floor and cut.ties == limit))
+// Whether each value above the floor is reached by at least as many entries as peaks, or by exactly
+// as many.
+spec fn are_peaks(peaks: [Int], entries: [Entry], floor: Int, are_all: Bool) -> Bool {
+  every least: Int {
+    if least > floor {
+      peak_count(peaks, least) <= reach_count(entries, least)
+        and (not are_all or peak_count(peaks, least) == reach_count(entries, least))
+    }
+  }
+}
+
+proof fn peaks_join(
+  peaks: [Int],
+  entries: [Entry],
+  more_peaks: [Int],
+  more_entries: [Entry],
+  floor: Int,
+  are_all: Bool,
+) {
+  require are_peaks(peaks, entries, floor, are_all)
+  require are_peaks(more_peaks, more_entries, floor, are_all)
+  claim are_peaks(peaks + more_peaks, entries + more_entries, floor, are_all)
+}
+
+proof fn raising_counts(
+  best: [Int],
+  before: [Int],
+  block: [Entry],
+  end: Int,
+  floor: Int,
+  least: Int,
+) {
+  spec added = reach_count(block[..end], least)
+
+  require 0 <= end <= best.size, best.size == before.size == block.size, least > floor
+  require every k, peak in best { peak == raised(before[k], block[k], floor) }
+  decreases end
+
+  claim added <= peak_count(best[..end], least) <= peak_count(before[..end], least) + added
+
+  if end > 0 { raising_counts(best, before, block, end - 1, floor, least) }
+}
+
+proof fn raising_gives_peaks(best: [Int], before: [Int], entries: [Entry], first: Int, floor: Int) {
+  require 0 <= first <= entries.size - block_size, best.size == before.size == block_size
+  require are_peaks(before, entries[..first], floor, false)
+  require every k, peak in best { peak == raised(before[k], entries[first + k], floor) }
+  claim are_peaks(best, entries[..first + block_size], floor, first == 0)
+
+  block = entries[first..first + block_size]
+  prove every least: Int {
+    if least > floor {
+      reach_count(block, least)
+        <= peak_count(best, least)
+        <= peak_count(before, least) + reach_count(block, least)
+    }
+  } by {
+    if least > floor {
+      raising_counts(best, before, block, block_size, floor, least)
+    }
+  }
+}
+
+// Whether a cut lets through `limit` of the peaks, or else has room for as many at the floor.
+spec fn suits(cut: Cut, peaks: [Int], floor: Int, limit: Int) -> Bool {
+  room = peak_count(peaks, cut.value + 1) + cut.ties
+  if cut.value == floor {
+    room == limit
+  } else {
+    cut.value > floor and min(peak_count(peaks, cut.value), room) == limit
+  }
 }
 
 // How many more ties a cut has room for, after the entries before `end`.
@@ -152,15 +224,37 @@ spec fn is_top(kept: [Entry], pool: [Entry], floor: Int, limit: Int) -> Bool {
     }
 }
 
-proof fn cut_gives_top(entries: [Entry], sample_size: Size, cut: Cut, floor: Int, limit: Int) {
+proof fn peaks_give_top(
+  entries: [Entry],
+  peaks: [Int],
+  are_all: Bool,
+  cut: Cut,
+  floor: Int,
+  limit: Int,
+) {
   spec kept = let_through(entries, entries.size, cut)
 
-  require is_padded(entries), 0 <= sample_size <= entries.size
-  require suits(cut, entries[..sample_size], floor, limit)
+  require is_padded(entries), are_peaks(peaks, entries, floor, are_all)
+  require suits(cut, peaks, floor, limit)
 
   claim is_top(kept, entries, floor, limit)
-  claim if is_blank_from(entries, sample_size) { kept.size <= limit }
+  claim if are_all { kept.size <= limit }
 
+  counts_the_yield(entries, entries.size, cut)
+  keeps_the_better(entries, entries.size, cut)
+}
+
+// A row that's within its limit loses only what's below the floor.
+proof fn floor_gives_top(entries: [Entry], size: Size, cut: Cut, floor: Int, limit: Int) {
+  spec kept = let_through(entries, entries.size, cut)
+
+  require is_padded(entries), size <= min(entries.size, limit), is_blank_from(entries, size)
+  require cut.value == floor, cut.ties == limit
+
+  claim is_top(kept, entries, floor, limit) and kept.size <= limit
+
+  skipping_loses_nothing(entries, size, entries.size, cut)
+  counts_the_yield(entries, size, cut)
   counts_the_yield(entries, entries.size, cut)
   keeps_the_better(entries, entries.size, cut)
 }
