@@ -1,10 +1,17 @@
 // Times choosing ten entries from each row, against the whole product.
+import chip { Chip }
 import cores
+import random
+import ../bench/graphs
 import ../bench/timing
 import ../spgemm { Entry, Matrix, multiply }
 
 // Choosing from long rows takes less time than the whole product.
 const most_for_long_rows = 1.3
+
+fn most_for_short_rows() -> F64 {
+  if Chip.vector_width() is :bytes64 { 1.6 } else { 2.0 }
+}
 
 data WrongProduct { name: Text }
 
@@ -27,8 +34,26 @@ fn check_long_rows(name: Str, values: [Int], first_best: Size) {
   check_time(name, most_for_long_rows, left, right)
 }
 
+// Each node has from `fewest` to `most` random links, whose weights are from 1 to `heaviest`.
+fn weighted_graph(node_count: Size, fewest: Size, most: Size, heaviest: Size) -> Matrix {
+  var rng = random.new(8)
+  graphs.adjacency(graphs.scattered(node_count, fewest, most).map(row => {
+    row.map(entry => Entry(entry.column, 1 + rng.below(heaviest)))
+  }))
+}
+
+fn check_short_rows() {
+  two = weighted_graph(1_000_000, 2, 2, 1)
+  if multiply(two, two, limit: 10) != multiply(two, two) { fail WrongProduct { name: "two links" } }
+  check_time("two links", most_for_short_rows(), two, two)
+
+  four = weighted_graph(1_000_000, 4, 4, 1000)
+  check_time("four links", most_for_short_rows(), four, four)
+}
+
 fn main() {
   cores.at_most(1)
   check_long_rows("falling", List.filled_by(20_000, column => 20_000 - column), 0)
   check_long_rows("rising", List.filled_by(20_000, column => column + 1), 19_990)
+  check_short_rows()
 }
