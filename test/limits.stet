@@ -51,9 +51,26 @@ fn check_short_rows() {
   check_time("four links", most_for_short_rows(), four, four)
 }
 
+// Chooses new matches too. The hardest of these graphs are right at the figure for short rows, so
+// this allows a little for the noise in one run.
+fn check_any_short_rows(seed: Int) {
+  var rng = random.new(seed)
+  fewest = 1 + seed % 4
+  graph = weighted_graph(500_000, fewest, fewest + rng.below(3), 1 << rng.below(11))
+  most = most_for_short_rows() + 0.15
+  check_time("seed {seed}", most, graph, graph)
+  timing.check_ratio(
+    "seed {seed}, new matches",
+    most,
+    () => multiply(graph, graph, exclusion: graph, no_diagonal: true, limit: 10),
+    () => multiply(graph, graph),
+  )
+}
+
 fn main() {
   cores.at_most(1)
   check_long_rows("falling", List.filled_by(20_000, column => 20_000 - column), 0)
   check_long_rows("rising", List.filled_by(20_000, column => column + 1), 19_990)
+  for seed in 0..8 { check_any_short_rows(seed) }
   check_short_rows()
 }
