@@ -14,3 +14,8 @@ pub data Choices {
 pub fn Choices.needs_sifting(self) -> Bool {
   @exclusion is not none or @no_diagonal or @floor is not none or @limit is not none
 }
+
+// Whether a summed row of this size is sure to lose nothing.
+pub inline fn Choices.keeps_whole_row(self, size: Size) -> Bool {
+  @exclusion is none and not @no_diagonal and @floor is none and size <= (@limit else size)
+}

@@ -12,13 +12,13 @@ internal const usual_job_count = 64
 // It isn't worth waking another core for fewer entries or terms than this.
 const min_job_size = 1 << 14
 
-const entries_per_cache_line = 4
+internal const entries_per_cache_line = 4
 
 // Code that writes a page asks for the memory this many entries ahead, so that no store waits.
 internal const output_lead = 256
 
 // The processor finds the rest of a longer row by itself.
-const max_prefetched_entries = 32
+internal const max_prefetched_entries = 32
 
 // One number of a row, and the column that it's in.
 pub data Entry { column: Int, value: Int }

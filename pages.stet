@@ -4,7 +4,7 @@
 // separately, and the allocator reuses freed ones, where it would hand a long list back to the
 // system. Rows are divided among pages by a fixed rule, so equal matrices are stored alike.
 import ./layout
-import ./matrix { Entry }
+import ./matrix { Entry, entries_per_cache_line, max_prefetched_entries, output_lead }
 
 // A page has at most this many entries, which take 16 MB, unless they're all one row's.
 pub const max_page_size = 1 << 20
@@ -170,6 +170,10 @@ pub fn Writer.push_row(edit self, entries: [Entry]) {
 
   if not @has_room(entries.size) { @make_room(entries.size) }
   start = @page.size
+  for at in 0..min(entries.size, max_prefetched_entries) by entries_per_cache_line {
+    @page.prefetch(start + at + output_lead)
+  }
+
   @page.extend(entries)
   @end_row_from(start)
 }

@@ -41,6 +41,7 @@ pub simd fn Sieve.sift(edit self, edit entries: List<Entry>, choices: Choices, r
 
   simd512.enable()
   size = entries.size
+  if choices.keeps_whole_row(size) { return }
   pad(edit entries)
   if choices.exclusion is some(excluded) { strike(edit entries, excluded.row(row)) }
   if choices.no_diagonal { strike(edit entries, [Entry(row, 1)]) }
@@ -242,6 +243,13 @@ inline fn find_cut(peaks: [Int], floor: Int, limit: Size) -> Cut {
   claim suits(result, peaks, floor, limit)
   claim never allocates
 
+  if peaks.size == block_size {
+    value = value_of_rank(peaks, floor, limit)
+    if value < Int.max_value() and Size.of(limit - count_from(peaks, value + 1)) is some(ties) {
+      return Cut { value, ties }
+    }
+  }
+
   var low = Int.max_value(), high = floor, count = 0
   for at, peak in peaks {
     invariant high >= floor and (low > floor or floor == Int.max_value())
@@ -268,6 +276,31 @@ inline fn find_cut(peaks: [Int], floor: Int, limit: Size) -> Cut {
   }
 
   Cut { value: low, ties: limit - above }
+}
+
+// Returns the best peak that `rank` of them reach, or else the floor. In one block, comparing every
+// pair is quicker than halving, since no step waits for the one before.
+inline fn value_of_rank(peaks: [Int], floor: Int, rank: Size) -> Int {
+  require peaks.size == block_size
+  claim result == floor or (result > floor and peak_count(peaks, result) >= rank)
+
+  var values = [0; block_size], ranks = [0; block_size]
+  for k in 0..block_size { values[k] = peaks[k] }
+  for at, peak in peaks {
+    invariant every k in 0..block_size { 0 <= ranks[k] <= at }
+    invariant every k in 0..block_size { ranks[k] == peak_count(peaks[..at], values[k]) }
+
+    for k in 0..block_size { ranks[k] += Int(peak >= values[k]) }
+  }
+
+  var best = floor
+  for k in 0..block_size {
+    invariant best == floor or (best > floor and peak_count(peaks, best) >= rank)
+
+    best = max(best, if ranks[k] >= rank { values[k] } else { floor })
+  }
+
+  best
 }
 
 inline fn count_from(peaks: [Int], least: Int) -> Size {

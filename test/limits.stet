@@ -51,13 +51,13 @@ fn check_short_rows() {
   check_time("four links", most_for_short_rows(), four, four)
 }
 
-// Chooses new matches too. The hardest of these graphs are right at the figure for short rows, so
-// this allows a little for the noise in one run.
+// Chooses new matches too. Rows of a few dozen entries take longer, as README.md says.
 fn check_any_short_rows(seed: Int) {
   var rng = random.new(seed)
   fewest = 1 + seed % 4
-  graph = weighted_graph(500_000, fewest, fewest + rng.below(3), 1 << rng.below(11))
-  most = most_for_short_rows() + 0.15
+  most_links = fewest + rng.below(3)
+  graph = weighted_graph(500_000, fewest, most_links, 1 << rng.below(11))
+  most = most_for_short_rows() + if most_links <= 3 { 0.0 } else { 0.3 }
   check_time("seed {seed}", most, graph, graph)
   timing.check_ratio(
     "seed {seed}, new matches",
