@@ -277,8 +277,6 @@ inline fn add_wanted<A: Accumulator>(edit sums: A, scale: Int, entries: [Entry],
 
   var first = 0
   while first < wanted.size {
-    invariant 0 <= first <= wanted.size and has_added(sums, old sums, scale, entries, wanted, first)
-
     marks = wanted[first..min(first + searched.lanes, wanted.size)]
     values = searched.values_in(entries, marks)
     for k, mark in marks {

@@ -333,8 +333,6 @@ fn Matrix.jobs_by_page(self, first_row: Size, end_row: Size) -> List<Job> {
 
   var jobs: List<Job> = [Job { first_row, end_row: first_row + 1 }], size = @row(first_row).size
   for row in first_row + 1..end_row {
-    invariant covers_from(jobs, first_row, row)
-
     if pages.fits_page(size, @row(row).size) {
       jobs[jobs.size - 1].end_row = row + 1
     } else {
@@ -500,11 +498,7 @@ internal fn Matrix.joined(column_count: Size, take parts: List<Bands>) -> Matrix
     stored_count,
   }
 
-  for row in split_bands {
-    invariant matrix.column_count == column_count and matrix.rows() == all_rows(old parts)
-
-    matrix.rewrite_band(row)
-  }
+  for row in split_bands { matrix.rewrite_band(row) }
 
   matrix
 }

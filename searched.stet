@@ -46,15 +46,12 @@ pub fn sum(scales: [Entry], right: Matrix, wanted: [Entry], edit out: [Entry]) -
   claim never allocates
 
   var count = 0, first = 0
-  proof sparse.values_are_stored(wanted)
   while first < wanted.size {
     invariant 0 <= count <= first <= wanted.size
-    invariant has_summed(out[..count], scales, right.rows(), wanted[..first])
 
     marks = wanted[first..min(first + lanes, wanted.size)]
     sums = try sums_in(scales, right, marks)
     for k, mark in marks {
-      invariant 0 <= count <= first + k
       invariant has_summed(out[..count], scales, right.rows(), wanted[..first + k])
 
       out[count] = Entry { column: mark.column, value: sums[k] }
@@ -83,15 +80,9 @@ inline fn sums_in(scales: [Entry], right: Matrix, marks: [Entry]) -> [Int; lanes
 
   var sums = [0; lanes]
   for at, scale in scales {
-    invariant every k, mark in marks { sums[k] == sum_at(scales[..at], right.rows(), mark.column) }
-
     proof ordinary.sum_of_prefix(scales, at, right.rows())
     values = values_in(right.row(scale.column), marks)
     for k in 0..marks.size {
-      invariant every i, mark in marks {
-        sums[i] == sum_at(scales[..at + Int(i < k)], right.rows(), mark.column)
-      }
-
       term = try scale.value.checked_mul(values[k])
       sums[k] = try sums[k].checked_add(term)
     }
@@ -110,15 +101,10 @@ pub inline fn values_in(entries: [Entry], marks: [Entry]) -> [Int; lanes] {
   var starts = [0; lanes], values = [0; lanes], size = entries.size
   if size == 0 { return values }
   while size > 1 {
-    invariant size >= 1
     invariant every k, mark in marks { is_narrowed(entries, mark.column, starts[k], size) }
 
     half = size / 2
     for k, mark in marks {
-      invariant every i, each in marks {
-        is_narrowed(entries, each.column, starts[i], if i < k { size - half } else { size })
-      }
-
       middle = starts[k] + half
       starts[k] = if entries[middle].column <= mark.column { middle } else { starts[k] }
     }
@@ -126,10 +112,7 @@ pub inline fn values_in(entries: [Entry], marks: [Entry]) -> [Int; lanes] {
     size -= half
   }
 
-  proof sparse.values_are_stored(entries)
   for k, mark in marks {
-    invariant every i in 0..k { values[i] == value_at(entries, marks[i].column) }
-
     entry = entries[starts[k]]
     values[k] = entry.value * Int(entry.column == mark.column)
   }

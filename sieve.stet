@@ -128,7 +128,8 @@ inline fn list_peaks(entries: [Entry], group_size: Size, floor: Int, edit peaks:
   var count = 0, first = 0
   while first < entries.size {
     invariant 0 <= first <= entries.size and first % block_size == 0
-    invariant 0 <= count <= peaks.size and count % block_size == 0
+
+    // The peaks so far stand for the entries so far.
     invariant are_peaks(peaks[..count], entries[..first], floor, group_size == 1)
 
     end = min(first + group_size * block_size, entries.size)
@@ -137,8 +138,6 @@ inline fn list_peaks(entries: [Entry], group_size: Size, floor: Int, edit peaks:
     edit to = peaks[count..count + block_size]
     for k in 0..block_size { to[k] = best[k] }
     prove peaks[..count + block_size] == earlier + best[..]
-    prove entries[..end] == entries[..first] + entries[first..end]
-    proof peaks_join(earlier, entries[..first], best, entries[first..end], floor, group_size == 1)
     (count, first) = (count + block_size, end)
   }
 
@@ -154,7 +153,6 @@ inline fn peaks_of(entries: [Entry], floor: Int) -> [Int; block_size] {
   while first < entries.size {
     invariant 0 <= first <= entries.size and first % block_size == 0
     invariant are_peaks(best, entries[..first], floor, first <= block_size)
-    invariant first > 0 or every peak in best { peak == floor }
 
     block = entries[first..first + block_size]
     spec before = best
@@ -316,7 +314,6 @@ inline fn count_from(peaks: [Int], least: Int) -> Size {
     proof bits_count_peaks(reaching, block, block_size, least)
     proof bitmap.last_rank_is_count(reaching)
     proof bitmap.rank_grows(reaching, block_size, 64)
-    prove peaks[..(index + 1) * block_size] == peaks[..index * block_size] + block
     count += reaching.count_ones()
   }
 

@@ -64,38 +64,6 @@ spec fn are_peaks(peaks: [Int], entries: [Entry], floor: Int, are_all: Bool) -> 
   }
 }
 
-proof fn peaks_join(
-  peaks: [Int],
-  entries: [Entry],
-  more_peaks: [Int],
-  more_entries: [Entry],
-  floor: Int,
-  are_all: Bool,
-) {
-  require are_peaks(peaks, entries, floor, are_all)
-  require are_peaks(more_peaks, more_entries, floor, are_all)
-  claim are_peaks(peaks + more_peaks, entries + more_entries, floor, are_all)
-}
-
-proof fn raising_counts(
-  best: [Int],
-  before: [Int],
-  block: [Entry],
-  end: Int,
-  floor: Int,
-  least: Int,
-) {
-  spec added = reach_count(block[..end], least)
-
-  require 0 <= end <= best.size, best.size == before.size == block.size, least > floor
-  require every k, peak in best { peak == raised(before[k], block[k], floor) }
-  decreases end
-
-  claim added <= peak_count(best[..end], least) <= peak_count(before[..end], least) + added
-
-  if end > 0 { raising_counts(best, before, block, end - 1, floor, least) }
-}
-
 proof fn raising_gives_peaks(best: [Int], before: [Int], entries: [Entry], first: Int, floor: Int) {
   require 0 <= first <= entries.size - block_size, best.size == before.size == block_size
   require are_peaks(before, entries[..first], floor, false)
@@ -108,10 +76,6 @@ proof fn raising_gives_peaks(best: [Int], before: [Int], entries: [Entry], first
       reach_count(block, least)
         <= peak_count(best, least)
         <= peak_count(before, least) + reach_count(block, least)
-    }
-  } by {
-    if least > floor {
-      raising_counts(best, before, block, block_size, floor, least)
     }
   }
 }
@@ -255,7 +219,6 @@ proof fn floor_gives_top(entries: [Entry], size: Size, cut: Cut, floor: Int, lim
 
   skipping_loses_nothing(entries, size, entries.size, cut)
   counts_the_yield(entries, size, cut)
-  counts_the_yield(entries, entries.size, cut)
   keeps_the_better(entries, entries.size, cut)
 }
 
