@@ -99,6 +99,7 @@ pub fn Matrix.from_rows(column_count: Size, rows: [List<Entry>]) -> Matrix fails
   jobs = divide_rows(
     rows.size,
     usual_job_count,
+    may_split_bands: false,
     (first, end) => end - first + rows[first..end].sum(row => row.size),
   )
   parts = parallel.map(jobs, job => compact_rows(column_count, rows, job))
@@ -374,9 +375,12 @@ spec fn covers_from(jobs: [Job], first_row: Int, end_row: Int) -> Bool {
 }
 
 // Divides a matrix's rows into jobs of about equal work, given the work in each range of rows.
+// A band that's split has to be copied afterward, so that only pays if the work is more than
+// copying.
 internal fn divide_rows(
   row_count: Size,
   most_jobs: Size,
+  may_split_bands: Bool,
   work_in: fn(Size, Size) -> Int,
 ) -> List<Job> {
   claim covers(result, row_count)
@@ -384,11 +388,13 @@ internal fn divide_rows(
   var runs = weigh_runs(row_count, pages.band_end, work_in)
   total = runs.sum(((_, work)) => work)
   job_size = max(min_job_size, total.ceil_div(most_jobs))
+
+  // A band is only split if it would leave most of the cores idle.
   busy = runs.filter_map(((band, work)) => {
-    if work > max(total / 3, 4 * job_size) and is_spread(band, work, work_in) { band } else { none }
+    is_busy = may_split_bands and work > max(total / 3, 4 * min_job_size)
+    if is_busy and is_spread(band, work, work_in) { band } else { none }
   })
 
-  // Splitting a band means copying it afterward, so it's only for one that would idle most cores.
   if not busy.is_empty() {
     runs = weigh_runs(row_count, row => {
       is_busy = busy.any(band => band.first_row <= row < band.end_row)

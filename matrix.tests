@@ -75,22 +75,19 @@ test "a matrix that's built by several jobs equals one that's built a row at a t
   }
 }
 
-test "a matrix is stored alike if several jobs had to share one of its bands" {
-  busy = List.filled_by(1000, column => Entry(column, 1))
-  first = each(2048, 2140, 2260)
-  rows = List.filled_by(2400, row => if first <= row < first + 140 { copy busy } else { [] })
-  jobs = divide_rows(rows.size, usual_job_count, (from, to) => rows[from..to].sum(row => row.size))
-  expect jobs.any(job => not pages.starts_band(job.first_row))
-
-  var pushed = Matrix(busy.size)
-  for row in rows { pushed.push_row(row) }
-  is_same = Matrix.from_rows(busy.size, rows) == pushed
-  expect is_same
-  expect pushed.entry_count_in(first + 3, first + 130) == 127_000
+test "entries are counted in any range of rows" {
+  matrix =
+    Matrix.from_rows(4, List.filled_by(20, row => List.filled_by(row % 4, it => Entry(it, 1))))
+  for end in 1..=20 {
+    for first in 0..end {
+      expect matrix.entry_count_in(first, end)
+        == List.filled_by(end - first, it => (first + it) % 4).sum()
+    }
+  }
 }
 
 test "a band isn't split for the sake of one long row" {
-  jobs = divide_rows(1 << 20, usual_job_count, (from, to) => {
+  jobs = divide_rows(1 << 20, usual_job_count, may_split_bands: true, (from, to) => {
     to - from + if from <= 999_999 < to { 1 << 30 } else { 0 }
   })
 
@@ -204,7 +201,7 @@ test "no job gets most of the work, wherever the busy rows are and however few" 
   busy_count = 64 + rng.below(1 << rng.below(18))
   (first, row_work) = (rng.below(1 << rng.below(22)), (1 << 30) / busy_count)
   row_count = first + busy_count + rng.below(1 << rng.below(22))
-  jobs = divide_rows(row_count, usual_job_count, (from, to) => {
+  jobs = divide_rows(row_count, usual_job_count, may_split_bands: true, (from, to) => {
     to - from + row_work * max(min(to, first + busy_count) - max(from, first), 0)
   })
 

@@ -119,7 +119,7 @@ pub fn multiply(
     matrix.usual_job_count
   }
 
-  jobs = matrix.divide_rows(left.row_count(), most_jobs, (first, end) => {
+  jobs = matrix.divide_rows(left.row_count(), most_jobs, may_split_bands: true, (first, end) => {
     end - first + terms_per_entry * left.entry_count_in(first, end)
   })
 

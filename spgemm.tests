@@ -141,6 +141,16 @@ test "matrices with the same entries are equal, however they were made" (seed: I
   expect multiply(identity, pushed, mask: pushed) == pushed
 }
 
+test "a product is stored alike if several jobs had to share one of its bands" {
+  right = grid([List.filled(1000, 1)])
+  first = each(2048, 2140, 2260)
+  left = grid(List.filled_by(2400, row => [Int(first <= row < first + 140)]))
+  var pushed = Matrix(1000)
+  for row in 0..2400 { pushed.push_row(right.row(0)[..1000 * left.get(row, 0)]) }
+  is_same = multiply(left, right) == pushed
+  expect is_same
+}
+
 fn five_friends() -> Matrix {
   grid([[0, 1, 1, 0, 0], [1, 0, 1, 1, 0], [1, 1, 0, 1, 0], [0, 1, 1, 0, 1], [0, 0, 0, 1, 0]])
 }
