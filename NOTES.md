@@ -34,13 +34,17 @@ None.
   negative to fit.
 - Choosing ten entries from each row of a large graph takes about as long as its whole product, or
   less, in any order of the values. Where rows are short, it may take up to about 1.6 times as long,
-  or about twice on a processor without AVX-512.
+  or about twice on a processor without AVX-512. Rows of a few dozen entries can miss that. With
+  many different values they take up to 1.8 times as long on one core, and if they're just copies of
+  one right row, up to 2.1. Without AVX-512 those are 2.1 and 2.3.
 - A row of the product may cost the time to read its row of the exclusion once, even under a mask.
-- A product takes about as long wherever its linked nodes are numbered.
+- A product takes about as long wherever its linked nodes are numbered. If they're all within some
+  20,000 rows, it may take up to 1.6 times as long as if they came first.
 - A change whose sum doesn't fit in 64 bits is refused, and the failure gives its row and column.
 - A change that brings an entry to 0 removes it, by rule 3, so it no longer marks anything in a mask
   or an exclusion. Adding 0 changes nothing, but is still refused outside the matrix.
-- In a large graph, a change takes far less time than building the matrix again.
+- In a large graph, a change takes far less time than building the matrix again, unless nearly all
+  the entries are within 4,096 rows. Then it may take half as long.
 - A mask's columns may be looked up without either accumulator.
 - Any true bound on a row's size will do, even though one that counts terms can cost much memory in
   a wide matrix.

@@ -68,21 +68,34 @@ goes in a hash table that's sized by the bound, so a row of few terms is cheap a
 bound is just the size of the mask's row.
 
 Each core's scratch space follows the bound, and not the size of the answer. So in a wide matrix, a
-row of a million terms can take 500 MB, even if they fall in only a thousand columns.
+row of a million terms can take 500 MB, even if they fall in only a thousand columns. A product of
+8 MB has needed 1.9 GB on four cores. Running out of memory stops the task, and isn't a `ProductError`.
 
 Building and multiplying use all the cores, and `STET_CORES` limits them. Inside `tasks.isolated` or
 a server's request they use only one. A matrix takes 16 bytes an entry and 8 a row, in pages that the
-cores fill separately (pages.stet).
+cores fill separately (pages.stet). A core takes whole bands of rows. A band is eight rows, or at most
+4,096 and at most an eighth of the rows before it. Work is judged by the left matrix's entries, so a
+few rows that lead to far more terms than the others may all go to one core.
+
+If one band has over a third of a product's work, the cores share it, and it's then copied. So a
+product takes about as long wherever its linked nodes are numbered. But if they all lie in a few
+bands, it can take up to 1.6 times as long as if they came first, even on one core, and a band that's
+copied needs its memory twice for a moment.
+
+The cores don't stop when one finds an overflow. So even an overflow in the first entry can take as
+much time and memory to report as the whole product would take to make.
 
 A change that makes or removes an entry moves the later entries of its page, which holds up to 16 MB
 or one longer row (splicing.stet). A page that outgrows its memory gets spare room, as any List does.
 If a row then belongs in another page, its band is written again, so that equal matrices are still
-stored alike. A band is eight rows, or at most an eighth of the rows before it.
+stored alike.
 
 Unless it's small, a product first copies the right matrix to four bytes an entry (packed.stet). That
 needs a width of at most 2^28, and values that fit beside a column: up to 2,047 at a million columns,
 and 32,767 at 65,536. A row that uses only such values, and whose sums can't pass 32 bits, takes one
-of the quick paths. Any other row takes the exact path, which is a few times slower.
+of the quick paths. Any other row takes the exact path, which is a few times slower. Under a mask, the
+copy is only made if the terms that the mask wants are in proportion to the right matrix, so a few
+rows never pay for all of it.
 
 | Path | Hashed | Dense |
 |-|-|-|
@@ -92,17 +105,19 @@ of the quick paths. Any other row takes the exact path, which is a few times slo
 
 With a mask, the quick path doesn't scan a right row that's at least half as long as the mask's row,
 or any at all for a mask's row of up to 8 entries. It looks up the wanted columns instead
-(lookups.stet). The exact path searches a right row for the wanted columns if it's more than 32 times
-as long as the mask's row. So on either path, a node that links to a hub doesn't pay for all of the
-hub's links.
+(lookups.stet). The exact path searches a right row for the wanted columns if it's more than 8 times
+as long as the mask's row, and needs no accumulator if the row uses few others (searched.stet). So on
+either path, a node that links to a hub doesn't pay for all of the hub's links. With a hub of a million
+links, large weights take two to four times as long as small ones.
 
 With any choice but a mask, a row is summed in the same ways, but into a draft that the next row
 reuses, and only what it keeps is copied to the product (sieve.stet). So memory follows the entries
 that are kept, and one whole row for each core. A row in which a sum passes 64 bits, even on the way,
-is sifted by sorting its exact sums instead (huge.stet), which is a few times slower.
+is sifted by sorting its exact sums instead (huge.stet), which is a few times slower. A row may take
+the time to read its row of the exclusion once, even under a mask.
 
 The hash isn't keyed, so columns that were chosen to collide can make a product slow, though not
-wrong.
+wrong. One row of 100,000 such columns took 4.5 s, against 8 ms.
 
 These are times to build the graphs from lists and multiply them, on a 2 GHz Xeon server, as the
 median of nine runs. The peak memory is one run's, and includes the lists. To get your own, run
@@ -117,16 +132,27 @@ median of nine runs. The peak memory is one run's, and includes the lists. To ge
 | The same, masked by a few candidates in each row | 19,000 | 0.6 s | 0.20 s | 250 MB |
 | 300 rows, taken three steps through that graph | 30 M | 1.9 s | 0.63 s | 750 MB |
 
-The first run takes up to half as long again, as its memory is new, and repeated runs hold up to a quarter
-more memory.
+The first run takes up to two thirds as long again, as its memory is new, and repeated runs hold up to
+a quarter more memory.
 
-Choosing each node's ten best new matches in the social graph takes as long as its whole square, or a
-fifth less on a first run, and the peak is 95 MB. In the first two graphs, whose rows are short and
-keep a tenth or more of their entries, it takes 1.3 to 1.6 times as long as the square.
+Choosing each node's ten best new matches in the social graph takes about as long as its whole square,
+and the peak is 95 MB. This is how many times as long choosing ten takes as the whole product, on four
+cores. Those for graphs are for a million nodes, and include choosing new matches.
 
-Making or removing a link among a million nodes with ten links each takes about 0.25 ms, which is a
-hundredth of the time to build them from lists. Writing a band again usually takes under a tenth of a
-build, but up to half if nearly all the entries are in that one band. bench/changes.stet times changes.
+| Rows of the product | With AVX-512 | Without |
+|-|-:|-:|
+| 500 entries or more, in any order | 0.8 to 1.1 | 0.8 to 1.6 |
+| Up to ten entries, so that the limit drops none | 1.1 to 1.6 | 1.1 to 1.8 |
+| Up to a few hundred, from a mesh or random links | 1.1 to 1.6 | 1.2 to 1.8 |
+| Sixty that are all from one right row, whose whole product is just a copy | 1.7 to 2.1 | 1.7 to 2.3 |
+
+On one core, rows of a few dozen entries with many different values take up to 1.8 times as long, or
+2.1 without AVX-512.
+
+Making or removing a link among a million nodes with ten links each takes about 0.03 ms, which is a
+thousandth of the time to build them from lists. Writing a band again usually takes under a tenth of a
+build, but up to about half if nearly all the entries are in that one band. If a page is exactly full,
+making and removing one link in turn can cost that every time. bench/changes.stet times changes.
 
 bench/odd.stet times tiny and unusual inputs, and bench/main.stet compares the methods with a plain
 version that has a Map for each row.
@@ -156,7 +182,7 @@ These rules about how a product is made are proved too, each beside its own code
 
 - A row takes a quick path only if packing lost nothing from the entries that it uses, and its sums
   would fit in 32 bits even if no terms canceled.
-- The inner loops that sum, sort, sift, copy out and clear a row never allocate. The code around them
+- The inner loops that sum, search, sort, sift, copy out and clear a row never allocate. The code around them
   may, for any row or after every 128 entries that it copies out. This doesn't cover planning a masked
   product, or choosing from a row whose sums pass 64 bits (huge.stet), which both make lists.
 
@@ -185,8 +211,11 @@ A program that imports this package proves some of these claims again in its fir
 - Each path picks a row's method from that row's own bound, and then uses it.
 - A row clears only the slots that it used, with or without a mask.
 - Under a mask, each use of a long right row costs about as much as the columns that are wanted from
-  it, whatever the weights, the width and the other choices. test/hub.stet tries that on a million
-  nodes.
+  it, whatever the number of rows, the weights, the width and the other choices. test/hub.stet,
+  test/batches.stet and test/weights.stet try that on a million nodes.
+- A product's work is shared out wherever its linked nodes are numbered (test/numbering.stet).
+- Choosing ten costs little more than the whole product, in long rows of any order and in short ones
+  (test/limits.stet).
 - Rows of few terms need little memory at any width, with or without a mask.
 - Matrices with the same shape and entries are `==`, however they were made or changed.
 - A change finishes without a panic, and is quick. test/changes.stet makes a thousand in a graph of a
