@@ -182,9 +182,10 @@ These rules about how a product is made are proved too, each beside its own code
 
 - A row takes a quick path only if packing lost nothing from the entries that it uses, and its sums
   would fit in 32 bits even if no terms canceled.
-- The inner loops that sum, search, sort, sift, copy out and clear a row never allocate. The code around them
-  may, for any row or after every 128 entries that it copies out. This doesn't cover planning a masked
-  product, or choosing from a row whose sums pass 64 bits (huge.stet), which both make lists.
+- The inner loops that sum, search, sort, sift, copy out and clear a row never allocate. The code
+  around them may, for any row or after every 128 entries that it copies out. This doesn't cover
+  planning a masked product, or choosing from a row whose sums pass 64 bits (huge.stet), which both
+  make lists.
 
 Three rules size the scratch space. Each is proved only of the function that makes the choice. That
 a product gives it the right sizes, and then does as it says, is only tested.
@@ -212,10 +213,11 @@ A program that imports this package proves some of these claims again in its fir
 - A row clears only the slots that it used, with or without a mask.
 - Under a mask, each use of a long right row costs about as much as the columns that are wanted from
   it, whatever the number of rows, the weights, the width and the other choices. test/hub.stet,
-  test/batches.stet and test/weights.stet try that on a million nodes.
+  test/batches.stet and slow/weights.stet try that on a million nodes.
 - A product's work is shared out wherever its linked nodes are numbered (test/numbering.stet).
 - Choosing ten costs little more than the whole product, in long rows of any order and in short ones
-  (test/limits.stet).
+  (slow/limits.stet). test/times.sh runs the first checks of both programs in slow/. To run them all,
+  build each with `stet build` and run it on a quiet machine.
 - Rows of few terms need little memory at any width, with or without a mask.
 - Matrices with the same shape and entries are `==`, however they were made or changed.
 - A change finishes without a panic, and is quick. test/changes.stet makes a thousand in a graph of a

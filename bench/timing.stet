@@ -1,4 +1,4 @@
-// Compares the times of two products, for the scripts in test/.
+// Compares the times of two products, for the programs in test/ and slow/.
 import unix { SystemClock }
 import ../spgemm { Matrix }
 
@@ -7,6 +7,8 @@ const needed_wins = 3
 const max_rounds = 20
 
 pub data TooSlow { name: Text, ratios: List<Text> }
+
+pub fn is_quick_run() -> Bool { Env.args() is [word] and "{word}" == "quick" }
 
 // Fails unless a product takes at most `most` times as long as another. By default it counts this
 // thread's CPU time, which other programs disturb least, so the caller has to keep to one core.

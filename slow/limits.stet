@@ -1,4 +1,6 @@
 // Times choosing ten entries from each row, against the whole product.
+// Run it from `stet build`. With the argument `quick`, as in test/times.sh, it does only the first
+// checks.
 import chip { Chip }
 import cores
 import random
@@ -42,13 +44,10 @@ fn weighted_graph(node_count: Size, fewest: Size, most: Size, heaviest: Size) ->
   }))
 }
 
-fn check_short_rows() {
+fn check_two_links() {
   two = weighted_graph(1_000_000, 2, 2, 1)
   if multiply(two, two, limit: 10) != multiply(two, two) { fail WrongProduct { name: "two links" } }
   check_time("two links", most_for_short_rows(), two, two)
-
-  four = weighted_graph(1_000_000, 4, 4, 1000)
-  check_time("four links", most_for_short_rows(), four, four)
 }
 
 // Chooses new matches too. Rows of a few dozen entries take longer, as README.md says.
@@ -71,6 +70,9 @@ fn main() {
   cores.at_most(1)
   check_long_rows("falling", List.filled_by(20_000, column => 20_000 - column), 0)
   check_long_rows("rising", List.filled_by(20_000, column => column + 1), 19_990)
+  check_two_links()
+  if timing.is_quick_run() { return }
+  four = weighted_graph(1_000_000, 4, 4, 1000)
+  check_time("four links", most_for_short_rows(), four, four)
   for seed in 0..8 { check_any_short_rows(seed) }
-  check_short_rows()
 }

@@ -1,4 +1,6 @@
 // Times masked products that use a long row, with large numbers against small ones.
+// Run it from `stet build`. With the argument `quick`, as in test/times.sh, it does only the first
+// checks.
 import cores
 import random
 import ../bench/graphs
@@ -89,6 +91,7 @@ fn check_any_weight(seed: Int) {
 
 fn main() {
   cores.at_most(1)
-  for seed in 0..6 { check_any_weight(seed) }
   check_one_weight()
+  if timing.is_quick_run() { return }
+  for seed in 0..6 { check_any_weight(seed) }
 }
