@@ -35,7 +35,7 @@ None.
 - Choosing ten entries from each row of a large graph takes about as long as its whole product, or
   less, in any order of the values. Where rows are short, it may take up to about 1.6 times as long,
   or about twice on a processor without AVX-512. Rows of a few dozen entries can miss that. With
-  many different values they take up to 1.8 times as long on one core, and if they're just copies of
+  many different values they take up to 1.9 times as long on one core, and if they're just copies of
   one right row, up to 2.1. Without AVX-512 those are 2.1 and 2.3.
 - A row of the product may cost the time to read its row of the exclusion once, even under a mask.
 - A product takes about as long wherever its linked nodes are numbered. If they're all within some

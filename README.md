@@ -146,7 +146,7 @@ cores. Those for graphs are for a million nodes, and include choosing new matche
 | Up to a few hundred, from a mesh or random links | 1.1 to 1.6 | 1.2 to 1.8 |
 | Sixty that are all from one right row, whose whole product is just a copy | 1.7 to 2.1 | 1.7 to 2.3 |
 
-On one core, rows of a few dozen entries with many different values take up to 1.8 times as long, or
+On one core, rows of a few dozen entries with many different values take up to 1.9 times as long, or
 2.1 without AVX-512.
 
 Making or removing a link among a million nodes with ten links each takes about 0.03 ms, which is a

@@ -8,7 +8,7 @@ const max_rounds = 20
 
 pub data TooSlow { name: Text, ratios: List<Text> }
 
-pub fn is_quick_run() -> Bool { Env.args() is [word] and "{word}" == "quick" }
+pub fn has_argument(word: Str) -> Bool { Env.args().any(argument => "{argument}" == word) }
 
 // Fails unless a product takes at most `most` times as long as another. By default it counts this
 // thread's CPU time, which other programs disturb least, so the caller has to keep to one core.

@@ -1,7 +1,6 @@
 // Times choosing ten entries from each row, against the whole product.
 // Run it from `stet build`. With the argument `quick`, as in test/times.sh, it does only the first
-// checks.
-import chip { Chip }
+// checks. On a processor without AVX-512, give it `no-avx512`, which allows more time.
 import cores
 import random
 import ../bench/graphs
@@ -12,7 +11,7 @@ import ../spgemm { Entry, Matrix, multiply }
 const most_for_long_rows = 1.3
 
 fn most_for_short_rows() -> F64 {
-  if Chip.vector_width() is :bytes64 { 1.6 } else { 2.0 }
+  if timing.has_argument("no-avx512") { 2.0 } else { 1.6 }
 }
 
 data WrongProduct { name: Text }
@@ -71,7 +70,7 @@ fn main() {
   check_long_rows("falling", List.filled_by(20_000, column => 20_000 - column), 0)
   check_long_rows("rising", List.filled_by(20_000, column => column + 1), 19_990)
   check_two_links()
-  if timing.is_quick_run() { return }
+  if timing.has_argument("quick") { return }
   four = weighted_graph(1_000_000, 4, 4, 1000)
   check_time("four links", most_for_short_rows(), four, four)
   for seed in 0..8 { check_any_short_rows(seed) }

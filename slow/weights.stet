@@ -92,6 +92,6 @@ fn check_any_weight(seed: Int) {
 fn main() {
   cores.at_most(1)
   check_one_weight()
-  if timing.is_quick_run() { return }
+  if timing.has_argument("quick") { return }
   for seed in 0..6 { check_any_weight(seed) }
 }
