@@ -78,8 +78,8 @@ cores fill separately (pages.stet). A core takes whole bands of rows. A band is 
 few rows that lead to far more terms than the others may all go to one core.
 
 If one band has over a third of a product's work, the cores share it, and it's then copied. So a
-product takes about as long wherever its linked nodes are numbered. But if they all lie in a few
-bands, it can take up to 1.6 times as long as if they came first, even on one core, and a band that's
+product takes about as long wherever its linked nodes are numbered. But if they all lie within some
+20,000 rows, it can take up to 1.6 times as long as if they came first, even on one core, and a band that's
 copied needs its memory twice for a moment.
 
 The cores don't stop when one finds an overflow. So even an overflow in the first entry can take as
@@ -117,7 +117,8 @@ is sifted by sorting its exact sums instead (huge.stet), which is a few times sl
 the time to read its row of the exclusion once, even under a mask.
 
 The hash isn't keyed, so columns that were chosen to collide can make a product slow, though not
-wrong. One row of 100,000 such columns took 4.5 s, against 8 ms.
+wrong. One row of 100,000 such columns took 4.5 s, against 8 ms. Matrices aren't expected to come from
+attackers.
 
 These are times to build the graphs from lists and multiply them, on a 2 GHz Xeon server, as the
 median of nine runs. The peak memory is one run's, and includes the lists. To get your own, run
@@ -151,7 +152,7 @@ On one core, rows of a few dozen entries with many different values take up to 1
 
 Making or removing a link among a million nodes with ten links each takes about 0.03 ms, which is a
 thousandth of the time to build them from lists. Writing a band again usually takes under a tenth of a
-build, but up to about half if nearly all the entries are in that one band. If a page is exactly full,
+build, but up to about half if nearly all the entries are within 4,096 rows. If a page is exactly full,
 making and removing one link in turn can cost that every time. bench/changes.stet times changes.
 
 bench/odd.stet times tiny and unusual inputs, and bench/main.stet compares the methods with a plain
