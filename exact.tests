@@ -1,4 +1,4 @@
-import ./model
+import ./support/model
 
 test "a row's bound is the least of its terms, the width and the mask's row" {
   left = Matrix.from_rows(2, [[Entry(0, 1)], [Entry(0, 1), Entry(1, 1)], []])

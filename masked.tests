@@ -1,6 +1,6 @@
 import random
 import ./choices { Choices }
-import ./model
+import ./support/model
 
 test "a right row is looked up if it's long beside the mask's row, whatever its scale" {
   right = try Packed.of(Matrix.from_rows(10, [List.filled_by(10, column => Entry(column, 1)), []]))

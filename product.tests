@@ -1,6 +1,6 @@
 import random
 import tasks
-import ./model { Factors, Outcome }
+import ./support/model { Factors, Outcome }
 
 test "a row turns dense once its bound reaches a 64th of the width" {
   expect method_for(99, 6400) == :hashed

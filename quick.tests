@@ -1,5 +1,5 @@
 import ./matrix { Entry }
-import ./model
+import ./support/model
 
 test "a quick row is summed by the method that's chosen for its own bound" {
   right = Matrix.from_rows(900, [

@@ -1,5 +1,5 @@
 import random
-import ./model { Values }
+import ./support/model { Values }
 import ./spgemm
 
 test "a search finds each marked column's number, in a row of any length" (seed: Int) {

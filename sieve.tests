@@ -1,7 +1,7 @@
 import random
 import tasks
 import ./matrix { Matrix }
-import ./model { Values }
+import ./support/model { Values }
 
 fn sift(edit entries: List<Entry>, choices: Choices, row: Size) {
   var sieve = Sieve()

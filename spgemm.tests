@@ -1,6 +1,6 @@
 import random
 import tasks
-import ./model { Outcome }
+import ./support/model { Outcome }
 
 const largest = Int.max_value()
 

@@ -1,7 +1,8 @@
 // Times what an analyst does: build graphs from lists of entries, and multiply them. Give it the
 // name of a load to run only that one.
 import spgemm { Matrix, multiply }
-import ./graphs { Graph }
+import ../support/graphs { Graph }
+import ../support/timing
 
 const repeats = 9
 
@@ -17,14 +18,9 @@ type Load =
   | social_best
 
 // Runs a job several times, and prints its first and its median time, which include freeing it all.
-fn time<E>(load: Load, job: fn() -> Matrix fails E) {
-  var times = List<Duration>(), summary = ""
-  for _ in 0..repeats {
-    start = Clock.monotonic()
-    summary = summarize(job())
-    times.push(Clock.monotonic() - start)
-  }
-
+fn time_load<E>(load: Load, job: fn() -> Matrix fails E) {
+  var summary = ""
+  times = List.filled_by(repeats, _ => timing.time(() => { summary = summarize(job()) }))
   median = times.sorted()[repeats / 2]
   Console.print("{load.name}: {median.ms()} ms, at first {times[0].ms()} ms, {summary}")
 }
@@ -40,7 +36,7 @@ fn summarize(product: Matrix) -> Text {
 }
 
 fn time_square(load: Load, graph: Graph) {
-  time(load, () => {
+  time_load(load, () => {
     links = graphs.adjacency(graph)
     multiply(links, links)
   })
@@ -48,7 +44,7 @@ fn time_square(load: Load, graph: Graph) {
 
 // Finds each node's ten best matches among those that it isn't linked to.
 fn time_best(load: Load, graph: Graph) {
-  time(load, () => {
+  time_load(load, () => {
     links = graphs.adjacency(graph)
     multiply(links, links, exclusion: links, no_diagonal: true, limit: 10)
   })
@@ -64,7 +60,7 @@ fn run(load: Load) {
     :social_best => time_best(load, graphs.social(16, 16))
     :triangles => {
       graph = graphs.social(18, 16)
-      time(load, () => {
+      time_load(load, () => {
         links = graphs.adjacency(graph)
         multiply(links, links, mask: links)
       })
@@ -72,7 +68,7 @@ fn run(load: Load) {
     :candidates => {
       graph = graphs.social(18, 16)
       pairs = graphs.scattered(graph.size, 2, 6)
-      time(load, () => {
+      time_load(load, () => {
         links = graphs.adjacency(graph)
         multiply(links, links, mask: graphs.adjacency(pairs))
       })
@@ -80,7 +76,7 @@ fn run(load: Load) {
     :steps => {
       graph = graphs.social(18, 16)
       starts = graphs.starting_rows(graph, 300)
-      time(load, () => {
+      time_load(load, () => {
         links = graphs.adjacency(graph)
         var reached = Matrix.from_rows(graph.size, starts)
         for _ in 0..3 { reached = multiply(reached, links) }

@@ -3,18 +3,17 @@
 import ../choices { Choices }
 import ../product { Method }
 import ../spgemm { Matrix }
-import ./graphs { Graph }
-import ./plain
-
-data WrongAnswer { method: Text }
+import ../support/checks { confirm }
+import ../support/graphs { Graph }
+import ../support/plain
+import ../support/timing
 
 // Returns the best of three times, in milliseconds.
-fn time<E>(method: Str, expected: Matrix, run: fn() -> Matrix fails E) -> Text {
+fn best_time<E>(method: Str, expected: Matrix, run: fn() -> Matrix fails E) -> Text {
   times = List.filled_by(3, _ => {
-    start = Clock.monotonic()
-    answer = run()
-    elapsed = Clock.monotonic() - start
-    if answer != expected { fail WrongAnswer { method } }
+    var answer = Matrix(0)
+    elapsed = timing.time(() => { answer = run() })
+    confirm(method, answer == expected)
     elapsed.ms()
   })
 
@@ -24,12 +23,12 @@ fn time<E>(method: Str, expected: Matrix, run: fn() -> Matrix fails E) -> Text {
 fn compare(name: Str, links: Graph, is_masked: Bool = false) {
   graph = graphs.adjacency(links)
   mask: read Matrix? = if is_masked { graph } else { none }
-  start = Clock.monotonic()
-  expected = plain.multiply(graph, graph, mask)
-  var times: List<Text> = ["plain {(Clock.monotonic() - start).ms()} ms"]
+  var expected = Matrix(0)
+  plain_time = timing.time(() => { expected = plain.multiply(graph, graph, mask) })
+  var times: List<Text> = ["plain {plain_time.ms()} ms"]
   for method in Method.all {
     times.push(
-      time(
+      best_time(
         method.name,
         expected,
         () => product.multiply(
@@ -43,7 +42,7 @@ fn compare(name: Str, links: Graph, is_masked: Bool = false) {
     )
   }
 
-  times.push(time("automatic", expected, () => spgemm.multiply(graph, graph, mask)))
+  times.push(best_time("automatic", expected, () => spgemm.multiply(graph, graph, mask)))
   Console.print(
     "{name}: {graph.entry_count().with_commas()} entries in, {expected.entry_count().with_commas()} out"
   )

@@ -1,16 +1,19 @@
 // Times tiny and unusual inputs, which the tuning for bench/load.stet mustn't make slow.
 import spgemm { Entry, Matrix, multiply }
-import ./graphs { Graph }
+import ../support/graphs { Graph }
+import ../support/timing
 
-fn time<E>(name: Str, count: Size, job: fn() -> Int fails E) {
+fn time_calls<E>(name: Str, count: Size, job: fn() -> Int fails E) {
   var total = 0
-  start = Clock.monotonic()
-  for _ in 0..count { total += job() }
-  Console.print("{name}: {(Clock.monotonic() - start).micros() * 1000 / count} ns, total {total}")
+  elapsed = timing.time(() => {
+    for _ in 0..count { total += job() }
+  })
+
+  Console.print("{name}: {elapsed.micros() * 1000 / count} ns, total {total}")
 }
 
 fn time_product(name: Str, count: Size, left: Matrix, right: Matrix, mask: read Matrix? = none) {
-  time(name, count, () => multiply(left, right, mask).entry_count())
+  time_calls(name, count, () => multiply(left, right, mask).entry_count())
 }
 
 fn changed(graph: Graph, width: Size, change: fn(Entry) -> Entry) -> Matrix {
@@ -21,7 +24,7 @@ fn main() {
   for (node_count, count) in [(3, 100_000), (30, 10_000), (300, 1000), (30_000, 10)] {
     lists = graphs.scattered(node_count, 2, 4)
     small = graphs.adjacency(lists)
-    time("build {node_count} rows", count, () => graphs.adjacency(lists).entry_count())
+    time_calls("build {node_count} rows", count, () => graphs.adjacency(lists).entry_count())
     time_product("square {node_count} rows", count, small, small)
     time_product("square {node_count} rows, masked", count, small, small, mask: small)
   }
@@ -38,13 +41,8 @@ fn main() {
   time_product("a mask that wants it all", 3, links, links, mask: multiply(links, links))
   chains = graphs.adjacency(graphs.scattered(1_000_000, 1, 1))
   time_product("one link a row", 3, chains, chains)
-  time("push_row", 10, () => {
-    var matrix = Matrix(graph.size)
-    for row in graph { matrix.push_row(row) }
-    matrix.entry_count()
-  })
-
-  time("get", 10, () => {
+  time_calls("push_row", 10, () => graphs.pushed(graph.size, graph).entry_count())
+  time_calls("get", 10, () => {
     var total = 0
     for at in 0..graph.size { total += links.get(at * 7919 % graph.size, at) }
     total

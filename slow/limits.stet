@@ -3,9 +3,10 @@
 // checks. On a processor without AVX-512, give it `no-avx512`, which allows more time.
 import cores
 import random
-import ../bench/graphs
-import ../bench/timing
 import ../spgemm { Entry, Matrix, multiply }
+import ../support/checks { confirm }
+import ../support/graphs
+import ../support/timing
 
 // Choosing from long rows takes less time than the whole product.
 const most_for_long_rows = 1.3
@@ -13,8 +14,6 @@ const most_for_long_rows = 1.3
 fn most_for_short_rows() -> F64 {
   if timing.has_argument("no-avx512") { 2.0 } else { 1.6 }
 }
-
-data WrongProduct { name: Text }
 
 fn check_time(name: Str, most: F64, left: Matrix, right: Matrix) {
   timing.check_ratio(
@@ -31,7 +30,7 @@ fn check_long_rows(name: Str, values: [Int], first_best: Size) {
   (left, right) =
     (Matrix.from_rows(1, List.filled(5000, [Entry(0, 1)])), Matrix.from_rows(row.size, [row]))
   best = Matrix.from_rows(row.size, List.filled(5000, copy row[first_best..][..10]))
-  if multiply(left, right, limit: 10) != best { fail WrongProduct { name } }
+  confirm(name, multiply(left, right, limit: 10) == best)
   check_time(name, most_for_long_rows, left, right)
 }
 
@@ -45,7 +44,7 @@ fn weighted_graph(node_count: Size, fewest: Size, most: Size, heaviest: Size) ->
 
 fn check_two_links() {
   two = weighted_graph(1_000_000, 2, 2, 1)
-  if multiply(two, two, limit: 10) != multiply(two, two) { fail WrongProduct { name: "two links" } }
+  confirm("two links", multiply(two, two, limit: 10) == multiply(two, two))
   check_time("two links", most_for_short_rows(), two, two)
 }
 

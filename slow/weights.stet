@@ -3,16 +3,15 @@
 // checks.
 import cores
 import random
-import ../bench/graphs
-import ../bench/timing
 import ../spgemm { Entry, Matrix, multiply }
+import ../support/checks { confirm }
+import ../support/graphs
+import ../support/timing
 
 const width = 1_000_000
 
 // Large numbers take two to four times as long.
 const most_ratio = 6.0
-
-data WrongProduct { name: Text }
 
 fn random_row(edit rng: random.Rng, size: Size) -> List<Entry> {
   Set.of(List.filled_by(size, _ => rng.below(width))).map(column => Entry(column, 1))
@@ -35,10 +34,7 @@ fn check_one_weight() {
   for (weight, total) in [(2047, 10_020_460), (2048, 10_020_470), (1 << 40, 10_995_126_277_750)] {
     (name, right) = ("a weight of {weight}", full_row(weight))
     product = multiply(left, right, mask: regular)
-    if product.entry_count() != 10_000_000 or graphs.total(product) != total {
-      fail WrongProduct { name }
-    }
-
+    confirm(name, product.entry_count() == 10_000_000 and graphs.total(product) == total)
     check_time(name, left, right, left, light, regular)
     check_time("{name}, with a random mask", left, right, left, light, scattered)
   }

@@ -1,9 +1,8 @@
 // Cases from the owner that are too large for cases.tests, or that need several cores.
 import cores
-import ../bench/graphs
 import ../spgemm { Entry, Matrix, multiply }
-
-data WrongProduct { name: Text }
+import ../support/checks { WrongAnswer, confirm }
+import ../support/graphs
 
 // All the work is in the last 300 rows, which are in one band.
 fn late_rows() -> List<List<Entry>> {
@@ -14,27 +13,17 @@ fn ones_and_a_two() -> List<Entry> {
   List.filled_by(1000, column => Entry(column, 1 + Int(column == 700)))
 }
 
-fn pushed(width: Size, rows: [List<Entry>]) -> Matrix {
-  var matrix = Matrix(width)
-  for row in rows { matrix.push_row(row) }
-  matrix
-}
-
 fn check_change_in_shared_band() {
   (left, full) = (late_rows(), ones_and_a_two())
   var rows = left.map(row => copy full[..1000 * row.size])
   var product = multiply(Matrix.from_rows(1, left), Matrix.from_rows(1000, [full]))
-  if product.entry_count() != 300_000
-      or graphs.total(product) != 300_300
-      or product != pushed(1000, rows) {
-    fail WrongProduct { name: "a shared band" }
-  }
+  confirm("a shared band", product.entry_count() == 300_000 and graphs.total(product) == 300_300)
+  confirm("a shared band's pages", product == graphs.pushed(1000, rows))
 
   product.add_at(41_000, 700, -2)
   _ = rows[41_000].remove(700)
-  if product.entry_count() != 299_999 or product != pushed(1000, rows) {
-    fail WrongProduct { name: "a change in a shared band" }
-  }
+  confirm("a change in a shared band", product.entry_count() == 299_999)
+  confirm("a changed band's pages", product == graphs.pushed(1000, rows))
 }
 
 fn check_overflow_in_shared_band(limit: Size?) {
@@ -46,7 +35,7 @@ fn check_overflow_in_shared_band(limit: Size?) {
     fail problem
   }
 
-  fail WrongProduct { name: "an overflow in a shared band" }
+  fail WrongAnswer { name: "an overflow in a shared band" }
 }
 
 // The first two rows fill a page exactly, unless the limit takes an entry from each.
@@ -55,13 +44,12 @@ fn check_full_page() {
   ones = List.filled_by(width, column => Entry(column, 1))
   var right = Matrix.from_rows(width, [ones, ones, [Entry(0, 1)]])
   identity = Matrix.from_rows(3, List.filled_by(3, row => [Entry(row, 1)]))
-  if multiply(identity, right) != right or multiply(identity, right, mask: right) != right {
-    fail WrongProduct { name: "a full page" }
-  }
+  confirm("a full page", multiply(identity, right) == right)
+  confirm("a full page, under a mask", multiply(identity, right, mask: right) == right)
 
   limited = multiply(identity, right, limit: width - 1)
   for row in 0..2 { right.add_at(row, width - 1, -1) }
-  if limited != right { fail WrongProduct { name: "a page that's nearly full" } }
+  confirm("a page that's nearly full", limited == right)
 }
 
 fn main() {

@@ -1,23 +1,15 @@
 // Changes large matrices, and compares each with the one that building it again gives.
 import random
 import tasks
-import ../bench/graphs { Graph }
 import ../pages { max_page_size }
 import ../spgemm { Entry, Matrix }
+import ../support/checks { confirm }
+import ../support/graphs
 
 const node_count = 1_000_000
 
 // A thousand changes take under a second, and as many builds would take minutes.
 const limits = tasks.Limits { cpu: :total(5s) }
-
-data WrongMatrix { name: Text }
-
-// Each node links to the next ten.
-fn ring() -> Graph {
-  List.filled_by(node_count, node => {
-    List.filled_by(10, at => Entry((node + 1 + at) % node_count, 1))
-  })
-}
 
 fn with_new_links(take graph: Matrix) -> Matrix {
   for i in 0..1000 { graph.add_at(1000 * i, 1000 * i + 500, 1) }
@@ -26,17 +18,14 @@ fn with_new_links(take graph: Matrix) -> Matrix {
 }
 
 fn check_ring() {
-  var links = ring()
+  var links = graphs.ring(node_count, 10)
   graph = graphs.adjacency(links)
   changed = tasks.isolated(limits, () => with_new_links(graph))
   for i in 0..1000 { links[1000 * i].push(Entry(1000 * i + 500, 1)) }
 
   expected = List.filled_by(10, at => Entry(1001 + at, 1)) + [Entry(1500, 1)]
-  if changed.entry_count() != 10_001_000
-      or changed.row(1000) != expected
-      or changed != graphs.adjacency(links) {
-    fail WrongMatrix { name: "the ring" }
-  }
+  confirm("the ring's links", changed.entry_count() == 10_001_000 and changed.row(1000) == expected)
+  confirm("the ring's pages", changed == graphs.adjacency(links))
 }
 
 // Rows that are each within an entry of filling a page, half of one or none, so that many changes
@@ -60,9 +49,7 @@ fn check_page_turns(seed: Int) {
       rows[row].push(Entry(column, 1))
     }
 
-    if matrix != Matrix.from_rows(width, rows) {
-      fail WrongMatrix { name: "step {step} of seed {seed}" }
-    }
+    confirm("step {step} of seed {seed}", matrix == Matrix.from_rows(width, rows))
   }
 }
 

@@ -1,16 +1,14 @@
 // Counts the triangles of a million nodes that all link to one hub. The unmasked product would have
 // a trillion terms, so this finishes only if the ones that the mask doesn't want are never made.
 import tasks
-import ../bench/graphs
 import ../spgemm { Entry, Matrix }
+import ../support/checks { confirm }
+import ../support/graphs
 
 const node_count = 1_000_000
 
 // Each product takes under a second, and scanning the hub's row for each node takes many minutes.
 const limits = tasks.Limits { cpu: :total(30s) }
-
-data WrongSum { found: Int, expected: Int }
-data WrongRow { row: Int }
 
 // The hub's link to node 1 may have a weight of its own.
 fn wheel(weight: Int, first_weight: Int? = none, width: Size = node_count) -> Matrix {
@@ -23,7 +21,7 @@ fn check_sum(left: Matrix, right: Matrix, expected: Int) {
   // Work that has a limit runs on one core, so the product is then made again on all of them.
   _ = tasks.isolated(limits, () => spgemm.multiply(left, right, mask: right).entry_count())
   found = graphs.total(spgemm.multiply(left, right, mask: right))
-  if found != expected { fail WrongSum { found, expected } }
+  confirm("a sum of {found}, against {expected}", found == expected)
 }
 
 // Each node's best link is to the hub, and the hub's is to node 1. Both have two paths.
@@ -34,7 +32,7 @@ fn check_best(left: Matrix, right: Matrix, path_weight: Int) {
   )
   best = spgemm.multiply(left, right, mask: right, limit: 1)
   for row in 0..node_count {
-    if best.row(row) != [Entry(Int(row == 0), 2 * path_weight)] { fail WrongRow { row } }
+    confirm("the best of row {row}", best.row(row) == [Entry(Int(row == 0), 2 * path_weight)])
   }
 }
 
@@ -46,7 +44,7 @@ fn check_nothing_kept() {
       + spgemm.multiply(right, right, mask: right, exclusion: left, no_diagonal: true).entry_count()
   })
 
-  if count != 0 { fail WrongSum { found: count, expected: 0 } }
+  confirm("{count} entries kept, against none", count == 0)
 }
 
 fn main() {

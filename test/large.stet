@@ -1,14 +1,13 @@
 // Checks products that are too large for the model, in built code, against the plain version.
 import random
-import ../bench/graphs { Graph }
-import ../bench/plain
 import ../spgemm { Entry, Matrix }
-
-data WrongProduct { name: Text }
+import ../support/checks { WrongAnswer, confirm }
+import ../support/graphs { Graph }
+import ../support/plain
 
 fn checked_product(name: Str, left: Matrix, right: Matrix, mask: read Matrix? = none) -> Matrix {
   product = spgemm.multiply(left, right, mask)
-  if product != plain.multiply(left, right, mask) { fail WrongProduct { name } }
+  confirm(name, product == plain.multiply(left, right, mask))
   product
 }
 
@@ -31,9 +30,7 @@ fn check_square(name: Str, links: Graph) {
   for (floor, limit) in [(Int.min_value(), 10), (2, 300)] {
     best =
       spgemm.multiply(graph, graph, exclusion: graph, no_diagonal: true, floor: floor, limit: limit)
-    if best != best_by_hand(whole, graph, floor, limit) {
-      fail WrongProduct { name: "{name}, with a limit of {limit}" }
-    }
+    confirm("{name}, with a limit of {limit}", best == best_by_hand(whole, graph, floor, limit))
   }
 
   _ = checked_product("{name}, masked by itself", graph, graph, graph)
@@ -72,10 +69,8 @@ fn check_long_rows() {
 
   // Rows that lose most of their entries have to be laid out like any others, or `==` would fail.
   links = Matrix.from_rows(width, List.filled(12, List<Entry>()))
-  if spgemm.multiply(left, right, no_diagonal: true, limit: 140_000)
-      != best_by_hand(whole, links, Int.min_value(), 140_000) {
-    fail WrongProduct { name: "long rows, with a limit" }
-  }
+  best = spgemm.multiply(left, right, no_diagonal: true, limit: 140_000)
+  confirm("long rows, with a limit", best == best_by_hand(whole, links, Int.min_value(), 140_000))
 }
 
 // Several cores find an overflow at once, and the first row's has to be the one that's reported.
@@ -93,7 +88,7 @@ fn check_first_overflow() {
     fail e
   }
 
-  fail WrongProduct { name: "overflow" }
+  fail WrongAnswer { name: "overflow" }
 }
 
 fn main() {

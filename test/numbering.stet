@@ -1,16 +1,15 @@
 // Squares one graph with its linked nodes numbered in several ways, on all the cores.
 import random
-import ../bench/graphs
-import ../bench/plain
-import ../bench/timing
 import ../spgemm { Entry, Matrix, multiply }
+import ../support/checks { confirm }
+import ../support/graphs
+import ../support/plain
+import ../support/timing
 
 const node_count = 1 << 20
 
 // On four cores, leaving the work to one takes three times as long.
 const most_ratio = 1.5
-
-data WrongSquare { first: Int }
 
 // The nodes from `first` on each link to `degree` of their own number, and the rest to none.
 fn cluster(first: Size, size: Size, degree: Size) -> Matrix {
@@ -26,17 +25,10 @@ fn check_cluster(size: Size, degree: Size) {
   front = cluster(0, size, degree)
   for first in [node_count / 2, node_count - size] {
     moved = cluster(first, size, degree)
-    if not is_renumbered(
-      multiply(moved, moved),
-      multiply(front, front),
-      first,
-      size * degree * degree,
-    ) {
-      fail WrongSquare { first }
-    }
-
+    (name, total) = ("{size} nodes from {first}", size * degree * degree)
+    confirm(name, is_renumbered(multiply(moved, moved), multiply(front, front), first, total))
     timing.check_ratio(
-      "{size} nodes from {first}",
+      name,
       most_ratio,
       () => multiply(moved, moved),
       () => multiply(front, front),
@@ -62,15 +54,12 @@ fn check_split_band() {
     multiply(graph, graph, graph),
     multiply(graph, graph, limit: 9),
   ]
-  for square in squares {
-    var pushed = Matrix(node_count)
-    for row in 0..node_count { pushed.push_row(square.row(row)) }
-    if square != pushed { fail WrongSquare { first: node_count - 4000 } }
+  for at, square in squares {
+    rows = List.filled_by(node_count, row => copy square.row(row))
+    confirm("square {at} of a split band", square == graphs.pushed(node_count, rows))
   }
 
-  if squares[1] != plain.multiply(graph, graph, graph) {
-    fail WrongSquare { first: node_count - 4000 }
-  }
+  confirm("a split band, under a mask", squares[1] == plain.multiply(graph, graph, graph))
 }
 
 fn main() {

@@ -2,11 +2,10 @@
 // would take 1.6 GB, so this finishes only if the entries that aren't kept never pile up.
 import tasks
 import ../spgemm { Entry, Matrix }
+import ../support/checks { confirm }
 
 const node_count = 10_001
 const limits = tasks.Limits { memory: 8 << 20 }
-
-data WrongRows { name: Text }
 
 // Node 0 is linked both ways to each of the others.
 fn star(weight: Int) -> Matrix {
@@ -24,7 +23,7 @@ fn first_two_others(value: Int) -> Matrix {
 }
 
 fn check(name: Str, expected: Matrix, product: fn() -> Matrix fails spgemm.ProductError) {
-  if tasks.isolated(limits, () => product()) != expected { fail WrongRows { name } }
+  confirm(name, tasks.isolated(limits, () => product()) == expected)
 }
 
 fn main() {
@@ -43,8 +42,6 @@ fn main() {
   })
 
   // Work that has a limit runs on one core, so this is made again on all of them.
-  if spgemm.multiply(plain, plain, exclusion: plain, no_diagonal: true, limit: 2)
-      != first_two_others(1) {
-    fail WrongRows { name: "all cores" }
-  }
+  best = spgemm.multiply(plain, plain, exclusion: plain, no_diagonal: true, limit: 2)
+  confirm("all cores", best == first_two_others(1))
 }

@@ -1,9 +1,9 @@
 // Ordinary multiplication in big integers, and random matrices to try it on.
 import big { Integer }
 import random
-import ./choices { Choices }
-import ./matrix { Entry, Matrix }
-import ./product { Method, ProductError }
+import ../choices { Choices }
+import ../matrix { Entry, Matrix }
+import ../product { Method, ProductError }
 
 pub type Outcome = product(Matrix) | refused(ProductError)
 

@@ -7,11 +7,25 @@ pub type Graph = List<List<Entry>>
 
 pub fn adjacency(graph: Graph) -> Matrix { Matrix.from_rows(graph.size, graph) }
 
+// Builds a matrix a row at a time, which lays out its pages without any jobs.
+pub fn pushed(width: Size, rows: [List<Entry>]) -> Matrix {
+  var matrix = Matrix(width)
+  for row in rows { matrix.push_row(row) }
+  matrix
+}
+
 // Returns the sum of a matrix's entries.
 pub fn total(matrix: Matrix) -> Int {
   var sum = 0
   for row in 0..matrix.row_count() { sum += matrix.row(row).sum(entry => entry.value) }
   sum
+}
+
+// Each node links to the next `degree` of them.
+pub fn ring(node_count: Size, degree: Size) -> Graph {
+  List.filled_by(node_count, node => {
+    List.filled_by(degree, at => Entry((node + 1 + at) % node_count, 1))
+  })
 }
 
 // Node 0 is a hub that's linked both ways to all the others, and those make a ring.
