@@ -10,6 +10,14 @@ data Term { scale: Int, column: Column, value: Int }
 // The three ways in which a product takes a row through an accumulator.
 type Use = add_and_drain | add_and_clear | admit_and_clear(List<Column>)
 
+// Returns the row that an accumulator holds, and leaves it empty.
+pub fn drained<A: Accumulator>(edit sums: A) -> List<Entry> {
+  var out = List.filled(sums.size(), Entry(0, 0))
+  count = sums.drain(edit out)
+  out.truncate(count)
+  out
+}
+
 // Sums the rows in an accumulator and in a Map of big integers, and expects them to agree.
 fn follow<A: Accumulator>(edit sums: A, rows: [(Use, List<Term>)]) {
   zero = Integer.from_int(0)
@@ -48,18 +56,17 @@ fn follow<A: Accumulator>(edit sums: A, rows: [(Use, List<Term>)]) {
       continue
     }
 
-    var out = List.filled(sums.size(), Entry(0, 0)), expected = List<Entry>()
+    var expected = List<Entry>()
     for column in model.keys().sorted() {
       value = (model.get(column) else zero).to_int() else {
-        expect sums.drain(edit out) fails SumTooLarge { column }
+        expect drained(edit sums) fails SumTooLarge { column }
         return
       }
 
       if value != 0 { expected.push(Entry(column, value)) }
     }
 
-    count = sums.drain(edit out)
-    expect out[..count] == expected
+    expect drained(edit sums) == expected
   }
 }
 

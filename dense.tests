@@ -1,16 +1,10 @@
-fn drained(edit array: DenseArray) -> List<Entry> {
-  var out = List.filled(array.size(), Entry(0, 0))
-  count = array.drain(edit out)
-  out.truncate(count)
-  out
-}
-
 test "sums come out in order across the bitmap's words, without those that cancel" {
   var array = DenseArray()
   array.prepare(129)
   array.add(2, [Entry(64, 1), Entry(70, 3), Entry(128, 1)])
   array.add(-3, [Entry(0, 1), Entry(63, 1), Entry(70, 2)])
-  expect drained(edit array) == [Entry(0, -3), Entry(63, -3), Entry(64, 2), Entry(128, 2)]
+  expect accumulator.drained(edit array)
+    == [Entry(0, -3), Entry(63, -3), Entry(64, 2), Entry(128, 2)]
   var fresh = DenseArray()
   fresh.prepare(129)
   expect array == fresh
@@ -21,7 +15,7 @@ test "a row clears only the slots that it used" {
   array.prepare(200)
   array.sums.fill(99)
   array.add(1, [Entry(7, 1)])
-  _ = drained(edit array)
+  _ = accumulator.drained(edit array)
   expect array.sums.count(sum => sum != 99) == 1
 }
 

@@ -1,10 +1,3 @@
-fn drained(edit table: HashTable) -> List<Entry> {
-  var out = List.filled(table.used_count, vacant)
-  count = table.drain(edit out)
-  out.truncate(count)
-  out
-}
-
 fn is_empty(table: HashTable) -> Bool {
   var no_carries = Carries()
   no_carries.grow_to(table.slots.size)
@@ -19,7 +12,7 @@ test "terms in one column are summed, and sums that cancel are left out" {
   table.prepare(3)
   table.add(2, [Entry(5, 1), Entry(900, 3)])
   table.add(-3, [Entry(0, 1), Entry(5, 1), Entry(900, 2)])
-  expect drained(edit table) == [Entry(0, -3), Entry(5, -1)]
+  expect accumulator.drained(edit table) == [Entry(0, -3), Entry(5, -1)]
   expect is_empty(table)
 }
 
@@ -34,7 +27,7 @@ test "columns that all hash to the last slot wrap around to the first" {
   expect entries.size == 8
   table.add(1, entries)
   table.add(4, entries)
-  expect drained(edit table) == entries.map(entry => Entry(entry.column, 5))
+  expect accumulator.drained(edit table) == entries.map(entry => Entry(entry.column, 5))
 }
 
 test "a short row after a long one touches only its own slots" {
@@ -46,7 +39,7 @@ test "a short row after a long one touches only its own slots" {
   // A mark in a slot would be lost if the row cleared more slots than it used.
   for edit slot in table.slots { slot.value = 99 }
   table.add(1, [Entry(7, 1)])
-  _ = drained(edit table)
+  _ = accumulator.drained(edit table)
   expect table.slots.count(slot => slot.value != 99) == 1
 }
 
@@ -55,7 +48,7 @@ test "the first sum that's too large is reported, whichever overflowed first" {
   table.prepare(3)
   table.add(Int.max_value(), [Entry(9, 2)])
   table.add(Int.max_value(), [Entry(1, 1), Entry(4, 2)])
-  expect drained(edit table) fails SumTooLarge { column: 4 }
+  expect accumulator.drained(edit table) fails SumTooLarge { column: 4 }
 }
 
 test "evenly spaced columns stay near their own slots" {

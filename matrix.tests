@@ -1,4 +1,5 @@
 import random
+import ./support/model
 
 test "a row is sorted, and its zeros are left out" {
   matrix = Matrix.from_rows(5, [[Entry(4, 7), Entry(2, 0), Entry(0, -1)], []])
@@ -169,14 +170,10 @@ test "the widest matrix can be changed" {
   expect matrix.row(0) == [Entry(0, 4), Entry(1 << 55, 9), Entry(width - 1, 6)]
 }
 
-fn from_grid(grid: [[Int; 3]]) -> Matrix {
-  Matrix.from_rows(3, grid.map(row => List.filled_by(3, column => Entry(column, row[column]))))
-}
-
 test "any mix of changes and new rows leaves the matrix that building it would give" (seed: Int) {
   var rng = random.new(seed)
-  var grid = List.filled_by(rng.below(20), _ => [rng.below(2), 0, -rng.below(2)])
-  var matrix = from_grid(grid)
+  var grid: List<List<Int>> = List.filled_by(rng.below(20), _ => [rng.below(2), 0, -rng.below(2)])
+  var matrix = model.grid(grid, width: 3)
   for _ in 0..40 {
     (row, column) = (rng.below(grid.size + 2) - 1, rng.below(5) - 1)
     amount = [1, 1, -1, -1, 0, Int.max_value(), Int.min_value()][rng.below(7)]
@@ -192,7 +189,7 @@ test "any mix of changes and new rows leaves the matrix that building it would g
       expect matrix.add_at(row, column, amount) fails :sum_overflows(row, column)
     }
 
-    expect matrix == from_grid(grid)
+    expect matrix == model.grid(grid, width: 3)
   }
 }
 

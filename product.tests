@@ -19,17 +19,15 @@ fn method_under(policy: Policy, bound: Size) -> Method {
 }
 
 fn outcome_under(policy: Policy, is_packed: Bool, factors: Factors) -> Outcome {
-  product = multiply(
-    factors.left,
-    factors.right,
-    factors.choices(),
-    (bound, _) => method_under(policy, bound),
-    (_, _, _) => is_packed,
-  ) catch e {
-    return :refused(e)
-  }
-
-  :product(product)
+  model.outcome_of(
+    () => multiply(
+      factors.left,
+      factors.right,
+      factors.choices(),
+      (bound, _) => method_under(policy, bound),
+      (_, _, _) => is_packed,
+    )
+  )
 }
 
 test "the choice of method never changes the answer" (seed: Int) {

@@ -42,11 +42,9 @@ test "a masked product of long and short rows equals ordinary multiplication" (s
     limit: if rng.below(2) == 0 { 3 } else { none },
   }
 
-  outcome = model.Outcome.product(
+  outcome = model.outcome_of(() => {
     spgemm.multiply(factors.left, right, factors.mask, limit: factors.limit)
-  ) catch e {
-    model.Outcome.refused(e)
-  }
+  })
 
   expect outcome == model.ordinary_product(factors.left, right, factors.choices())
 }

@@ -1,14 +1,8 @@
 import random
 import tasks
-import ./support/model { Outcome }
+import ./support/model { grid, outcome_of }
 
 const largest = Int.max_value()
-
-// Builds a matrix from rows that are written out in full.
-fn grid(rows: [List<Int>]) -> Matrix {
-  entries = rows.map(row => List.filled_by(row.size, column => Entry(column, row[column])))
-  Matrix.from_rows(rows[0].size, entries)
-}
 
 test "a small product is the one worked out by hand" {
   left = grid([[1, 0, 2], [0, 0, 0], [0, -3, 1]])
@@ -74,10 +68,7 @@ test "a product equals ordinary multiplication" (seed: Int) {
   var rng = random.new(seed)
   width = [0, 1, 5, 64, 65, 300, 5000, 1 << 40][rng.below(8)]
   factors = model.random_factors(edit rng, width)
-  outcome = Outcome.product(multiply(factors.left, factors.right, factors.mask)) catch e {
-    Outcome.refused(e)
-  }
-
+  outcome = outcome_of(() => multiply(factors.left, factors.right, factors.mask))
   expect outcome == model.ordinary_product(factors.left, factors.right, factors.choices())
 }
 
@@ -94,7 +85,7 @@ test "a product that's long enough to be read ahead equals ordinary multiplicati
     none
   }
 
-  expect Outcome.product(multiply(left, right, mask))
+  expect outcome_of(() => multiply(left, right, mask))
     == model.ordinary_product(left, right, Choices { mask })
 }
 

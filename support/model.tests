@@ -1,4 +1,4 @@
-// Ordinary multiplication in big integers, and random matrices to try it on.
+// Ordinary multiplication in big integers, and the matrices and helpers that tests share.
 import big { Integer }
 import random
 import ../choices { Choices }
@@ -6,6 +6,16 @@ import ../matrix { Entry, Matrix }
 import ../product { Method, ProductError }
 
 pub type Outcome = product(Matrix) | refused(ProductError)
+
+pub fn outcome_of(multiply: fn() -> Matrix fails ProductError) -> Outcome {
+  Outcome.product(multiply()) catch problem { Outcome.refused(problem) }
+}
+
+// Builds a matrix from rows that are written out in full. If there may be none, give the width.
+pub fn grid(rows: [List<Int>], width: Size? = none) -> Matrix {
+  entries = rows.map(row => List.filled_by(row.size, column => Entry(column, row[column])))
+  Matrix.from_rows(width else rows[0].size, entries)
+}
 
 // Works out each entry by itself, as a row times a column. It skips only the columns that are all
 // zero in the right matrix, so that it can be used on very wide ones.
