@@ -1,10 +1,10 @@
 // A sparse matrix of integers, stored as compressed rows.
 import parallel
-import ./layout
-import ./ordering
-import ./pages { Bands, Place, Writer }
-import ./splicing
-import ./sparse { value_at }
+import ./basics/ordering
+import ./matrix/pages { Bands, Place, Writer }
+import ./matrix/splicing
+import ./specs/layout
+import ./specs/sparse { value_at }
 
 // Work is divided into about this many jobs for the cores to share, if there's enough of it.
 internal const usual_job_count = 64

@@ -3,18 +3,18 @@
 part proofs/product
 
 import parallel
-import ./choices { Choices }
-import ./exact { ExactSums }
-import ./huge
-import ./masked { MaskedSums }
+import ./exact/exact { ExactSums }
 import ./matrix { Entry, Job, Matrix }
-import ./ordinary
-import ./packed { Packed }
-import ./pages { Bands, Writer }
-import ./quick { QuickSums }
-import ./ranking
-import ./sieve { Sieve }
-import ./sparse
+import ./matrix/pages { Bands, Writer }
+import ./product/choices { Choices }
+import ./quick/masked { MaskedSums }
+import ./quick/packed { Packed }
+import ./quick/quick { QuickSums }
+import ./sifting/huge
+import ./sifting/sieve { Sieve }
+import ./specs/ordinary
+import ./specs/ranking
+import ./specs/sparse
 
 // Why there's no product.
 pub type ProductError =

@@ -2,10 +2,10 @@
 
 pub module
 
-import ./choices { Choices }
 import ./matrix
-import ./ordinary
 import ./product
+import ./product/choices { Choices }
+import ./specs/ordinary
 
 pub type Entry = matrix.Entry
 pub type Matrix = matrix.Matrix

@@ -1,7 +1,7 @@
 // Times the squaring of some large graphs by each method, and checks that the answers agree. Give
 // it a word to run only the graphs whose names contain it.
-import ../choices { Choices }
 import ../product { Method }
+import ../product/choices { Choices }
 import ../spgemm { Matrix }
 import ../support/checks { confirm }
 import ../support/graphs { Graph }

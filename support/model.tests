@@ -1,9 +1,9 @@
 // Ordinary multiplication in big integers, and the matrices and helpers that tests share.
 import big { Integer }
 import random
-import ../choices { Choices }
 import ../matrix { Entry, Matrix }
 import ../product { Method, ProductError }
+import ../product/choices { Choices }
 
 pub type Outcome = product(Matrix) | refused(ProductError)
 

@@ -1,7 +1,7 @@
 // Changes large matrices, and compares each with the one that building it again gives.
 import random
 import tasks
-import ../pages { max_page_size }
+import ../matrix/pages { max_page_size }
 import ../spgemm { Entry, Matrix }
 import ../support/checks { confirm }
 import ../support/graphs

@@ -1,0 +1,363 @@
+// Sums a row of any product, however wide the matrix is and however large its numbers are.
+import ../matrix { Entry, Matrix }
+import ../matrix/pages { Writer }
+import ../product { Method, ProductError }
+import ../product/choices { Choices }
+import ../specs/ordinary { holds_sums, is_kept, kept_sum, lists_sums, sum_at }
+import ../specs/sparse { fits_int, value_at }
+import ./accumulator { Accumulator, SumTooLarge }
+import ./dense { DenseArray }
+import ./hashed { HashTable }
+import ./searched
+import ./sums { Sum }
+
+// How many rows of the right matrix lie between asking for one and using it.
+const prefetch_distance = 6
+
+pub type ExactSums { table: HashTable = HashTable(), array: DenseArray = DenseArray() }
+
+pub fn ExactSums.new() -> ExactSums { ExactSums {} }
+
+pub spec fn ExactSums.is_clear(self) -> Bool { @table.is_clear() and @array.is_clear() }
+
+// Adds the next row of the product to the writer.
+pub fn ExactSums.write_row(
+  edit self,
+  left: Matrix,
+  right: Matrix,
+  mask: read Matrix?,
+  choose: pure fn(Size, Size) -> Method,
+  edit writer: Writer,
+) fails ProductError {
+  spec next = (old writer).next_row()
+
+  proved require @is_clear() and writer.is_ready()
+  claim 0 <= next < left.rows().size
+  claim if succeeds {
+    @is_clear()
+      and writer.has_added_to(old writer)
+      and ordinary.is_summed(writer.last_row(), left, right.rows(), mask, next)
+  }
+
+  claim if fails problem {
+    problem is :overflow(at, column)
+      and at == next
+      and ordinary.is_first_overflow(left, right, Choices { mask }, at, column)
+  }
+
+  row = writer.next_row()
+  bound = row_bound(left, right, mask, row)
+  proof ordinary.sums_are_ordinary(left, right, row)
+  if bound == 0 {
+    writer.push_row([])
+    return
+  }
+
+  plan = RowPlan(left, mask, row, bound)
+  if try_searching(plan, right, edit writer) { return }
+  match choose(bound, right.column_count) {
+    :hashed => {
+      @table.prepare(bound)
+      push_sums(edit writer, edit @table, plan, right)
+    }
+    :dense => {
+      @array.prepare(right.column_count)
+      push_sums(edit writer, edit @array, plan, right)
+    }
+  }
+}
+
+// Does the same for a row that will be sifted, where it's too soon to tell what overflows. So if
+// some of its sums may not fit in an Int, this returns them all, and writes nothing.
+pub fn ExactSums.draft_row(
+  edit self,
+  left: Matrix,
+  right: Matrix,
+  mask: read Matrix?,
+  choose: pure fn(Size, Size) -> Method,
+  edit writer: Writer,
+) -> List<Sum>? {
+  spec next = (old writer).next_row()
+
+  proved require @is_clear() and writer.is_ready()
+  claim @is_clear() and 0 <= next < left.rows().size
+  claim if result is some(listed) {
+    lists_sums(listed, left.rows()[next], right.rows(), ordinary.mask_row(mask, next))
+  } else {
+    writer.has_added_to(old writer)
+      and ordinary.is_summed(writer.last_row(), left, right.rows(), mask, next)
+  }
+
+  row = writer.next_row()
+  bound = row_bound(left, right, mask, row)
+  if bound == 0 {
+    writer.push_row([])
+    return none
+  }
+
+  plan = RowPlan(left, mask, row, bound)
+  if try_searching(plan, right, edit writer) { return none }
+  match choose(bound, right.column_count) {
+    :hashed => {
+      @table.prepare(bound)
+      draft_sums(edit writer, edit @table, plan, right)
+    }
+    :dense => {
+      @array.prepare(right.column_count)
+      draft_sums(edit writer, edit @array, plan, right)
+    }
+  }
+}
+
+// A row can't have more entries than it has terms, or than there are columns that it may use.
+fn row_bound(left: Matrix, right: Matrix, mask: read Matrix?, row: Size) -> Size {
+  claim row < left.rows().size
+  claim if result == 0 { ordinary.is_summed([], left, right.rows(), mask, row) }
+
+  scales = left.row(row)
+  var term_count = 0
+  for at, scale in scales {
+    invariant term_count >= 0
+    invariant term_count > 0
+      or every column: Int { sum_at(scales[..at], right.rows(), column) == 0 }
+
+    proof ordinary.sum_of_prefix(scales, at, right.rows())
+    term_count += right.row(scale.column).size
+  }
+
+  min(term_count, if mask is some(wanted) { wanted.row(row).size } else { right.column_count })
+}
+
+// What's known about a row of the product before it's summed.
+type RowPlan {
+  scales: [Entry],    // The left matrix's row.
+  upcoming: [Entry],  // That row and the ones below it.
+  wanted: [Entry]?,   // The mask's row.
+  bound: Size,        // The row has at most this many entries.
+}
+
+inline fn RowPlan.new(left: Matrix, mask: read Matrix?, row: Size, bound: Size) -> RowPlan {
+  wanted: [Entry]? = if mask is some(marks) { marks.row(row) } else { none }
+  RowPlan { scales: left.row(row), upcoming: left.entries_from(row), wanted, bound }
+}
+
+spec fn RowPlan.is_valid(self) -> Bool {
+  @wanted is not some(marks) or (sparse.is_tidy(marks) and every mark in marks { mark.column >= 0 })
+}
+
+// Adds a masked row without an accumulator, if that suits it, or else returns false.
+inline fn try_searching(plan: RowPlan, right: Matrix, edit writer: Writer) -> Bool {
+  proved require writer.is_ready() and plan.is_valid()
+  claim if result {
+    writer.has_added_to(old writer)
+      and holds_sums(writer.last_row(), plan.scales, right.rows(), plan.wanted)
+  } else {
+    writer.has_same_rows(old writer)
+  }
+
+  plan.wanted is some(wanted)
+    and searched.suits(plan.scales, right, wanted)
+    and writer.try_write_row(
+      wanted.size,
+      (edit out) => searched.sum(plan.scales, right, wanted, edit out),
+    )
+}
+
+// Adds a row to the product, which grows between the inner loops and never inside one.
+fn push_sums<A: Accumulator>(edit writer: Writer, edit sums: A, plan: RowPlan, right: Matrix) {
+  proved require writer.is_ready() and plan.is_valid()
+  proved require sums.is_valid() and every column: Int { sums.sum(column) == 0 }
+  claim if succeeds {
+    sums.is_clear()
+      and writer.has_added_to(old writer)
+      and holds_sums(writer.last_row(), plan.scales, right.rows(), plan.wanted)
+  }
+
+  claim if fails problem {
+    problem is :overflow(row, column)
+      and row == (old writer).next_row()
+      and not fits_int(kept_sum(plan.scales, right.rows(), plan.wanted, column))
+      and every earlier in 0..column {
+        fits_int(kept_sum(plan.scales, right.rows(), plan.wanted, earlier))
+      }
+  }
+
+  gather(edit sums, plan, right)
+  writer.write_row(sums.size(), (edit out) => drain(edit sums, plan, edit out)) catch too_large {
+    fail ProductError.overflow(writer.next_row(), too_large.column)
+  }
+}
+
+fn draft_sums<A: Accumulator>(
+  edit writer: Writer,
+  edit sums: A,
+  plan: RowPlan,
+  right: Matrix,
+) -> List<Sum>? {
+  proved require writer.is_ready() and plan.is_valid()
+  proved require sums.is_valid() and every column: Int { sums.sum(column) == 0 }
+  claim sums.is_clear()
+  claim if result is some(listed) {
+    lists_sums(listed, plan.scales, right.rows(), plan.wanted)
+  } else {
+    writer.has_added_to(old writer)
+      and holds_sums(writer.last_row(), plan.scales, right.rows(), plan.wanted)
+  }
+
+  gather(edit sums, plan, right)
+  if sums.has_carries() {
+    listed = sums.list()
+    sums.clear()
+    return listed
+  }
+
+  writer.write_row(sums.size(), (edit out) => drain(edit sums, plan, edit out)) catch _ {
+    panic("a sum with no carries fits")
+  }
+
+  none
+}
+
+// Sums a row's terms. The accumulator is given the mask's columns or the terms', whichever are
+// fewer, so it never holds more than the row's bound.
+fn gather<A: Accumulator>(edit sums: A, plan: RowPlan, right: Matrix) {
+  proved require plan.is_valid() and sums.is_valid() and every column: Int { sums.sum(column) == 0 }
+  claim sums.is_valid()
+  claim every column: Int {
+    if is_kept(plan.wanted, column) {
+      sums.sum(column) == sum_at(plan.scales, right.rows(), column)
+    }
+  }
+
+  claim never allocates
+
+  if plan.wanted is some(wanted) and wanted.size == plan.bound {
+    sums.admit(wanted)
+    for at, scale in plan.scales {
+      invariant every column: Int {
+        if value_at(wanted, column) != 0 {
+          sums.is_admitted(column)
+            and sums.sum(column) == sum_at(plan.scales[..at], right.rows(), column)
+        }
+      }
+
+      proof ordinary.sum_of_prefix(plan.scales, at, right.rows())
+      read_ahead(plan, right, at)
+      add_wanted(edit sums, scale.value, right.row(scale.column), wanted)
+    }
+  } else {
+    for at, scale in plan.scales {
+      invariant every column: Int {
+        sums.sum(column) == sum_at(plan.scales[..at], right.rows(), column)
+      }
+
+      read_ahead(plan, right, at)
+      sums.add(scale.value, right.row(scale.column))
+    }
+  }
+}
+
+// Adds a scaled row's terms in the wanted columns. A long row is searched for just those, or else
+// every row of the product that uses a hub's row would pay for all of it.
+inline fn add_wanted<A: Accumulator>(edit sums: A, scale: Int, entries: [Entry], wanted: [Entry]) {
+  proved require sums.is_valid() and sparse.is_ascending(entries) and sparse.is_ascending(wanted)
+  proved require every entry in entries { entry.column >= 0 }
+  proved require every mark in wanted { mark.column >= 0 and sums.is_admitted(mark.column) }
+  claim sums.is_valid()
+  claim every mark in wanted {
+    sums.is_admitted(mark.column)
+      and sums.sum(mark.column)
+        == (old sums).sum(mark.column) + scale * value_at(entries, mark.column)
+  }
+
+  if not searched.is_long(entries, wanted) {
+    sums.add_admitted(scale, entries)
+    return
+  }
+
+  var first = 0
+  while first < wanted.size {
+    marks = wanted[first..min(first + searched.lanes, wanted.size)]
+    values = searched.values_in(entries, marks)
+    for k, mark in marks {
+      invariant has_added(sums, old sums, scale, entries, wanted, first + k)
+
+      if values[k] != 0 { sums.add_admitted(scale, [Entry(mark.column, values[k])]) }
+    }
+
+    first += marks.size
+  }
+}
+
+// Whether a scaled row's terms have been added in just the first `done` of the wanted columns.
+spec fn has_added<A: Accumulator>(
+  sums: A,
+  before: A,
+  scale: Int,
+  entries: [Entry],
+  wanted: [Entry],
+  done: Int,
+) -> Bool {
+  sums.is_valid() and every at, mark in wanted {
+    sums.is_admitted(mark.column)
+      and sums.sum(mark.column)
+        == before.sum(mark.column)
+          + if at < done { scale * value_at(entries, mark.column) } else { 0 }
+  }
+}
+
+// The right matrix's rows are scattered through memory, so this asks for later ones ahead of time,
+// even if those belong to the next rows of the product.
+inline fn read_ahead(plan: RowPlan, right: Matrix, at: Size) {
+  if at + 2 * prefetch_distance < plan.upcoming.size {
+    right.prefetch_start(plan.upcoming[at + 2 * prefetch_distance].column)
+    right.prefetch_row(plan.upcoming[at + prefetch_distance].column)
+  }
+}
+
+// Moves the wanted sums that aren't zero to the front of `out`, and returns how many there are.
+fn drain<A: Accumulator>(edit sums: A, plan: RowPlan, edit out: [Entry]) -> Size fails SumTooLarge {
+  proved require sums.is_valid() and plan.is_valid()
+  claim if succeeds {
+    sums.is_clear() and result <= out.size and sparse.is_tidy(out[..result]) and every column: Int {
+      value_at(out[..result], column)
+        == if is_kept(plan.wanted, column) { (old sums).sum(column) } else { 0 }
+    }
+  }
+
+  claim if fails SumTooLarge { column } {
+    is_kept(plan.wanted, column)
+      and not fits_int((old sums).sum(column))
+      and every earlier in 0..column {
+        if is_kept(plan.wanted, earlier) { fits_int((old sums).sum(earlier)) }
+      }
+  }
+
+  claim never allocates
+
+  wanted = plan.wanted else return sums.drain(edit out)
+
+  // The mask is in order, so there's nothing to sort.
+  var count = 0
+  proof sparse.values_are_stored(wanted)
+  for at, entry in wanted {
+    invariant 0 <= count <= min(at, out.size) and sparse.is_tidy(out[..count])
+    invariant every kept in out[..count] { kept.column <= wanted[at - 1].column }
+    invariant every column: Int {
+      value_at(out[..count], column)
+        == if value_at(wanted[..at], column) != 0 { sums.sum(column) } else { 0 }
+    }
+
+    proof sparse.value_of_prefix(wanted, at)
+
+    value = sums.get(entry.column) else fail SumTooLarge { column: entry.column }
+    if value != 0 {
+      out[count] = Entry { column: entry.column, value }
+      proof sparse.value_of_prefix(out, count)
+      count += 1
+    }
+  }
+
+  sums.clear()
+  count
+}
