@@ -1,7 +1,7 @@
 // A sparse matrix of integers, stored as compressed rows.
 import parallel
 import ./basics/ordering
-import ./matrix/pages { Bands, Place, Writer }
+import ./matrix/pages { PagedRows, Place, Writer }
 import ./matrix/splicing
 import ./specs/layout
 import ./specs/sparse { value_at }
@@ -116,14 +116,15 @@ spec fn holds_row(stored: [Entry], given: [Entry], column_count: Int) -> Bool {
     and sparse.is_same_row(stored, given)
 }
 
-spec fn holds_job(part: Bands, column_count: Int, rows: [[Entry]], job: Job) -> Bool {
+spec fn holds_job(part: PagedRows, column_count: Int, rows: [[Entry]], job: RowRange) -> Bool {
   part.is_valid()
     and part.rows().size == job.end_row - job.first_row
     and job.end_row <= rows.size
     and every at, row in part.rows() { holds_row(row, rows[job.first_row + at], column_count) }
 }
 
-fn compact_rows(column_count: Size, rows: [List<Entry>], job: Job) -> Bands fails InvalidRow {
+fn compact_rows(column_count: Size, rows: [List<Entry>], job: RowRange) -> PagedRows
+    fails InvalidRow {
   claim if succeeds { holds_job(result, column_count, rows, job) }
   claim if fails {
     any row in rows { not sparse.is_acceptable(row, column_count) }
@@ -315,12 +316,13 @@ fn Matrix.rewrite_band(edit self, row: Size) {
   claim @rows() == (old self).rows() and @column_count == old @column_count
 
   (first_row, end_row) = (pages.band_start(row), min(pages.band_end(row), @row_count()))
-  jobs = @jobs_by_page(first_row, end_row)
-  parts = parallel.map(jobs, job => @copy_rows(job))
-  var band = Bands {}
+  ranges = @rows_by_page(first_row, end_row)
+  parts = parallel.map(ranges, range => @copy_rows(range))
+  var band = PagedRows {}
   for at, part in take parts {
     invariant band.is_valid()
-      and band.rows() == @rows()[first_row..if at == 0 { first_row } else { jobs[at - 1].end_row }]
+      and band.rows()
+        == @rows()[first_row..if at == 0 { first_row } else { ranges[at - 1].end_row }]
 
     band.append(part)
   }
@@ -328,32 +330,33 @@ fn Matrix.rewrite_band(edit self, row: Size) {
   splicing.replace_band(edit @places, edit @pages, first_row, band)
 }
 
-// Returns a job for each page that a band ought to have.
-fn Matrix.jobs_by_page(self, first_row: Size, end_row: Size) -> List<Job> {
+// Returns the rows of each page that a band ought to have.
+fn Matrix.rows_by_page(self, first_row: Size, end_row: Size) -> List<RowRange> {
   claim if first_row < end_row { covers_from(result, first_row, end_row) }
 
-  var jobs: List<Job> = [Job { first_row, end_row: first_row + 1 }], size = @row(first_row).size
+  var ranges: List<RowRange> = [RowRange { first_row, end_row: first_row + 1 }]
+  var size = @row(first_row).size
   for row in first_row + 1..end_row {
     if pages.fits_page(size, @row(row).size) {
-      jobs[jobs.size - 1].end_row = row + 1
+      ranges[ranges.size - 1].end_row = row + 1
     } else {
-      jobs.push(Job { first_row: row, end_row: row + 1 })
+      ranges.push(RowRange { first_row: row, end_row: row + 1 })
       size = 0
     }
 
     size += @row(row).size
   }
 
-  jobs
+  ranges
 }
 
-fn Matrix.copy_rows(self, job: Job) -> Bands {
-  require job.end_row <= @row_count()
-  claim result.is_valid() and result.rows() == @rows()[job.first_row..job.end_row]
+fn Matrix.copy_rows(self, range: RowRange) -> PagedRows {
+  require range.end_row <= @row_count()
+  claim result.is_valid() and result.rows() == @rows()[range.first_row..range.end_row]
 
-  var writer = Writer(job.first_row, job.end_row)
-  for row in job.first_row..job.end_row {
-    invariant writer.is_ready() and writer.rows == @rows()[job.first_row..row]
+  var writer = Writer(range.first_row, range.end_row)
+  for row in range.first_row..range.end_row {
+    invariant writer.is_ready() and writer.rows == @rows()[range.first_row..row]
 
     writer.push_row(@row(row))
   }
@@ -361,17 +364,19 @@ fn Matrix.copy_rows(self, job: Job) -> Bands {
   writer.finish()
 }
 
-// Some rows for one core to write. They're nearly always whole bands.
-internal data Job { first_row: Size, end_row: Size }
+// The rows first_row..end_row.
+internal data RowRange { first_row: Size, end_row: Size }
 
-// Whether the jobs take each row once, in order.
-internal spec fn covers(jobs: [Job], row_count: Int) -> Bool { covers_from(jobs, 0, row_count) }
+// Whether the ranges take each row once, in order.
+internal spec fn covers(ranges: [RowRange], row_count: Int) -> Bool {
+  covers_from(ranges, 0, row_count)
+}
 
-spec fn covers_from(jobs: [Job], first_row: Int, end_row: Int) -> Bool {
-  (every at, job in jobs {
-    job.first_row == (if at == 0 { first_row } else { jobs[at - 1].end_row })
-      and first_row <= job.first_row < job.end_row <= end_row
-  }) and end_row == if jobs.size == 0 { first_row } else { jobs[jobs.size - 1].end_row }
+spec fn covers_from(ranges: [RowRange], first_row: Int, end_row: Int) -> Bool {
+  (every at, range in ranges {
+    range.first_row == (if at == 0 { first_row } else { ranges[at - 1].end_row })
+      and first_row <= range.first_row < range.end_row <= end_row
+  }) and end_row == if ranges.size == 0 { first_row } else { ranges[ranges.size - 1].end_row }
 }
 
 // Divides a matrix's rows into jobs of about equal work, given the work in each range of rows.
@@ -382,7 +387,7 @@ internal fn divide_rows(
   most_jobs: Size,
   may_split_bands: Bool,
   work_in: fn(Size, Size) -> Int,
-) -> List<Job> {
+) -> List<RowRange> {
   claim covers(result, row_count)
 
   var runs = weigh_runs(row_count, pages.band_end, work_in)
@@ -403,7 +408,7 @@ internal fn divide_rows(
   }
 
   // A run goes to the job whose share of the work its middle falls in.
-  var jobs = List<Job>(), done = 0, last_share = -1
+  var jobs = List<RowRange>(), done = 0, last_share = -1
   spec all = runs.map(run => run.0)
   for at, (run, work) in runs {
     invariant covers(jobs, if at == 0 { 0 } else { all[at - 1].end_row })
@@ -421,15 +426,15 @@ fn weigh_runs(
   row_count: Size,
   end_of: fn(Size) -> Int,
   work_in: fn(Size, Size) -> Int,
-) -> List<(Job, Int)> {
+) -> List<(RowRange, Int)> {
   claim covers(result.map(run => run.0), row_count)
 
-  var runs = List<(Job, Int)>(), row = 0
+  var runs = List<(RowRange, Int)>(), row = 0
   while row < row_count {
     invariant 0 <= row <= row_count and covers(runs.map(run => run.0), row)
 
     end_row = min(end_of(row), row_count)
-    runs.push((Job { first_row: row, end_row }, work_in(row, end_row)))
+    runs.push((RowRange { first_row: row, end_row }, work_in(row, end_row)))
     row = end_row
   }
 
@@ -438,7 +443,7 @@ fn weigh_runs(
 
 // Whether splitting a band would help. It wouldn't if most of its work is in a few rows, such as a
 // hub's.
-fn is_spread(band: Job, work: Int, work_in: fn(Size, Size) -> Int) -> Bool {
+fn is_spread(band: RowRange, work: Int, work_in: fn(Size, Size) -> Int) -> Bool {
   for row in band.first_row..band.end_row by pages.short_band_size {
     if 2 * work_in(row, min(row + pages.short_band_size, band.end_row)) > work { return false }
   }
@@ -446,7 +451,7 @@ fn is_spread(band: Job, work: Int, work_in: fn(Size, Size) -> Int) -> Bool {
   true
 }
 
-internal spec fn all_rows(parts: [Bands]) -> [[Entry]] {
+internal spec fn all_rows(parts: [PagedRows]) -> [[Entry]] {
   if parts.size == 0 {
     []
   } else {
@@ -455,13 +460,13 @@ internal spec fn all_rows(parts: [Bands]) -> [[Entry]] {
 }
 
 // The job that takes a row.
-internal spec fn job_of(jobs: [Job], row: Int) -> Int {
+internal spec fn job_of(jobs: [RowRange], row: Int) -> Int {
   if jobs.size == 0 or jobs[jobs.size - 1].first_row <= row { return jobs.size - 1 }
   job_of(jobs[..jobs.size - 1], row)
 }
 
 // Joining the jobs' parts puts each row where it belongs.
-internal proof fn joins_jobs(parts: [Bands], jobs: [Job], row_count: Int) {
+internal proof fn joins_jobs(parts: [PagedRows], jobs: [RowRange], row_count: Int) {
   require covers(jobs, row_count), parts.size == jobs.size
   require every at, job in jobs { parts[at].rows().size == job.end_row - job.first_row }
   decreases jobs.size
@@ -480,12 +485,12 @@ internal proof fn joins_jobs(parts: [Bands], jobs: [Job], row_count: Int) {
 }
 
 // Makes a matrix of what the jobs of divide_rows wrote. Only a band that they split is copied.
-internal fn Matrix.joined(column_count: Size, take parts: List<Bands>) -> Matrix {
+internal fn Matrix.joined(column_count: Size, take parts: List<PagedRows>) -> Matrix {
   proved require every part in parts { part.is_valid() }
   proved require every row in all_rows(parts) { sparse.is_compact(row, column_count) }
   claim result.column_count == column_count and result.rows() == all_rows(parts)
 
-  var whole = Bands {}, split_bands = List<Size>()
+  var whole = PagedRows {}, split_bands = List<Size>()
   whole.places.reserve_exact(parts.sum(part => part.places.size))
   for at, part in take parts {
     invariant whole.is_valid() and whole.rows() == all_rows((old parts)[..at])

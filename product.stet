@@ -4,16 +4,16 @@ part proofs/product
 
 import parallel
 import ./exact/exact { ExactSums }
-import ./matrix { Entry, Job, Matrix }
-import ./matrix/pages { Bands, Writer }
+import ./matrix { Entry, RowRange, Matrix }
+import ./matrix/pages { PagedRows, Writer }
 import ./product/choices { Choices }
 import ./quick/masked { MaskedSums }
 import ./quick/packed { Packed }
 import ./quick/quick { QuickSums }
 import ./sifting/huge
 import ./sifting/sieve { Sieve }
+import ./specs/best_entries
 import ./specs/ordinary
-import ./specs/ranking
 import ./specs/sparse
 
 // Why there's no product.
@@ -138,9 +138,9 @@ fn run_jobs(
   left: Matrix,
   source: Source,
   choices: Choices,
-  jobs: [Job],
+  jobs: [RowRange],
   choose: pure fn(Size, Size) -> Method,
-) -> List<Bands> fails ProductError {
+) -> List<PagedRows> fails ProductError {
   proved require matrix.covers(jobs, left.row_count())
   claim if succeeds {
     result.size == jobs.size
@@ -150,7 +150,7 @@ fn run_jobs(
   claim if fails problem { is_first_overflow(problem, left, source.right, choices, 0) }
 
   reports = parallel.map(jobs, job => run_job(left, source, choices, job, choose))
-  var parts = List<Bands>()
+  var parts = List<PagedRows>()
   for at, report in take reports {
     invariant parts.size == at
       and every i, part in parts { is_done(part, left, source.right, choices, jobs[i]) }
@@ -168,13 +168,13 @@ fn run_jobs(
 }
 
 // How a job ended. A failure is kept as a value, so that a proof can see that the first one wins.
-type Report = done(Bands) | failed(ProductError)
+type Report = done(PagedRows) | failed(ProductError)
 
 fn run_job(
   left: Matrix,
   source: Source,
   choices: Choices,
-  job: Job,
+  job: RowRange,
   choose: pure fn(Size, Size) -> Method,
 ) -> Report {
   claim is_true_report(result, left, source.right, choices, job)
@@ -242,9 +242,9 @@ fn multiply_rows(
   right: Matrix,
   packed_right: read Packed?,
   choices: Choices,
-  job: Job,
+  job: RowRange,
   choose: pure fn(Size, Size) -> Method,
-) -> Bands fails ProductError {
+) -> PagedRows fails ProductError {
   proved require if packed_right is some(packed) { packed.rows == right.rows() }
   proved require not choices.needs_sifting()
   claim if succeeds { is_done(result, left, right, choices, job) }
@@ -297,9 +297,9 @@ fn sift_rows(
   left: Matrix,
   source: Source,
   choices: Choices,
-  job: Job,
+  job: RowRange,
   choose: pure fn(Size, Size) -> Method,
-) -> Bands fails ProductError {
+) -> PagedRows fails ProductError {
   claim if succeeds { is_done(result, left, source.right, choices, job) }
   claim if succeeds {
     every row in job.first_row..job.end_row { ordinary.row_fits(left, source.right, choices, row) }
@@ -347,9 +347,9 @@ fn sift_rows(
       // The proof can do without these steps and pushes_one_more, but then takes each importer half
       // a minute.
       prove ordinary.is_summed(summed, left, right.rows(), choices.mask, row)
-      proof ranking.summed_row_is_masked(summed, left, right, choices, row)
+      proof best_entries.summed_row_is_masked(summed, left, right, choices, row)
       sifter.sift(edit entries, choices, row)
-      proof ranking.sifting_makes_the_row(entries, summed, left, right, choices, row)
+      proof best_entries.sifting_makes_the_row(entries, summed, left, right, choices, row)
       writer.push_row(entries)
       proof pushes_one_more(writer, before, entries, left, right, choices, job.first_row)
     }

@@ -7,8 +7,8 @@ import ../specs/ordinary { holds_sums, is_kept, kept_sum, lists_sums, sum_at }
 import ../specs/sparse { fits_int, value_at }
 import ./accumulator { Accumulator, SumTooLarge }
 import ./dense { DenseArray }
+import ./exact_lookups
 import ./hashed { HashTable }
-import ./searched
 import ./sums { Sum }
 
 // How many rows of the right matrix lie between asking for one and using it.
@@ -53,7 +53,7 @@ pub fn ExactSums.write_row(
     return
   }
 
-  plan = RowPlan(left, mask, row, bound)
+  plan = RowInputs(left, mask, row, bound)
   if try_searching(plan, right, edit writer) { return }
   match choose(bound, right.column_count) {
     :hashed => {
@@ -95,7 +95,7 @@ pub fn ExactSums.draft_row(
     return none
   }
 
-  plan = RowPlan(left, mask, row, bound)
+  plan = RowInputs(left, mask, row, bound)
   if try_searching(plan, right, edit writer) { return none }
   match choose(bound, right.column_count) {
     :hashed => {
@@ -129,24 +129,24 @@ fn row_bound(left: Matrix, right: Matrix, mask: read Matrix?, row: Size) -> Size
 }
 
 // What's known about a row of the product before it's summed.
-type RowPlan {
+type RowInputs {
   scales: [Entry],    // The left matrix's row.
   upcoming: [Entry],  // That row and the ones below it.
   wanted: [Entry]?,   // The mask's row.
   bound: Size,        // The row has at most this many entries.
 }
 
-inline fn RowPlan.new(left: Matrix, mask: read Matrix?, row: Size, bound: Size) -> RowPlan {
+inline fn RowInputs.new(left: Matrix, mask: read Matrix?, row: Size, bound: Size) -> RowInputs {
   wanted: [Entry]? = if mask is some(marks) { marks.row(row) } else { none }
-  RowPlan { scales: left.row(row), upcoming: left.entries_from(row), wanted, bound }
+  RowInputs { scales: left.row(row), upcoming: left.entries_from(row), wanted, bound }
 }
 
-spec fn RowPlan.is_valid(self) -> Bool {
+spec fn RowInputs.is_valid(self) -> Bool {
   @wanted is not some(marks) or (sparse.is_tidy(marks) and every mark in marks { mark.column >= 0 })
 }
 
 // Adds a masked row without an accumulator, if that suits it, or else returns false.
-inline fn try_searching(plan: RowPlan, right: Matrix, edit writer: Writer) -> Bool {
+inline fn try_searching(plan: RowInputs, right: Matrix, edit writer: Writer) -> Bool {
   proved require writer.is_ready() and plan.is_valid()
   claim if result {
     writer.has_added_to(old writer)
@@ -156,15 +156,15 @@ inline fn try_searching(plan: RowPlan, right: Matrix, edit writer: Writer) -> Bo
   }
 
   plan.wanted is some(wanted)
-    and searched.suits(plan.scales, right, wanted)
+    and exact_lookups.suits(plan.scales, right, wanted)
     and writer.try_write_row(
       wanted.size,
-      (edit out) => searched.sum(plan.scales, right, wanted, edit out),
+      (edit out) => exact_lookups.sum(plan.scales, right, wanted, edit out),
     )
 }
 
 // Adds a row to the product, which grows between the inner loops and never inside one.
-fn push_sums<A: Accumulator>(edit writer: Writer, edit sums: A, plan: RowPlan, right: Matrix) {
+fn push_sums<A: Accumulator>(edit writer: Writer, edit sums: A, plan: RowInputs, right: Matrix) {
   proved require writer.is_ready() and plan.is_valid()
   proved require sums.is_valid() and every column: Int { sums.sum(column) == 0 }
   claim if succeeds {
@@ -191,7 +191,7 @@ fn push_sums<A: Accumulator>(edit writer: Writer, edit sums: A, plan: RowPlan, r
 fn draft_sums<A: Accumulator>(
   edit writer: Writer,
   edit sums: A,
-  plan: RowPlan,
+  plan: RowInputs,
   right: Matrix,
 ) -> List<Sum>? {
   proved require writer.is_ready() and plan.is_valid()
@@ -220,7 +220,7 @@ fn draft_sums<A: Accumulator>(
 
 // Sums a row's terms. The accumulator is given the mask's columns or the terms', whichever are
 // fewer, so it never holds more than the row's bound.
-fn gather<A: Accumulator>(edit sums: A, plan: RowPlan, right: Matrix) {
+fn gather<A: Accumulator>(edit sums: A, plan: RowInputs, right: Matrix) {
   proved require plan.is_valid() and sums.is_valid() and every column: Int { sums.sum(column) == 0 }
   claim sums.is_valid()
   claim every column: Int {
@@ -270,15 +270,15 @@ inline fn add_wanted<A: Accumulator>(edit sums: A, scale: Int, entries: [Entry],
         == (old sums).sum(mark.column) + scale * value_at(entries, mark.column)
   }
 
-  if not searched.is_long(entries, wanted) {
+  if not exact_lookups.is_long(entries, wanted) {
     sums.add_admitted(scale, entries)
     return
   }
 
   var first = 0
   while first < wanted.size {
-    marks = wanted[first..min(first + searched.lanes, wanted.size)]
-    values = searched.values_in(entries, marks)
+    marks = wanted[first..min(first + exact_lookups.searches_at_once, wanted.size)]
+    values = exact_lookups.values_in(entries, marks)
     for k, mark in marks {
       invariant has_added(sums, old sums, scale, entries, wanted, first + k)
 
@@ -308,7 +308,7 @@ spec fn has_added<A: Accumulator>(
 
 // The right matrix's rows are scattered through memory, so this asks for later ones ahead of time,
 // even if those belong to the next rows of the product.
-inline fn read_ahead(plan: RowPlan, right: Matrix, at: Size) {
+inline fn read_ahead(plan: RowInputs, right: Matrix, at: Size) {
   if at + 2 * prefetch_distance < plan.upcoming.size {
     right.prefetch_start(plan.upcoming[at + 2 * prefetch_distance].column)
     right.prefetch_row(plan.upcoming[at + prefetch_distance].column)
@@ -316,7 +316,8 @@ inline fn read_ahead(plan: RowPlan, right: Matrix, at: Size) {
 }
 
 // Moves the wanted sums that aren't zero to the front of `out`, and returns how many there are.
-fn drain<A: Accumulator>(edit sums: A, plan: RowPlan, edit out: [Entry]) -> Size fails SumTooLarge {
+fn drain<A: Accumulator>(edit sums: A, plan: RowInputs, edit out: [Entry]) -> Size
+    fails SumTooLarge {
   proved require sums.is_valid() and plan.is_valid()
   claim if succeeds {
     sums.is_clear() and result <= out.size and sparse.is_tidy(out[..result]) and every column: Int {

@@ -43,15 +43,15 @@ pub fn fits_page(page_size: Size, row_size: Size) -> Bool {
   page_size == 0 or page_size + row_size <= max_page_size
 }
 
-// The rows of some bands, or of a part of one, which aren't yet part of a matrix. Places count from
-// their own first page.
-pub data Bands { places: List<Place> = [], pages: List<List<Entry>> = [] }
+// Some rows in pages of their own, which aren't yet part of a matrix. Places count from their own
+// first page.
+pub data PagedRows { places: List<Place> = [], pages: List<List<Entry>> = [] }
 
-pub spec fn Bands.is_valid(self) -> Bool { layout.is_laid_out(@places, @pages) }
+pub spec fn PagedRows.is_valid(self) -> Bool { layout.is_laid_out(@places, @pages) }
 
-pub spec fn Bands.rows(self) -> [[Entry]] { layout.rows_in(@places, @pages) }
+pub spec fn PagedRows.rows(self) -> [[Entry]] { layout.rows_in(@places, @pages) }
 
-pub fn Bands.append(edit self, take more: Bands) {
+pub fn PagedRows.append(edit self, take more: PagedRows) {
   proved require @is_valid() and more.is_valid()
   claim @is_valid() and @rows() == (old self).rows() + more.rows()
 
@@ -68,12 +68,12 @@ pub fn Bands.append(edit self, take more: Bands) {
   @pages.append(take more.pages)
 }
 
-// Writes Bands a row at a time. Nothing checks the rows, so they have to be compact already. Its
+// Fills pages a row at a time. Nothing checks the rows, so they have to be compact already. Its
 // first row begins a page, even if that's inside a band.
 pub type Writer {
   first_row: Size,
   end_row: Size,
-  written: Bands = Bands {},
+  written: PagedRows = PagedRows {},
   entry_count: Size = 0,
 
   // The page that's being filled, the entries that it has memory for, and where its band ends.
@@ -90,7 +90,7 @@ pub type Writer {
 }
 
 // Whether the places and pages hold just the rows that have been ended.
-spec fn holds_rows(written: Bands, ended: [Entry], rows: [[Entry]]) -> Bool {
+spec fn holds_rows(written: PagedRows, ended: [Entry], rows: [[Entry]]) -> Bool {
   opaque
 
   pages = if has_open_page(written) { written.pages + [ended] } else { written.pages }
@@ -100,7 +100,7 @@ spec fn holds_rows(written: Bands, ended: [Entry], rows: [[Entry]]) -> Bool {
 }
 
 // Whether the page that's being filled has a row.
-spec fn has_open_page(written: Bands) -> Bool {
+spec fn has_open_page(written: PagedRows) -> Bool {
   written.places.size > 0 and written.places[written.places.size - 1].page == written.pages.size
 }
 
@@ -222,7 +222,7 @@ pub inline fn append_piece<E>(
   count is not none
 }
 
-pub fn Writer.finish(take self) -> Bands {
+pub fn Writer.finish(take self) -> PagedRows {
   claim if @is_ready() and @rows.size > 0 { result.is_valid() and result.rows() == @rows }
 
   @turn_page()

@@ -28,9 +28,9 @@ test "pages turn at the same rows, however much room a row asks for" {
     })
   }
 
-  bands = writer.finish()
-  expect bands.places.map(place => Int(place.page)) == [0, 0, 0, 0, 1, 1, 2, 3, 4, 4, 5]
-  is_same = Matrix.joined(entries.size, [bands]) == pushed
+  written = writer.finish()
+  expect written.places.map(place => Int(place.page)) == [0, 0, 0, 0, 1, 1, 2, 3, 4, 4, 5]
+  is_same = Matrix.joined(entries.size, [written]) == pushed
   expect is_same
   for row, size in sizes { expect pushed.row(row).size == size }
 }

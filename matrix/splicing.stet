@@ -1,7 +1,7 @@
 // Replaces a part of a matrix's pages, and moves the later rows' places to match.
 import ../matrix { Entry }
 import ../specs/layout { is_laid_out, rows_in, size_of }
-import ./pages { Bands, Place }
+import ./pages { PagedRows, Place }
 
 // Returns the first row after this one that's in another page, or else the number of rows.
 pub fn page_end(places: [Place], row: Size) -> Size {
@@ -44,7 +44,7 @@ pub fn replace_band(
   edit places: [Place],
   edit pages: List<List<Entry>>,
   first_row: Size,
-  take band: Bands,
+  take band: PagedRows,
 ) {
   proved require is_laid_out(places, pages) and band.is_valid()
   proved require band.places.size > 0 and first_row + band.places.size <= places.size

@@ -6,7 +6,7 @@ spec fn is_true_report(
   left: Matrix,
   right: Matrix,
   choices: Choices,
-  job: Job,
+  job: RowRange,
 ) -> Bool {
   match report {
     :done(part) => is_done(part, left, right, choices, job)
@@ -15,7 +15,13 @@ spec fn is_true_report(
   }
 }
 
-spec fn is_done(part: Bands, left: Matrix, right: Matrix, choices: Choices, job: Job) -> Bool {
+spec fn is_done(
+  part: PagedRows,
+  left: Matrix,
+  right: Matrix,
+  choices: Choices,
+  job: RowRange,
+) -> Bool {
   part.is_valid()
     and part.rows().size == job.end_row - job.first_row
     and every at, entries in part.rows() {

@@ -7,15 +7,15 @@ part proofs/masked
 
 import ../exact/accumulator { Accumulator }
 import ../exact/hashed { HashTable }
-import ../matrix { Entry, Job, Matrix }
+import ../matrix { Entry, RowRange, Matrix }
 import ../matrix/pages { Writer }
 import ../product { Method }
 import ../specs/ordinary { sum_at }
 import ../specs/sparse { value_at }
 import ../specs/terms
-import ./lookups { Lookup, Lookups, Use, group_size }
+import ./masked_array { MaskedArray }
 import ./packed { Packed }
-import ./ranked { RankedArray }
+import ./quick_lookups { Lookup, Lookups, Use, group_size }
 
 // Where a row's part of `columns` and `sums` is, and its part of `scans`.
 data RowPlan { start: u32, end: u32, scan_start: u32, scan_end: u32, is_narrow: Bool }
@@ -31,7 +31,7 @@ pub type MaskedSums {
   // The left matrix's entries whose rows weren't looked up.
   scans: List<Entry> = [],
   table: HashTable = HashTable(),
-  array: RankedArray = RankedArray(),
+  array: MaskedArray = MaskedArray(),
 }
 
 // Whether positions in all those lists fit in 32 bits.
@@ -64,7 +64,7 @@ pub spec fn MaskedSums.is_ready(
 }
 
 // Plans the job's rows, and does all their lookups.
-pub fn MaskedSums.new(left: Matrix, right: Packed, mask: Matrix, job: Job) -> MaskedSums {
+pub fn MaskedSums.new(left: Matrix, right: Packed, mask: Matrix, job: RowRange) -> MaskedSums {
   claim result.is_ready(left.rows(), right, mask, job.first_row)
 
   spec task = Task {
@@ -125,7 +125,7 @@ spec fn MaskedSums.is_planning(self, task: Task, right: Packed, pending: Lookups
     and @columns.size % group_size == 0
     and pending.is_counting()
     and pending.announced == task.all_lookups(@plans)
-    and lookups.can_run(pending.announced, right)
+    and quick_lookups.can_run(pending.announced, right)
 }
 
 inline fn MaskedSums.plan_row(
@@ -217,7 +217,7 @@ pub fn MaskedSums.try_write_row(
   edit sums = @sums[plan.start..plan.start + wanted.size]
   scans = @scans[plan.scan_start..plan.scan_end]
   if not scans.is_empty() {
-    match choose(wanted.size, ranked.slot_count_for(mask.column_count)) {
+    match choose(wanted.size, masked_array.slot_count_for(mask.column_count)) {
       :hashed => {
         @table.prepare(wanted.size)
         scan_hashed(edit @table, wanted, scans, right, edit sums)

@@ -33,7 +33,8 @@ test "a masked row is scanned by the method that's chosen for its own bound" {
   mask =
     Matrix.from_rows(6400, bounds.map(size => List.filled_by(size, column => Entry(column, 1))))
   method = each(Method.all)
-  var sums = MaskedSums(left, packed, mask, Job { first_row: 0, end_row: 2 }), writer = Writer(0, 2)
+  var sums = MaskedSums(left, packed, mask, RowRange { first_row: 0, end_row: 2 })
+  var writer = Writer(0, 2)
   for bound in bounds {
     is_written = sums.try_write_row(
       proof_only(left),
@@ -47,5 +48,5 @@ test "a masked row is scanned by the method that's chosen for its own bound" {
   }
 
   expect (sums.table != HashTable()) == (method == :hashed)
-  expect (sums.array != RankedArray()) == (method == :dense)
+  expect (sums.array != MaskedArray()) == (method == :dense)
 }

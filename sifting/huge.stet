@@ -4,8 +4,8 @@ import ../exact/sums { Sum, are_distinct }
 import ../matrix { Entry, Matrix }
 import ../product { ProductError }
 import ../product/choices { Choices }
+import ../specs/best_entries
 import ../specs/ordinary
-import ../specs/ranking
 import ../specs/sparse
 
 // Returns the entries that a row keeps, given its sums in any order.
@@ -37,8 +37,8 @@ pub fn sift(
   spec all = listed
   var kept = best_of(listed, choices, row)
   kept.sort_by(sum => sum.column)
-  prove ranking.are_best_sums(kept, all, choices, row)
-  proof ranking.best_sums_are_wanted(kept, all, left, right, choices, row)
+  prove best_entries.are_best_sums(kept, all, choices, row)
+  proof best_entries.best_sums_are_wanted(kept, all, left, right, choices, row)
   if kept.first_where(sum => sum.carries != 0) is some(sum) { fail :overflow(row, sum.column) }
   entries = kept.map(sum => Entry(sum.column, sum.low))
   prove sparse.is_compact(entries, right.column_count)
@@ -48,7 +48,7 @@ pub fn sift(
 
 fn best_of(take listed: List<Sum>, choices: Choices, row: Size) -> List<Sum> {
   proved require are_distinct(listed)
-  claim ranking.are_best_sums(result, old listed, choices, row)
+  claim best_entries.are_best_sums(result, old listed, choices, row)
 
   var kept = listed
   kept.retain(sum => is_candidate(sum, choices, row))

@@ -8,8 +8,8 @@ import cpu/simd512
 import ../basics/bitmap
 import ../matrix { Entry }
 import ../product/choices { Choices }
+import ../specs/best_entries
 import ../specs/ordinary
-import ../specs/ranking
 import ../specs/sparse { value_at }
 
 const block_size = 16
@@ -37,7 +37,7 @@ pub simd fn Sieve.sift(edit self, edit entries: List<Entry>, choices: Choices, r
     choices.mask is not some(wanted) or wanted.at(row, entry.column) != 0
   }
 
-  claim ranking.are_best_entries(entries, old entries, choices, row)
+  claim best_entries.are_best_entries(entries, old entries, choices, row)
 
   simd512.enable()
   size = entries.size

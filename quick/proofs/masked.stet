@@ -129,7 +129,12 @@ proof fn terms_are_shared_out(
 ) {
   require 0 <= end <= task.scales(index).size
   decreases end
-  claim lookups.found_at(task.looked_up(index, end, plan.start, plan.end), task.right, at, column)
+  claim quick_lookups.found_at(
+    task.looked_up(index, end, plan.start, plan.end),
+    task.right,
+    at,
+    column,
+  )
     == if plan.start <= at < plan.end {
       sum_at(task.scales(index)[..end], task.right, column)
         - sum_at(task.scanned(index, end), task.right, column)
@@ -153,7 +158,7 @@ proof fn other_rows_add_nothing(
     are_apart(plans),
     plans[index].start <= at < plans[index].end
   decreases count
-  claim lookups.found_at(task.all_lookups(plans[..count]), task.right, at, column)
+  claim quick_lookups.found_at(task.all_lookups(plans[..count]), task.right, at, column)
     == if index < count {
       sum_at(task.scales(index), task.right, column)
         - sum_at(task.scans_for(index), task.right, column)

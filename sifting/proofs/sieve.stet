@@ -170,7 +170,7 @@ proof fn keeps_the_better(entries: [Entry], end: Int, cut: Cut) {
   claim every entry in entries[..end] {
     if entry.value != 0 and not kept.has(entry) {
       (entry.value < cut.value or (entry.value == cut.value and room_at(entries, end, cut) == 0))
-        and ranking.all_beat(kept, entry)
+        and best_entries.all_beat(kept, entry)
     }
   }
 
@@ -183,7 +183,7 @@ spec fn is_top(kept: [Entry], pool: [Entry], floor: Int, limit: Int) -> Bool {
     and (every entry in kept { is_reaching(entry, floor) and pool.has(entry) })
     and every entry in pool {
       if is_reaching(entry, floor) and not kept.has(entry) {
-        kept.size >= limit and ranking.all_beat(kept, entry)
+        kept.size >= limit and best_entries.all_beat(kept, entry)
       }
     }
 }

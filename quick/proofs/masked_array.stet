@@ -1,5 +1,5 @@
 // Why a column's bit and rank lead to its own sum.
-part of ranked
+part of masked_array
 
 spec fn position_of(column: Int, bits: [u64], ranks: [u32]) -> Int {
   (ranks.get(column / 64) else 0) + rank_in(bits.get(column / 64) else 0, column % 64)
@@ -83,7 +83,7 @@ proof fn words_give_values(words: [Word], entries: [Entry], value_bits: ValueBit
 }
 
 // Whether the words that passed are all wanted, and add as much to each wanted column.
-spec fn is_sifted(passed: [Word], words: [Word], value_bits: ValueBits, bits: [u64]) -> Bool {
+spec fn is_filtered(passed: [Word], words: [Word], value_bits: ValueBits, bits: [u64]) -> Bool {
   (every word in passed { bitmap.has(bits, column_in(word, value_bits)) }) and every column: Int {
     if bitmap.has(bits, column) {
       total_in(passed, value_bits, column) == total_in(words, value_bits, column)

@@ -1,11 +1,12 @@
 // Finds the columns that a mask wants in long rows of the right matrix, whatever their numbers are,
-// without scanning those rows or preparing anything for them.
+// without scanning those rows or preparing anything for them. This is for the exact path, and
+// quick_lookups.stet does the same job for the quick one.
 import ../matrix { Entry, Matrix }
 import ../specs/ordinary { holds_sums, sum_at }
 import ../specs/sparse { value_at }
 
 // This many columns are searched for side by side, so that their waits for memory overlap.
-pub const lanes = 32
+pub const searches_at_once = 32
 
 // Searching a row for one column takes about as long as scanning this many terms.
 const terms_per_search = 8
@@ -49,7 +50,7 @@ pub fn sum(scales: [Entry], right: Matrix, wanted: [Entry], edit out: [Entry]) -
   while first < wanted.size {
     invariant 0 <= count <= first <= wanted.size
 
-    marks = wanted[first..min(first + lanes, wanted.size)]
+    marks = wanted[first..min(first + searches_at_once, wanted.size)]
     sums = try sums_in(scales, right, marks)
     for k, mark in marks {
       invariant has_summed(out[..count], scales, right.rows(), wanted[..first + k])
@@ -72,13 +73,13 @@ spec fn has_summed(entries: [Entry], scales: [Entry], rows: [[Entry]], marks: [E
   }
 }
 
-inline fn sums_in(scales: [Entry], right: Matrix, marks: [Entry]) -> [Int; lanes]? {
-  require marks.size <= lanes
+inline fn sums_in(scales: [Entry], right: Matrix, marks: [Entry]) -> [Int; searches_at_once]? {
+  require marks.size <= searches_at_once
   claim if result is some(sums) {
     every k, mark in marks { sums[k] == sum_at(scales, right.rows(), mark.column) }
   }
 
-  var sums = [0; lanes]
+  var sums = [0; searches_at_once]
   for at, scale in scales {
     proof ordinary.sum_of_prefix(scales, at, right.rows())
     values = values_in(right.row(scale.column), marks)
@@ -93,12 +94,12 @@ inline fn sums_in(scales: [Entry], right: Matrix, marks: [Entry]) -> [Int; lanes
 
 // Returns a row's number in each of the marked columns. All the searches halve their ranges
 // together, with no branch to mispredict.
-pub inline fn values_in(entries: [Entry], marks: [Entry]) -> [Int; lanes] {
-  require marks.size <= lanes
+pub inline fn values_in(entries: [Entry], marks: [Entry]) -> [Int; searches_at_once] {
+  require marks.size <= searches_at_once
   proved require sparse.is_ascending(entries)
   claim every k, mark in marks { result[k] == value_at(entries, mark.column) }
 
-  var starts = [0; lanes], values = [0; lanes], size = entries.size
+  var starts = [0; searches_at_once], values = [0; searches_at_once], size = entries.size
   if size == 0 { return values }
   while size > 1 {
     invariant every k, mark in marks { is_narrowed(entries, mark.column, starts[k], size) }

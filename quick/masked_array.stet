@@ -2,7 +2,7 @@
 //
 // Each word of bits also records how many wanted columns come before it. That gives a column's
 // position in the mask's row, so the sums themselves take no more room than the row does.
-part proofs/ranked
+part proofs/masked_array
 
 import ../basics/bitmap { rank_in }
 import ../matrix { Entry }
@@ -11,14 +11,14 @@ import ../specs/sparse { value_at }
 import ../specs/terms { is_rising }
 import ./packed { Packed, ValueBits, Word, column_in, column_of, value_in, value_of }
 
-// This many terms are sifted before those that passed are added.
+// This many terms are filtered by the mask before those that passed are added.
 const batch_size = 256
 
-pub type RankedArray { bits: List<u64> = [], ranks: List<u32> = [], passed: List<Word> = [] }
+pub type MaskedArray { bits: List<u64> = [], ranks: List<u32> = [], passed: List<Word> = [] }
 
-pub fn RankedArray.new() -> RankedArray { RankedArray {} }
+pub fn MaskedArray.new() -> MaskedArray { MaskedArray {} }
 
-pub spec fn RankedArray.is_clear(self) -> Bool {
+pub spec fn MaskedArray.is_clear(self) -> Bool {
   every word in @bits { word == 0 }
 }
 
@@ -26,7 +26,7 @@ pub spec fn RankedArray.is_clear(self) -> Bool {
 pub fn slot_count_for(width: Size) -> Size { width.ceil_div(64) }
 
 // Makes room for a row of the given width. Nothing else allocates.
-pub fn RankedArray.prepare(edit self, width: Size) {
+pub fn MaskedArray.prepare(edit self, width: Size) {
   claim if (old self).is_clear() { @is_clear() }
 
   @bits.grow_to(slot_count_for(width), 0)
@@ -35,7 +35,7 @@ pub fn RankedArray.prepare(edit self, width: Size) {
 }
 
 // Adds the scaled rows' terms to the sums for the wanted columns, and drops the others.
-pub fn RankedArray.add(edit self, wanted: [u32], scales: [Entry], right: Packed, edit sums: [i32]) {
+pub fn MaskedArray.add(edit self, wanted: [u32], scales: [Entry], right: Packed, edit sums: [i32]) {
   require wanted.size == sums.size
   proved require @is_clear() and right.holds_all(scales) and is_rising(wanted)
   claim @is_clear()
@@ -81,7 +81,7 @@ inline fn mark_wanted(wanted: [u32], edit bits: [u64], edit ranks: [u32]) {
   }
 }
 
-inline fn RankedArray.add_row(
+inline fn MaskedArray.add_row(
   edit self,
   words: [Word],
   upcoming: [Word],
@@ -96,7 +96,7 @@ inline fn RankedArray.add_row(
   var first = 0
   while first < words.size {
     end = min(first + batch_size, words.size)
-    count = sift(
+    count = filter_words(
       words[first..end],
       upcoming[min(first, upcoming.size)..],
       value_bits,
@@ -112,7 +112,7 @@ inline fn RankedArray.add_row(
 
 // Copies the words whose bits are set to the front of `passed`, with no branch to mispredict.
 // Meanwhile it asks for as many of the upcoming words.
-simd fn sift(
+simd fn filter_words(
   words: [Word],
   upcoming: [Word],
   value_bits: ValueBits,
@@ -120,20 +120,20 @@ simd fn sift(
   edit passed: [Word],
 ) -> Size {
   require words.size <= passed.size
-  claim result <= words.size and is_sifted(passed[..result], words, value_bits, bits)
+  claim result <= words.size and is_filtered(passed[..result], words, value_bits, bits)
 
   var count = 0, at = 0
   while at + 8 <= words.size {
     upcoming.prefetch(at)
-    count = sift_more(words, at, 8, value_bits, bits, edit passed, count)
+    count = filter_more(words, at, 8, value_bits, bits, edit passed, count)
     at += 8
   }
 
-  sift_more(words, at, words.size - at, value_bits, bits, edit passed, count)
+  filter_more(words, at, words.size - at, value_bits, bits, edit passed, count)
 }
 
-// Sifts `size` words from `at` on, and returns the new count of those that have passed.
-inline fn sift_more(
+// Filters `size` words from `at` on, and returns the new count of those that have passed.
+inline fn filter_more(
   words: [Word],
   at: Int,
   size: Size,
@@ -143,15 +143,15 @@ inline fn sift_more(
   count: Int,
 ) -> Int {
   proved require 0 <= count <= at and at + size <= words.size <= passed.size
-  proved require is_sifted(passed[..count], words[..at], value_bits, bits)
+  proved require is_filtered(passed[..count], words[..at], value_bits, bits)
   claim count <= result <= count + size
-    and is_sifted(passed[..result], words[..at + size], value_bits, bits)
+    and is_filtered(passed[..result], words[..at + size], value_bits, bits)
 
   edit to = passed[count..count + size]
   var kept = 0
   spec from = words[at..at + size]
   for k in 0..size {
-    invariant 0 <= kept <= k and is_sifted(to[..kept], from[..k], value_bits, bits)
+    invariant 0 <= kept <= k and is_filtered(to[..kept], from[..k], value_bits, bits)
 
     word = words[at + k]
     to[kept] = word

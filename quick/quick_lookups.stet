@@ -1,7 +1,8 @@
 // Finds the terms that a mask wants from long rows of the right matrix, without reading those rows
 // each time that they're used. Each is spread over a plain array once, and then every row of the
-// product that uses it looks up just its own wanted columns there.
-part proofs/lookups
+// product that uses it looks up just its own wanted columns there. This is for the quick path, and
+// exact_lookups.stet does the same job for the exact one.
+part proofs/quick_lookups
 
 import ../matrix { Entry }
 import ../specs/counting { count_before, count_below }

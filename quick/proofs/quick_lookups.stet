@@ -1,5 +1,5 @@
 // Why sorting the lookups loses none, and puts each with its own row.
-part of lookups
+part of quick_lookups
 
 spec fn rows_of(all: [Use]) -> [Int] { all.map(use => use.scale.column) }
 

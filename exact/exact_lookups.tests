@@ -6,7 +6,8 @@ test "a search finds each marked column's number, in a row of any length" (seed:
   var rng = random.new(seed)
   width = 1 + rng.below(1 << rng.below(10))
   matrix = model.random_matrix(edit rng, 1, width, List.filled_by(width, it => it), :extremes)
-  marks = model.random_columns(edit rng, width, rng.below(lanes + 1)).map(it => Entry(it, 1))
+  marks =
+    model.random_columns(edit rng, width, rng.below(searches_at_once + 1)).map(it => Entry(it, 1))
   values = values_in(matrix.row(0), marks)
   for k, mark in marks { expect values[k] == matrix.get(0, mark.column) }
 }
