@@ -12,6 +12,9 @@ internal const usual_job_count = 64
 // It isn't worth waking another core for fewer entries or terms than this.
 const min_job_size = 1 << 14
 
+// A band with less work couldn't give each of four cores a job, so it isn't worth copying.
+const min_split_band_size = 4 * min_job_size
+
 internal const entries_per_cache_line = 4
 
 // Code that writes a page asks for the memory this many entries ahead, so that no store waits.
@@ -396,7 +399,7 @@ internal fn divide_rows(
 
   // A band is only split if it would leave most of the cores idle.
   busy = runs.filter_map(((band, work)) => {
-    is_busy = may_split_bands and work > max(total / 3, 4 * min_job_size)
+    is_busy = may_split_bands and work > max(total / 3, min_split_band_size)
     if is_busy and is_spread(band, work, work_in) { band } else { none }
   })
 

@@ -54,6 +54,14 @@ const max_sampled_entries = 1024
 // which is about what it costs beside the work of packing a masked product.
 const terms_per_wanted_column = 4
 
+// For each column that the mask wants, the jobs may spread out this many of the right matrix's
+// entries in all. It was chosen by timing: with half as many, bench/load.stet's triangles had too
+// few jobs for the cores to finish together.
+const spread_entries_per_wanted_column = 32
+
+// However small the mask is, there are enough jobs for four cores to have two each.
+const min_masked_job_count = 8
+
 // Chooses for a row that has at most `bound` entries, and whose dense array would have `width`
 // slots.
 pub fn method_for(bound: Size, width: Size) -> Method {
@@ -233,7 +241,8 @@ pub spec fn shape_error(left: Matrix, right: Matrix, choices: Choices) -> Produc
 
 // Each job spreads out most of the right matrix's rows again, so a small mask gets few jobs.
 fn masked_job_count(right: Matrix, mask: Matrix) -> Size {
-  (32 * mask.entry_count() / (right.entry_count() + 1)).clamp(8, matrix.usual_job_count)
+  affordable = spread_entries_per_wanted_column * mask.entry_count() / (right.entry_count() + 1)
+  affordable.clamp(min_masked_job_count, matrix.usual_job_count)
 }
 
 // Tries each row with the code for small numbers, and sums it exactly if that gives up.

@@ -146,7 +146,14 @@ inline fn add_rows(
       put_block(edit slots, edit terms, count, block, lowest)
       count += block.size
       if count >= batch_size {
-        add_batch(slots, terms, count, is_crowded, edit sums, edit marks, proof_only(lowest))
+        add_terms(
+          slots[..count],
+          terms[..count],
+          is_crowded,
+          edit sums,
+          edit marks,
+          proof_only(lowest),
+        )
         count = 0
       }
 
@@ -154,7 +161,7 @@ inline fn add_rows(
     }
   }
 
-  add_batch(slots, terms, count, is_crowded, edit sums, edit marks, proof_only(lowest))
+  add_terms(slots[..count], terms[..count], is_crowded, edit sums, edit marks, proof_only(lowest))
   if is_crowded { mark_nonzero(sums, edit marks) }
 }
 
@@ -180,26 +187,7 @@ inline fn put_block(edit slots: [i32], edit terms: [i32], count: Int, block: Blo
   for k in 0..lanes { to_terms[k] = block.values[k] }
 }
 
-// Adds the first `count` of the terms that are waiting.
-inline fn add_batch(
-  slots: [i32],
-  terms: [i32],
-  count: Int,
-  is_crowded: Bool,
-  edit sums: [i32],
-  edit marks: [u64],
-  lowest: ProofOnly<i32>,
-) {
-  proved require is_crowded or are_marked(sums, marks)
-  claim is_crowded or are_marked(sums, marks)
-  claim every column: Int {
-    sum_in(sums, column - lowest)
-      == sum_in(old sums, column - lowest) + total_at(slots, terms, count, column - lowest)
-  }
-
-  add_terms(slots[..count], terms[..count], is_crowded, edit sums, edit marks, lowest)
-}
-
+// Adds a batch of terms to their slots, and marks those unless the row is crowded.
 fn add_terms(
   slots: [i32],
   terms: [i32],

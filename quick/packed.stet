@@ -147,7 +147,7 @@ fn starts_of_rows(places: [Place], page_starts: [Int]) -> List<u32> {
   starts
 }
 
-// Returns each page's greatest reach.
+// Packs all the pages, and returns for each the bound that `pack` gives.
 fn pack_pages(
   all_pages: [List<Entry>],
   starts: [Int],
@@ -182,7 +182,9 @@ inline fn reach_of(value: Int) -> Int {
   value ^ (value >> 63)
 }
 
-// Returns the values' greatest reach. Any that don't fit lose their high bits.
+// Packs the entries, and returns a bound on their values' reach. That has the bits of all the
+// reaches, so it may be above the greatest, but is no longer. Values that don't fit lose their high
+// bits.
 simd fn pack(entries: [Entry], value_bits: ValueBits, edit words: [Word]) -> Int {
   require words.size == entries.size
   claim is_packed(words, entries, value_bits, result)

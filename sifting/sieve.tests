@@ -65,7 +65,7 @@ test "ties at either end of an Int's range are cut off at the limit" {
   expect entries == full.first_items(limit)
 }
 
-test "a long row keeps its best entries, however little its first ones are like the rest" {
+test "a long row keeps its best entries, whether its values rise, fall, tie or drop at once" {
   shape = each(0..4)
   full = List.filled_by(1100, column => {
     Entry(column, [1 + column, 2000 - column, 7, if column < 100 { 5 } else { -5 }][shape])
