@@ -4,8 +4,9 @@ part proofs/product
 
 import parallel
 import ./exact/exact { ExactSums }
-import ./matrix { Entry, RowRange, Matrix }
+import ./matrix { Entry, Matrix }
 import ./matrix/pages { PagedRows, Writer }
+import ./matrix/sharing { RowRange }
 import ./product/choices { Choices }
 import ./quick/masked { MaskedSums }
 import ./quick/packed { Packed }
@@ -124,15 +125,15 @@ pub fn multiply(
   most_jobs = if packed is not none and choices.mask is some(wanted) {
     masked_job_count(right, wanted)
   } else {
-    matrix.usual_job_count
+    sharing.usual_job_count
   }
 
-  jobs = matrix.divide_rows(left.row_count(), most_jobs, may_split_bands: true, (first, end) => {
+  jobs = sharing.divide_rows(left.row_count(), most_jobs, may_split_bands: true, (first, end) => {
     end - first + terms_per_entry * left.entry_count_in(first, end)
   })
 
   parts = run_jobs(left, Source { right, packed }, choices, jobs, choose)
-  proof matrix.joins_jobs(parts, jobs, left.row_count())
+  proof sharing.joins_jobs(parts, jobs, left.row_count())
 
   Matrix.joined(right.column_count, parts)
 }
@@ -149,7 +150,7 @@ fn run_jobs(
   jobs: [RowRange],
   choose: pure fn(Size, Size) -> Method,
 ) -> List<PagedRows> fails ProductError {
-  proved require matrix.covers(jobs, left.row_count())
+  proved require sharing.covers(jobs, left.row_count())
   claim if succeeds {
     result.size == jobs.size
       and every at, job in jobs { is_done(result[at], left, source.right, choices, job) }
@@ -242,7 +243,7 @@ pub spec fn shape_error(left: Matrix, right: Matrix, choices: Choices) -> Produc
 // Each job spreads out most of the right matrix's rows again, so a small mask gets few jobs.
 fn masked_job_count(right: Matrix, mask: Matrix) -> Size {
   affordable = spread_entries_per_wanted_column * mask.entry_count() / (right.entry_count() + 1)
-  affordable.clamp(min_masked_job_count, matrix.usual_job_count)
+  affordable.clamp(min_masked_job_count, sharing.usual_job_count)
 }
 
 // Tries each row with the code for small numbers, and sums it exactly if that gives up.

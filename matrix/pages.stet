@@ -3,7 +3,8 @@
 // One long list would have to be counted before several cores could fill it. Pages can be filled
 // separately, and the allocator reuses freed ones, where it would hand a long list back to the
 // system. Rows are divided among pages by a fixed rule, so equal matrices are stored alike.
-import ../matrix { Entry, entries_per_cache_line, max_prefetched_entries, output_lead }
+import ../basics/prefetching { entries_per_cache_line, max_prefetched_entries, output_lead }
+import ../matrix { Entry }
 import ../specs/layout
 
 // A page has at most this many entries, which take 16 MB, unless they're all one row's.

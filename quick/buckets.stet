@@ -6,7 +6,8 @@
 part proofs/buckets
 
 import masks
-import ../matrix { Entry, output_lead }
+import ../basics/prefetching { output_lead }
+import ../matrix { Entry }
 import ../specs/counting
 import ../specs/ordinary { holds_sums, sum_at }
 import ../specs/sparse { value_at }

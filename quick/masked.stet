@@ -7,8 +7,9 @@ part proofs/masked
 
 import ../exact/accumulator { Accumulator }
 import ../exact/hashed { HashTable }
-import ../matrix { Entry, RowRange, Matrix }
+import ../matrix { Entry, Matrix }
 import ../matrix/pages { Writer }
+import ../matrix/sharing { RowRange }
 import ../product { Method }
 import ../specs/ordinary { sum_at }
 import ../specs/sparse { value_at }

@@ -3,7 +3,8 @@ part proofs/narrow
 
 import masks
 import ../basics/bitmap { rank_in }
-import ../matrix { Entry, output_lead }
+import ../basics/prefetching { output_lead }
+import ../matrix { Entry }
 import ../specs/ordinary { sum_at }
 import ../specs/sparse { value_at }
 import ../specs/terms as term_lists { Terms, is_rising, total_at }
