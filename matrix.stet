@@ -450,25 +450,6 @@ internal fn Matrix.entry_count_in(self, first_row: Size, end_row: Size) -> Size 
   full_pages + last.start + @row(end_row - 1).size - first.start
 }
 
-// Visits about `count` evenly spaced entries, or all of them if there are few, and their places.
-internal fn Matrix.sample_entries(self, count: Size, visit: fn(Entry, Place)) {
-  stride = 1 + @stored_count / count
-  var at = 0
-  for number, page in @pages {
-    while at < page.size {
-      visit(page[at], Place { page: u32(number), start: u32(at) })
-      at += stride
-    }
-
-    at -= page.size
-  }
-}
-
-// Returns the row that has the entry at a place.
-internal fn Matrix.row_at(self, place: Place) -> Size {
-  @places.partition_point(start => (start.page, start.start) <= (place.page, place.start)) - 1
-}
-
 // Asks the processor to load where a row starts, which prefetch_row will need.
 internal inline fn Matrix.prefetch_start(self, row: Int) { @places.prefetch(row) }
 

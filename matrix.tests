@@ -24,19 +24,6 @@ test "a refusal says where the fault is" {
   expect "{InvalidRow.repeated_column(0, 2)}" == "row 0 has column 2 more than once"
 }
 
-test "each entry of a sample can be traced to its row" (seed: Int) {
-  var rng = random.new(seed)
-  matrix = Matrix.from_rows(40, List.filled_by(rng.below(100), row => {
-    List.filled_by([0, 0, 1, rng.below(40)][rng.below(4)], column => Entry(column, 1 + row))
-  }))
-
-  count = 1 + rng.below(1 << rng.below(12))
-  var samples = List<(Int, Int)>()
-  matrix.sample_entries(count, (entry, place) => samples.push((matrix.row_at(place), entry.value)))
-  expect samples.all(((row, value)) => value == 1 + row)
-  expect min(count / 2, matrix.entry_count()) <= samples.size <= count
-}
-
 type NearColumn = Int where -1 <= it <= 8
 
 test "a matrix holds just the valid rows that it was given" (rows: List<List<(NearColumn, i8)>>) {

@@ -8,6 +8,7 @@ import ./matrix { Entry, Matrix }
 import ./matrix/pages { PagedRows, Writer }
 import ./matrix/sharing { RowRange }
 import ./product/choices { Choices }
+import ./product/sampling
 import ./quick/masked { MaskedSums }
 import ./quick/packed { Packed }
 import ./quick/quick { QuickSums }
@@ -47,13 +48,6 @@ const columns_per_dense_entry = 64
 
 // A product with fewer terms is over before packing could pay.
 const min_packed_terms = 1 << 13
-
-// About this many of the left matrix's entries are read to estimate the work.
-const max_sampled_entries = 1024
-
-// Under a mask, a long row is only searched. Each wanted column then counts as this many terms,
-// which is about what it costs beside the work of packing a masked product.
-const terms_per_wanted_column = 4
 
 // For each column that the mask wants, the jobs may spread out this many of the right matrix's
 // entries in all. It was chosen by timing: with half as many, bench/load.stet's triangles had too
@@ -117,7 +111,7 @@ pub fn multiply(
 
   check_shapes(left, right, choices)
 
-  terms_per_entry = mean_terms_per_entry(left, right, choices.mask)
+  terms_per_entry = sampling.mean_terms_per_entry(left, right, choices.mask)
   is_packed = should_pack(terms_per_entry * left.entry_count(), right, choices.mask is not none)
     and (choices.mask is not some(marks) or masked.can_index(left, marks))
   packed = if is_packed { Packed.of(right) } else { none }
@@ -366,24 +360,6 @@ fn sift_rows(
   }
 
   writer.finish()
-}
-
-// Estimates how many terms an entry of the left matrix gives rise to, from a sample of them. Those
-// that a mask saves don't count, or a few uses of a hub would seem to be worth packing the matrix.
-fn mean_terms_per_entry(left: Matrix, right: Matrix, mask: read Matrix?) -> Int {
-  var term_count = 0, sample_size = 0
-  left.sample_entries(max_sampled_entries, (entry, place) => {
-    size = right.row(entry.column).size
-    term_count += if mask is some(wanted) and size > terms_per_wanted_column {
-      min(size, terms_per_wanted_column * wanted.row(left.row_at(place)).size)
-    } else {
-      size
-    }
-
-    sample_size += 1
-  })
-
-  term_count.ceil_div(max(sample_size, 1))
 }
 
 fn check_shapes(left: Matrix, right: Matrix, choices: Choices) fails ProductError {
