@@ -96,10 +96,8 @@ pub fn Matrix.push_row(edit self, entries: [Entry]) fails InvalidRow {
   var compact = List.filled(entries.size, Entry(0, 0))
   count = compact_row(row, entries, edit compact)
   spec before = @pages
-  if pages.starts_band(row) or not pages.fits_page(@pages[@pages.size - 1].size, count) {
-    @pages.push([])
-  }
-
+  last_size = if row == 0 { 0 } else { @pages[@pages.size - 1].size }
+  if pages.turns_page(row, last_size, count) { @pages.push([]) }
   edit page = @pages[@pages.size - 1]
   start = page.size
   page.extend(compact[..count])

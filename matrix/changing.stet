@@ -73,10 +73,10 @@ fn Matrix.set(edit self, row: Size, column: Size, value: Int) {
 
 // Whether a row shares a page with the one before it and shouldn't, or the other way round.
 fn Matrix.is_misplaced(self, row: Size) -> Bool {
-  if row == @row_count() or pages.starts_band(row) { return false }
+  if row == 0 or row == @row_count() { return false }
   previous = @places[row - 1]
-  fits = pages.fits_page(previous.start + @row(row - 1).size, @row(row).size)
-  fits != (@places[row].page == previous.page)
+  should_turn = pages.turns_page(row, previous.start + @row(row - 1).size, @row(row).size)
+  should_turn != (@places[row].page != previous.page)
 }
 
 // Divides a row's band among pages afresh, as building the matrix would. Otherwise `==` could tell
@@ -107,11 +107,11 @@ fn Matrix.rows_by_page(self, first_row: Size, end_row: Size) -> List<RowRange> {
   var ranges: List<RowRange> = [RowRange { first_row, end_row: first_row + 1 }]
   var size = @row(first_row).size
   for row in first_row + 1..end_row {
-    if pages.fits_page(size, @row(row).size) {
-      ranges[ranges.size - 1].end_row = row + 1
-    } else {
+    if pages.turns_page(row, size, @row(row).size) {
       ranges.push(RowRange { first_row: row, end_row: row + 1 })
       size = 0
+    } else {
+      ranges[ranges.size - 1].end_row = row + 1
     }
 
     size += @row(row).size

@@ -2,7 +2,7 @@
 //
 // One long list would have to be counted before several cores could fill it. Pages can be filled
 // separately, and the allocator reuses freed ones, where it would hand a long list back to the
-// system. Rows are divided among pages by a fixed rule, so equal matrices are stored alike.
+// system. Rows are divided among pages by turns_page alone, so equal matrices are stored alike.
 import ../basics/prefetching { entries_per_cache_line, max_prefetched_entries, output_lead }
 import ../matrix { Entry }
 import ../specs/layout
@@ -39,9 +39,11 @@ pub fn band_end(row: Size) -> Int { (row | (band_size(row) - 1)) + 1 }
 
 pub fn starts_band(row: Size) -> Bool { (row & (band_size(row) - 1)) == 0 }
 
-// Whether a row of this size may join a page of its own band.
-pub fn fits_page(page_size: Size, row_size: Size) -> Bool {
-  page_size == 0 or page_size + row_size <= max_page_size
+// Whether a row begins a new page, given the number of entries in the page that has the row before
+// it. This is the only place that decides, and `==` on matrices relies on that. Matrix.add_at also
+// relies on its shape: in a band, if a row turns a page, so would a longer row or a fuller page.
+pub inline fn turns_page(row: Size, page_size: Size, row_size: Size) -> Bool {
+  starts_band(row) or (page_size > 0 and page_size + row_size > max_page_size)
 }
 
 // Some rows in pages of their own, which aren't yet part of a matrix. Places count from their own
@@ -77,10 +79,9 @@ pub type Writer {
   written: PagedRows = PagedRows {},
   entry_count: Size = 0,
 
-  // The page that's being filled, the entries that it has memory for, and where its band ends.
+  // The page that's being filled, and the entries that it has memory for.
   page: List<Entry> = [],
   capacity: Size = 0,
-  band_end: Int,
 
   // For a row that may not fit in the page.
   spare: List<Entry> = [],
@@ -111,8 +112,7 @@ pub spec fn Writer.is_ready(self) -> Bool {
     and @rows.size == @written.places.size
     and @page == @ended
     and @spare.size == 0
-    and (has_open_page(@written)
-      or (@rows.size == 0 and @page.size == 0 and @first_row < @band_end))
+    and (has_open_page(@written) or (@rows.size == 0 and @page.size == 0))
 }
 
 pub spec fn Writer.last_row(self) -> [Entry] {
@@ -132,7 +132,7 @@ pub fn Writer.new(first_row: Size, end_row: Size) -> Writer {
   require first_row < end_row
   claim result.is_ready() and result.rows.size == 0 and result.next_row() == first_row
 
-  var writer = Writer { first_row, end_row, band_end: band_end(first_row) }
+  var writer = Writer { first_row, end_row }
   writer.written.places.reserve_exact(end_row - first_row)
   writer
 }
@@ -140,14 +140,14 @@ pub fn Writer.new(first_row: Size, end_row: Size) -> Writer {
 // Returns a writer that holds just one row at a time, for a row that may yet lose entries. Written
 // straight to a page, it would claim memory for them all, and might turn the page too soon.
 pub fn Writer.for_drafts() -> Writer {
-  Writer { first_row: 0, end_row: 0, band_end: 0, capacity: Size.max_items() }
+  Writer { first_row: 0, end_row: 0, capacity: Size.max_items() }
 }
 
 // Forgets the last draft, and gets ready for a draft of this row in the same memory.
 pub inline fn Writer.begin_draft(edit self, row: Size) {
   claim @is_ready() and @rows.size == 0 and @next_row() == row
 
-  (@first_row, @end_row, @band_end) = (row, row + 1, row + 1)
+  (@first_row, @end_row) = (row, row + 1)
   @written.places.clear()
   @written.pages.clear()
   @page.clear()
@@ -231,7 +231,12 @@ pub fn Writer.finish(take self) -> PagedRows {
 }
 
 inline fn Writer.has_room(self, row_size: Size) -> Bool {
-  @page.size + row_size <= @capacity and @next_row() < @band_end and fits_page(@page.size, row_size)
+  @page.size + row_size <= @capacity and not @must_turn_page(row_size)
+}
+
+// The first row already has a page of its own.
+inline fn Writer.must_turn_page(self, row_size: Size) -> Bool {
+  turns_page(@next_row(), @page.size, row_size) and not @written.places.is_empty()
 }
 
 inline fn Writer.end_row_from(edit self, start: Size) {
@@ -271,14 +276,8 @@ fn Writer.make_room(edit self, row_size: Size) {
   claim if (old self).is_ready() { holds_rows(@written, @ended, @rows) and @page == @ended }
   claim @written.places == old @written.places
 
-  if @next_row() == @band_end {
-    @turn_page()
-    @band_end = band_end(@band_end)
-  } else if not fits_page(@page.size, row_size) {
-    @turn_page()
-  }
-
-  rows_left = min(@band_end, @end_row) - @next_row() - 1
+  if @must_turn_page(row_size) { @turn_page() }
+  rows_left = min(band_end(@next_row()), @end_row) - @next_row() - 1
   expected = expected_entries(rows_left, @written.places.size + 1, @entry_count + row_size)
 
   // If the guesses keep falling short, growing by half keeps a page from being copied for each row.
