@@ -37,7 +37,10 @@ pub fn band_start(row: Size) -> Int { row & ~(band_size(row) - 1) }
 // Returns the first row of the next band.
 pub fn band_end(row: Size) -> Int { (row | (band_size(row) - 1)) + 1 }
 
-pub fn starts_band(row: Size) -> Bool { (row & (band_size(row) - 1)) == 0 }
+// This is asked of every row that's written, and the first test alone settles it for most.
+pub inline fn starts_band(row: Size) -> Bool {
+  row % short_band_size == 0 and row == band_start(row)
+}
 
 // Whether a row begins a new page, given the number of entries in the page that has the row before
 // it. This is the only place that decides, and `==` on matrices relies on that. Matrix.add_at also
