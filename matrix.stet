@@ -8,6 +8,7 @@ import ./basics/ordering
 import ./basics/prefetching { entries_per_cache_line, max_prefetched_entries }
 import ./matrix/pages { PagedRows, Place, Writer }
 import ./matrix/sharing { RowRange, all_rows }
+import ./matrix/sink { RowSink }
 import ./matrix/splicing
 import ./specs/layout
 import ./specs/sparse { value_at }

@@ -12,6 +12,7 @@ import ./product/sampling
 import ./quick/masked { MaskedSums }
 import ./quick/packed { Packed }
 import ./quick/quick { QuickSums }
+import ./sifting/draft { Draft }
 import ./sifting/huge
 import ./sifting/sieve { Sieve }
 import ./specs/best_entries
@@ -262,11 +263,11 @@ fn multiply_rows(
 
   var writer = Writer(job.first_row, job.end_row), exact = ExactSums()
   packed = packed_right else {
-    for _row in job.first_row..job.end_row {
-      invariant exact.is_clear() and has_written(writer, left, right, choices, job.first_row, _row)
+    for row in job.first_row..job.end_row {
+      invariant exact.is_clear() and has_written(writer, left, right, choices, job.first_row, row)
 
       spec before = writer
-      exact.write_row(left, right, choices.mask, choose, edit writer)
+      exact.write_row(left, right, choices.mask, row, choose, edit writer)
       proof writes_one_more(writer, before, left, right, choices, job.first_row)
     }
 
@@ -275,20 +276,20 @@ fn multiply_rows(
 
   if choices.mask is some(wanted) {
     var sums = MaskedSums(left, packed, wanted, job)
-    for _row in job.first_row..job.end_row {
-      invariant exact.is_clear() and has_written(writer, left, right, choices, job.first_row, _row)
+    for row in job.first_row..job.end_row {
+      invariant exact.is_clear() and has_written(writer, left, right, choices, job.first_row, row)
 
-      if not sums.try_write_row(proof_only(left), right, packed, wanted, choose, edit writer) {
-        exact.write_row(left, right, choices.mask, choose, edit writer)
+      if not sums.try_write_row(proof_only(left), right, packed, wanted, row, choose, edit writer) {
+        exact.write_row(left, right, choices.mask, row, choose, edit writer)
       }
     }
   } else {
     var sums = QuickSums()
-    for _row in job.first_row..job.end_row {
-      invariant exact.is_clear() and has_written(writer, left, right, choices, job.first_row, _row)
+    for row in job.first_row..job.end_row {
+      invariant exact.is_clear() and has_written(writer, left, right, choices, job.first_row, row)
 
-      if not sums.try_write_row(left, packed, choose, edit writer) {
-        exact.write_row(left, right, choices.mask, choose, edit writer)
+      if not sums.try_write_row(left, packed, row, choose, edit writer) {
+        exact.write_row(left, right, choices.mask, row, choose, edit writer)
       }
     }
   }
@@ -314,7 +315,7 @@ fn sift_rows(
   }
 
   right = source.right
-  var writer = Writer(job.first_row, job.end_row), drafts = Writer.for_drafts(), sifter = Sieve()
+  var writer = Writer(job.first_row, job.end_row), draft = Draft {}, sifter = Sieve()
   var exact = ExactSums(), quick = QuickSums(), under_mask: MaskedSums? = none
   if source.packed is some(packed) and choices.mask is some(wanted) {
     under_mask = MaskedSums(left, packed, wanted, job)
@@ -328,24 +329,22 @@ fn sift_rows(
     }
 
     spec before = writer
-    drafts.begin_draft(row)
     is_drafted = if source.packed is not some(packed) {
       false
     } else if choices.mask is some(wanted) {
       edit sums = under_mask else panic("a packed job with a mask has its sums")
-      sums.try_write_row(proof_only(left), right, packed, wanted, choose, edit drafts)
+      sums.try_write_row(proof_only(left), right, packed, wanted, row, choose, edit draft)
     } else {
-      quick.try_write_row(left, packed, choose, edit drafts)
+      quick.try_write_row(left, packed, row, choose, edit draft)
     }
 
     if not is_drafted
-        and exact.draft_row(left, right, choices.mask, choose, edit drafts) is some(sums) {
+        and exact.draft_row(left, right, choices.mask, row, choose, edit draft) is some(sums) {
       kept = huge.sift(sums, choices, row, proof_only(left), proof_only(right))
       writer.push_row(kept)
       proof pushes_one_more(writer, before, kept, left, right, choices, job.first_row)
     } else {
-      proof pages.draft_is_last_row(drafts)
-      edit entries = drafts.draft()
+      edit entries = draft.entries
       spec summed = entries
 
       // The proof can do without these steps and pushes_one_more, but then takes each importer half

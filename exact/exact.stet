@@ -1,6 +1,6 @@
 // Sums a row of any product, however wide the matrix is and however large its numbers are.
 import ../matrix { Entry, Matrix }
-import ../matrix/pages { Writer }
+import ../matrix/sink { RowSink }
 import ../product { Method, ProductError }
 import ../product/choices { Choices }
 import ../specs/ordinary { holds_sums, is_kept, kept_sum, lists_sums, sum_at }
@@ -20,49 +20,47 @@ pub fn ExactSums.new() -> ExactSums { ExactSums {} }
 
 pub spec fn ExactSums.is_clear(self) -> Bool { @table.is_clear() and @array.is_clear() }
 
-// Adds the next row of the product to the writer.
+// Adds a row of the product to the sink.
 pub fn ExactSums.write_row(
   edit self,
   left: Matrix,
   right: Matrix,
   mask: read Matrix?,
+  row: Size,
   choose: pure fn(Size, Size) -> Method,
-  edit writer: Writer,
+  edit sink: any RowSink,
 ) fails ProductError {
-  spec next = (old writer).next_row()
-
-  proved require @is_clear() and writer.is_ready()
-  claim 0 <= next < left.rows().size
+  proved require @is_clear() and sink.is_ready()
+  claim row < left.rows().size
   claim if succeeds {
     @is_clear()
-      and writer.has_added_to(old writer)
-      and ordinary.is_summed(writer.last_row(), left, right.rows(), mask, next)
+      and sink.has_added_to(old sink)
+      and ordinary.is_summed(sink.last_row(), left, right.rows(), mask, row)
   }
 
   claim if fails problem {
     problem is :overflow(at, column)
-      and at == next
+      and at == row
       and ordinary.is_first_overflow(left, right, Choices { mask }, at, column)
   }
 
-  row = writer.next_row()
   bound = row_bound(left, right, mask, row)
   proof ordinary.sums_are_ordinary(left, right, row)
   if bound == 0 {
-    writer.push_row([])
+    sink.push_row([])
     return
   }
 
-  plan = RowInputs(left, mask, row, bound)
-  if try_searching(plan, right, edit writer) { return }
+  inputs = RowInputs(left, mask, row, bound)
+  if try_searching(inputs, right, edit sink) { return }
   match choose(bound, right.column_count) {
     :hashed => {
       @table.prepare(bound)
-      push_sums(edit writer, edit @table, plan, right)
+      push_sums(edit sink, edit @table, inputs, right)
     }
     :dense => {
       @array.prepare(right.column_count)
-      push_sums(edit writer, edit @array, plan, right)
+      push_sums(edit sink, edit @array, inputs, right)
     }
   }
 }
@@ -74,37 +72,35 @@ pub fn ExactSums.draft_row(
   left: Matrix,
   right: Matrix,
   mask: read Matrix?,
+  row: Size,
   choose: pure fn(Size, Size) -> Method,
-  edit writer: Writer,
+  edit sink: any RowSink,
 ) -> List<Sum>? {
-  spec next = (old writer).next_row()
-
-  proved require @is_clear() and writer.is_ready()
-  claim @is_clear() and 0 <= next < left.rows().size
+  proved require @is_clear() and sink.is_ready()
+  claim @is_clear() and row < left.rows().size
   claim if result is some(listed) {
-    lists_sums(listed, left.rows()[next], right.rows(), ordinary.mask_row(mask, next))
+    lists_sums(listed, left.rows()[row], right.rows(), ordinary.mask_row(mask, row))
   } else {
-    writer.has_added_to(old writer)
-      and ordinary.is_summed(writer.last_row(), left, right.rows(), mask, next)
+    sink.has_added_to(old sink)
+      and ordinary.is_summed(sink.last_row(), left, right.rows(), mask, row)
   }
 
-  row = writer.next_row()
   bound = row_bound(left, right, mask, row)
   if bound == 0 {
-    writer.push_row([])
+    sink.push_row([])
     return none
   }
 
-  plan = RowInputs(left, mask, row, bound)
-  if try_searching(plan, right, edit writer) { return none }
+  inputs = RowInputs(left, mask, row, bound)
+  if try_searching(inputs, right, edit sink) { return none }
   match choose(bound, right.column_count) {
     :hashed => {
       @table.prepare(bound)
-      draft_sums(edit writer, edit @table, plan, right)
+      draft_sums(edit sink, edit @table, inputs, right)
     }
     :dense => {
       @array.prepare(right.column_count)
-      draft_sums(edit writer, edit @array, plan, right)
+      draft_sums(edit sink, edit @array, inputs, right)
     }
   }
 }
@@ -130,6 +126,7 @@ fn row_bound(left: Matrix, right: Matrix, mask: read Matrix?, row: Size) -> Size
 
 // What's known about a row of the product before it's summed.
 type RowInputs {
+  row: Size,
   scales: [Entry],    // The left matrix's row.
   upcoming: [Entry],  // That row and the ones below it.
   wanted: [Entry]?,   // The mask's row.
@@ -138,7 +135,7 @@ type RowInputs {
 
 inline fn RowInputs.new(left: Matrix, mask: read Matrix?, row: Size, bound: Size) -> RowInputs {
   wanted: [Entry]? = if mask is some(marks) { marks.row(row) } else { none }
-  RowInputs { scales: left.row(row), upcoming: left.entries_from(row), wanted, bound }
+  RowInputs { row, scales: left.row(row), upcoming: left.entries_from(row), wanted, bound }
 }
 
 spec fn RowInputs.is_valid(self) -> Bool {
@@ -146,72 +143,77 @@ spec fn RowInputs.is_valid(self) -> Bool {
 }
 
 // Adds a masked row without an accumulator, if that suits it, or else returns false.
-inline fn try_searching(plan: RowInputs, right: Matrix, edit writer: Writer) -> Bool {
-  proved require writer.is_ready() and plan.is_valid()
+inline fn try_searching(inputs: RowInputs, right: Matrix, edit sink: any RowSink) -> Bool {
+  proved require sink.is_ready() and inputs.is_valid()
   claim if result {
-    writer.has_added_to(old writer)
-      and holds_sums(writer.last_row(), plan.scales, right.rows(), plan.wanted)
+    sink.has_added_to(old sink)
+      and holds_sums(sink.last_row(), inputs.scales, right.rows(), inputs.wanted)
   } else {
-    writer.has_same_rows(old writer)
+    sink.has_same_rows(old sink)
   }
 
-  plan.wanted is some(wanted)
-    and exact_lookups.suits(plan.scales, right, wanted)
-    and writer.try_write_row(
+  inputs.wanted is some(wanted)
+    and exact_lookups.suits(inputs.scales, right, wanted)
+    and sink.try_write_row(
       wanted.size,
-      (edit out) => exact_lookups.sum(plan.scales, right, wanted, edit out),
+      (edit out) => exact_lookups.sum(inputs.scales, right, wanted, edit out),
     )
 }
 
 // Adds a row to the product, which grows between the inner loops and never inside one.
-fn push_sums<A: Accumulator>(edit writer: Writer, edit sums: A, plan: RowInputs, right: Matrix) {
-  proved require writer.is_ready() and plan.is_valid()
+fn push_sums<A: Accumulator>(
+  edit sink: any RowSink,
+  edit sums: A,
+  inputs: RowInputs,
+  right: Matrix,
+) {
+  proved require sink.is_ready() and inputs.is_valid()
   proved require sums.is_valid() and every column: Int { sums.sum(column) == 0 }
   claim if succeeds {
     sums.is_clear()
-      and writer.has_added_to(old writer)
-      and holds_sums(writer.last_row(), plan.scales, right.rows(), plan.wanted)
+      and sink.has_added_to(old sink)
+      and holds_sums(sink.last_row(), inputs.scales, right.rows(), inputs.wanted)
   }
 
   claim if fails problem {
     problem is :overflow(row, column)
-      and row == (old writer).next_row()
-      and not fits_int(kept_sum(plan.scales, right.rows(), plan.wanted, column))
+      and row == inputs.row
+      and not fits_int(kept_sum(inputs.scales, right.rows(), inputs.wanted, column))
       and every earlier in 0..column {
-        fits_int(kept_sum(plan.scales, right.rows(), plan.wanted, earlier))
+        fits_int(kept_sum(inputs.scales, right.rows(), inputs.wanted, earlier))
       }
   }
 
-  gather(edit sums, plan, right)
-  writer.write_row(sums.size(), (edit out) => drain(edit sums, plan, edit out)) catch too_large {
-    fail ProductError.overflow(writer.next_row(), too_large.column)
+  gather(edit sums, inputs, right)
+  sink.write_row(sums.size(), (edit out) => drain(edit sums, inputs, edit out)) catch too_large {
+    fail ProductError.overflow(inputs.row, too_large.column)
   }
 }
 
 fn draft_sums<A: Accumulator>(
-  edit writer: Writer,
+  edit sink: any RowSink,
   edit sums: A,
-  plan: RowInputs,
+  inputs: RowInputs,
   right: Matrix,
 ) -> List<Sum>? {
-  proved require writer.is_ready() and plan.is_valid()
+  proved require sink.is_ready() and inputs.is_valid()
   proved require sums.is_valid() and every column: Int { sums.sum(column) == 0 }
   claim sums.is_clear()
   claim if result is some(listed) {
-    lists_sums(listed, plan.scales, right.rows(), plan.wanted)
+    lists_sums(listed, inputs.scales, right.rows(), inputs.wanted)
   } else {
-    writer.has_added_to(old writer)
-      and holds_sums(writer.last_row(), plan.scales, right.rows(), plan.wanted)
+    sink.has_added_to(old sink)
+      and holds_sums(sink.last_row(), inputs.scales, right.rows(), inputs.wanted)
   }
 
-  gather(edit sums, plan, right)
+  gather(edit sums, inputs, right)
   if sums.has_carries() {
     listed = sums.list()
     sums.clear()
     return listed
   }
 
-  writer.write_row(sums.size(), (edit out) => drain(edit sums, plan, edit out)) catch _ {
+  sink.write_row(sums.size(), (edit out) => drain(edit sums, inputs, edit out)) catch _ {
     panic("a sum with no carries fits")
   }
 
@@ -220,38 +222,40 @@ fn draft_sums<A: Accumulator>(
 
 // Sums a row's terms. The accumulator is given the mask's columns or the terms', whichever are
 // fewer, so it never holds more than the row's bound.
-fn gather<A: Accumulator>(edit sums: A, plan: RowInputs, right: Matrix) {
-  proved require plan.is_valid() and sums.is_valid() and every column: Int { sums.sum(column) == 0 }
+fn gather<A: Accumulator>(edit sums: A, inputs: RowInputs, right: Matrix) {
+  proved require inputs.is_valid()
+    and sums.is_valid()
+    and every column: Int { sums.sum(column) == 0 }
   claim sums.is_valid()
   claim every column: Int {
-    if is_kept(plan.wanted, column) {
-      sums.sum(column) == sum_at(plan.scales, right.rows(), column)
+    if is_kept(inputs.wanted, column) {
+      sums.sum(column) == sum_at(inputs.scales, right.rows(), column)
     }
   }
 
   claim never allocates
 
-  if plan.wanted is some(wanted) and wanted.size == plan.bound {
+  if inputs.wanted is some(wanted) and wanted.size == inputs.bound {
     sums.admit(wanted)
-    for at, scale in plan.scales {
+    for at, scale in inputs.scales {
       invariant every column: Int {
         if value_at(wanted, column) != 0 {
           sums.is_admitted(column)
-            and sums.sum(column) == sum_at(plan.scales[..at], right.rows(), column)
+            and sums.sum(column) == sum_at(inputs.scales[..at], right.rows(), column)
         }
       }
 
-      proof ordinary.sum_of_prefix(plan.scales, at, right.rows())
-      read_ahead(plan, right, at)
+      proof ordinary.sum_of_prefix(inputs.scales, at, right.rows())
+      read_ahead(inputs, right, at)
       add_wanted(edit sums, scale.value, right.row(scale.column), wanted)
     }
   } else {
-    for at, scale in plan.scales {
+    for at, scale in inputs.scales {
       invariant every column: Int {
-        sums.sum(column) == sum_at(plan.scales[..at], right.rows(), column)
+        sums.sum(column) == sum_at(inputs.scales[..at], right.rows(), column)
       }
 
-      read_ahead(plan, right, at)
+      read_ahead(inputs, right, at)
       sums.add(scale.value, right.row(scale.column))
     }
   }
@@ -308,35 +312,35 @@ spec fn has_added<A: Accumulator>(
 
 // The right matrix's rows are scattered through memory, so this asks for later ones ahead of time,
 // even if those belong to the next rows of the product.
-inline fn read_ahead(plan: RowInputs, right: Matrix, at: Size) {
-  if at + 2 * prefetch_distance < plan.upcoming.size {
-    right.prefetch_start(plan.upcoming[at + 2 * prefetch_distance].column)
-    right.prefetch_row(plan.upcoming[at + prefetch_distance].column)
+inline fn read_ahead(inputs: RowInputs, right: Matrix, at: Size) {
+  if at + 2 * prefetch_distance < inputs.upcoming.size {
+    right.prefetch_start(inputs.upcoming[at + 2 * prefetch_distance].column)
+    right.prefetch_row(inputs.upcoming[at + prefetch_distance].column)
   }
 }
 
 // Moves the wanted sums that aren't zero to the front of `out`, and returns how many there are.
-fn drain<A: Accumulator>(edit sums: A, plan: RowInputs, edit out: [Entry]) -> Size
+fn drain<A: Accumulator>(edit sums: A, inputs: RowInputs, edit out: [Entry]) -> Size
     fails SumTooLarge {
-  proved require sums.is_valid() and plan.is_valid()
+  proved require sums.is_valid() and inputs.is_valid()
   claim if succeeds {
     sums.is_clear() and result <= out.size and sparse.is_tidy(out[..result]) and every column: Int {
       value_at(out[..result], column)
-        == if is_kept(plan.wanted, column) { (old sums).sum(column) } else { 0 }
+        == if is_kept(inputs.wanted, column) { (old sums).sum(column) } else { 0 }
     }
   }
 
   claim if fails SumTooLarge { column } {
-    is_kept(plan.wanted, column)
+    is_kept(inputs.wanted, column)
       and not fits_int((old sums).sum(column))
       and every earlier in 0..column {
-        if is_kept(plan.wanted, earlier) { fits_int((old sums).sum(earlier)) }
+        if is_kept(inputs.wanted, earlier) { fits_int((old sums).sum(earlier)) }
       }
   }
 
   claim never allocates
 
-  wanted = plan.wanted else return sums.drain(edit out)
+  wanted = inputs.wanted else return sums.drain(edit out)
 
   // The mask is in order, so there's nothing to sort.
   var count = 0

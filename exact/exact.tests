@@ -1,3 +1,4 @@
+import ../matrix/pages { Writer }
 import ../support/model
 
 test "a row's bound is the least of its terms, the width and the mask's row" {
@@ -21,6 +22,7 @@ test "an exact row is summed by the method that's chosen for its own bound" {
     left,
     right,
     mask,
+    0,
     (b, w) => model.checked_choice((b, w), (bound, 900), method),
     edit writer,
   )

@@ -6,6 +6,7 @@
 import ../basics/prefetching { entries_per_cache_line, max_prefetched_entries, output_lead }
 import ../matrix { Entry }
 import ../specs/layout
+import ./sink { RowSink }
 
 // A page has at most this many entries, which take 16 MB, unless they're all one row's.
 pub const max_page_size = 1 << 20
@@ -109,28 +110,6 @@ spec fn has_open_page(written: PagedRows) -> Bool {
   written.places.size > 0 and written.places[written.places.size - 1].page == written.pages.size
 }
 
-// Whether the writer is between rows, and so may add another or finish.
-pub spec fn Writer.is_ready(self) -> Bool {
-  holds_rows(@written, @ended, @rows)
-    and @rows.size == @written.places.size
-    and @page == @ended
-    and @spare.size == 0
-    and (has_open_page(@written) or (@rows.size == 0 and @page.size == 0))
-}
-
-pub spec fn Writer.last_row(self) -> [Entry] {
-  if @rows.size == 0 { [] } else { @rows[@rows.size - 1] }
-}
-
-// Whether the writer has added just one row since it was as given.
-pub spec fn Writer.has_added_to(self, was: Writer) -> Bool {
-  @is_ready() and @rows == was.rows + [@last_row()] and @first_row == was.first_row
-}
-
-pub spec fn Writer.has_same_rows(self, was: Writer) -> Bool {
-  @is_ready() and @rows == was.rows and @first_row == was.first_row
-}
-
 pub fn Writer.new(first_row: Size, end_row: Size) -> Writer {
   require first_row < end_row
   claim result.is_ready() and result.rows.size == 0 and result.next_row() == first_row
@@ -140,90 +119,56 @@ pub fn Writer.new(first_row: Size, end_row: Size) -> Writer {
   writer
 }
 
-// Returns a writer that holds just one row at a time, for a row that may yet lose entries. Written
-// straight to a page, it would claim memory for them all, and might turn the page too soon.
-pub fn Writer.for_drafts() -> Writer {
-  Writer { first_row: 0, end_row: 0, capacity: Size.max_items() }
-}
-
-// Forgets the last draft, and gets ready for a draft of this row in the same memory.
-pub inline fn Writer.begin_draft(edit self, row: Size) {
-  claim @is_ready() and @rows.size == 0 and @next_row() == row
-
-  (@first_row, @end_row) = (row, row + 1)
-  @written.places.clear()
-  @written.pages.clear()
-  @page.clear()
-  @spare.clear()
-  (@rows, @ended) = (proof_only([]), proof_only([]))
-}
-
-// Returns the row that was written since begin_draft, to be changed at will.
-pub inline fn Writer.draft(self) -> edit List<Entry> { @page }
-
-pub proof fn draft_is_last_row(drafts: Writer) {
-  require drafts.is_ready(), drafts.rows.size == 1
-  claim drafts.draft() == drafts.last_row()
-}
-
 pub fn Writer.next_row(self) -> Int { @first_row + @written.places.size }
 
-pub fn Writer.push_row(edit self, entries: [Entry]) {
-  claim if (old self).is_ready() { @is_ready() and @rows == old @rows + [entries] }
-  claim @next_row() == (old self).next_row() + 1
-
-  if not @has_room(entries.size) { @make_room(entries.size) }
-  start = @page.size
-  for at in 0..min(entries.size, max_prefetched_entries) by entries_per_cache_line {
-    @page.prefetch(start + at + output_lead)
+pub Writer is RowSink {
+  spec fn is_ready(self) -> Bool {
+    holds_rows(@written, @ended, @rows)
+      and @rows.size == @written.places.size
+      and @page == @ended
+      and @spare.size == 0
+      and (has_open_page(@written) or (@rows.size == 0 and @page.size == 0))
   }
 
-  @page.extend(entries)
-  @end_row_from(start)
-}
+  spec fn last_row(self) -> [Entry] {
+    if @rows.size == 0 { [] } else { @rows[@rows.size - 1] }
+  }
 
-// Adds a row of at most `room` entries, which `write` puts at the front of a slice, and counts.
-// That slice is nearly always in the page itself.
-pub inline fn Writer.write_row<E>(edit self, room: Size, write: fn(edit [Entry]) -> Size fails E)
-    fails E {
-  _ = @try_write_row(room, (edit out) => write(edit out))
-}
+  spec fn has_added_to(self, was: Writer) -> Bool {
+    @is_ready() and @rows == was.rows + [@last_row()] and @first_row == was.first_row
+  }
 
-// Does the same, unless `write` gives up by returning none. Returns whether the row was added.
-pub inline fn Writer.try_write_row<E>(
-  edit self,
-  room: Size,
-  write: fn(edit [Entry]) -> Size? fails E,
-) -> Bool fails E {
-  @append_row(room, (edit list) => append_piece(edit list, room, write))
-}
+  spec fn has_same_rows(self, was: Writer) -> Bool {
+    @is_ready() and @rows == was.rows and @first_row == was.first_row
+  }
 
-// Adds the row that `append` puts at the end of a list, unless that returns false.
-pub inline fn Writer.append_row<E>(
-  edit self,
-  room: Size,
-  append: fn(edit List<Entry>) -> Bool fails E,
-) -> Bool fails E {
-  is_in_page = @has_room(room)
-  edit list = if is_in_page { @page } else { @spare }
-  start = list.size
-  if not append(edit list) { return false }
-  if is_in_page { @end_row_from(start) } else { @push_spare_row() }
-  true
-}
+  fn push_row(edit self, entries: [Entry]) {
+    claim if (old self).is_ready() { @is_ready() and @rows == old @rows + [entries] }
+    claim @next_row() == (old self).next_row() + 1
 
-// Appends the entries that `write` puts at the front of a slice of this size, if it doesn't give
-// up.
-pub inline fn append_piece<E>(
-  edit list: List<Entry>,
-  room: Size,
-  write: fn(edit [Entry]) -> Size? fails E,
-) -> Bool fails E {
-  start = list.size
-  list.grow_by(room, Entry(0, 0))
-  count = write(edit list[start..])
-  list.truncate(start + (count else 0))
-  count is not none
+    if not @has_room(entries.size) { @make_room(entries.size) }
+    start = @page.size
+    for at in 0..min(entries.size, max_prefetched_entries) by entries_per_cache_line {
+      @page.prefetch(start + at + output_lead)
+    }
+
+    @page.extend(entries)
+    @end_row_from(start)
+  }
+
+  // The list is nearly always the page itself.
+  inline fn append_row<E>(
+    edit self,
+    room: Size,
+    append: fn(edit List<Entry>) -> Bool fails E,
+  ) -> Bool fails E {
+    is_in_page = @has_room(room)
+    edit list = if is_in_page { @page } else { @spare }
+    start = list.size
+    if not append(edit list) { return false }
+    if is_in_page { @end_row_from(start) } else { @push_spare_row() }
+    true
+  }
 }
 
 pub fn Writer.finish(take self) -> PagedRows {

@@ -8,8 +8,8 @@ part proofs/masked
 import ../exact/accumulator { Accumulator }
 import ../exact/hashed { HashTable }
 import ../matrix { Entry, Matrix }
-import ../matrix/pages { Writer }
 import ../matrix/sharing { RowRange }
+import ../matrix/sink { RowSink }
 import ../product { Method }
 import ../specs/ordinary { sum_at }
 import ../specs/sparse { value_at }
@@ -176,26 +176,25 @@ inline fn append_columns(edit columns: List<u32>, wanted: [Entry]) {
   columns.grow_to(columns.size.round_up(group_size), 0)
 }
 
-// Adds the next row of the product to the writer, or else returns false.
+// Adds a row of the product to the sink, or else returns false.
 pub fn MaskedSums.try_write_row(
   edit self,
   left: ProofOnly<Matrix>,
   right: Matrix,
   packed_right: Packed,
   mask: Matrix,
+  row: Size,
   choose: pure fn(Size, Size) -> Method,
-  edit writer: Writer,
+  edit sink: any RowSink,
 ) -> Bool {
-  spec row = (old writer).next_row()
-
-  proved require @is_ready(left.rows(), packed_right, mask, row) and writer.is_ready()
+  proved require @is_ready(left.rows(), packed_right, mask, row) and sink.is_ready()
   proved require packed_right.rows == right.rows()
   claim @is_ready(left.rows(), packed_right, mask, row + 1)
   claim if result {
-    writer.has_added_to(old writer)
-      and ordinary.is_summed(writer.last_row(), left, right.rows(), mask, row)
+    sink.has_added_to(old sink)
+      and ordinary.is_summed(sink.last_row(), left, right.rows(), mask, row)
   } else {
-    writer.has_same_rows(old writer)
+    sink.has_same_rows(old sink)
   }
 
   spec task = Task {
@@ -206,14 +205,14 @@ pub fn MaskedSums.try_write_row(
   }
 
   spec index = row - @first_row
-  plan = @plans[writer.next_row() - @first_row]
+  plan = @plans[row - @first_row]
   if not plan.is_narrow { return false }
   if plan.start == plan.end {
-    writer.push_row([])
+    sink.push_row([])
     return true
   }
 
-  wanted = mask.row(writer.next_row())
+  wanted = mask.row(row)
   columns = @columns[plan.start..plan.start + wanted.size]
   edit sums = @sums[plan.start..plan.start + wanted.size]
   scans = @scans[plan.scan_start..plan.scan_end]
@@ -232,15 +231,8 @@ pub fn MaskedSums.try_write_row(
 
   // The lookups and the scans together have added every term.
   prove every at, column in columns { sums[at] == sum_at(task.scales(index), task.right, column) }
-  push_nonzero(edit writer, columns, sums)
-  proof copies_make_the_row(
-    writer.last_row(),
-    columns,
-    sums,
-    task.scales(index),
-    task.right,
-    wanted,
-  )
+  push_nonzero(edit sink, columns, sums)
+  proof copies_make_the_row(sink.last_row(), columns, sums, task.scales(index), task.right, wanted)
   true
 }
 
@@ -280,11 +272,11 @@ fn scan_hashed(
   table.clear()
 }
 
-inline fn push_nonzero(edit writer: Writer, columns: [u32], sums: [i32]) {
-  proved require writer.is_ready() and terms.is_rising(columns)
-  claim writer.has_added_to(old writer) and are_copied(writer.last_row(), columns, sums)
+inline fn push_nonzero(edit sink: any RowSink, columns: [u32], sums: [i32]) {
+  proved require sink.is_ready() and terms.is_rising(columns)
+  claim sink.has_added_to(old sink) and are_copied(sink.last_row(), columns, sums)
 
-  writer.write_row(sums.size, (edit out) => copy_nonzero(columns, sums, edit out))
+  sink.write_row(sums.size, (edit out) => copy_nonzero(columns, sums, edit out))
 }
 
 fn copy_nonzero(columns: [u32], sums: [i32], edit out: [Entry]) -> Size {

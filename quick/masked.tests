@@ -1,4 +1,5 @@
 import random
+import ../matrix/pages { Writer }
 import ../product/choices { Choices }
 import ../support/model
 
@@ -35,12 +36,13 @@ test "a masked row is scanned by the method that's chosen for its own bound" {
   method = each(Method.all)
   var sums = MaskedSums(left, packed, mask, RowRange { first_row: 0, end_row: 2 })
   var writer = Writer(0, 2)
-  for bound in bounds {
+  for row, bound in bounds {
     is_written = sums.try_write_row(
       proof_only(left),
       right,
       packed,
       mask,
+      row,
       (b, w) => model.checked_choice((b, w), (bound, 100), method),
       edit writer,
     )

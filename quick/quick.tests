@@ -1,4 +1,5 @@
 import ../matrix { Entry }
+import ../matrix/pages { Writer }
 import ../support/model
 
 test "a quick row is summed by the method that's chosen for its own bound" {
@@ -19,6 +20,7 @@ test "a quick row is summed by the method that's chosen for its own bound" {
   is_written = sums.try_write_row(
     left,
     packed,
+    0,
     (b, w) => model.checked_choice((b, w), (bound, span), method),
     edit writer,
   )
