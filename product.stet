@@ -267,7 +267,7 @@ fn multiply_rows(
       invariant exact.is_clear() and has_written(writer, left, right, choices, job.first_row, row)
 
       spec before = writer
-      exact.write_row(left, right, choices.mask, row, choose, edit writer)
+      _ = exact.write_row(left, right, choices.mask, row, choose, :check, edit writer)
       proof writes_one_more(writer, before, left, right, choices, job.first_row)
     }
 
@@ -280,7 +280,7 @@ fn multiply_rows(
       invariant exact.is_clear() and has_written(writer, left, right, choices, job.first_row, row)
 
       if not sums.try_write_row(proof_only(left), right, packed, wanted, row, choose, edit writer) {
-        exact.write_row(left, right, choices.mask, row, choose, edit writer)
+        _ = exact.write_row(left, right, choices.mask, row, choose, :check, edit writer)
       }
     }
   } else {
@@ -289,7 +289,7 @@ fn multiply_rows(
       invariant exact.is_clear() and has_written(writer, left, right, choices, job.first_row, row)
 
       if not sums.try_write_row(left, packed, row, choose, edit writer) {
-        exact.write_row(left, right, choices.mask, row, choose, edit writer)
+        _ = exact.write_row(left, right, choices.mask, row, choose, :check, edit writer)
       }
     }
   }
@@ -339,7 +339,8 @@ fn sift_rows(
     }
 
     if not is_drafted
-        and exact.draft_row(left, right, choices.mask, row, choose, edit draft) is some(sums) {
+        and exact.write_row(left, right, choices.mask, row, choose, :list, edit draft)
+          is some(sums) {
       kept = huge.sift(sums, choices, row, proof_only(left), proof_only(right))
       writer.push_row(kept)
       proof pushes_one_more(writer, before, kept, left, right, choices, job.first_row)

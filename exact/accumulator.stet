@@ -48,6 +48,8 @@ pub trait Accumulator {
 
   // Returns false only if every sum fits in an Int.
   has_carries(self) -> Bool
+    proved require @is_valid()
+    claim result or every column: Int { fits_int(@sum(column)) }
 
   // Returns the whole sum of each column that has one, in any order. Some may be zero.
   list(self) -> List<Sum>

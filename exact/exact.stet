@@ -20,7 +20,15 @@ pub fn ExactSums.new() -> ExactSums { ExactSums {} }
 
 pub spec fn ExactSums.is_clear(self) -> Bool { @table.is_clear() and @array.is_clear() }
 
-// Adds a row of the product to the sink.
+// What to do with a row that has a term or a partial sum that doesn't fit in an Int.
+pub type LargeSums =
+  // Add the row if its wanted sums fit in the end, and otherwise fail.
+  | check
+  // Add nothing, and return all its sums. It's too soon to tell what overflows in a row that will
+  // be sifted.
+  | list
+
+// Adds a row of the product to the sink, and returns none, unless `large` says otherwise.
 pub fn ExactSums.write_row(
   edit self,
   left: Matrix,
@@ -28,64 +36,31 @@ pub fn ExactSums.write_row(
   mask: read Matrix?,
   row: Size,
   choose: pure fn(Size, Size) -> Method,
+  large: LargeSums,
   edit sink: any RowSink,
-) fails ProductError {
+) -> List<Sum>? fails ProductError {
   proved require @is_clear() and sink.is_ready()
   claim row < left.rows().size
+  claim if succeeds { @is_clear() }
   claim if succeeds {
-    @is_clear()
-      and sink.has_added_to(old sink)
-      and ordinary.is_summed(sink.last_row(), left, right.rows(), mask, row)
+    if result is some(listed) {
+      large == :list
+        and lists_sums(listed, left.rows()[row], right.rows(), ordinary.mask_row(mask, row))
+    } else {
+      sink.has_added_to(old sink)
+        and ordinary.is_summed(sink.last_row(), left, right.rows(), mask, row)
+    }
   }
 
   claim if fails problem {
-    problem is :overflow(at, column)
+    large == :check
+      and problem is :overflow(at, column)
       and at == row
       and ordinary.is_first_overflow(left, right, Choices { mask }, at, column)
   }
 
   bound = row_bound(left, right, mask, row)
   proof ordinary.sums_are_ordinary(left, right, row)
-  if bound == 0 {
-    sink.push_row([])
-    return
-  }
-
-  inputs = RowInputs(left, mask, row, bound)
-  if try_searching(inputs, right, edit sink) { return }
-  match choose(bound, right.column_count) {
-    :hashed => {
-      @table.prepare(bound)
-      push_sums(edit sink, edit @table, inputs, right)
-    }
-    :dense => {
-      @array.prepare(right.column_count)
-      push_sums(edit sink, edit @array, inputs, right)
-    }
-  }
-}
-
-// Does the same for a row that will be sifted, where it's too soon to tell what overflows. So if
-// some of its sums may not fit in an Int, this returns them all, and writes nothing.
-pub fn ExactSums.draft_row(
-  edit self,
-  left: Matrix,
-  right: Matrix,
-  mask: read Matrix?,
-  row: Size,
-  choose: pure fn(Size, Size) -> Method,
-  edit sink: any RowSink,
-) -> List<Sum>? {
-  proved require @is_clear() and sink.is_ready()
-  claim @is_clear() and row < left.rows().size
-  claim if result is some(listed) {
-    lists_sums(listed, left.rows()[row], right.rows(), ordinary.mask_row(mask, row))
-  } else {
-    sink.has_added_to(old sink)
-      and ordinary.is_summed(sink.last_row(), left, right.rows(), mask, row)
-  }
-
-  bound = row_bound(left, right, mask, row)
   if bound == 0 {
     sink.push_row([])
     return none
@@ -96,11 +71,11 @@ pub fn ExactSums.draft_row(
   match choose(bound, right.column_count) {
     :hashed => {
       @table.prepare(bound)
-      draft_sums(edit sink, edit @table, inputs, right)
+      push_sums(edit sink, edit @table, inputs, right, large)
     }
     :dense => {
       @array.prepare(right.column_count)
-      draft_sums(edit sink, edit @array, inputs, right)
+      push_sums(edit sink, edit @array, inputs, right, large)
     }
   }
 }
@@ -160,23 +135,30 @@ inline fn try_searching(inputs: RowInputs, right: Matrix, edit sink: any RowSink
     )
 }
 
-// Adds a row to the product, which grows between the inner loops and never inside one.
+// Sums a row in an accumulator, and ends as write_row does. The sink grows between the inner loops
+// and never inside one.
 fn push_sums<A: Accumulator>(
   edit sink: any RowSink,
   edit sums: A,
   inputs: RowInputs,
   right: Matrix,
-) {
+  large: LargeSums,
+) -> List<Sum>? {
   proved require sink.is_ready() and inputs.is_valid()
   proved require sums.is_valid() and every column: Int { sums.sum(column) == 0 }
+  claim if succeeds { sums.is_clear() }
   claim if succeeds {
-    sums.is_clear()
-      and sink.has_added_to(old sink)
-      and holds_sums(sink.last_row(), inputs.scales, right.rows(), inputs.wanted)
+    if result is some(listed) {
+      large == :list and lists_sums(listed, inputs.scales, right.rows(), inputs.wanted)
+    } else {
+      sink.has_added_to(old sink)
+        and holds_sums(sink.last_row(), inputs.scales, right.rows(), inputs.wanted)
+    }
   }
 
   claim if fails problem {
-    problem is :overflow(row, column)
+    large == :check
+      and problem is :overflow(row, column)
       and row == inputs.row
       and not fits_int(kept_sum(inputs.scales, right.rows(), inputs.wanted, column))
       and every earlier in 0..column {
@@ -185,36 +167,14 @@ fn push_sums<A: Accumulator>(
   }
 
   gather(edit sums, inputs, right)
-  sink.write_row(sums.size(), (edit out) => drain(edit sums, inputs, edit out)) catch too_large {
-    fail ProductError.overflow(inputs.row, too_large.column)
-  }
-}
-
-fn draft_sums<A: Accumulator>(
-  edit sink: any RowSink,
-  edit sums: A,
-  inputs: RowInputs,
-  right: Matrix,
-) -> List<Sum>? {
-  proved require sink.is_ready() and inputs.is_valid()
-  proved require sums.is_valid() and every column: Int { sums.sum(column) == 0 }
-  claim sums.is_clear()
-  claim if result is some(listed) {
-    lists_sums(listed, inputs.scales, right.rows(), inputs.wanted)
-  } else {
-    sink.has_added_to(old sink)
-      and holds_sums(sink.last_row(), inputs.scales, right.rows(), inputs.wanted)
-  }
-
-  gather(edit sums, inputs, right)
-  if sums.has_carries() {
+  if large == :list and sums.has_carries() {
     listed = sums.list()
     sums.clear()
     return listed
   }
 
-  sink.write_row(sums.size(), (edit out) => drain(edit sums, inputs, edit out)) catch _ {
-    panic("a sum with no carries fits")
+  sink.write_row(sums.size(), (edit out) => drain(edit sums, inputs, edit out)) catch too_large {
+    fail ProductError.overflow(inputs.row, too_large.column)
   }
 
   none

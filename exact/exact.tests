@@ -18,14 +18,16 @@ test "an exact row is summed by the method that's chosen for its own bound" {
   bound = if mask is none { 3 } else { 1 }
   method = each(Method.all)
   var sums = ExactSums(), writer = Writer(0, 1)
-  sums.write_row(
+  listed = sums.write_row(
     left,
     right,
     mask,
     0,
     (b, w) => model.checked_choice((b, w), (bound, 900), method),
+    :check,
     edit writer,
   )
+  expect listed is none
   expect (sums.table != HashTable()) == (method == :hashed)
   expect (sums.array != DenseArray()) == (method == :dense)
 }
