@@ -3,15 +3,14 @@
 part proofs/product
 
 import parallel
-import ./exact/exact { ExactSums }
 import ./matrix { Entry, Matrix }
 import ./matrix/pages { PagedRows, Writer }
 import ./matrix/sharing { RowRange }
 import ./product/choices { Choices }
+import ./product/paths { Paths, Source }
 import ./product/sampling
-import ./quick/masked { MaskedSums }
+import ./quick/masked
 import ./quick/packed { Packed }
-import ./quick/quick { QuickSums }
 import ./sifting/draft { Draft }
 import ./sifting/huge
 import ./sifting/sieve { Sieve }
@@ -127,15 +126,11 @@ pub fn multiply(
     end - first + terms_per_entry * left.entry_count_in(first, end)
   })
 
-  parts = run_jobs(left, Source { right, packed }, choices, jobs, choose)
+  parts = run_jobs(left, Source(right, packed), choices, jobs, choose)
   proof sharing.joins_jobs(parts, jobs, left.row_count())
 
   Matrix.joined(right.column_count, parts)
 }
-
-// The right matrix, and its packed copy if it has one.
-type Source { right: read Matrix, packed: read Packed? }
-  claim if @packed is some(packed) { packed.rows == @right.rows() }
 
 // Runs the jobs on all cores.
 fn run_jobs(
@@ -183,11 +178,8 @@ fn run_job(
 ) -> Report {
   claim is_true_report(result, left, source.right, choices, job)
 
-  {
-    if choices.needs_sifting() { return :done(sift_rows(left, source, choices, job, choose)) }
-    :done(multiply_rows(left, source.right, source.packed, choices, job, choose))
-  } catch problem {
-    :failed(problem)
+  Report.done(multiply_rows(left, source, choices, job, choose)) catch problem {
+    Report.failed(problem)
   }
 }
 
@@ -241,64 +233,8 @@ fn masked_job_count(right: Matrix, mask: Matrix) -> Size {
   affordable.clamp(min_masked_job_count, sharing.usual_job_count)
 }
 
-// Tries each row with the code for small numbers, and sums it exactly if that gives up.
+// Makes one job's rows of the product.
 fn multiply_rows(
-  left: Matrix,
-  right: Matrix,
-  packed_right: read Packed?,
-  choices: Choices,
-  job: RowRange,
-  choose: pure fn(Size, Size) -> Method,
-) -> PagedRows fails ProductError {
-  proved require if packed_right is some(packed) { packed.rows == right.rows() }
-  proved require not choices.needs_sifting()
-  claim if succeeds { is_done(result, left, right, choices, job) }
-  claim if succeeds {
-    every row in job.first_row..job.end_row { ordinary.row_fits(left, right, choices, row) }
-  }
-
-  claim if fails problem {
-    is_first_overflow(problem, left, right, choices, job.first_row)
-  }
-
-  var writer = Writer(job.first_row, job.end_row), exact = ExactSums()
-  packed = packed_right else {
-    for row in job.first_row..job.end_row {
-      invariant exact.is_clear() and has_written(writer, left, right, choices, job.first_row, row)
-
-      spec before = writer
-      _ = exact.write_row(left, right, choices.mask, row, choose, :check, edit writer)
-      proof writes_one_more(writer, before, left, right, choices, job.first_row)
-    }
-
-    return writer.finish()
-  }
-
-  if choices.mask is some(wanted) {
-    var sums = MaskedSums(left, packed, wanted, job)
-    for row in job.first_row..job.end_row {
-      invariant exact.is_clear() and has_written(writer, left, right, choices, job.first_row, row)
-
-      if not sums.try_write_row(proof_only(left), right, packed, wanted, row, choose, edit writer) {
-        _ = exact.write_row(left, right, choices.mask, row, choose, :check, edit writer)
-      }
-    }
-  } else {
-    var sums = QuickSums()
-    for row in job.first_row..job.end_row {
-      invariant exact.is_clear() and has_written(writer, left, right, choices, job.first_row, row)
-
-      if not sums.try_write_row(left, packed, row, choose, edit writer) {
-        _ = exact.write_row(left, right, choices.mask, row, choose, :check, edit writer)
-      }
-    }
-  }
-
-  writer.finish()
-}
-
-// Sums each row in the same ways, but as a draft, and writes only the entries that it keeps.
-fn sift_rows(
   left: Matrix,
   source: Source,
   choices: Choices,
@@ -314,33 +250,18 @@ fn sift_rows(
     is_first_overflow(problem, left, source.right, choices, job.first_row)
   }
 
-  right = source.right
-  var writer = Writer(job.first_row, job.end_row), draft = Draft {}, sifter = Sieve()
-  var exact = ExactSums(), quick = QuickSums(), under_mask: MaskedSums? = none
-  if source.packed is some(packed) and choices.mask is some(wanted) {
-    under_mask = MaskedSums(left, packed, wanted, job)
-  }
-
+  spec right = source.right
+  var writer = Writer(job.first_row, job.end_row), paths = Paths(left, source, choices.mask, job)
+  var draft = Draft {}, sifter = Sieve()
+  needs_sifting = choices.needs_sifting()
   for row in job.first_row..job.end_row {
-    invariant exact.is_clear() and quick.is_clear()
-    invariant has_written(writer, left, right, choices, job.first_row, row)
-    invariant if source.packed is some(packed) and choices.mask is some(wanted) {
-      under_mask is some(sums) and sums.is_ready(left.rows(), packed, wanted, row)
-    }
+    invariant paths.is_ready(row) and has_written(writer, left, right, choices, job.first_row, row)
 
     spec before = writer
-    is_drafted = if source.packed is not some(packed) {
-      false
-    } else if choices.mask is some(wanted) {
-      edit sums = under_mask else panic("a packed job with a mask has its sums")
-      sums.try_write_row(proof_only(left), right, packed, wanted, row, choose, edit draft)
-    } else {
-      quick.try_write_row(left, packed, row, choose, edit draft)
-    }
-
-    if not is_drafted
-        and exact.write_row(left, right, choices.mask, row, choose, :list, edit draft)
-          is some(sums) {
+    if not needs_sifting {
+      _ = paths.write_row(row, choose, :check, edit writer)
+      proof writes_one_more(writer, before, left, right, choices, job.first_row)
+    } else if paths.write_row(row, choose, :list, edit draft) is some(sums) {
       kept = huge.sift(sums, choices, row, proof_only(left), proof_only(right))
       writer.push_row(kept)
       proof pushes_one_more(writer, before, kept, left, right, choices, job.first_row)
