@@ -62,7 +62,7 @@ pub fn ExactSums.write_row(
   bound = row_bound(left, right, mask, row)
   proof ordinary.sums_are_ordinary(left, right, row)
   if bound == 0 {
-    sink.push_row([])
+    sink.push_empty_row()
     return none
   }
 
@@ -81,7 +81,7 @@ pub fn ExactSums.write_row(
 }
 
 // A row can't have more entries than it has terms, or than there are columns that it may use.
-fn row_bound(left: Matrix, right: Matrix, mask: read Matrix?, row: Size) -> Size {
+inline fn row_bound(left: Matrix, right: Matrix, mask: read Matrix?, row: Size) -> Size {
   claim row < left.rows().size
   claim if result == 0 { ordinary.is_summed([], left, right.rows(), mask, row) }
 
@@ -137,7 +137,7 @@ inline fn try_searching(inputs: RowInputs, right: Matrix, edit sink: any RowSink
 
 // Sums a row in an accumulator, and ends as write_row does. The sink grows between the inner loops
 // and never inside one.
-fn push_sums<A: Accumulator>(
+inline fn push_sums<A: Accumulator>(
   edit sink: any RowSink,
   edit sums: A,
   inputs: RowInputs,

@@ -97,7 +97,7 @@ pub fn Matrix.push_row(edit self, entries: [Entry]) fails InvalidRow {
   count = compact_row(row, entries, edit compact)
   spec before = @pages
   last_size = if row == 0 { 0 } else { @pages[@pages.size - 1].size }
-  if pages.turns_page(row, last_size, count) { @pages.push([]) }
+  if not pages.joins_page(row, last_size, count) { @pages.push([]) }
   edit page = @pages[@pages.size - 1]
   start = page.size
   page.extend(compact[..count])

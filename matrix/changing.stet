@@ -74,9 +74,10 @@ fn Matrix.set(edit self, row: Size, column: Size, value: Int) {
 // Whether a row shares a page with the one before it and shouldn't, or the other way round.
 fn Matrix.is_misplaced(self, row: Size) -> Bool {
   if row == 0 or row == @row_count() { return false }
-  previous = @places[row - 1]
-  should_turn = pages.turns_page(row, previous.start + @row(row - 1).size, @row(row).size)
-  should_turn != (@places[row].page != previous.page)
+  (previous, place) = (@places[row - 1], @places[row])
+  has_joined = place.page == previous.page
+  page_size = if has_joined { Int(place.start) } else { @pages[previous.page].size }
+  has_joined != pages.joins_page(row, page_size, @row(row).size)
 }
 
 // Divides a row's band among pages afresh, as building the matrix would. Otherwise `==` could tell
@@ -107,11 +108,11 @@ fn Matrix.rows_by_page(self, first_row: Size, end_row: Size) -> List<RowRange> {
   var ranges: List<RowRange> = [RowRange { first_row, end_row: first_row + 1 }]
   var size = @row(first_row).size
   for row in first_row + 1..end_row {
-    if pages.turns_page(row, size, @row(row).size) {
+    if pages.joins_page(row, size, @row(row).size) {
+      ranges[ranges.size - 1].end_row = row + 1
+    } else {
       ranges.push(RowRange { first_row: row, end_row: row + 1 })
       size = 0
-    } else {
-      ranges[ranges.size - 1].end_row = row + 1
     }
 
     size += @row(row).size

@@ -2,7 +2,7 @@
 //
 // One long list would have to be counted before several cores could fill it. Pages can be filled
 // separately, and the allocator reuses freed ones, where it would hand a long list back to the
-// system. Rows are divided among pages by turns_page alone, so equal matrices are stored alike.
+// system. Rows are divided among pages by page_takes alone, so equal matrices are stored alike.
 import ../basics/prefetching { entries_per_cache_line, max_prefetched_entries, output_lead }
 import ../matrix { Entry }
 import ../specs/layout
@@ -38,16 +38,18 @@ pub fn band_start(row: Size) -> Int { row & ~(band_size(row) - 1) }
 // Returns the first row of the next band.
 pub fn band_end(row: Size) -> Int { (row | (band_size(row) - 1)) + 1 }
 
-// This is asked of every row that's written, and the first test alone settles it for most.
-pub inline fn starts_band(row: Size) -> Bool {
-  row % short_band_size == 0 and row == band_start(row)
+pub fn starts_band(row: Size) -> Bool { (row & (band_size(row) - 1)) == 0 }
+
+// Whether a row goes in the same page as the row before it, given that page's number of entries.
+pub inline fn joins_page(row: Size, page_size: Size, row_size: Size) -> Bool {
+  row > 0 and page_takes(band_end(row - 1), page_size, row, row_size)
 }
 
-// Whether a row begins a new page, given the number of entries in the page that has the row before
-// it. This is the only place that decides, and `==` on matrices relies on that. Matrix.add_at also
-// relies on its shape: in a band, if a row turns a page, so would a longer row or a fuller page.
-pub inline fn turns_page(row: Size, page_size: Size, row_size: Size) -> Bool {
-  starts_band(row) or (page_size > 0 and page_size + row_size > max_page_size)
+// Whether a page takes the next row, given where the page's band ends and how many entries it has.
+// This is the only place that decides, and `==` on matrices relies on that. Matrix.add_at also
+// relies on its shape: if a page refuses a row, it would still do so if either had more entries.
+inline fn page_takes(end_of_band: Int, page_size: Size, row: Int, row_size: Size) -> Bool {
+  row < end_of_band and (page_size == 0 or page_size + row_size <= max_page_size)
 }
 
 // Some rows in pages of their own, which aren't yet part of a matrix. Places count from their own
@@ -87,6 +89,9 @@ pub type Writer {
   page: List<Entry> = [],
   capacity: Size = 0,
 
+  // Where the page's band ends. Working that out for each row would slow down short ones.
+  band_end: Int,
+
   // For a row that may not fit in the page.
   spare: List<Entry> = [],
 
@@ -114,12 +119,26 @@ pub fn Writer.new(first_row: Size, end_row: Size) -> Writer {
   require first_row < end_row
   claim result.is_ready() and result.rows.size == 0 and result.next_row() == first_row
 
-  var writer = Writer { first_row, end_row }
+  var writer = Writer { first_row, end_row, band_end: band_end(first_row) }
   writer.written.places.reserve_exact(end_row - first_row)
   writer
 }
 
 pub fn Writer.next_row(self) -> Int { @first_row + @written.places.size }
+
+pub fn Writer.push_row(edit self, entries: [Entry]) {
+  claim if (old self).is_ready() { @is_ready() and @rows == old @rows + [entries] }
+  claim @next_row() == (old self).next_row() + 1
+
+  if not @has_room(entries.size) { @make_room(entries.size) }
+  start = @page.size
+  for at in 0..min(entries.size, max_prefetched_entries) by entries_per_cache_line {
+    @page.prefetch(start + at + output_lead)
+  }
+
+  @page.extend(entries)
+  @end_row_from(start)
+}
 
 pub Writer is RowSink {
   spec fn is_ready(self) -> Bool {
@@ -127,7 +146,8 @@ pub Writer is RowSink {
       and @rows.size == @written.places.size
       and @page == @ended
       and @spare.size == 0
-      and (has_open_page(@written) or (@rows.size == 0 and @page.size == 0))
+      and (has_open_page(@written)
+        or (@rows.size == 0 and @page.size == 0 and @first_row < @band_end))
   }
 
   spec fn last_row(self) -> [Entry] {
@@ -142,18 +162,9 @@ pub Writer is RowSink {
     @is_ready() and @rows == was.rows and @first_row == was.first_row
   }
 
-  fn push_row(edit self, entries: [Entry]) {
-    claim if (old self).is_ready() { @is_ready() and @rows == old @rows + [entries] }
-    claim @next_row() == (old self).next_row() + 1
-
-    if not @has_room(entries.size) { @make_room(entries.size) }
-    start = @page.size
-    for at in 0..min(entries.size, max_prefetched_entries) by entries_per_cache_line {
-      @page.prefetch(start + at + output_lead)
-    }
-
-    @page.extend(entries)
-    @end_row_from(start)
+  inline fn push_empty_row(edit self) {
+    if not @has_room(0) { @make_room(0) }
+    @end_row_from(@page.size)
   }
 
   // The list is nearly always the page itself.
@@ -179,12 +190,11 @@ pub fn Writer.finish(take self) -> PagedRows {
 }
 
 inline fn Writer.has_room(self, row_size: Size) -> Bool {
-  @page.size + row_size <= @capacity and not @must_turn_page(row_size)
+  @page.size + row_size <= @capacity and @stays_in_page(row_size)
 }
 
-// The first row already has a page of its own.
-inline fn Writer.must_turn_page(self, row_size: Size) -> Bool {
-  turns_page(@next_row(), @page.size, row_size) and not @written.places.is_empty()
+inline fn Writer.stays_in_page(self, row_size: Size) -> Bool {
+  page_takes(@band_end, @page.size, @next_row(), row_size)
 }
 
 inline fn Writer.end_row_from(edit self, start: Size) {
@@ -224,8 +234,12 @@ fn Writer.make_room(edit self, row_size: Size) {
   claim if (old self).is_ready() { holds_rows(@written, @ended, @rows) and @page == @ended }
   claim @written.places == old @written.places
 
-  if @must_turn_page(row_size) { @turn_page() }
-  rows_left = min(band_end(@next_row()), @end_row) - @next_row() - 1
+  if not @stays_in_page(row_size) {
+    @turn_page()
+    @band_end = band_end(@next_row())
+  }
+
+  rows_left = min(@band_end, @end_row) - @next_row() - 1
   expected = expected_entries(rows_left, @written.places.size + 1, @entry_count + row_size)
 
   // If the guesses keep falling short, growing by half keeps a page from being copied for each row.

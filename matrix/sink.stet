@@ -11,7 +11,7 @@ pub trait RowSink {
   spec has_added_to(self, was: Self) -> Bool
   spec has_same_rows(self, was: Self) -> Bool
 
-  push_row(edit self, entries: [Entry])
+  push_empty_row(edit self)
 
   // Adds the row of at most `room` entries that `append` puts at the end of a list, unless that
   // returns false. Returns whether the row was added.

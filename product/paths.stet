@@ -37,7 +37,7 @@ type QuickPath =
   | unmasked(sums: QuickSums, packed: read Packed)
   | masked(sums: MaskedSums, packed: read Packed, mask: read Matrix)
 
-pub fn Paths.new(left: Matrix, source: Source, mask: read Matrix?, job: RowRange) -> Paths {
+pub inline fn Paths.new(left: Matrix, source: Source, mask: read Matrix?, job: RowRange) -> Paths {
   claim result.is_ready(job.first_row)
   claim identical(result.left, left) and identical(result.right, source.right)
   claim identical(result.mask, mask)

@@ -208,7 +208,7 @@ pub fn MaskedSums.try_write_row(
   plan = @plans[row - @first_row]
   if not plan.is_narrow { return false }
   if plan.start == plan.end {
-    sink.push_row([])
+    sink.push_empty_row()
     return true
   }
 

@@ -34,7 +34,7 @@ pub fn QuickSums.try_write_row(
   upcoming = left.entries_from(row)
   outline = right.outline(upcoming, scales.size) else return false
   if outline.term_count == 0 {
-    sink.push_row([])
+    sink.push_empty_row()
     return true
   }
 

@@ -13,10 +13,7 @@ pub Draft is RowSink {
 
   spec fn last_row(self) -> [Entry] { @entries }
 
-  inline fn push_row(edit self, entries: [Entry]) {
-    @entries.clear()
-    @entries.extend(entries)
-  }
+  inline fn push_empty_row(edit self) { @entries.clear() }
 
   inline fn append_row<E>(
     edit self,
