@@ -1,4 +1,5 @@
 import ../matrix { Entry, InvalidRow, Matrix }
+import ../support/model
 
 test "a column outside the matrix is refused" {
   column = each(-1, 3, Int.min_value(), Int.max_value())
@@ -13,6 +14,16 @@ test "a repeated column is refused, even if one of its values is zero" {
 test "a refusal says where the fault is" {
   expect "{InvalidRow.column_out_of_range(1, 9)}" == "row 1 has column 9, which is out of range"
   expect "{InvalidRow.repeated_column(0, 2)}" == "row 0 has column 2 more than once"
+}
+
+test "a refused row leaves its number for the next one" {
+  var matrix = Matrix.from_rows(3, [[Entry(0, 1)], []])
+  expect model.message_of(() => matrix.push_row([Entry(3, 0)]))
+    == "row 2 has column 3, which is out of range"
+  expect model.message_of(() => matrix.push_row([Entry(1, 4), Entry(1, 4)]))
+    == "row 2 has column 1 more than once"
+  matrix.push_row([Entry(2, 5)])
+  expect matrix.row_count() == 3 and matrix.row(2) == [Entry(2, 5)]
 }
 
 type NearColumn = Int where -1 <= it <= 8

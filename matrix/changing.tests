@@ -1,6 +1,7 @@
 import random
 import ../matrix { Entry, InvalidChange, Matrix }
-import ../support/model
+import ../spgemm { multiply }
+import ../support/model { grid }
 
 fn two_rows() -> Matrix { Matrix.from_rows(4, [[Entry(1, 5), Entry(3, 2)], []]) }
 
@@ -67,25 +68,35 @@ test "the widest matrix can be changed" {
   expect matrix.row(0) == [Entry(0, 4), Entry(1 << 55, 9), Entry(width - 1, 6)]
 }
 
+test "a product can be changed and given more rows, and an earlier copy stays as it was" {
+  var product = multiply(grid([[1], [2]]), grid([[7, 0, 9]]))
+  earlier = product
+  product.add_at(0, 1, 5)
+  product.push_row([Entry(1, 3)])
+  product.add_at(2, 1, 1)
+  expect product == grid([[7, 5, 9], [14, 0, 18], [0, 4, 0]])
+  expect earlier == grid([[7, 0, 9], [14, 0, 18]])
+}
+
 test "any mix of changes and new rows leaves the matrix that building it would give" (seed: Int) {
   var rng = random.new(seed)
-  var grid: List<List<Int>> = List.filled_by(rng.below(20), _ => [rng.below(2), 0, -rng.below(2)])
-  var matrix = model.grid(grid, width: 3)
+  var rows: List<List<Int>> = List.filled_by(rng.below(20), _ => [rng.below(2), 0, -rng.below(2)])
+  var matrix = grid(rows, width: 3)
   for _ in 0..40 {
-    (row, column) = (rng.below(grid.size + 2) - 1, rng.below(5) - 1)
+    (row, column) = (rng.below(rows.size + 2) - 1, rng.below(5) - 1)
     amount = [1, 1, -1, -1, 0, Int.max_value(), Int.min_value()][rng.below(7)]
     if rng.below(8) == 0 {
       matrix.push_row([Entry(1, amount)])
-      grid.push([0, amount, 0])
-    } else if row == -1 or row == grid.size or column == -1 or column == 3 {
+      rows.push([0, amount, 0])
+    } else if row == -1 or row == rows.size or column == -1 or column == 3 {
       expect matrix.add_at(row, column, amount) fails :position_out_of_range(row, column)
-    } else if Int.of(i128(grid[row][column]) + amount) is some(sum) {
+    } else if Int.of(i128(rows[row][column]) + amount) is some(sum) {
       matrix.add_at(row, column, amount)
-      grid[row][column] = sum
+      rows[row][column] = sum
     } else {
       expect matrix.add_at(row, column, amount) fails :sum_overflows(row, column)
     }
 
-    expect matrix == model.grid(grid, width: 3)
+    expect matrix == grid(rows, width: 3)
   }
 }

@@ -11,6 +11,12 @@ pub fn outcome_of(multiply: fn() -> Matrix fails ProductError) -> Outcome {
   Outcome.product(multiply()) catch problem { Outcome.refused(problem) }
 }
 
+// Returns the text of the failure that a call ends with.
+pub fn message_of<E: Shown>(attempt: fn() fails E) -> Text {
+  attempt() catch problem { return "{problem}" }
+  "no failure"
+}
+
 // Builds a matrix from rows that are written out in full. If there may be none, give the width.
 pub fn grid(rows: [List<Int>], width: Size? = none) -> Matrix {
   entries = rows.map(row => List.filled_by(row.size, column => Entry(column, row[column])))

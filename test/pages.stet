@@ -1,4 +1,5 @@
-// Cases from the owner that are too large for cases.tests, or that need several cores.
+// Checks products whose jobs share one band, on four cores and on one, and products that fill a
+// page exactly.
 import cores
 import ../spgemm { Entry, Matrix, multiply }
 import ../support/checks { WrongAnswer, confirm }
