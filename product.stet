@@ -233,7 +233,8 @@ fn masked_job_count(right: Matrix, mask: Matrix) -> Size {
   affordable.clamp(min_masked_job_count, sharing.usual_job_count)
 }
 
-// Makes one job's rows of the product.
+// Makes one job's rows of the product. A row goes straight to its page, unless it has to be sifted.
+// Then it's summed into a draft, or comes back as a list if its sums may not fit in 64 bits.
 fn multiply_rows(
   left: Matrix,
   source: Source,

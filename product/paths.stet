@@ -31,7 +31,8 @@ pub type Paths {
   exact: ExactSums = ExactSums(),
 }
 
-// There's a quick path only if the right matrix was packed.
+// There's a quick path only if the right matrix was packed. Each case holds all that it needs, so
+// the mask is here a second time.
 type QuickPath =
   | closed
   | unmasked(sums: QuickSums, packed: read Packed)
