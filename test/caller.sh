@@ -1,5 +1,6 @@
 #!/bin/sh
-# Checks README.md's example in a project of its own, where it has to leave no guard unproved.
+# Checks README.md's example in a project of its own, where it has to leave no guard unproved, and
+# print what README.md says that it does.
 set -eu
 
 package=$PWD
@@ -17,3 +18,7 @@ if ! stet check -v > ../report 2>&1 || grep -q unproved ../report; then
   cat ../report
   exit 1
 fi
+
+sed -n '/^```text$/,/^```$/p' "$package/README.md" | grep -v '^```' > ../expected
+stet run src/main.stet > ../printed
+diff ../expected ../printed
