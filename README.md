@@ -229,7 +229,9 @@ checked at run time, so scratch space that was too small could cause a panic or 
 but never a wrong answer. The proofs take Stet's own libraries as given, including that a parallel
 loop has a plain loop's result. They set no limit on a call's time or its total memory.
 
-A program that imports this package proves some of these claims again in its first `stet prove`.
+A program that imports this package proves some of these claims again in its first `stet prove`. That
+can take a minute or two. For the example above, the search gives up on two steps that are proved
+here, so it ends with NOT READY. The program still builds and runs.
 
 ## What's only tested
 These are checked by tests, and not for every input. `stet test --scripts` runs the tests.
